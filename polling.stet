@@ -6,6 +6,9 @@ pub module
 
 import ./device
 import ./frame
+import ./master
+import ./notice
+import ./setup
 
 pub type Address = frame.Address
 pub type Point = frame.Point
@@ -14,3 +17,13 @@ pub type Answer = frame.Answer
 
 pub type Device = device.Device
 pub type EventsFull = device.EventsFull
+
+pub type Master = master.Master
+pub type Action = master.Action
+pub type Notice = notice.Notice
+
+pub type Listing = setup.Listing
+pub type Options = setup.Options
+pub type Period = setup.Period
+pub type Count = setup.Count
+pub type SetupError = setup.SetupError

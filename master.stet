@@ -1,0 +1,95 @@
+// The master's end of the link, which decides whose turn it is and keeps one exchange open.
+import ./frame { Reply, Request }
+import ./notice { Notice }
+import ./peer { Job, Peer }
+import ./setup { Listing, Options, SetupError }
+
+// What the user should do next.
+pub type Action =
+  | send(List<u8>)  // Put this frame on the link.
+  | report(Notice)
+  | wait(MonotonicTime)  // Listen for a frame until this time.
+
+pub type Master {
+  options: Options,
+  peers: List<Peer>,
+  exchange: Exchange? = none,
+  notices: Deque<Notice> = Deque(),
+  // The number of cycles that have started.
+  pub readonly cycle: Size = 0,
+  next_cycle_at: MonotonicTime = MonotonicTime.distant_past(),
+}
+
+// A job for the peer at an index.
+type Turn { index: Size, job: Job }
+
+type Exchange { turn: Turn, request: Request, deadline: MonotonicTime, retries_left: Size }
+
+pub fn Master.new(listings: [Listing], options: Options = Options {}) -> Master fails SetupError {
+  setup.validate(listings)
+  Master { options, peers: listings.map(listing => Peer.new(listing)) }
+}
+
+// Returns the next thing to do. Call it again when you've done that.
+pub fn Master.next(edit self, now: MonotonicTime) -> Action {
+  @close_if_unanswered(now)
+  if @notices.pop_front() is some(notice) { return :report(notice) }
+
+  if edit @exchange is some(open) {
+    if now < open.deadline { return :wait(open.deadline) }
+    open.retries_left -= 1
+    open.deadline = now + @options.timeout
+    return :send(open.request.encode())
+  }
+
+  if now >= @next_cycle_at and @routine_turn() is none { @start_cycle(now) }
+  turn = @routine_turn() else return :wait(@next_cycle_at)
+  :send(@open(turn, now).encode())
+}
+
+// Handles a frame from the link, and returns whether it was the reply to the open request. Any
+// other frame, such as noise, an echo or a late repeat, changes nothing.
+pub fn Master.receive(edit self, frame: [u8]) -> ignorable Bool {
+  reply = Reply.decode(frame) else return false
+  open = @exchange else return false
+  edit peer = @peers[open.turn.index]
+  if not peer.is_awaiting(open.turn.job, reply) { return false }
+
+  peer.finish(reply, edit @notices)
+  @exchange = none
+  true
+}
+
+fn Master.close_if_unanswered(edit self, now: MonotonicTime) {
+  open = @exchange else return
+  if now < open.deadline or open.retries_left > 0 { return }
+  @peers[open.turn.index].give_up(edit @notices)
+  @exchange = none
+}
+
+fn Master.start_cycle(edit self, now: MonotonicTime) {
+  @cycle += 1
+  @next_cycle_at = now + @options.cycle_time
+  for edit peer in @peers { peer.start_cycle() }
+}
+
+// Returns the next turn of this cycle, or none if the cycle is over.
+fn Master.routine_turn(self) -> Turn? {
+  for index, peer in @peers {
+    if peer.routine_job() is some(job) { return Turn { index, job } }
+  }
+
+  none
+}
+
+fn Master.open(edit self, turn: Turn, now: MonotonicTime) -> Request {
+  request = @peers[turn.index].begin(turn.job)
+  @exchange = Exchange {
+    turn,
+    request,
+    deadline: now + @options.timeout,
+    retries_left: @options.retries,
+  }
+
+  request
+}

@@ -1,0 +1,79 @@
+import ./frame { ReplyBody }
+import ./rig { Rig, plain_listings }
+
+test "each device is reset, and then checked once in each cycle with a new bit" {
+  var rig = Rig.new(plain_listings(2))
+  rig.run(3s)
+  expect rig.asked() == "0 reset, 1 reset, 0 check, 1 check, 0 check, 1 check"
+  expect rig.requests.map(request => request.bit) == [false, false, true, true, false, false]
+  expect rig.notices == [:online(0), :online(1)]
+  expect rig.master.cycle == 3
+}
+
+test "nothing is sent while an exchange is open, and then the same frame is sent again" {
+  var master = Master.new(plain_listings(2))
+  start = Clock.monotonic()
+  first = master.next(start)
+  expect first is :send(_)
+  expect master.next(start + 99ms) == :wait(start + 100ms)
+  expect master.next(start + 100ms) == first
+  expect master.next(start + 100ms) == :wait(start + 200ms)
+}
+
+test "a device is offline once its retries have run out" {
+  retries = each(0, 1, 4)
+  var rig = Rig.new(plain_listings(2), Options { retries })
+  rig.unplugged.add(0)
+  rig.run(1s)
+  expect rig.asked() == "0 reset, ".repeat(retries + 1) + "1 reset"
+  expect rig.notices == [:offline(0), :online(1)]
+}
+
+test "a device that has restarted is reset at once" {
+  var rig = Rig.new(plain_listings(2))
+  rig.run(1s)
+  rig.restart(0)
+  rig.run(1s)
+  expect rig.asked() == "0 check, 0 reset, 1 check"
+  expect rig.notices == [:restarted(0)]
+}
+
+fn reply_frame(address: u8, bit: Bool, take body: ReplyBody) -> List<u8> {
+  Reply { address, bit, has_events: false, body }.encode()
+}
+
+test "only the awaited reply closes an exchange" {
+  var master = Master.new(plain_listings(2))
+  awaited = reply_frame(0, false, :ready)
+  expect not master.receive(awaited)
+
+  :send(request) = master.next(Clock.monotonic()) else panic("nothing was sent")
+  before = copy master
+  expect not master.receive(request)
+  expect not master.receive(awaited[1..])
+  expect not master.receive(reply_frame(1, false, :ready))
+  expect not master.receive(reply_frame(0, true, :ready))
+  expect not master.receive(reply_frame(0, false, each(ReplyBody.idle, :restarted, :event([1]))))
+  expect master == before
+
+  expect master.receive(awaited)
+  expect not master.receive(awaited)
+}
+
+test "a late clock reading starts one cycle, and not all that were missed" {
+  var rig = Rig.new(plain_listings(1))
+  rig.run(1s)
+  rig.now += 24h
+  rig.run(1s)
+  expect rig.asked() == "0 check"
+}
+
+test "a master with no devices just waits" {
+  var master = Master.new([])
+  start = Clock.monotonic()
+  expect master.next(start) == :wait(start + 1s)
+}
+
+test "an address can't be listed twice" {
+  expect Master.new([Listing { address: 4 }, Listing { address: 4 }]) fails :duplicate_address(4)
+}

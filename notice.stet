@@ -1,0 +1,7 @@
+// What a master tells its user.
+import ./frame { Address }
+
+pub type Notice =
+  | online(Address)  // The device answered for the first time, or after being offline.
+  | offline(Address)
+  | restarted(Address)  // The device lost its memory, and with it any events that were waiting.

@@ -1,0 +1,89 @@
+// A master and its devices on a link that has no delay, and that loses only what a test asks it to.
+import ./frame { Request, RequestBody }
+import ./polling { Address, Answer, Device, Listing, Master, Notice, Options, Task }
+
+pub data Rig {
+  master: Master,
+  devices: List<Device>,
+  now: MonotonicTime,
+  // These devices hear nothing.
+  unplugged: Set<Address> = Set(),
+  // These devices hear requests and act on them, but their replies are lost.
+  muted: Set<Address> = Set(),
+  // What has happened since the start of the last `run`.
+  requests: List<Request> = [],
+  notices: List<Notice> = [],
+  tasks: List<Task> = [],
+}
+
+pub fn Rig.new(listings: [Listing], options: Options = Options {}) -> Rig {
+  Rig {
+    master: Master.new(listings, options) catch e { panic("{e}") },
+    devices: listings.map(listing => Device.new(listing.address, 1000)),
+    now: Clock.monotonic(),
+  }
+}
+
+// Lists devices 0, 1 and so on, so that each address is also an index of `devices`.
+pub fn plain_listings(count: u8) -> List<Listing> {
+  List.filled_by(count, index => Listing { address: u8(index) })
+}
+
+pub fn Rig.restart(edit self, address: Address) { @devices[address] = Device.new(address, 1000) }
+
+// Does what's due from now until just before `duration` has passed.
+pub fn Rig.run(edit self, duration: Duration) {
+  @requests.clear()
+  @notices.clear()
+  @tasks.clear()
+
+  end = @now + duration
+  while @now < end { @step(end) }
+}
+
+// Takes one action, without letting the clock pass `end`.
+pub fn Rig.step(edit self, end: MonotonicTime) {
+  match @master.next(@now) {
+    :send(frame) => @carry(frame)
+    :report(notice) => @notices.push(notice)
+    :wait(until) => @now = min(until, end)
+  }
+}
+
+fn Rig.carry(edit self, frame: [u8]) {
+  @requests.push(Request.decode(frame) else panic("the master sent a bad frame"))
+  for edit device in @devices {
+    if @unplugged.has(device.address) { continue }
+    reply = device.receive(frame, task => {
+      @tasks.push(task)
+      answer(task)
+    }) else continue
+
+    if not @muted.has(device.address) { @master.receive(reply) }
+  }
+}
+
+// A point's value is its number, a command is echoed, and the number 13 is refused.
+fn answer(task: Task) -> Answer {
+  bytes: List<u8> = match task {
+    :read(point) => [u8.wrap(point)]
+    :command(command) => command
+  }
+
+  if bytes == [13] { :refused(bytes) } else { :done(bytes) }
+}
+
+// Describes the requests, as in "0 reset, 1 read 5".
+pub fn Rig.asked(self) -> Text {
+  @requests.map(request => "{request.address} {describe(request.body)}").join(", ")
+}
+
+fn describe(body: RequestBody) -> Text {
+  match body {
+    :reset => "reset"
+    :check => "check"
+    :collect => "collect"
+    :task(:read(point)) => "read {point}"
+    :task(:command(_)) => "command"
+  }
+}
