@@ -18,6 +18,9 @@ pub type Master {
   // The number of cycles that have started.
   pub readonly cycle: Size = 0,
   next_cycle_at: MonotonicTime = MonotonicTime.distant_past(),
+  probes_this_cycle: Size = 0,
+  // The search for a peer to probe starts at this index, so that each gets its turn.
+  next_to_probe: Size = 0,
 }
 
 // A job for the peer at an index.
@@ -70,25 +73,41 @@ fn Master.close_if_unanswered(edit self, now: MonotonicTime) {
 fn Master.start_cycle(edit self, now: MonotonicTime) {
   @cycle += 1
   @next_cycle_at = now + @options.cycle_time
+  @probes_this_cycle = 0
   for edit peer in @peers { peer.start_cycle() }
 }
 
-// Returns the next turn of this cycle, or none if the cycle is over.
+// Returns the next turn of this cycle, or none if the cycle is over. Probes come last, since each
+// is likely to hold the link for a whole timeout.
 fn Master.routine_turn(self) -> Turn? {
-  for index, peer in @peers {
-    if peer.routine_job() is some(job) { return Turn { index, job } }
+  if @find_turn(0, peer => peer.routine_job()) is some(turn) { return turn }
+  if @probes_this_cycle >= @options.probes_per_cycle { return none }
+  @find_turn(@next_to_probe, peer => peer.probe_job())
+}
+
+// Finds the first peer that has a job, going round the list from `start`.
+fn Master.find_turn(self, start: Size, job_of: fn(Peer) -> Job?) -> Turn? {
+  for offset in 0..@peers.size {
+    index = (start + offset) % @peers.size
+    if job_of(@peers[index]) is some(job) { return Turn { index, job } }
   }
 
   none
 }
 
 fn Master.open(edit self, turn: Turn, now: MonotonicTime) -> Request {
+  is_probe = @peers[turn.index].presence is :offline
+  if is_probe {
+    @probes_this_cycle += 1
+    @next_to_probe = turn.index + 1
+  }
+
   request = @peers[turn.index].begin(turn.job)
   @exchange = Exchange {
     turn,
     request,
     deadline: now + @options.timeout,
-    retries_left: @options.retries,
+    retries_left: if is_probe { 0 } else { @options.retries },
   }
 
   request

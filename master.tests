@@ -77,3 +77,55 @@ test "a master with no devices just waits" {
 test "an address can't be listed twice" {
   expect Master.new([Listing { address: 4 }, Listing { address: 4 }]) fails :duplicate_address(4)
 }
+
+test "offline devices take turns at the allotted probes, which aren't retried" {
+  var rig = Rig.new(plain_listings(4), Options { probes_per_cycle: 2 })
+  rig.run(1s)
+  rig.unplugged.extend([0, 1, 2])
+  rig.run(1s)
+  expect rig.notices == [:offline(0), :offline(1), :offline(2)]
+
+  for probes in ["0 check, 1 check", "2 check, 0 check", "1 check, 2 check"] {
+    rig.run(1s)
+    expect rig.asked() == "3 check, {probes}"
+    expect rig.notices.is_empty()
+  }
+}
+
+test "an offline device gets one probe in a cycle, however many are allotted" {
+  var rig = Rig.new(plain_listings(1), Options { probes_per_cycle: 5 })
+  rig.unplugged.add(0)
+  rig.run(1s)
+  rig.run(2s)
+  expect rig.asked() == "0 reset, 0 reset"
+
+  rig.unplugged.clear()
+  rig.run(2s)
+  expect rig.asked() == "0 reset, 0 check"
+  expect rig.notices == [:online(0)]
+}
+
+test "a probe keeps the bit of the request that went unanswered" {
+  var rig = Rig.new(plain_listings(1))
+  rig.run(1s)
+  rig.muted.add(0)
+  rig.run(3s)
+  expect rig.requests.map(request => request.bit) == [true, true, true, true, true]
+
+  rig.muted.clear()
+  rig.run(2s)
+  expect rig.requests.map(request => request.bit) == [true, false]
+  expect rig.notices == [:online(0)]
+}
+
+test "a probe finds that a device restarted while it was offline" {
+  var rig = Rig.new(plain_listings(1))
+  rig.run(1s)
+  rig.unplugged.add(0)
+  rig.run(1s)
+  rig.restart(0)
+  rig.unplugged.clear()
+  rig.run(1s)
+  expect rig.asked() == "0 check, 0 reset"
+  expect rig.notices == [:online(0), :restarted(0)]
+}

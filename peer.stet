@@ -39,6 +39,13 @@ internal fn Peer.routine_job(self) -> Job? {
   if @was_asked_this_cycle { none } else { :check }
 }
 
+// Returns the job that probes an offline device, unless it has been asked in this cycle. A device
+// that may still hold an event isn't reset, since it would then send that event a second time.
+internal fn Peer.probe_job(self) -> Job? {
+  if @presence is not :offline or @was_asked_this_cycle { return none }
+  if @needs_reset { :reset } else { :check }
+}
+
 // Returns the request that starts a job.
 internal fn Peer.begin(edit self, job: Job) -> Request {
   @was_asked_this_cycle = true
@@ -78,6 +85,8 @@ internal fn Peer.finish(edit self, reply: Reply, edit notices: Deque<Notice>) {
 
 // Ends a job whose every try went unanswered.
 internal fn Peer.give_up(edit self, edit notices: Deque<Notice>) {
-  @presence = :offline
-  notices.push_back(:offline(@address))
+  if @presence is not :offline {
+    @presence = :offline
+    notices.push_back(:offline(@address))
+  }
 }

@@ -11,6 +11,9 @@ pub data Options {
   retries: Size = 2,
   // The least time from the start of one cycle to the start of the next.
   cycle_time: Period = 1s,
+  // The polls that a cycle allots to all offline devices together. They take turns, and none gets
+  // more than one in a cycle.
+  probes_per_cycle: Count = 1,
 }
 
 // A device to poll.
