@@ -1,7 +1,8 @@
 // The master's end of the link, which decides whose turn it is and keeps one exchange open.
-import ./frame { Reply, Request }
+import ./frame { Address, Reply, Request }
 import ./notice { Notice }
 import ./peer { Job, Peer }
+import ./schedule { Status }
 import ./setup { Listing, Options, SetupError }
 
 // What the user should do next.
@@ -26,10 +27,16 @@ pub type Master {
 // A job for the peer at an index.
 type Turn { index: Size, job: Job }
 
-type Exchange { turn: Turn, request: Request, deadline: MonotonicTime, retries_left: Size }
+type Exchange {
+  turn: Turn,
+  request: Request,
+  asked_at: MonotonicTime,
+  deadline: MonotonicTime,
+  retries_left: Size,
+}
 
 pub fn Master.new(listings: [Listing], options: Options = Options {}) -> Master fails SetupError {
-  setup.validate(listings)
+  setup.validate(listings, options)
   Master { options, peers: listings.map(listing => Peer.new(listing)) }
 }
 
@@ -58,9 +65,18 @@ pub fn Master.receive(edit self, frame: [u8]) -> ignorable Bool {
   edit peer = @peers[open.turn.index]
   if not peer.is_awaiting(open.turn.job, reply) { return false }
 
-  peer.finish(reply, edit @notices)
+  peer.finish(open.turn.job, open.asked_at, reply, edit @notices)
   @exchange = none
   true
+}
+
+// Returns how far a device's values can be trusted, or none if it isn't listed.
+pub fn Master.status(self, address: Address, now: MonotonicTime) -> Status? {
+  @peers[try @index_of(address)].status(now)
+}
+
+fn Master.index_of(self, address: Address) -> Size? {
+  @peers.find_where(peer => peer.address == address)
 }
 
 fn Master.close_if_unanswered(edit self, now: MonotonicTime) {
@@ -74,7 +90,7 @@ fn Master.start_cycle(edit self, now: MonotonicTime) {
   @cycle += 1
   @next_cycle_at = now + @options.cycle_time
   @probes_this_cycle = 0
-  for edit peer in @peers { peer.start_cycle() }
+  for edit peer in @peers { peer.start_cycle(now) }
 }
 
 // Returns the next turn of this cycle, or none if the cycle is over. Probes come last, since each
@@ -106,6 +122,7 @@ fn Master.open(edit self, turn: Turn, now: MonotonicTime) -> Request {
   @exchange = Exchange {
     turn,
     request,
+    asked_at: now,
     deadline: now + @options.timeout,
     retries_left: if is_probe { 0 } else { @options.retries },
   }

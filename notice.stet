@@ -1,7 +1,8 @@
 // What a master tells its user.
-import ./frame { Address }
+import ./frame { Address, Answer, Point }
 
 pub type Notice =
+  | reading(Address, Point, Answer)
   | online(Address)  // The device answered for the first time, or after being offline.
   | offline(Address)
   | restarted(Address)  // The device lost its memory, and with it any events that were waiting.

@@ -1,15 +1,17 @@
 // What the master knows about one device, and what it has yet to ask it.
 import ./frame { Address, Reply, ReplyBody, Request, RequestBody }
 import ./notice { Notice }
+import ./schedule { Schedule, Status }
 import ./setup { Listing }
 
 internal type Presence = unknown | online | offline
 
-// The purpose of an exchange.
-internal type Job = reset | check
+// The purpose of an exchange. A read has the index of its entry in the schedule.
+internal type Job = reset | check | read(Size)
 
 internal data Peer {
   address: Address,
+  schedule: Schedule,
   presence: Presence = :unknown,
   // The bit of the open request, or else of the next. It flips only when a reply is accepted, since
   // the device takes a flipped bit to mean that its reply arrived.
@@ -20,9 +22,17 @@ internal data Peer {
   was_reset_this_cycle: Bool = true,
 }
 
-internal fn Peer.new(listing: Listing) -> Peer { Peer { address: listing.address } }
+internal fn Peer.new(listing: Listing) -> Peer {
+  Peer { address: listing.address, schedule: Schedule.new(listing.reads) }
+}
 
-internal fn Peer.start_cycle(edit self) {
+internal fn Peer.status(self, now: MonotonicTime) -> Status {
+  if @presence is :offline { return :offline }
+  if @needs_reset { :initializing } else { @schedule.status(now) }
+}
+
+internal fn Peer.start_cycle(edit self, now: MonotonicTime) {
+  @schedule.start_cycle(now)
   @was_asked_this_cycle = false
   @was_reset_this_cycle = false
 }
@@ -36,6 +46,7 @@ internal fn Peer.routine_job(self) -> Job? {
     return if @was_reset_this_cycle { none } else { :reset }
   }
 
+  if @schedule.due.first() is some(index) { return :read(index) }
   if @was_asked_this_cycle { none } else { :check }
 }
 
@@ -55,6 +66,10 @@ internal fn Peer.begin(edit self, job: Job) -> Request {
       :reset
     }
     :check => :check
+    :read(index) => {
+      @schedule.due.pop_front()
+      :task(:read(@schedule.entries[index].point))
+    }
   }
 
   Request { address: @address, bit: @bit, body }
@@ -66,27 +81,46 @@ internal fn Peer.is_awaiting(self, job: Job, reply: Reply) -> Bool {
 }
 
 table can_end(job: Job, body: ReplyBody) -> Bool {
-  :reset | :ready              => true
-  :check | :idle or :restarted => true
-  _      | _                   => false
+  :reset   | :ready                   => true
+  :check   | :idle or :restarted      => true
+  :read(_) | :answer(_) or :restarted => true
+  _        | _                        => false
 }
 
-// Ends a job with the reply that it was awaiting.
-internal fn Peer.finish(edit self, reply: Reply, edit notices: Deque<Notice>) {
+// Ends a job with the reply that it was awaiting. `asked_at` is the time of its first try.
+internal fn Peer.finish(
+  edit self,
+  job: Job,
+  asked_at: MonotonicTime,
+  reply: Reply,
+  edit notices: Deque<Notice>,
+) {
   @bit = not @bit
   if @presence is not :online {
     @presence = :online
     notices.push_back(:online(@address))
   }
 
-  @needs_reset = reply.body is :restarted
-  if @needs_reset { notices.push_back(:restarted(@address)) }
+  match reply.body {
+    :ready => @needs_reset = false
+    :restarted => {
+      @needs_reset = true
+      @schedule.start_full_read()
+      notices.push_back(:restarted(@address))
+    }
+    :idle | :event(_) => {}
+    :answer(answer) => if job is :read(index) {
+      @schedule.record(index, answer, asked_at)
+      notices.push_back(:reading(@address, @schedule.entries[index].point, answer))
+    }
+  }
 }
 
 // Ends a job whose every try went unanswered.
 internal fn Peer.give_up(edit self, edit notices: Deque<Notice>) {
   if @presence is not :offline {
     @presence = :offline
+    @schedule.start_full_read()
     notices.push_back(:offline(@address))
   }
 }

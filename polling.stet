@@ -8,6 +8,7 @@ import ./device
 import ./frame
 import ./master
 import ./notice
+import ./schedule
 import ./setup
 
 pub type Address = frame.Address
@@ -21,8 +22,10 @@ pub type EventsFull = device.EventsFull
 pub type Master = master.Master
 pub type Action = master.Action
 pub type Notice = notice.Notice
+pub type Status = schedule.Status
 
 pub type Listing = setup.Listing
+pub type Read = setup.Read
 pub type Options = setup.Options
 pub type Period = setup.Period
 pub type Count = setup.Count

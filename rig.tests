@@ -31,12 +31,15 @@ pub fn plain_listings(count: u8) -> List<Listing> {
 
 pub fn Rig.restart(edit self, address: Address) { @devices[address] = Device.new(address, 1000) }
 
-// Does what's due from now until just before `duration` has passed.
-pub fn Rig.run(edit self, duration: Duration) {
+pub fn Rig.clear_records(edit self) {
   @requests.clear()
   @notices.clear()
   @tasks.clear()
+}
 
+// Does what's due from now until just before `duration` has passed.
+pub fn Rig.run(edit self, duration: Duration) {
+  @clear_records()
   end = @now + duration
   while @now < end { @step(end) }
 }

@@ -1,5 +1,5 @@
 // What the user tells a master about the link and its devices.
-import ./frame { Address }
+import ./frame { Address, Point }
 
 pub type Period = Duration where it > 0s
 pub type Count = Int where it >= 1
@@ -16,23 +16,41 @@ pub data Options {
   probes_per_cycle: Count = 1,
 }
 
-// A device to poll.
-pub data Listing { address: Address }
+// A point to read in the first cycle that starts after each period has passed. Its value is stale
+// once it's older than `max_age`, which is three periods unless you say otherwise.
+pub data Read { point: Point, period: Period, max_age: Period? = none }
 
-pub type SetupError = duplicate_address(Address)
+// A device to poll. Its full read is all of its `reads`.
+pub data Listing { address: Address, reads: List<Read> = [] }
+
+pub type SetupError =
+  | duplicate_address(Address)
+  | duplicate_point(Address, Point)
+  | period_too_short(Address, Point)  // A point is read at most once in a cycle.
 
 SetupError is Shown {
   fn text(self) -> Text {
     match self {
       :duplicate_address(address) => "device {address} is listed twice"
+      :duplicate_point(address, point) => "point {point} of device {address} is listed twice"
+      :period_too_short(address, point) =>
+        "point {point} of device {address} has a period that's shorter than the cycle_time"
     }
   }
 }
 
-internal fn validate(listings: [Listing]) fails SetupError {
+internal fn validate(listings: [Listing], options: Options) fails SetupError {
   var addresses = Set<Address>()
   for listing in listings {
-    if addresses.has(listing.address) { fail :duplicate_address(listing.address) }
-    addresses.add(listing.address)
+    address = listing.address
+    if addresses.has(address) { fail :duplicate_address(address) }
+    addresses.add(address)
+
+    var points = Set<Point>()
+    for listed in listing.reads {
+      if points.has(listed.point) { fail :duplicate_point(address, listed.point) }
+      if listed.period < options.cycle_time { fail :period_too_short(address, listed.point) }
+      points.add(listed.point)
+    }
   }
 }
