@@ -20,8 +20,10 @@ pub type Master {
   pub readonly cycle: Size = 0,
   next_cycle_at: MonotonicTime = MonotonicTime.distant_past(),
   probes_this_cycle: Size = 0,
-  // The search for a peer to probe starts at this index, so that each gets its turn.
+  urgent_in_a_row: Size = 0,
+  // The searches for a peer start at these indexes, so that each gets its turn.
   next_to_probe: Size = 0,
+  next_urgent: Size = 0,
 }
 
 // A job for the peer at an index.
@@ -43,6 +45,8 @@ pub fn Master.new(listings: [Listing], options: Options = Options {}) -> Master 
 // Returns the next thing to do. Call it again when you've done that.
 pub fn Master.next(edit self, now: MonotonicTime) -> Action {
   @close_if_unanswered(now)
+
+  // Reports come first, so the user has an event before the request that confirms it goes out.
   if @notices.pop_front() is some(notice) { return :report(notice) }
 
   if edit @exchange is some(open) {
@@ -53,7 +57,7 @@ pub fn Master.next(edit self, now: MonotonicTime) -> Action {
   }
 
   if now >= @next_cycle_at and @routine_turn() is none { @start_cycle(now) }
-  turn = @routine_turn() else return :wait(@next_cycle_at)
+  turn = @choose_turn() else return :wait(@next_cycle_at)
   :send(@open(turn, now).encode())
 }
 
@@ -91,6 +95,20 @@ fn Master.start_cycle(edit self, now: MonotonicTime) {
   @next_cycle_at = now + @options.cycle_time
   @probes_this_cycle = 0
   for edit peer in @peers { peer.start_cycle(now) }
+}
+
+// Urgent jobs go first, but a routine one follows each burst, so that every cycle ends.
+fn Master.choose_turn(edit self) -> Turn? {
+  routine = @routine_turn()
+  may_be_urgent = routine is none or @urgent_in_a_row < @options.urgent_burst
+  if may_be_urgent and @find_turn(@next_urgent, peer => peer.urgent_job()) is some(urgent) {
+    @urgent_in_a_row += 1
+    @next_urgent = urgent.index + 1
+    return urgent
+  }
+
+  @urgent_in_a_row = 0
+  routine
 }
 
 // Returns the next turn of this cycle, or none if the cycle is over. Probes come last, since each

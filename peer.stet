@@ -7,7 +7,7 @@ import ./setup { Listing }
 internal type Presence = unknown | online | offline
 
 // The purpose of an exchange. A read has the index of its entry in the schedule.
-internal type Job = reset | check | read(Size)
+internal type Job = reset | check | collect | read(Size)
 
 internal data Peer {
   address: Address,
@@ -17,6 +17,7 @@ internal data Peer {
   // the device takes a flipped bit to mean that its reply arrived.
   bit: Bool = false,
   needs_reset: Bool = true,
+  has_events: Bool = false,
   // These start as true so that nothing is owed before the first cycle.
   was_asked_this_cycle: Bool = true,
   was_reset_this_cycle: Bool = true,
@@ -35,6 +36,12 @@ internal fn Peer.start_cycle(edit self, now: MonotonicTime) {
   @schedule.start_cycle(now)
   @was_asked_this_cycle = false
   @was_reset_this_cycle = false
+}
+
+// Returns a job that shouldn't wait for the device's turn in the cycle.
+internal fn Peer.urgent_job(self) -> Job? {
+  if @presence is not :online or @needs_reset { return none }
+  if @has_events { :collect } else { none }
 }
 
 // Returns the next job that this cycle owes the device.
@@ -66,6 +73,7 @@ internal fn Peer.begin(edit self, job: Job) -> Request {
       :reset
     }
     :check => :check
+    :collect => :collect
     :read(index) => {
       @schedule.due.pop_front()
       :task(:read(@schedule.entries[index].point))
@@ -80,11 +88,12 @@ internal fn Peer.is_awaiting(self, job: Job, reply: Reply) -> Bool {
   reply.address == @address and reply.bit == @bit and can_end(job, reply.body)
 }
 
+// A probe is a check, and gets the saved reply if that holds an event.
 table can_end(job: Job, body: ReplyBody) -> Bool {
-  :reset   | :ready                   => true
-  :check   | :idle or :restarted      => true
-  :read(_) | :answer(_) or :restarted => true
-  _        | _                        => false
+  :reset             | :ready                           => true
+  :check or :collect | :idle or :event(_) or :restarted => true
+  :read(_)           | :answer(_) or :restarted         => true
+  _                  | _                                => false
 }
 
 // Ends a job with the reply that it was awaiting. `asked_at` is the time of its first try.
@@ -96,6 +105,7 @@ internal fn Peer.finish(
   edit notices: Deque<Notice>,
 ) {
   @bit = not @bit
+  @has_events = reply.has_events
   if @presence is not :online {
     @presence = :online
     notices.push_back(:online(@address))
@@ -108,7 +118,8 @@ internal fn Peer.finish(
       @schedule.start_full_read()
       notices.push_back(:restarted(@address))
     }
-    :idle | :event(_) => {}
+    :idle => {}
+    :event(event) => notices.push_back(:event(@address, event))
     :answer(answer) => if job is :read(index) {
       @schedule.record(index, answer, asked_at)
       notices.push_back(:reading(@address, @schedule.entries[index].point, answer))

@@ -14,6 +14,8 @@ pub data Options {
   // The polls that a cycle allots to all offline devices together. They take turns, and none gets
   // more than one in a cycle.
   probes_per_cycle: Count = 1,
+  // How many urgent exchanges may go ahead of each routine one.
+  urgent_burst: Count = 8,
 }
 
 // A point to read in the first cycle that starts after each period has passed. Its value is stale

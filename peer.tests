@@ -1,0 +1,91 @@
+import ./rig { Rig, plain_listings }
+import ./setup { Options, Read }
+
+test "flagged events are collected ahead of routine polls, and confirmed by the next request" {
+  var rig = Rig.new(plain_listings(2))
+  rig.run(1s)
+  rig.devices[0].raise([1])
+  rig.devices[0].raise([2])
+  rig.run(1s)
+  expect rig.asked() == "0 check, 0 collect, 0 collect, 1 check"
+  expect rig.notices == [:event(0, [1]), :event(0, [2])]
+  expect rig.devices[0].events.size == 1
+
+  rig.run(1s)
+  expect rig.notices.is_empty() and rig.devices[0].events.is_empty()
+}
+
+test "an event is reported before the request that confirms it is sent" {
+  var rig = Rig.new(plain_listings(1))
+  rig.devices[0].raise([1])
+  rig.devices[0].raise([2])
+  while not rig.notices.has(:event(0, [1])) { rig.step(rig.now) }
+  expect rig.devices[0].events.size == 2
+}
+
+test "busy devices take turns, and a routine poll follows each burst" {
+  var rig = Rig.new(plain_listings(4), Options { urgent_burst: 2 })
+  rig.run(1s)
+  for address in 0..2 {
+    for n in 0..4 { rig.devices[address].raise([u8(n)]) }
+  }
+
+  rig.run(1s)
+  expect rig.asked()
+    == "0 check, 0 collect, 0 collect, 1 check, 1 collect, 0 collect, 2 check, "
+      + "1 collect, 0 collect, 3 check, 1 collect, 1 collect"
+}
+
+// Runs until the master knows that device 0 has events.
+fn flagged(events: [u8]) -> Rig {
+  var rig = Rig.new(plain_listings(1))
+  for event in events { rig.devices[0].raise([event]) }
+  while rig.notices.is_empty() { rig.step(rig.now) }
+  rig
+}
+
+test "an event whose every reply was lost arrives once when its device comes back" {
+  var rig = flagged([1])
+  rig.muted.add(0)
+  rig.run(2s)
+  expect rig.notices == [:offline(0)]
+
+  rig.muted.clear()
+  rig.run(3s)
+  expect rig.notices == [:online(0), :event(0, [1])]
+  expect rig.devices[0].events.is_empty()
+}
+
+test "an event whose confirmation was lost isn't repeated when its device comes back" {
+  var rig = flagged([1])
+  rig.run(1s)
+  expect rig.notices == [:event(0, [1])]
+  rig.unplugged.add(0)
+  rig.run(2s)
+  expect rig.devices[0].events.size == 1
+
+  rig.unplugged.clear()
+  rig.run(3s)
+  expect rig.notices == [:online(0)]
+  expect rig.devices[0].events.is_empty()
+}
+
+test "a new master gets the event that the old one didn't confirm" {
+  var rig = flagged([1])
+  rig.run(1s)
+  rig.master = Rig.new(plain_listings(1)).master
+  rig.run(1s)
+  expect rig.notices == [:online(0), :event(0, [1])]
+}
+
+test "a device that keeps restarting doesn't hold up the cycle" {
+  reads: List<Read> = [Read { point: 1, period: 1s }]
+  var rig = Rig.new([Listing { address: 0, reads }, Listing { address: 1, reads }])
+  end = rig.now + 2s
+  while rig.now < end {
+    rig.restart(0)
+    rig.step(end)
+  }
+
+  expect rig.asked() == "0 reset, 0 read 1, 1 reset, 1 read 1, 0 reset, 0 read 1, 1 read 1"
+}
