@@ -1,7 +1,7 @@
 // The master's end of the link, which decides whose turn it is and keeps one exchange open.
 import ./frame { Address, Reply, Request }
-import ./notice { Notice }
-import ./peer { Job, Peer }
+import ./notice { CommandId, Notice }
+import ./peer { Command, Job, Peer }
 import ./schedule { Status }
 import ./setup { Listing, Options, SetupError }
 
@@ -24,6 +24,18 @@ pub type Master {
   // The searches for a peer start at these indexes, so that each gets its turn.
   next_to_probe: Size = 0,
   next_urgent: Size = 0,
+  commands_accepted: Size = 0,
+}
+
+pub type SubmitError = unlisted(Address) | offline(Address)
+
+SubmitError is Shown {
+  fn text(self) -> Text {
+    match self {
+      :unlisted(address) => "device {address} isn't listed"
+      :offline(address) => "device {address} is offline"
+    }
+  }
 }
 
 // A job for the peer at an index.
@@ -74,6 +86,19 @@ pub fn Master.receive(edit self, frame: [u8]) -> ignorable Bool {
   true
 }
 
+// Queues a command, which ends with one `:outcome` notice. It's urgent, so call `next` again even
+// if you were told to wait.
+pub fn Master.submit(edit self, address: Address, take command: List<u8>) -> CommandId
+    fails SubmitError {
+  edit peer = @peers[@index_of(address) else fail :unlisted(address)]
+  if peer.presence is :offline { fail :offline(address) }
+
+  id = CommandId(@commands_accepted)
+  @commands_accepted += 1
+  peer.commands.push_back(Command { id, bytes: command })
+  id
+}
+
 // Returns how far a device's values can be trusted, or none if it isn't listed.
 pub fn Master.status(self, address: Address, now: MonotonicTime) -> Status? {
   @peers[try @index_of(address)].status(now)
@@ -86,7 +111,7 @@ fn Master.index_of(self, address: Address) -> Size? {
 fn Master.close_if_unanswered(edit self, now: MonotonicTime) {
   open = @exchange else return
   if now < open.deadline or open.retries_left > 0 { return }
-  @peers[open.turn.index].give_up(edit @notices)
+  @peers[open.turn.index].give_up(open.turn.job, edit @notices)
   @exchange = none
 }
 

@@ -1,13 +1,15 @@
 // What the master knows about one device, and what it has yet to ask it.
-import ./frame { Address, Reply, ReplyBody, Request, RequestBody }
-import ./notice { Notice }
+import ./frame { Address, Answer, Reply, ReplyBody, Request, RequestBody }
+import ./notice { CommandId, Notice, Outcome }
 import ./schedule { Schedule, Status }
 import ./setup { Listing }
 
 internal type Presence = unknown | online | offline
 
 // The purpose of an exchange. A read has the index of its entry in the schedule.
-internal type Job = reset | check | collect | read(Size)
+internal type Job = reset | check | collect | read(Size) | command(CommandId)
+
+internal data Command { id: CommandId, bytes: List<u8> }
 
 internal data Peer {
   address: Address,
@@ -18,6 +20,10 @@ internal data Peer {
   bit: Bool = false,
   needs_reset: Bool = true,
   has_events: Bool = false,
+  // The commands that haven't been sent, oldest first.
+  commands: Deque<Command> = Deque(),
+  // When both wait, commands and events alternate, so that neither can shut the other out.
+  is_turn_of_events: Bool = false,
   // These start as true so that nothing is owed before the first cycle.
   was_asked_this_cycle: Bool = true,
   was_reset_this_cycle: Bool = true,
@@ -41,7 +47,8 @@ internal fn Peer.start_cycle(edit self, now: MonotonicTime) {
 // Returns a job that shouldn't wait for the device's turn in the cycle.
 internal fn Peer.urgent_job(self) -> Job? {
   if @presence is not :online or @needs_reset { return none }
-  if @has_events { :collect } else { none }
+  if @has_events and (@is_turn_of_events or @commands.is_empty()) { return :collect }
+  :command((try @commands.first()).id)
 }
 
 // Returns the next job that this cycle owes the device.
@@ -73,7 +80,15 @@ internal fn Peer.begin(edit self, job: Job) -> Request {
       :reset
     }
     :check => :check
-    :collect => :collect
+    :collect => {
+      @is_turn_of_events = false
+      :collect
+    }
+    :command(_) => {
+      @is_turn_of_events = true
+      command = @commands.pop_front() else panic("a command's job comes from the queue")
+      :task(:command(command.bytes))
+    }
     :read(index) => {
       @schedule.due.pop_front()
       :task(:read(@schedule.entries[index].point))
@@ -90,10 +105,10 @@ internal fn Peer.is_awaiting(self, job: Job, reply: Reply) -> Bool {
 
 // A probe is a check, and gets the saved reply if that holds an event.
 table can_end(job: Job, body: ReplyBody) -> Bool {
-  :reset             | :ready                           => true
-  :check or :collect | :idle or :event(_) or :restarted => true
-  :read(_)           | :answer(_) or :restarted         => true
-  _                  | _                                => false
+  :reset                  | :ready                           => true
+  :check or :collect      | :idle or :event(_) or :restarted => true
+  :read(_) or :command(_) | :answer(_) or :restarted         => true
+  _                       | _                                => false
 }
 
 // Ends a job with the reply that it was awaiting. `asked_at` is the time of its first try.
@@ -117,21 +132,38 @@ internal fn Peer.finish(
       @needs_reset = true
       @schedule.start_full_read()
       notices.push_back(:restarted(@address))
+
+      // An earlier try may have run before the restart, so the command isn't sent again.
+      if job is :command(id) { notices.push_back(:outcome(@address, id, :unknown)) }
     }
     :idle => {}
     :event(event) => notices.push_back(:event(@address, event))
     :answer(answer) => if job is :read(index) {
       @schedule.record(index, answer, asked_at)
       notices.push_back(:reading(@address, @schedule.entries[index].point, answer))
+    } else if job is :command(id) {
+      notices.push_back(:outcome(@address, id, outcome_of(answer)))
     }
   }
 }
 
+fn outcome_of(answer: Answer) -> Outcome {
+  match answer {
+    :done(bytes) => :done(bytes)
+    :refused(reason) => :refused(reason)
+  }
+}
+
 // Ends a job whose every try went unanswered.
-internal fn Peer.give_up(edit self, edit notices: Deque<Notice>) {
+internal fn Peer.give_up(edit self, job: Job, edit notices: Deque<Notice>) {
   if @presence is not :offline {
     @presence = :offline
     @schedule.start_full_read()
     notices.push_back(:offline(@address))
   }
+
+  // Commands aren't kept for the device's return, since by then they may no longer be wanted.
+  if job is :command(id) { notices.push_back(:outcome(@address, id, :unknown)) }
+  for command in @commands { notices.push_back(:outcome(@address, command.id, :not_sent)) }
+  @commands.clear()
 }

@@ -89,3 +89,83 @@ test "a device that keeps restarting doesn't hold up the cycle" {
 
   expect rig.asked() == "0 reset, 0 read 1, 1 reset, 1 read 1, 0 reset, 0 read 1, 1 read 1"
 }
+
+// One device that has been reset, in the pause between two cycles.
+fn between_cycles() -> Rig {
+  var rig = Rig.new(plain_listings(1))
+  rig.run(100ms)
+  rig
+}
+
+test "commands go out in order, without waiting for the next cycle" {
+  var rig = between_cycles()
+  first = rig.master.submit(0, [1])
+  second = rig.master.submit(0, [13])
+  rig.run(1ms)
+  expect first != second
+  expect rig.notices == [:outcome(0, first, :done([1])), :outcome(0, second, :refused([13]))]
+}
+
+test "a command whose reply was lost is retried, and runs once" {
+  var rig = between_cycles()
+  id = rig.master.submit(0, [1])
+  rig.muted.add(0)
+  rig.run(150ms)
+  expect rig.asked() == "0 command, 0 command"
+  expect rig.tasks == [:command([1])]
+
+  rig.muted.clear()
+  rig.run(100ms)
+  expect rig.tasks.is_empty()
+  expect rig.notices == [:outcome(0, id, :done([1]))]
+}
+
+test "a command isn't run again by a device that restarts before the retry" {
+  var rig = between_cycles()
+  sent = rig.master.submit(0, [1])
+  queued = rig.master.submit(0, [2])
+  rig.muted.add(0)
+  rig.run(50ms)
+  expect rig.tasks == [:command([1])]
+
+  rig.restart(0)
+  rig.muted.clear()
+  rig.run(2s)
+  expect rig.tasks == [:command([2])]
+  expect rig.notices
+    == [:restarted(0), :outcome(0, sent, :unknown), :outcome(0, queued, :done([2]))]
+}
+
+test "commands end when their device goes offline, and don't run when it comes back" {
+  var rig = between_cycles()
+  sent = rig.master.submit(0, [1])
+  queued = rig.master.submit(0, [2])
+  if each(false, true) { rig.muted.add(0) } else { rig.unplugged.add(0) }
+  rig.run(500ms)
+  expect rig.notices == [:offline(0), :outcome(0, sent, :unknown), :outcome(0, queued, :not_sent)]
+  expect rig.master.submit(0, [3]) fails :offline(0)
+
+  rig.muted.clear()
+  rig.unplugged.clear()
+  rig.run(1s)
+  expect rig.tasks.is_empty() and rig.notices == [:online(0)]
+
+  later = rig.master.submit(0, [4])
+  rig.run(1s)
+  expect rig.notices == [:outcome(0, later, :done([4]))]
+}
+
+test "a command waits for the first reset, and is refused for a device that isn't listed" {
+  var rig = Rig.new(plain_listings(1))
+  expect rig.master.submit(1, [1]) fails :unlisted(1)
+  _ = rig.master.submit(0, [1])
+  rig.run(1s)
+  expect rig.asked() == "0 reset, 0 command"
+}
+
+test "a device's commands and events alternate" {
+  var rig = flagged([1, 2, 3])
+  for n in 0..2 { _ = rig.master.submit(0, [u8(n)]) }
+  rig.run(1s)
+  expect rig.asked() == "0 command, 0 collect, 0 command, 0 collect, 0 collect"
+}

@@ -22,6 +22,9 @@ pub type EventsFull = device.EventsFull
 pub type Master = master.Master
 pub type Action = master.Action
 pub type Notice = notice.Notice
+pub type CommandId = notice.CommandId
+pub type Outcome = notice.Outcome
+pub type SubmitError = master.SubmitError
 pub type Status = schedule.Status
 
 pub type Listing = setup.Listing
