@@ -7,8 +7,10 @@ pub type Device {
   // The events that the master hasn't confirmed, oldest first.
   pub readonly events: Deque<List<u8>>,
   // The reply to the last request. It's none until the master has reset the device.
-  internal saved: Reply?,
+  internal readonly saved: Reply?,
 }
+  // An event that has been sent is still held.
+  claim if @saved is some(reply) and reply.body is :event(event) { @events.first() == event }
 
 // The device already holds `event_capacity` events.
 pub data EventsFull { event_capacity: Size }
@@ -26,6 +28,10 @@ pub fn Device.new(address: Address, event_capacity: Size) -> Device {
 
 // Queues an event, which the next new reply announces. No older event is dropped to make room.
 pub fn Device.raise(edit self, take event: List<u8>) fails EventsFull {
+  claim fails == (old @events.size >= @event_capacity)
+  claim @events.into_list() == (old @events).into_list() + if succeeds { [old event] } else { [] }
+  claim @saved == old @saved
+
   if @events.size >= @event_capacity { fail EventsFull { event_capacity: @event_capacity } }
   @events.push_back(event)
 }
@@ -34,16 +40,34 @@ pub fn Device.raise(edit self, take event: List<u8>) fails EventsFull {
 // is damaged or is for someone else. `perform` is called for each new read or command. It can't
 // fail, since a command with no reply to save would run again on the retry.
 pub fn Device.receive(edit self, frame: [u8], perform: fn(Task) -> Answer) -> List<u8>? {
+  claim (result is not none) == (Request.decode(frame)?.address == old @address)
+  claim if result is none { identical(self, old self) }
+
   request = try Request.decode(frame)
   if request.address != @address { return none }
   @respond(request, perform).encode()
 }
 
 internal fn Device.respond(edit self, request: Request, perform: fn(Task) -> Answer) -> Reply {
+  spec is_reset = request.body is :reset
+  spec is_repeat = not is_reset and old @saved is some(last) and last.bit == request.bit
+  spec is_new = not is_reset and old @saved is some(last) and last.bit != request.bit
+
+  claim if is_repeat { identical(self, old self) }
+  claim if is_repeat and request.body is not :check { result == old @saved }
+  claim if is_new or is_reset { @saved == result and result.bit == request.bit }
+
+  // An event is dropped exactly when a new request follows the reply that carried it.
+  claim if is_new and old @saved is some(last) and last.body is :event(_) {
+    @events.into_list() == (old @events).into_list()[1..]
+  } else {
+    @events == old @events
+  }
+
   // A reset may come from a new master, so its bit neither marks a repeat nor confirms an event.
   if request.body is not :reset {
     // This could be the retry of a command that ran before the restart, so nothing is run.
-    saved = @saved else return @reply_to(request, :restarted)
+    saved = @saved else return reply_to(request, :restarted, @events.size)
     if request.bit == saved.bit { return repeat(saved, request) }
     if saved.body is :event(_) { @events.pop_front() }
   }
@@ -55,14 +79,14 @@ internal fn Device.respond(edit self, request: Request, perform: fn(Task) -> Ans
     :task(task) => :answer(perform(task))
   }
 
-  reply = @reply_to(request, body)
+  reply = reply_to(request, body, @events.size)
   @saved = reply
   reply
 }
 
-fn Device.reply_to(self, request: Request, take body: ReplyBody) -> Reply {
+fn reply_to(request: Request, take body: ReplyBody, events_held: Size) -> Reply {
   carried = if body is :event(_) { 1 } else { 0 }
-  Reply { address: @address, bit: request.bit, has_events: @events.size > carried, body }
+  Reply { address: request.address, bit: request.bit, has_events: events_held > carried, body }
 }
 
 // A check that repeats a task's bit is a probe, from a master that has given up on that task. It

@@ -1,0 +1,51 @@
+// Laws about several calls. This file is only here for its proofs, and users can't import it.
+import ./device { Device }
+import ./frame { Address, Answer, Request }
+
+// What can happen to a device while the master waits for one reply.
+pub type Mishap = request_arrives | event_raised(List<u8>) | restart
+
+// However often a command arrives, and even if the device restarts between tries, it runs at most
+// once. Returns how often it ran.
+pub fn runs_of_retried_command(
+  edit device: Device,
+  bit: Bool,
+  command: List<u8>,
+  answer: Answer,
+  mishaps: [Mishap],
+) -> Int {
+  claim result <= 1
+
+  request = Request { address: device.address, bit, body: :task(:command(command)) }
+  var runs = 0
+  for mishap in mishaps {
+    invariant runs == 0 or (runs == 1 and (device.saved is none or device.saved?.bit == bit))
+
+    match mishap {
+      :request_arrives => _ = device.respond(request, _ => {
+        runs += 1
+        answer
+      })
+      :event_raised(event) => device.raise(event) catch _ {}
+      :restart => device = Device.new(device.address, device.event_capacity)
+    }
+  }
+
+  runs
+}
+
+// A new command does run, and both its first try and its retry get that run's answer.
+pub fn retry_gets_saved_reply(
+  edit device: Device,
+  command: List<u8>,
+  answer: Answer,
+  other_answer: Answer,
+) -> Bool {
+  claim result
+
+  saved = device.saved else return true
+  request = Request { address: device.address, bit: not saved.bit, body: :task(:command(command)) }
+  first = device.respond(request, _ => answer)
+  second = device.respond(request, _ => other_answer)
+  first.body == :answer(answer) and second == first
+}
