@@ -9,6 +9,8 @@ pub type Device {
   // The reply to the last request. It's none until the master has reset the device.
   internal readonly saved: Reply?,
 }
+  claim @saved?.body != :restarted
+
   // An event that has been sent is still held.
   claim if @saved is some(reply) and reply.body is :event(event) { @events.first() == event }
 

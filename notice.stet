@@ -18,3 +18,7 @@ pub type Notice =
   | online(Address)  // The device answered for the first time, or after being offline.
   | offline(Address)
   | restarted(Address)  // The device lost its memory, and with it any events that were waiting.
+
+internal spec fn events_in(notices: Deque<Notice>) -> [List<u8>] {
+  notices.into_list().flat_map(notice => if notice is :event(_, event) { [event] } else { [] })
+}

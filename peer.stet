@@ -1,6 +1,6 @@
 // What the master knows about one device, and what it has yet to ask it.
 import ./frame { Address, Answer, Reply, ReplyBody, Request, RequestBody }
-import ./notice { CommandId, Notice, Outcome }
+import ./notice { CommandId, Notice, Outcome, events_in }
 import ./schedule { Schedule, Status }
 import ./setup { Listing }
 
@@ -119,6 +119,10 @@ internal fn Peer.finish(
   reply: Reply,
   edit notices: Deque<Notice>,
 ) {
+  claim @bit != old @bit
+  claim events_in(notices)
+    == events_in(old notices) + if reply.body is :event(event) { [event] } else { [] }
+
   @bit = not @bit
   @has_events = reply.has_events
   if @presence is not :online {
@@ -156,6 +160,8 @@ fn outcome_of(answer: Answer) -> Outcome {
 
 // Ends a job whose every try went unanswered.
 internal fn Peer.give_up(edit self, job: Job, edit notices: Deque<Notice>) {
+  claim @bit == old @bit and events_in(notices) == events_in(old notices)
+
   if @presence is not :offline {
     @presence = :offline
     @schedule.start_full_read()
