@@ -26,6 +26,19 @@ pub type Master {
   next_urgent: Size = 0,
   commands_accepted: Size = 0,
 }
+  claim @probes_this_cycle <= @options.probes_per_cycle
+
+  // The open request has its device's address and bit, and isn't retried if it's a probe.
+  claim if @exchange is some(open) {
+    open.turn.index < @peers.size
+      and open.request.address == @peers[open.turn.index].address
+      and open.request.bit == @peers[open.turn.index].bit
+      and (open.retries_left == 0 or @peers[open.turn.index].presence is not :offline)
+  }
+
+  claim every pub method except [next] {
+    @cycle == old @cycle and @probes_this_cycle == old @probes_this_cycle
+  }
 
 pub type SubmitError = unlisted(Address) | offline(Address)
 
@@ -56,6 +69,34 @@ pub fn Master.new(listings: [Listing], options: Options = Options {}) -> Master 
 
 // Returns the next thing to do. Call it again when you've done that.
 pub fn Master.next(edit self, now: MonotonicTime) -> Action {
+  // Each frame that's sent is the open request, and nothing more is sent until it has timed out.
+  claim if result is :send(frame) {
+    @exchange is some(open)
+      and frame == open.request.encode()
+      and open.deadline == now + @options.timeout
+  }
+
+  claim if old @exchange is some(open) and now < open.deadline {
+    result is not :send(_) and @exchange == old @exchange
+  }
+
+  // While it has retries left, the open request stays the same, and is sent again when it's due.
+  claim if old @exchange is some(open) and open.retries_left > 0 {
+    @exchange?.request == open.request
+      and (result is :send(_)) == (now >= open.deadline and (old @notices).is_empty())
+  }
+
+  // Every frame to an offline device counts against its cycle's allotment.
+  claim @probes_this_cycle
+    == (if @cycle == old @cycle { old @probes_this_cycle } else { 0 })
+      + (if result is :send(_) and @is_probing() { 1 } else { 0 })
+
+  claim if @cycle == old @cycle {
+    @next_cycle_at == old @next_cycle_at
+  } else {
+    now >= old @next_cycle_at and @next_cycle_at == now + @options.cycle_time
+  }
+
   @close_if_unanswered(now)
 
   // Reports come first, so the user has an event before the request that confirms it goes out.
@@ -76,6 +117,14 @@ pub fn Master.next(edit self, now: MonotonicTime) -> Action {
 // Handles a frame from the link, and returns whether it was the reply to the open request. Any
 // other frame, such as noise, an echo or a late repeat, changes nothing.
 pub fn Master.receive(edit self, frame: [u8]) -> ignorable Bool {
+  claim if result { @exchange is none } else { identical(self, old self) }
+  claim if result {
+    old @exchange is some(open)
+      and Reply.decode(frame) is some(reply)
+      and reply.address == open.request.address
+      and reply.bit == open.request.bit
+  }
+
   reply = Reply.decode(frame) else return false
   open = @exchange else return false
   edit peer = @peers[open.turn.index]
@@ -90,6 +139,8 @@ pub fn Master.receive(edit self, frame: [u8]) -> ignorable Bool {
 // if you were told to wait.
 pub fn Master.submit(edit self, address: Address, take command: List<u8>) -> CommandId
     fails SubmitError {
+  claim @exchange == old @exchange
+
   edit peer = @peers[@index_of(address) else fail :unlisted(address)]
   if peer.presence is :offline { fail :offline(address) }
 
@@ -116,6 +167,8 @@ fn Master.close_if_unanswered(edit self, now: MonotonicTime) {
 }
 
 fn Master.start_cycle(edit self, now: MonotonicTime) {
+  proved require @exchange is none
+
   @cycle += 1
   @next_cycle_at = now + @options.cycle_time
   @probes_this_cycle = 0
@@ -146,6 +199,10 @@ fn Master.routine_turn(self) -> Turn? {
 
 // Finds the first peer that has a job, going round the list from `start`.
 fn Master.find_turn(self, start: Size, job_of: fn(Peer) -> Job?) -> Turn? {
+  claim if result is some(turn) {
+    turn.index < @peers.size and job_of(@peers[turn.index]) == turn.job
+  }
+
   for offset in 0..@peers.size {
     index = (start + offset) % @peers.size
     if job_of(@peers[index]) is some(job) { return Turn { index, job } }
@@ -155,6 +212,11 @@ fn Master.find_turn(self, start: Size, job_of: fn(Peer) -> Job?) -> Turn? {
 }
 
 fn Master.open(edit self, turn: Turn, now: MonotonicTime) -> Request {
+  proved require turn.index < @peers.size
+  proved require if @peers[turn.index].presence is :offline {
+    @probes_this_cycle < @options.probes_per_cycle
+  }
+
   is_probe = @peers[turn.index].presence is :offline
   if is_probe {
     @probes_this_cycle += 1
@@ -171,4 +233,8 @@ fn Master.open(edit self, turn: Turn, now: MonotonicTime) -> Request {
   }
 
   request
+}
+
+spec fn Master.is_probing(self) -> Bool {
+  @exchange is some(open) and @peers.get(open.turn.index)?.presence == :offline
 }
