@@ -55,6 +55,8 @@ pub fn Request.encode(self) -> List<u8> {
 
 // Returns none if the frame is damaged or isn't a request.
 pub fn Request.decode(frame: [u8]) -> Request? {
+  claim never panics
+
   Parts { address, control, payload } = try unseal(frame)
   body: RequestBody = match control & ~bit_mask {
     0x01 if payload.is_empty() => :reset
@@ -82,6 +84,8 @@ pub fn Reply.encode(self) -> List<u8> {
 
 // Returns none if the frame is damaged or isn't a reply.
 pub fn Reply.decode(frame: [u8]) -> Reply? {
+  claim never panics
+
   Parts { address, control, payload } = try unseal(frame)
   body: ReplyBody = match control & kind_mask {
     0x11 if payload.is_empty() => :ready
@@ -95,6 +99,12 @@ pub fn Reply.decode(frame: [u8]) -> Reply? {
 
   Reply { address, bit: (control & bit_mask) != 0, has_events: (control & events_mask) != 0, body }
 }
+
+pub proof fn request_reads_back(request: Request) {
+  claim Request.decode(request.encode()) == request
+}
+
+pub proof fn reply_reads_back(reply: Reply) { claim Reply.decode(reply.encode()) == reply }
 
 type Parts { address: Address, control: u8, payload: [u8] }
 
