@@ -1,5 +1,7 @@
+import ./device { Device }
 import ./frame { ReplyBody }
 import ./rig { Rig, plain_listings }
+import ./setup { Read }
 
 test "each device is reset, and then checked once in each cycle with a new bit" {
   var rig = Rig.new(plain_listings(2))
@@ -128,4 +130,34 @@ test "a probe finds that a device restarted while it was offline" {
   rig.run(1s)
   expect rig.asked() == "0 check, 0 reset"
   expect rig.notices == [:online(0), :restarted(0)]
+}
+
+test "every address and every point can be used at once" {
+  set_time_limit(120s)
+  var listings = List.filled_by(256, index => Listing { address: u8(index) })
+  listings[255].reads = List.filled_by(65536, index => Read { point: u16(index), period: 1s })
+  listings.reverse()
+
+  var master = Master.new(listings), readings = 0
+  var devices = List.filled_by(256, index => Device.new(u8(index), 0))
+  now = Clock.monotonic()
+  loop {
+    match master.next(now) {
+      :send(frame) => master.receive(devices[frame[0]].receive(frame, _ => :done([])) else [])
+      :report(notice) => if notice is :reading(_, _, _) { readings += 1 }
+      :wait(_) => break
+    }
+  }
+
+  expect readings == 65536
+  expect listings.all(listing => master.status(listing.address, now) == :fresh)
+}
+
+test "errors name the device and the point" {
+  expect "{SetupError.duplicate_address(4)}" == "device 4 is listed twice"
+  expect "{SetupError.duplicate_point(4, 9)}" == "point 9 of device 4 is listed twice"
+  expect "{SetupError.period_too_short(4, 9)}"
+    == "point 9 of device 4 has a period that's shorter than the cycle_time"
+  expect "{SubmitError.unlisted(4)}" == "device 4 isn't listed"
+  expect "{SubmitError.offline(4)}" == "device 4 is offline"
 }
