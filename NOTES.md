@@ -18,3 +18,21 @@
    restarted or gone offline.
 6. Every command that's accepted ends with exactly one outcome, and that outcome is true.
 7. No device, however busy or broken, keeps the others from being polled.
+
+## Other rules that a user would notice
+- A device's unconfirmed events are lost if it restarts. It can save `device.events` and raise them
+  again, and then the master may get the oldest one twice.
+- A new master gets any event that the old one received but hadn't yet confirmed.
+- A new master should start only once the old one's frames have left the link.
+- A request that finds its device restarted isn't sent again. If it's a command, its outcome is
+  `:unknown`, even on the first try. Commands still in the queue go out after the reset, and don't
+  wait for the full read.
+- When a device goes offline, its queued commands end as `:not_sent`.
+- A device's commands go out in order, and alternate with the collection of its events.
+- A probe has one try. It gets a saved event, but not the saved answer to a read or a command.
+- A device is reset at most once in a cycle. If it restarts again, it waits for the next.
+- A read happens in the first cycle that starts once its period has passed, and missed cycles
+  aren't made up. A period that's shorter than `cycle_time` is refused, as is an address or a
+  device's point that's listed twice.
+- A value's age counts from the first try of its request.
+- A device with no reads is fresh from its reset until it goes offline or is found to have restarted.
