@@ -1,8 +1,13 @@
 // What a master tells its user.
+import codec
 import ./frame { Address, Answer, Point }
 
 // A master numbers its commands from 0, in the order that it accepts them.
 pub type CommandId = distinct Int
+
+pub CommandId is Shown {
+  fn text(self) -> Text { "command {Int(self)}" }
+}
 
 pub type Outcome =
   | done(List<u8>)
@@ -18,6 +23,32 @@ pub type Notice =
   | online(Address)  // The device answered for the first time, or after being offline.
   | offline(Address)
   | restarted(Address)  // The device lost its memory, and with it any events that were waiting.
+
+pub Notice is Shown {
+  fn text(self) -> Text {
+    match self {
+      :outcome(address, id, outcome) => "device {address}, {id}: {describe(outcome)}"
+      :event(address, event) => "device {address}, event: {in_hex(event)}"
+      :reading(address, point, :done(value)) => "device {address}, point {point}: {in_hex(value)}"
+      :reading(address, point, :refused(reason)) =>
+        "device {address}, point {point}: refused {in_hex(reason)}"
+      :online(address) => "device {address} is online"
+      :offline(address) => "device {address} is offline"
+      :restarted(address) => "device {address} has restarted"
+    }
+  }
+}
+
+fn describe(outcome: Outcome) -> Text {
+  match outcome {
+    :done(bytes) => "done {in_hex(bytes)}"
+    :refused(reason) => "refused {in_hex(reason)}"
+    :unknown => "may have run"
+    :not_sent => "not sent"
+  }
+}
+
+fn in_hex(bytes: [u8]) -> Text { "[{codec.hex(bytes)}]" }
 
 internal spec fn events_in(notices: Deque<Notice>) -> [List<u8>] {
   notices.into_list().flat_map(notice => if notice is :event(_, event) { [event] } else { [] })
