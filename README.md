@@ -101,6 +101,8 @@ Until it has been reset, a device answers every other request with 0x12, restart
 - Each request and reply reads back as it was written, and no bytes can crash the decoders.
 
 ## What's only tested
+- The few lines of `device.receive` that pass a decoded request to the proved code, and encode its
+  reply.
 - The rules on a link that also damages, repeats and delays frames while devices restart
   (tests/bad_link.tests), and that every event and outcome does arrive once the link is mended.
 - That the master never sends a command as a new request twice, and that its outcome is true.

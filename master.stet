@@ -36,8 +36,11 @@ pub type Master {
       and (open.retries_left == 0 or @peers[open.turn.index].presence is not :offline)
   }
 
+  claim every pub method { @options == old @options }
   claim every pub method except [next] {
-    @cycle == old @cycle and @probes_this_cycle == old @probes_this_cycle
+    @cycle == old @cycle
+      and @next_cycle_at == old @next_cycle_at
+      and @probes_this_cycle == old @probes_this_cycle
   }
 
 pub type SubmitError = unlisted(Address) | offline(Address)
