@@ -10,6 +10,8 @@ pub data Rig {
   unplugged: Set<Address> = Set(),
   // These devices hear requests and act on them, but their replies are lost.
   muted: Set<Address> = Set(),
+  // These devices refuse every read and command.
+  refusing: Set<Address> = Set(),
   // What has happened since the start of the last `run`.
   requests: List<Request> = [],
   notices: List<Notice> = [],
@@ -56,13 +58,14 @@ pub fn Rig.step(edit self, end: MonotonicTime) {
 fn Rig.carry(edit self, frame: [u8]) {
   @requests.push(Request.decode(frame) else panic("the master sent a bad frame"))
   for edit device in @devices {
-    if @unplugged.has(device.address) { continue }
+    address = device.address
+    if @unplugged.has(address) { continue }
     reply = device.receive(frame, task => {
       @tasks.push(task)
-      answer(task)
+      if @refusing.has(address) { :refused([]) } else { answer(task) }
     }) else continue
 
-    if not @muted.has(device.address) { @master.receive(reply) }
+    if not @muted.has(address) { @master.receive(reply) }
   }
 }
 

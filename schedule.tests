@@ -73,6 +73,43 @@ test "a refused read makes a device stale, and waits for its next period" {
   expect rig.status() == :stale
 }
 
+test "a device is stale while a read is refused, even if its last value is still young" {
+  var rig = two_reads()
+  rig.run(1s)
+  expect rig.status() == :fresh
+
+  rig.refusing.add(0)
+  rig.run(1s)
+  expect rig.notices == [:reading(0, 1, :refused([]))]
+  expect rig.status() == :stale
+
+  rig.refusing.clear()
+  rig.run(1s)
+  expect rig.status() == :fresh
+}
+
+test "a device with no reads is fresh only from its reset until it's found to have restarted" {
+  var rig = Rig.new([Listing { address: 0 }])
+  expect rig.status() == :initializing
+  rig.muted.add(0)
+  rig.run(150ms)
+  expect rig.status() == :initializing
+
+  rig.muted.clear()
+  rig.run(850ms)
+  expect rig.status() == :fresh
+
+  rig.restart(0)
+  while not rig.notices.has(:restarted(0)) { rig.step(rig.now) }
+  expect rig.status() == :initializing
+  rig.run(1s)
+  expect rig.status() == :fresh
+
+  rig.unplugged.add(0)
+  rig.run(1s)
+  expect rig.status() == :offline
+}
+
 test "a device that has restarted is read in full before it's fresh again" {
   var rig = two_reads()
   rig.run(1s)
