@@ -42,6 +42,18 @@ pub data Request { address: Address, bit: Bool, body: RequestBody }
 // `has_events` says that events are waiting, apart from any that this reply carries.
 pub data Reply { address: Address, bit: Bool, has_events: Bool, body: ReplyBody }
 
+// Whether this is a reply to the request, by the table in README.md.
+pub spec fn Reply.answers(self, request: Request) -> Bool {
+  is_right_kind = match @body {
+    :ready => request.body is :reset
+    :restarted => request.body is not :reset
+    :idle | :event(_) => request.body is :check | :collect
+    :answer(_) => request.body is :task(_)
+  }
+
+  @address == request.address and @bit == request.bit and is_right_kind
+}
+
 pub fn Request.encode(self) -> List<u8> {
   flags: u8 = if @bit { bit_mask } else { 0 }
   match @body {

@@ -28,11 +28,10 @@ pub type Master {
 }
   claim @probes_this_cycle <= @options.probes_per_cycle
 
-  // The open request has its device's address and bit, and isn't retried if it's a probe.
+  // The open request is the one for its job, and isn't retried if it's a probe.
   claim if @exchange is some(open) {
     open.turn.index < @peers.size
-      and open.request.address == @peers[open.turn.index].address
-      and open.request.bit == @peers[open.turn.index].bit
+      and @peers[open.turn.index].is_asking(open.turn.job, open.request)
       and (open.retries_left == 0 or @peers[open.turn.index].presence is not :offline)
   }
 
@@ -121,12 +120,10 @@ pub fn Master.next(edit self, now: MonotonicTime) -> Action {
 // other frame, such as noise, an echo or a late repeat, changes nothing.
 pub fn Master.receive(edit self, frame: [u8]) -> ignorable Bool {
   claim if result { @exchange is none } else { identical(self, old self) }
-  claim if result {
-    old @exchange is some(open)
+  claim result
+    == (old @exchange is some(open)
       and Reply.decode(frame) is some(reply)
-      and reply.address == open.request.address
-      and reply.bit == open.request.bit
-  }
+      and reply.answers(open.request))
 
   reply = Reply.decode(frame) else return false
   open = @exchange else return false

@@ -1,5 +1,5 @@
 import ./device { Device }
-import ./frame { ReplyBody }
+import ./frame { ReplyBody, RequestBody }
 import ./rig { Rig, plain_listings }
 import ./setup { Read }
 
@@ -60,6 +60,47 @@ test "only the awaited reply closes an exchange" {
 
   expect master.receive(awaited)
   expect not master.receive(awaited)
+}
+
+// Returns a master that has just sent `body` to its device, and that request's bit.
+fn awaiting(body: RequestBody) -> (Master, Bool) {
+  var rig = Rig.new([Listing { address: 0, reads: [Read { point: 1, period: 5s }] }])
+  rig.devices[0].raise([1])
+  _ = rig.master.submit(0, [1])
+  end = rig.now + 2s
+  while rig.now < end {
+    var master = copy rig.master
+    if master.next(rig.now) is :send(frame) and Request.decode(frame) is some(request) {
+      if request.body == body { return (master, request.bit) }
+    }
+
+    rig.step(end)
+  }
+
+  panic("that request was never sent")
+}
+
+test "each kind of request is ended only by the replies that README.md lists for it" {
+  (request, listed) = each<(RequestBody, List<ReplyBody>)>(
+    (:reset, [:ready]),
+    (:check, [:idle, :event([1]), :restarted]),
+    (:collect, [:idle, :event([1]), :restarted]),
+    (:task(:read(1)), [:answer(:done([1])), :answer(:refused([1])), :restarted]),
+    (:task(:command([1])), [:answer(:done([1])), :answer(:refused([1])), :restarted]),
+  )
+
+  reply = each<ReplyBody>(
+    :ready,
+    :restarted,
+    :idle,
+    :event([1]),
+    :answer(:done([1])),
+    :answer(:refused([1])),
+  )
+  (before, bit) = awaiting(request)
+  var master = copy before
+  expect master.receive(reply_frame(0, bit, reply)) == listed.has(reply)
+  expect (master == before) == not listed.has(reply)
 }
 
 test "a late clock reading starts one cycle, and not all that were missed" {

@@ -98,6 +98,19 @@ internal fn Peer.begin(edit self, job: Job) -> Request {
   Request { address: @address, bit: @bit, body }
 }
 
+// Whether `request` is the one for `job`, and has this device's address and bit.
+internal spec fn Peer.is_asking(self, job: Job, request: Request) -> Bool {
+  is_right_body = match job {
+    :reset => request.body is :reset
+    :check => request.body is :check
+    :collect => request.body is :collect
+    :read(_) => request.body is :task(:read(_))
+    :command(_) => request.body is :task(:command(_))
+  }
+
+  request.address == @address and request.bit == @bit and is_right_body
+}
+
 // Whether this is the reply to the open request, and not a late one to an earlier request.
 internal fn Peer.is_awaiting(self, job: Job, reply: Reply) -> Bool {
   reply.address == @address and reply.bit == @bit and can_end(job, reply.body)
