@@ -1,4 +1,6 @@
 // The master's end of the link, which decides whose turn it is and keeps one exchange open.
+part proofs/turns
+
 import ./frame { Address, Reply, Request }
 import ./notice { CommandId, Notice }
 import ./peer { Command, Job, Peer }
@@ -27,6 +29,7 @@ pub type Master {
   commands_accepted: Size = 0,
 }
   claim @probes_this_cycle <= @options.probes_per_cycle
+  claim @next_to_probe <= @peers.size and @next_urgent <= @peers.size
 
   // The open request is the one for its job, and isn't retried if it's a probe.
   claim if @exchange is some(open) {
@@ -40,6 +43,8 @@ pub type Master {
     @cycle == old @cycle
       and @next_cycle_at == old @next_cycle_at
       and @probes_this_cycle == old @probes_this_cycle
+      and @urgent_in_a_row == old @urgent_in_a_row
+      and @next_urgent == old @next_urgent
   }
 
 pub type SubmitError = unlisted(Address) | offline(Address)
@@ -98,6 +103,10 @@ pub fn Master.next(edit self, now: MonotonicTime) -> Action {
   } else {
     now >= old @next_cycle_at and @next_cycle_at == now + @options.cycle_time
   }
+
+  // Urgent work can't shut out routine polls or another device's urgent work, even across cycles.
+  claim keeps_to_burst(old self, self, result)
+  claim keeps_urgent_line(old self, self, result)
 
   @close_if_unanswered(now)
 
@@ -199,11 +208,22 @@ fn Master.routine_turn(self) -> Turn? {
 
 // Finds the first peer that has a job, going round the list from `start`.
 fn Master.find_turn(self, start: Size, job_of: fn(Peer) -> Job?) -> Turn? {
+  proved require start <= @peers.size
   claim if result is some(turn) {
     turn.index < @peers.size and job_of(@peers[turn.index]) == turn.job
   }
 
+  claim every index in 0..@peers.size {
+    if job_of(@peers[index]) is not none {
+      result is some(turn) and @place_in_line(turn.index, start) <= @place_in_line(index, start)
+    }
+  }
+
   for offset in 0..@peers.size {
+    invariant every index in 0..@peers.size {
+      @place_in_line(index, start) >= offset or job_of(@peers[index]) is none
+    }
+
     index = (start + offset) % @peers.size
     if job_of(@peers[index]) is some(job) { return Turn { index, job } }
   }

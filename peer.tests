@@ -36,6 +36,22 @@ test "busy devices take turns, and a routine poll follows each burst" {
       + "1 collect, 0 collect, 3 check, 1 collect, 1 collect"
 }
 
+test "bursts and turns carry on from one cycle into the next" {
+  var rig = Rig.new(plain_listings(3), Options { urgent_burst: 2 })
+  rig.run(999ms)
+  for address in 0..3 {
+    for _ in 0..2 { _ = rig.master.submit(u8(address), [1]) }
+  }
+
+  rig.clear_records()
+  while rig.requests.size < 2 { rig.step(rig.now) }
+  expect rig.asked() == "0 command, 1 command"
+
+  rig.now += 1ms
+  rig.run(1s)
+  expect rig.asked() == "0 check, 2 command, 0 command, 1 check, 1 command, 2 command"
+}
+
 // Runs until the master knows that device 0 has events.
 fn flagged(events: [u8]) -> Rig {
   var rig = Rig.new(plain_listings(1))

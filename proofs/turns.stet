@@ -1,0 +1,43 @@
+// What it means for `Master.next` to give out urgent turns fairly.
+part of master
+
+// Each urgent turn adds to the burst, which overruns only while no device is owed a routine poll.
+// A burst ends only with a routine poll, or when no urgent work is left.
+spec fn keeps_to_burst(before: Master, after: Master, action: Action) -> Bool {
+  match started_turn(before, after, action) {
+    some(turn) if is_urgent(turn.job) => after.urgent_in_a_row == before.urgent_in_a_row + 1
+      and (after.urgent_in_a_row <= after.options.urgent_burst
+        or every peer in after.peers { peer.routine_job() is none })
+    some(_) => after.urgent_in_a_row == 0
+    none => after.urgent_in_a_row == before.urgent_in_a_row
+      or every peer in after.peers { peer.urgent_job() is none }
+  }
+}
+
+// A device with urgent work never loses its place in the line, and moves up whenever another gets
+// an urgent turn. So it waits for fewer such turns than there are devices.
+spec fn keeps_urgent_line(before: Master, after: Master, action: Action) -> Bool {
+  if started_turn(before, after, action) is some(turn) and is_urgent(turn.job) {
+    every index, peer in after.peers {
+      index == turn.index
+        or peer.urgent_job() is none
+        or after.place_in_line(index, after.next_urgent)
+          < after.place_in_line(index, before.next_urgent)
+    }
+  } else {
+    after.next_urgent == before.next_urgent
+  }
+}
+
+// Returns the turn whose first try `action` sends.
+spec fn started_turn(before: Master, after: Master, action: Action) -> Turn? {
+  is_retry = before.exchange is some(open) and open.retries_left > 0
+  if action is :send(_) and not is_retry { after.exchange?.turn } else { none }
+}
+
+spec fn is_urgent(job: Job) -> Bool { job is :collect | :command(_) }
+
+// How many peers come before the one at `index`, going round the list from `start`.
+spec fn Master.place_in_line(self, index: Int, start: Int) -> Int {
+  if index >= start { index - start } else { index - start + @peers.size }
+}
