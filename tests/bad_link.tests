@@ -2,50 +2,91 @@
 // devices restart and are unplugged. It uses only what a user can, and checks the rules in NOTES.md
 // against its own record of what happened.
 import polling { Address, Answer, CommandId, Device, Listing, Master, Notice, Options, Outcome }
-import polling { Point, Read, Task }
+import polling { Point, Read, Status, Task }
 import random
 
-const device_count = 3
-const points: List<Point> = [1, 2]
-const max_age = 3s
+// Their addresses aren't their positions, and their reads differ in number, period and `max_age`.
+const listings: List<Listing> = [
+  Listing {
+    address: 9,
+    reads: [Read { point: 2, period: 1s }, Read { point: 1, period: 3s, max_age: 4500ms }],
+  },
+  Listing { address: 0 },
+  Listing { address: 255, reads: [Read { point: 1, period: 1s, max_age: 1500ms }] },
+  Listing {
+    address: 1,
+    reads: [
+      Read { point: 7, period: 2s },
+      Read { point: 0, period: 1s },
+      Read { point: 2, period: 1s },
+    ],
+  },
+]
+
+// The kinds of request, which are in the low bits of a frame's second byte.
+const kind_mask: u8 = 0x3f
+const reset_kind: u8 = 0x01
+const collect_kind: u8 = 0x03
+const command_kind: u8 = 0x05
+
+// A reading, with the time of its request's first try.
+type Sample { asked_at: Duration, is_refused: Bool }
 
 // A device, and the truth about it. Its events are numbered from 0.
 type Station {
   device: Device,
+  reads: List<Read>,
   is_unplugged: Bool = false,
+  is_refusing: Bool = false,
   events_raised: Int = 0,
   events_reported: List<Int> = [],
   events_wiped: Set<Int> = Set(),
   is_reported_offline: Bool = false,
-  // When the device really took each value that was reported since it restarted or went offline.
-  sampled_at: Map<Point, Duration> = Map(),
+  // Whether the master has had a reply to a reset since it last reported a restart.
+  is_reset: Bool = false,
+  // The readings that were reported since it restarted or went offline.
+  samples: Map<Point, Sample> = Map(),
   polls_this_cycle: Int = 0,
+  routine_polls_this_cycle: Int = 0,
   probes_this_cycle: Int = 0,
 }
 
-// A command's bytes are its index among these.
-type Submitted { address: Address, id: CommandId, runs: Int = 0, outcome: Outcome? = none }
+// A command's bytes are its index among these. `answer` is what the device said when it ran.
+type Submitted {
+  address: Address,
+  id: CommandId,
+  was_sent: Bool = false,
+  answer: Answer? = none,
+  outcome: Outcome? = none,
+}
+
+// The request that the master has neither had a reply to nor given up on.
+type OpenRequest { frame: List<u8>, tries: Int }
 
 type World {
   options: Options,
   master: Master,
-  stations: List<Station>,
+  stations: Map<Address, Station>,
   start: MonotonicTime,
   elapsed: Duration = 0s,
   requests: Deque<List<u8>> = Deque(),
   replies: Deque<List<u8>> = Deque(),
   commands: List<Submitted> = [],
+  open: OpenRequest? = none,
+  first_try_at: Duration = 0s,
   busy_until: Duration = 0s,
   cycle_started_at: Duration? = none,
 }
 
+fn Station.new(listing: Listing) -> Station {
+  Station { device: Device.new(listing.address, 5), reads: listing.reads }
+}
+
 fn World.new(options: Options) -> World {
-  reads = points.map(point => Read { point, period: 1s, max_age })
-  listings = List.filled_by(device_count, index => Listing { address: u8(index), reads })
   World {
     options,
     master: Master.new(listings, options) catch e { panic("{e}") },
-    stations: listings.map(listing => Station { device: Device.new(listing.address, 5) }),
+    stations: Map.of(listings, listing => (listing.address, Station.new(listing))),
     start: Clock.monotonic(),
   }
 }
@@ -65,7 +106,7 @@ fn World.run_master(edit self) {
     match action {
       :report(notice) => @check_notice(notice)
       :send(frame) => {
-        @check_send(frame[0])
+        @check_send(frame)
         @requests.push_back(frame)
         break
       }
@@ -82,25 +123,52 @@ fn World.run_master(edit self) {
 fn World.check_new_cycle(edit self) {
   if @cycle_started_at is some(previous) {
     expect @elapsed - previous >= @options.cycle_time
-    expect @stations.all(station => station.polls_this_cycle > 0 or station.is_reported_offline)
+    expect @stations.all(
+      (_, station) => station.polls_this_cycle > 0 or station.is_reported_offline
+    )
   }
 
   @cycle_started_at = @elapsed
-  for edit station in @stations {
+  for _, edit station in @stations {
     station.polls_this_cycle = 0
+    station.routine_polls_this_cycle = 0
     station.probes_this_cycle = 0
   }
 }
 
-fn World.check_send(edit self, address: Address) {
+fn World.check_send(edit self, frame: [u8]) {
   expect @elapsed >= @busy_until
   @busy_until = @elapsed + @options.timeout
 
-  edit target = @stations[address]
+  // A probe has only one try, and ends with no notice.
+  if edit @open is some(open) and not @stations[open.frame[0]].is_reported_offline {
+    expect frame == open.frame and open.tries <= @options.retries
+    open.tries += 1
+    return
+  }
+
+  @open = OpenRequest { frame, tries: 1 }
+  @first_try_at = @elapsed
+  @check_new_request(frame)
+}
+
+fn World.check_new_request(edit self, frame: [u8]) {
+  edit target = @stations[frame[0]]
   target.polls_this_cycle += 1
+  kind = frame[1] & kind_mask
+  if kind == command_kind {
+    edit command = @commands[to_number(frame[2..frame.size - 4])]
+    expect not command.was_sent and command.outcome is none
+    command.was_sent = true
+  } else if kind != collect_kind {
+    // At worst, a cycle has a probe, a full read, a reset and another full read.
+    target.routine_polls_this_cycle += 1
+    expect target.routine_polls_this_cycle <= 2 + 2 * target.reads.size
+  }
+
   if target.is_reported_offline { target.probes_this_cycle += 1 }
   expect target.probes_this_cycle <= 1
-  expect @stations.sum(station => station.probes_this_cycle) <= @options.probes_per_cycle
+  expect @stations.values().sum(station => station.probes_this_cycle) <= @options.probes_per_cycle
 }
 
 fn World.check_notice(edit self, notice: Notice) {
@@ -110,44 +178,73 @@ fn World.check_notice(edit self, notice: Notice) {
       if reported.last() is some(previous) { expect to_number(event) > previous }
       reported.push(to_number(event))
     }
-    :outcome(address, id, outcome) => {
-      edit command = @commands[Int(id)]
-      expect command.id == id and command.address == address and command.outcome is none
-      command.outcome = outcome
-    }
+    :outcome(address, id, outcome) => @check_outcome(address, id, outcome)
     :reading(address, point, answer) => {
-      :done(value) = answer else panic("no read is refused")
+      (:done(value) | :refused(value)) = answer
       expect value[0] == address and value[1] == point
-      @stations[address].sampled_at[point] = to_number(value[2..]) * 1us
+      is_refused = answer is :refused(_)
+      expect is_refused == (value[2] == 1)
+      taken_at = to_number(value[3..]) * 1us
+      expect taken_at >= @first_try_at
+      @stations[address].samples[point] = Sample { asked_at: @first_try_at, is_refused }
     }
     :online(address) => @stations[address].is_reported_offline = false
     :offline(address) => {
+      expect @open.take() is some(open)
+        and open.frame[0] == address
+        and open.tries == @options.retries + 1
       expect not @stations[address].is_reported_offline
       @stations[address].is_reported_offline = true
-      @stations[address].sampled_at.clear()
+      @stations[address].samples.clear()
     }
-    :restarted(address) => @stations[address].sampled_at.clear()
+    :restarted(address) => {
+      @stations[address].is_reset = false
+      @stations[address].samples.clear()
+    }
+  }
+}
+
+fn World.check_outcome(edit self, address: Address, id: CommandId, outcome: Outcome) {
+  edit command = @commands[Int(id)]
+  expect command.id == id and command.address == address and command.outcome is none
+  command.outcome = outcome
+
+  station = @stations[address]
+  match outcome {
+    :done(bytes) => expect command.answer == :done(bytes)
+    :refused(reason) => expect command.answer == :refused(reason)
+    :not_sent => expect not command.was_sent and station.is_reported_offline
+    :unknown => expect command.was_sent and (station.is_reported_offline or not station.is_reset)
   }
 }
 
 fn World.check_statuses(self) {
-  for station in @stations {
-    status = @master.status(station.device.address, @now())
-    expect (status == :offline) == station.is_reported_offline
-    if status == :fresh {
-      expect points.all(
-        point => station.sampled_at.get(point) is some(at) and @elapsed - at <= max_age
-      )
-    }
+  for address, station in @stations {
+    expect @master.status(address, @now()) == station.expected_status(@elapsed)
   }
+}
+
+fn Station.expected_status(self, elapsed: Duration) -> Status {
+  if @is_reported_offline { return :offline }
+  if not @is_reset or @samples.size < @reads.size { return :initializing }
+  for listed in @reads {
+    sample = @samples[listed.point]
+    max_age = listed.max_age else (listed.period * 3)
+    if sample.is_refused or elapsed - sample.asked_at > max_age { return :stale }
+  }
+
+  :fresh
 }
 
 fn World.deliver_request(edit self) {
   frame = @requests.pop_front() else return
-  for edit station in @stations {
+  for address, edit station in @stations {
     if station.is_unplugged { continue }
-    address = station.device.address
-    reply = station.device.receive(frame, task => perform(edit @commands, address, @elapsed, task))
+    is_refusing = station.is_refusing
+    reply = station.device.receive(
+      frame,
+      task => perform(edit @commands, address, is_refusing, @elapsed, task),
+    )
     if reply is some(bytes) { @replies.push_back(bytes) }
 
     // An event leaves its device only once it has been reported.
@@ -159,23 +256,33 @@ fn World.deliver_request(edit self) {
 fn perform(
   edit commands: List<Submitted>,
   address: Address,
+  is_refusing: Bool,
   elapsed: Duration,
   task: Task,
 ) -> Answer {
-  match task {
-    :read(point) => :done(concat([[address, u8(point)], to_bytes(elapsed.micros())]))
-    :command(bytes) => {
-      edit command = commands[to_number(bytes)]
-      command.runs += 1
-      expect command.runs == 1 and command.address == address
-      :done(bytes)
-    }
+  bytes = match task {
+    :read(point) =>
+      concat([[address, u8(point), if is_refusing { 1 } else { 0 }], to_bytes(elapsed.micros())])
+    :command(command) => command
   }
+
+  answer: Answer = if is_refusing { :refused(bytes) } else { :done(bytes) }
+  if task is :command(_) {
+    edit command = commands[to_number(bytes)]
+    expect command.answer is none and command.address == address
+    command.answer = answer
+  }
+
+  answer
 }
 
 fn World.deliver_reply(edit self) {
   frame = @replies.pop_front() else return
-  if @master.receive(frame) { @busy_until = @elapsed }
+  if not @master.receive(frame) { return }
+
+  @busy_until = @elapsed
+  open = @open.take() else panic("a reply was accepted with no request open")
+  if (open.frame[1] & kind_mask) == reset_kind { @stations[frame[0]].is_reset = true }
 }
 
 fn World.raise(edit self, address: Address) {
@@ -216,27 +323,24 @@ fn World.run_cleanly(edit self) {
   @elapsed += 10ms
 }
 
-// Mends the link, and checks that everything is then settled, and settled truthfully.
+// Mends the link and the devices, and checks that everything is then settled.
 fn World.check_recovery(edit self) {
-  for edit station in @stations { station.is_unplugged = false }
+  for _, edit station in @stations {
+    station.is_unplugged = false
+    station.is_refusing = false
+  }
+
   for _ in 0..(800 + 2 * @commands.size) { @run_cleanly() }
 
-  for station in @stations {
-    expect @master.status(station.device.address, @now()) == :fresh
+  for address, station in @stations {
+    expect @master.status(address, @now()) == :fresh
     expect station.device.events.is_empty()
     for event in 0..station.events_raised {
       expect station.events_reported.has(event) or station.events_wiped.has(event)
     }
   }
 
-  for index, command in @commands {
-    match command.outcome else panic("a command never ended") {
-      :done(bytes) => expect command.runs == 1 and bytes == to_bytes(index)
-      :not_sent => expect command.runs == 0
-      :unknown => {}
-      :refused(_) => panic("no command is refused")
-    }
-  }
+  expect @commands.all(command => command.outcome is not none)
 }
 
 type Step =
@@ -250,9 +354,10 @@ type Step =
   | disturb_reply
   | restart
   | toggle_plug
+  | toggle_refusing
 
 fn World.take_step(edit self, step: Step, edit rng: random.Rng) {
-  address = u8(rng.below(device_count))
+  address = listings[rng.below(listings.size)].address
   match step {
     :run_master => @run_master()
     :deliver_request => @deliver_request()
@@ -264,6 +369,7 @@ fn World.take_step(edit self, step: Step, edit rng: random.Rng) {
     :disturb_reply => disturb(edit @replies, edit rng)
     :restart => @restart(address)
     :toggle_plug => @stations[address].is_unplugged = not @stations[address].is_unplugged
+    :toggle_refusing => @stations[address].is_refusing = not @stations[address].is_refusing
   }
 }
 
@@ -276,7 +382,7 @@ test "the rules hold on a bad link, and everything settles once it's mended" (se
   })
 
   // Each run has its own mix of steps, so that some are calm, some slow and some full of faults.
-  greatest_weights = [20.0, 20.0, 20.0, 6.0, 2.0, 2.0, 3.0, 3.0, 0.3, 0.3]
+  greatest_weights = [20.0, 20.0, 20.0, 6.0, 2.0, 2.0, 3.0, 3.0, 0.3, 0.3, 0.5]
   weights = greatest_weights.map(weight => weight * (0.05 + rng.float()))
   for _ in 0..3000 {
     step = Step.all[rng.weighted(weights) else panic("the weights are positive")]
@@ -289,15 +395,15 @@ test "the rules hold on a bad link, and everything settles once it's mended" (se
 test "a flood of events and commands for one device leaves every device fresh" {
   var world = World.new(Options {})
   for round in 0..2000 {
-    world.raise(0)
-    world.submit(0)
+    world.raise(9)
+    world.submit(9)
     world.run_cleanly()
     if round < 100 { continue }
-    for address in 0..device_count {
-      expect world.master.status(u8(address), world.now()) == :fresh
+    for listing in listings {
+      expect world.master.status(listing.address, world.now()) == :fresh
     }
   }
 
-  expect world.stations[0].events_reported.size > 900
+  expect world.stations[9].events_reported.size > 900
   expect world.commands.count(command => command.outcome is some(:done(_))) > 900
 }
