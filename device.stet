@@ -42,22 +42,18 @@ pub fn Device.raise(edit self, take event: List<u8>) fails EventsFull {
 // is damaged or is for someone else. `perform` is called for each new read or command. It can't
 // fail, since a command with no reply to save would run again on the retry.
 pub fn Device.receive(edit self, frame: [u8], perform: fn(Task) -> Answer) -> List<u8>? {
-  claim (result is not none) == (Request.decode(frame)?.address == old @address)
-  claim if result is none { identical(self, old self) }
+  spec heard = Request.decode(frame)
+  spec is_mine = heard?.address == old @address
+  spec is_reset = is_mine and heard?.body == :reset
+  spec is_repeat = is_mine and not is_reset and old @saved is some(last) and heard?.bit == last.bit
+  spec is_new = is_mine and not is_reset and old @saved is some(last) and heard?.bit != last.bit
 
-  request = try Request.decode(frame)
-  if request.address != @address { return none }
-  @respond(request, perform).encode()
-}
-
-internal fn Device.respond(edit self, request: Request, perform: fn(Task) -> Answer) -> Reply {
-  spec is_reset = request.body is :reset
-  spec is_repeat = not is_reset and old @saved is some(last) and last.bit == request.bit
-  spec is_new = not is_reset and old @saved is some(last) and last.bit != request.bit
-
-  claim if is_repeat { identical(self, old self) }
-  claim if is_repeat and request.body is not :check { result == old @saved }
-  claim if is_new or is_reset { @saved == result and result.bit == request.bit }
+  claim (result is not none) == is_mine
+  claim if not is_new and not is_reset { identical(self, old self) }
+  claim if is_new or is_reset { @saved?.bit == heard?.bit }
+  claim if is_new or is_reset or (is_repeat and heard?.body != :check) {
+    @saved is some(reply) and result == reply.encode()
+  }
 
   // An event is dropped exactly when a new request follows the reply that carried it.
   claim if is_new and old @saved is some(last) and last.body is :event(_) {
@@ -66,6 +62,12 @@ internal fn Device.respond(edit self, request: Request, perform: fn(Task) -> Ans
     @events == old @events
   }
 
+  request = try Request.decode(frame)
+  if request.address != @address { return none }
+  @respond(request, perform).encode()
+}
+
+internal fn Device.respond(edit self, request: Request, perform: fn(Task) -> Answer) -> Reply {
   // A reset may come from a new master, so its bit neither marks a repeat nor confirms an event.
   if request.body is not :reset {
     // This could be the retry of a command that ran before the restart, so nothing is run.

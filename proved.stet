@@ -1,6 +1,6 @@
 // Laws about several calls. This file is only here for its proofs, and users can't import it.
 import ./device { Device }
-import ./frame { Answer, Request }
+import ./frame { Answer, Reply, Request }
 import ./notice { Notice, events_in }
 import ./peer { Job, Peer }
 import ./setup { Listing }
@@ -19,13 +19,13 @@ pub fn runs_of_retried_command(
 ) -> Int {
   claim result <= 1
 
-  request = Request { address: device.address, bit, body: :task(:command(command)) }
+  sent = Request { address: device.address, bit, body: :task(:command(command)) }.encode()
   var runs = 0
   for mishap in mishaps {
     invariant runs == 0 or (runs == 1 and (device.saved is none or device.saved?.bit == bit))
 
     match mishap {
-      :request_arrives => _ = device.respond(request, _ => {
+      :request_arrives => _ = device.receive(sent, _ => {
         runs += 1
         answer
       })
@@ -48,9 +48,14 @@ pub fn retry_gets_saved_reply(
 
   saved = device.saved else return true
   request = Request { address: device.address, bit: not saved.bit, body: :task(:command(command)) }
-  first = device.respond(request, _ => answer)
-  second = device.respond(request, _ => other_answer)
-  first.body == :answer(answer) and second == first
+  first = device.receive(request.encode(), task => if task == :command(command) {
+    answer
+  } else {
+    other_answer
+  }) else return false
+
+  second = device.receive(request.encode(), _ => other_answer)
+  Reply.decode(first) is some(reply) and reply.body == :answer(answer) and second == first
 }
 
 // A device and the master's record of it, on a link that loses frames. Its methods are what can
