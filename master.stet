@@ -1,5 +1,5 @@
 // The master's end of the link, which decides whose turn it is and keeps one exchange open.
-part proofs/turns
+part proofs/steps, proofs/turns
 
 import ./frame { Address, Reply, Request }
 import ./notice { CommandId, Notice }
@@ -15,9 +15,9 @@ pub type Action =
 
 pub type Master {
   options: Options,
-  peers: List<Peer>,
-  exchange: Exchange? = none,
-  notices: Deque<Notice> = Deque(),
+  internal readonly peers: List<Peer>,
+  internal readonly exchange: Exchange? = none,
+  internal readonly notices: Deque<Notice> = Deque(),
   // The number of cycles that have started.
   pub readonly cycle: Size = 0,
   next_cycle_at: MonotonicTime = MonotonicTime.distant_past(),
@@ -26,10 +26,17 @@ pub type Master {
   // The searches for a peer start at these indexes, so that each gets its turn.
   next_to_probe: Size = 0,
   next_urgent: Size = 0,
-  commands_accepted: Size = 0,
+  internal readonly commands_accepted: Size = 0,
 }
   claim @probes_this_cycle <= @options.probes_per_cycle
   claim @next_to_probe <= @peers.size and @next_urgent <= @peers.size
+
+  claim every later in 0..@peers.size {
+    every earlier in 0..later { @peers[earlier].address != @peers[later].address }
+  }
+
+  // Nothing is sent while a report waits.
+  claim @exchange is none or @notices.is_empty()
 
   // The open request is the one for its job, and isn't retried if it's a probe.
   claim if @exchange is some(open) {
@@ -59,9 +66,9 @@ SubmitError is Shown {
 }
 
 // A job for the peer at an index.
-type Turn { index: Size, job: Job }
+internal data Turn { index: Size, job: Job }
 
-type Exchange {
+internal data Exchange {
   turn: Turn,
   request: Request,
   asked_at: MonotonicTime,
@@ -89,9 +96,15 @@ pub fn Master.next(edit self, now: MonotonicTime) -> Action {
 
   // While it has retries left, the open request stays the same, and is sent again when it's due.
   claim if old @exchange is some(open) and open.retries_left > 0 {
-    @exchange?.request == open.request
+    @exchange is some(still_open)
+      and (still_open.turn, still_open.request, still_open.asked_at)
+        == (open.turn, open.request, open.asked_at)
       and (result is :send(_)) == (now >= open.deadline and (old @notices).is_empty())
   }
+
+  // A new request is dated by its first try, and only a frame that's sent opens an exchange.
+  claim if started_turn(old self, self, result) is not none { @exchange?.asked_at == now }
+  claim result is :send(_) or @exchange is none or @exchange == old @exchange
 
   // Every frame to an offline device counts against its cycle's allotment.
   claim @probes_this_cycle
@@ -107,6 +120,12 @@ pub fn Master.next(edit self, now: MonotonicTime) -> Action {
   // Urgent work can't shut out routine polls or another device's urgent work, even across cycles.
   claim keeps_to_burst(old self, self, result)
   claim keeps_urgent_line(old self, self, result)
+
+  // What the master knows of a device changes only if it gives up on that device.
+  claim match (old self).failed_turn(now) {
+    some(turn) => gives_up(old self, self, result, turn)
+    none => learns_nothing(old self, self)
+  }
 
   @close_if_unanswered(now)
 
@@ -177,6 +196,7 @@ fn Master.close_if_unanswered(edit self, now: MonotonicTime) {
 
 fn Master.start_cycle(edit self, now: MonotonicTime) {
   proved require @exchange is none
+  claim learns_nothing(old self, self)
 
   @cycle += 1
   @next_cycle_at = now + @options.cycle_time
@@ -232,10 +252,13 @@ fn Master.find_turn(self, start: Size, job_of: fn(Peer) -> Job?) -> Turn? {
 }
 
 fn Master.open(edit self, turn: Turn, now: MonotonicTime) -> Request {
-  proved require turn.index < @peers.size
+  proved require turn.index < @peers.size and @peers[turn.index].allows(turn.job)
+  proved require @notices.is_empty()
   proved require if @peers[turn.index].presence is :offline {
     @probes_this_cycle < @options.probes_per_cycle
   }
+
+  claim learns_nothing(old self, self)
 
   is_probe = @peers[turn.index].presence is :offline
   if is_probe {

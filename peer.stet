@@ -104,11 +104,17 @@ internal spec fn Peer.is_asking(self, job: Job, request: Request) -> Bool {
     :reset => request.body is :reset
     :check => request.body is :check
     :collect => request.body is :collect
-    :read(_) => request.body is :task(:read(_))
+    :read(index) =>
+      request.body is :task(:read(point)) and @schedule.entries.get(index)?.point == point
     :command(_) => request.body is :task(:command(_))
   }
 
-  request.address == @address and request.bit == @bit and is_right_body
+  request.address == @address and request.bit == @bit and is_right_body and @allows(job)
+}
+
+// A device is reset exactly when it needs to be, and an offline one is only probed.
+internal spec fn Peer.allows(self, job: Job) -> Bool {
+  (job is :reset) == @needs_reset and (@presence is not :offline or job is :reset | :check)
 }
 
 // Whether this is the reply to the open request, and not a late one to an earlier request.
@@ -174,6 +180,7 @@ fn outcome_of(answer: Answer) -> Outcome {
 // Ends a job whose every try went unanswered.
 internal fn Peer.give_up(edit self, job: Job, edit notices: Deque<Notice>) {
   claim @bit == old @bit and events_in(notices) == events_in(old notices)
+  claim notices.into_list() == (old notices).into_list() + (old self).last_notices(job)
 
   if @presence is not :offline {
     @presence = :offline
@@ -183,6 +190,23 @@ internal fn Peer.give_up(edit self, job: Job, edit notices: Deque<Notice>) {
 
   // Commands aren't kept for the device's return, since by then they may no longer be wanted.
   if job is :command(id) { notices.push_back(:outcome(@address, id, :unknown)) }
-  for command in @commands { notices.push_back(:outcome(@address, command.id, :not_sent)) }
+  spec earlier = notices.into_list()
+  for at, command in @commands {
+    invariant notices.into_list() == earlier + not_sent(@address, @commands.into_list()[..at])
+
+    notices.push_back(:outcome(@address, command.id, :not_sent))
+  }
+
   @commands.clear()
+}
+
+// Returns what the user is told if `job` goes unanswered.
+internal spec fn Peer.last_notices(self, job: Job) -> [Notice] {
+  (if @presence is :offline { [] } else { [Notice.offline(@address)] })
+    + (if job is :command(id) { [Notice.outcome(@address, id, :unknown)] } else { [] })
+    + not_sent(@address, @commands.into_list())
+}
+
+spec fn not_sent(address: Address, commands: [Command]) -> [Notice] {
+  commands.map(command => Notice.outcome(address, command.id, :not_sent))
 }

@@ -1,9 +1,13 @@
 // Laws about several calls. This file is only here for its proofs, and users can't import it.
+part proofs/freshness
+
 import ./device { Device }
-import ./frame { Answer, Reply, Request }
+import ./frame { Address, Answer, Point, Reply, Request }
+import ./master { Master }
 import ./notice { Notice, events_in }
 import ./peer { Job, Peer }
-import ./setup { Listing }
+import ./schedule { LastRead, Status }
+import ./setup { Listing, Options, Read }
 
 // What can happen to a device while the master waits for one reply.
 pub type Mishap = request_arrives | event_raised(List<u8>) | restart

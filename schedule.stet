@@ -36,6 +36,8 @@ internal fn Schedule.new(reads: [Read]) -> Schedule {
 // Periods are counted from the starts of cycles. If they were counted from the reads, one that was
 // a little late in its cycle wouldn't be due in the next.
 internal fn Schedule.start_cycle(edit self, now: MonotonicTime) {
+  claim @has_same_values(old self)
+
   @due.clear()
   for index, edit entry in @entries {
     if entry.last is :unread or now >= entry.due_at {
@@ -47,6 +49,8 @@ internal fn Schedule.start_cycle(edit self, now: MonotonicTime) {
 
 // Stops trusting every value, and makes every read due.
 internal fn Schedule.start_full_read(edit self) {
+  claim @has_forgotten(old self)
+
   @due.clear()
   for index, edit entry in @entries {
     entry.last = :unread
@@ -68,4 +72,17 @@ internal fn Schedule.status(self, now: MonotonicTime) -> Status {
 
 fn Entry.is_fresh(self, now: MonotonicTime) -> Bool {
   @last is :asked_at(time) and now - time <= @max_age
+}
+
+// Whether the two differ at most in when their reads are due.
+internal spec fn Schedule.has_same_values(self, other: Schedule) -> Bool {
+  @entries.size == other.entries.size and every index, entry in @entries {
+    entry == Entry { ..other.entries[index], due_at: entry.due_at }
+  }
+}
+
+// Whether this has the reads of `other`, and none of their values.
+internal spec fn Schedule.has_forgotten(self, other: Schedule) -> Bool {
+  @entries.size == other.entries.size
+    and every index, entry in @entries { entry == Entry { ..other.entries[index], last: :unread } }
 }

@@ -42,6 +42,16 @@ SetupError is Shown {
 }
 
 internal fn validate(listings: [Listing], options: Options) fails SetupError {
+  claim if succeeds {
+    every later in 0..listings.size {
+      every earlier in 0..later { listings[earlier].address != listings[later].address }
+    }
+  }
+
+  claim if succeeds {
+    every listing in listings { listing.has_distinct_points() }
+  }
+
   var addresses = Set<Address>()
   for listing in listings {
     address = listing.address
@@ -54,5 +64,11 @@ internal fn validate(listings: [Listing], options: Options) fails SetupError {
       if listed.period < options.cycle_time { fail :period_too_short(address, listed.point) }
       points.add(listed.point)
     }
+  }
+}
+
+internal spec fn Listing.has_distinct_points(self) -> Bool {
+  every later in 0..@reads.size {
+    every earlier in 0..later { @reads[earlier].point != @reads[later].point }
   }
 }
