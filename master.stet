@@ -35,6 +35,9 @@ pub type Master {
     every earlier in 0..later { @peers[earlier].address != @peers[later].address }
   }
 
+  claim every peer in @peers { peer.presence is not :offline or peer.commands.is_empty() }
+  claim every peer in @peers { peer.presence is not :unknown or peer.needs_reset }
+
   // Nothing is sent while a report waits.
   claim @exchange is none or @notices.is_empty()
 
@@ -124,7 +127,12 @@ pub fn Master.next(edit self, now: MonotonicTime) -> Action {
   // What the master knows of a device changes only if it gives up on that device.
   claim match (old self).failed_turn(now) {
     some(turn) => gives_up(old self, self, result, turn)
-    none => learns_nothing(old self, self)
+    none => learns_nothing(old self, self) and loses_nothing(old self, self, result)
+  }
+
+  // The link isn't left idle while a device has urgent work.
+  claim if result is :wait(_) and @exchange is none {
+    every peer in @peers { peer.urgent_job() is none }
   }
 
   @close_if_unanswered(now)
@@ -153,6 +161,10 @@ pub fn Master.receive(edit self, frame: [u8]) -> ignorable Bool {
       and Reply.decode(frame) is some(reply)
       and reply.answers(open.request))
 
+  claim if result and old @exchange is some(open) and Reply.decode(frame) is some(reply) {
+    accepts(old self, self, open, reply)
+  }
+
   reply = Reply.decode(frame) else return false
   open = @exchange else return false
   edit peer = @peers[open.turn.index]
@@ -167,6 +179,8 @@ pub fn Master.receive(edit self, frame: [u8]) -> ignorable Bool {
 // if you were told to wait.
 pub fn Master.submit(edit self, address: Address, take command: List<u8>) -> CommandId
     fails SubmitError {
+  claim succeeds
+    == any peer in old @peers { peer.address == address and peer.presence is not :offline }
   claim @exchange == old @exchange
 
   edit peer = @peers[@index_of(address) else fail :unlisted(address)]

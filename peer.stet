@@ -180,7 +180,10 @@ fn outcome_of(answer: Answer) -> Outcome {
 // Ends a job whose every try went unanswered.
 internal fn Peer.give_up(edit self, job: Job, edit notices: Deque<Notice>) {
   claim @bit == old @bit and events_in(notices) == events_in(old notices)
-  claim notices.into_list() == (old notices).into_list() + (old self).last_notices(job)
+  claim notices.into_list()
+    == (old notices).into_list()
+      + (if old @presence is :offline { [] } else { [Notice.offline(@address)] })
+      + (old self).last_outcomes(job)
 
   if @presence is not :offline {
     @presence = :offline
@@ -200,10 +203,9 @@ internal fn Peer.give_up(edit self, job: Job, edit notices: Deque<Notice>) {
   @commands.clear()
 }
 
-// Returns what the user is told if `job` goes unanswered.
-internal spec fn Peer.last_notices(self, job: Job) -> [Notice] {
-  (if @presence is :offline { [] } else { [Notice.offline(@address)] })
-    + (if job is :command(id) { [Notice.outcome(@address, id, :unknown)] } else { [] })
+// Returns how the device's commands end if `job` goes unanswered.
+internal spec fn Peer.last_outcomes(self, job: Job) -> [Notice] {
+  (if job is :command(id) { [Notice.outcome(@address, id, :unknown)] } else { [] })
     + not_sent(@address, @commands.into_list())
 }
 

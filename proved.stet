@@ -1,10 +1,10 @@
 // Laws about several calls. This file is only here for its proofs, and users can't import it.
-part proofs/freshness
+part proofs/freshness, proofs/outcomes
 
 import ./device { Device }
 import ./frame { Address, Answer, Point, Reply, Request }
-import ./master { Master }
-import ./notice { Notice, events_in }
+import ./master { Action, Master }
+import ./notice { CommandId, Notice, events_in }
 import ./peer { Job, Peer }
 import ./schedule { LastRead, Status }
 import ./setup { Listing, Options, Read }

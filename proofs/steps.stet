@@ -1,4 +1,5 @@
-// What one call of `Master.next` does to the peers. The proofs about whole runs build on this.
+// What one call of `Master.next` or `Master.receive` does. The proofs about whole runs build on
+// this.
 part of master
 
 // Returns the turn whose last try has timed out, unless it's a probe.
@@ -19,6 +20,7 @@ spec fn gives_up(before: Master, after: Master, action: Action, turn: Turn) -> B
       peer = after.peers[index]
       if index == turn.index {
         action == :report(:offline(was.address))
+          and after.notices.into_list() == was.last_outcomes(turn.job)
           and peer.presence is :offline
           and has_same_sequence(peer, was)
           and peer.schedule.has_forgotten(was.schedule)
@@ -39,4 +41,62 @@ spec fn learns_nothing(before: Master, after: Master) -> Bool {
 
 spec fn has_same_sequence(peer: Peer, was: Peer) -> Bool {
   peer.address == was.address and peer.bit == was.bit and peer.needs_reset == was.needs_reset
+}
+
+// No notice or command is lost, made up or moved, and the oldest notice is reported first.
+spec fn loses_nothing(before: Master, after: Master, action: Action) -> Bool {
+  are_notices_kept = if action is :report(oldest) {
+    before.notices.into_list() == [oldest] + after.notices.into_list()
+  } else {
+    before.notices.is_empty() and after.notices.is_empty()
+  }
+
+  are_notices_kept
+    and every index in 0..before.peers.size { after.unfinished(index) == before.unfinished(index) }
+}
+
+// The reply is reported, its device's bit flips, and the other devices are left alone.
+spec fn accepts(before: Master, after: Master, open: Exchange, reply: Reply) -> Bool {
+  after.peers.size == before.peers.size and every index, was in before.peers {
+    peer = after.peers[index]
+    if index == open.turn.index {
+      greeting = if was.presence is :online { [] } else { [Notice.online(was.address)] }
+      after.notices.into_list() == greeting + notices_of(open, reply)
+        and peer.address == was.address
+        and peer.presence is :online
+        and peer.bit != was.bit
+        and peer.needs_reset == (reply.body is :restarted)
+        and peer.has_events == reply.has_events
+        and identical(peer.commands, was.commands)
+    } else {
+      identical(peer, was)
+    }
+  }
+}
+
+spec fn notices_of(open: Exchange, reply: Reply) -> [Notice] {
+  from = reply.address
+  match (open.turn.job, open.request.body, reply.body) {
+    (:command(id), _, :answer(:done(bytes))) => [:outcome(from, id, :done(bytes))]
+    (:command(id), _, :answer(:refused(reason))) => [:outcome(from, id, :refused(reason))]
+    (:command(id), _, :restarted) => [:restarted(from), :outcome(from, id, :unknown)]
+    (_, _, :restarted) => [:restarted(from)]
+    (_, :task(:read(point)), :answer(answer)) => [:reading(from, point, answer)]
+    (_, _, :event(event)) => [:event(from, event)]
+    else => []
+  }
+}
+
+// Returns a peer's commands that have no outcome yet, oldest first.
+internal spec fn Master.unfinished(self, index: Int) -> [Command] {
+  peer = @peers.get(index) else return []
+  queued = peer.commands.into_list()
+  if @open_command(index) is some(open) { [open] + queued } else { queued }
+}
+
+internal spec fn Master.open_command(self, index: Int) -> Command? {
+  open = try @exchange
+  :command(id) = open.turn.job else return none
+  :task(:command(bytes)) = open.request.body else return none
+  if open.turn.index == index { Command { id, bytes } } else { none }
 }
