@@ -1,8 +1,8 @@
 // Laws about several calls. This file is only here for its proofs, and users can't import it.
-part proofs/freshness, proofs/outcomes
+part proofs/freshness, proofs/link, proofs/outcomes
 
 import ./device { Device }
-import ./frame { Address, Answer, Point, Reply, Request }
+import ./frame { Address, Answer, Point, Reply, Request, RequestBody, Task }
 import ./master { Action, Master }
 import ./notice { CommandId, Notice, events_in }
 import ./peer { Job, Peer }
