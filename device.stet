@@ -67,7 +67,7 @@ pub fn Device.receive(edit self, frame: [u8], perform: fn(Task) -> Answer) -> Li
   @respond(request, perform).encode()
 }
 
-internal fn Device.respond(edit self, request: Request, perform: fn(Task) -> Answer) -> Reply {
+fn Device.respond(edit self, request: Request, perform: fn(Task) -> Answer) -> Reply {
   // A reset may come from a new master, so its bit neither marks a repeat nor confirms an event.
   if request.body is not :reset {
     // This could be the retry of a command that ran before the restart, so nothing is run.

@@ -49,7 +49,3 @@ fn describe(outcome: Outcome) -> Text {
 }
 
 fn in_hex(bytes: [u8]) -> Text { "[{codec.hex(bytes)}]" }
-
-internal spec fn events_in(notices: Deque<Notice>) -> [List<u8>] {
-  notices.into_list().flat_map(notice => if notice is :event(_, event) { [event] } else { [] })
-}

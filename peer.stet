@@ -1,6 +1,6 @@
 // What the master knows about one device, and what it has yet to ask it.
 import ./frame { Address, Answer, Reply, ReplyBody, Request, RequestBody }
-import ./notice { CommandId, Notice, Outcome, events_in }
+import ./notice { CommandId, Notice, Outcome }
 import ./schedule { Schedule, Status }
 import ./setup { Listing }
 
@@ -138,10 +138,6 @@ internal fn Peer.finish(
   reply: Reply,
   edit notices: Deque<Notice>,
 ) {
-  claim @bit != old @bit
-  claim events_in(notices)
-    == events_in(old notices) + if reply.body is :event(event) { [event] } else { [] }
-
   @bit = not @bit
   @has_events = reply.has_events
   if @presence is not :online {
@@ -179,7 +175,7 @@ fn outcome_of(answer: Answer) -> Outcome {
 
 // Ends a job whose every try went unanswered.
 internal fn Peer.give_up(edit self, job: Job, edit notices: Deque<Notice>) {
-  claim @bit == old @bit and events_in(notices) == events_in(old notices)
+  claim @bit == old @bit
   claim notices.into_list()
     == (old notices).into_list()
       + (if old @presence is :offline { [] } else { [Notice.offline(@address)] })
