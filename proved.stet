@@ -1,11 +1,11 @@
 // Laws about several calls. This file is only here for its proofs, and users can't import it.
-part proofs/events, proofs/freshness, proofs/link, proofs/outcomes
+part proofs/commands, proofs/events, proofs/freshness, proofs/link, proofs/outcomes
 
 import ./device { Device }
 import ./frame { Address, Answer, Point, Reply, Request, RequestBody, Task }
 import ./master { Action, Master }
-import ./notice { CommandId, Notice }
-import ./peer { Peer }
+import ./notice { CommandId, Notice, Outcome }
+import ./peer { Command, Peer }
 import ./schedule { LastRead, Status }
 import ./setup { Listing, Options, Read }
 
