@@ -37,6 +37,7 @@ pub type Master {
 
   claim every peer in @peers { peer.presence is not :offline or peer.commands.is_empty() }
   claim every peer in @peers { peer.presence is not :unknown or peer.needs_reset }
+  claim every peer in @peers { peer.was_asked_this_cycle or not peer.was_reset_this_cycle }
 
   // Nothing is sent while a report waits.
   claim @exchange is none or @notices.is_empty()
@@ -55,6 +56,9 @@ pub type Master {
       and @probes_this_cycle == old @probes_this_cycle
       and @urgent_in_a_row == old @urgent_in_a_row
       and @next_urgent == old @next_urgent
+      and every index, was in old @peers {
+        @peers.get(index)?.was_asked_this_cycle == was.was_asked_this_cycle
+      }
   }
 
 pub type SubmitError = unlisted(Address) | offline(Address)
@@ -123,6 +127,7 @@ pub fn Master.next(edit self, now: MonotonicTime) -> Action {
   // Urgent work can't shut out routine polls or another device's urgent work, even across cycles.
   claim keeps_to_burst(old self, self, result)
   claim keeps_urgent_line(old self, self, result)
+  claim leaves_nobody_out(old self, self, result)
 
   // What the master knows of a device changes only if it gives up on that device.
   claim match (old self).failed_turn(now) {
@@ -211,6 +216,7 @@ fn Master.close_if_unanswered(edit self, now: MonotonicTime) {
 fn Master.start_cycle(edit self, now: MonotonicTime) {
   proved require @exchange is none
   claim learns_nothing(old self, self)
+  claim every peer in @peers { not peer.was_asked_this_cycle }
 
   @cycle += 1
   @next_cycle_at = now + @options.cycle_time

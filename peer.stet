@@ -46,6 +46,9 @@ internal fn Peer.start_cycle(edit self, now: MonotonicTime) {
 
 // Returns a job that shouldn't wait for the device's turn in the cycle.
 internal fn Peer.urgent_job(self) -> Job? {
+  claim (result is not none)
+    == (@presence is :online and not @needs_reset and (@has_events or not @commands.is_empty()))
+
   if @presence is not :online or @needs_reset { return none }
   if @has_events and (@is_turn_of_events or @commands.is_empty()) { return :collect }
   :command((try @commands.first()).id)

@@ -1,4 +1,4 @@
-// What it means for `Master.next` to give out urgent turns fairly.
+// What it means for `Master.next` to give out turns fairly.
 part of master
 
 // Each urgent turn adds to the burst, which overruns only while no device is owed a routine poll.
@@ -26,6 +26,22 @@ spec fn keeps_urgent_line(before: Master, after: Master, action: Action) -> Bool
     }
   } else {
     after.next_urgent == before.next_urgent
+  }
+}
+
+// No cycle starts until every device that isn't offline has been sent a request in the last one,
+// and an offline device is only probed if this cycle has sent it nothing.
+spec fn leaves_nobody_out(before: Master, after: Master, action: Action) -> Bool {
+  is_new_cycle = after.cycle != before.cycle
+  every index, was in before.peers {
+    was_asked = was.was_asked_this_cycle and not is_new_cycle
+    is_asked_now = started_turn(before, after, action)?.index == index
+    after.peers.get(index)?.was_asked_this_cycle == (was_asked or is_asked_now)
+      and if was.presence is :offline {
+        not (was_asked and is_asked_now)
+      } else {
+        was.was_asked_this_cycle or not is_new_cycle
+      }
   }
 }
 
