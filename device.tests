@@ -79,6 +79,16 @@ test "a probe gets a saved event, but not a saved answer" {
   expect bench.ask(false, :check).body == :idle
 }
 
+test "the flag is also on a reply that tells of a restart, and on one that leaves out an answer" {
+  var bench = Bench {}
+  bench.device.raise([1])
+  expect bench.ask(false, :check) is Reply { body: :restarted, has_events: true, .. }
+
+  _ = bench.ask(false, :reset)
+  _ = bench.ask(true, command)
+  expect bench.ask(true, :check) is Reply { body: :idle, has_events: true, .. }
+}
+
 test "a full device refuses a new event, and keeps the old ones" {
   var device = Device.new(7, 2)
   device.raise([1])

@@ -148,6 +148,19 @@ test "an offline device gets one probe in a cycle, however many are allotted" {
   expect rig.notices == [:online(0)]
 }
 
+test "an offline device is still probed when every cycle overruns" {
+  var rig = Rig.new(plain_listings(2))
+  rig.unplugged.add(1)
+  rig.run(1s)
+  rig.clear_records()
+  for _ in 0..4 {
+    rig.step(rig.now)
+    rig.now += 1s
+  }
+
+  expect rig.asked() == "0 check, 1 reset, 0 check, 1 reset"
+}
+
 test "a probe keeps the bit of the request that went unanswered" {
   var rig = Rig.new(plain_listings(1))
   rig.run(1s)

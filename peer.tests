@@ -52,6 +52,16 @@ test "bursts and turns carry on from one cycle into the next" {
   expect rig.asked() == "0 check, 2 command, 0 command, 1 check, 1 command, 2 command"
 }
 
+test "a burst ends when the link goes idle" {
+  var rig = Rig.new(plain_listings(2), Options { urgent_burst: 1 })
+  rig.run(500ms)
+  _ = rig.master.submit(1, [1])
+  rig.run(500ms)
+  _ = rig.master.submit(1, [2])
+  rig.run(1s)
+  expect rig.asked() == "1 command, 0 check"
+}
+
 // Runs until the master knows that device 0 has events.
 fn flagged(events: [u8]) -> Rig {
   var rig = Rig.new(plain_listings(1))
@@ -184,4 +194,17 @@ test "a device's commands and events alternate" {
   for n in 0..2 { _ = rig.master.submit(0, [u8(n)]) }
   rig.run(1s)
   expect rig.asked() == "0 command, 0 collect, 0 command, 0 collect, 0 collect"
+}
+
+test "a device's commands and events go on alternating when a new cycle starts" {
+  var rig = flagged([1, 2])
+  for n in 0..2 { _ = rig.master.submit(0, [u8(n)]) }
+  rig.clear_records()
+  sent_in_first_cycle = each(1..4)
+  while rig.requests.size < sent_in_first_cycle { rig.step(rig.now) }
+
+  rig.now += 1s
+  end = rig.now + 1s
+  while rig.now < end { rig.step(end) }
+  expect rig.asked() == "0 command, 0 collect, 0 command, 0 collect"
 }

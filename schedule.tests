@@ -42,6 +42,14 @@ test "a read that's late in its cycle isn't skipped in the next" {
   expect rig.asked() == "1 read 1, 0 reset"
 }
 
+test "reads that were missed aren't made up" {
+  var rig = two_reads()
+  rig.run(1s)
+  rig.now += 24h
+  rig.run(3s)
+  expect rig.asked() == "0 read 1, 0 read 2, 0 read 1, 0 read 1"
+}
+
 test "a value is stale after three periods, unless it has its own max_age" {
   (max_age, limit) = each<(Period?, Duration)>((none, 3s), (1500ms, 1500ms))
   var rig = Rig.new([Listing { address: 0, reads: [Read { point: 1, period: 1s, max_age }] }])
@@ -146,6 +154,6 @@ test "reads that can't be kept to are refused" {
     Listing { address: 4, reads: [each_second, each_second] },
   ]) fails :duplicate_point(4, 1)
   expect Master.new([Listing { address: 4, reads: [each_second] }], Options {
-    cycle_time: 2s,
+    cycle_time: each(1s + 1us, 2s),
   }) fails :period_too_short(4, 1)
 }
