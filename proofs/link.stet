@@ -113,11 +113,15 @@ pub fn Link.deliver_request(edit self, answer: Answer) -> Task? {
   }
 
   request = @requests.first() else return none
-  var performed: Task? = none
+  var tasks = List<Task>()
   sent = @device.receive(request.encode(), task => {
-    performed = task
+    tasks.push(task)
     answer
   })
+
+  // So no task goes uncounted.
+  prove tasks.size <= 1
+  performed = tasks.first()
 
   if sent is some(bytes) and Reply.decode(bytes) is some(reply) { @replies.push(reply) }
   if request.bit == @bit { @was_heard_this_round = true }
