@@ -88,25 +88,56 @@ the control byte, 0x80 is the alternating bit, 0x40 is a reply's flag, and the r
 Until it has been reset, a device answers every other request with 0x12, restarted.
 
 ## What's proved
-- The master sends nothing while a request is unanswered and its timeout hasn't passed. Only a reply
-  with that request's address and bit is accepted, and a retry is the same frame.
-- A device runs a command at most once however often it's retried, even if it restarts between
-  tries. If it doesn't restart, a retry gets the same reply as the first try.
-- A device drops an event only when a request with a new bit follows the reply that carried it.
-- For one device and the master's record of it, the events reported are the ones raised, in order,
-  with none skipped or repeated, whatever frames are lost and however often the device goes offline.
-  This proof leaves out delayed frames, restarts, and the master's queue of notices.
-- The frames sent to offline devices in a cycle never exceed `probes_per_cycle`, and cycles start
-  at least `cycle_time` apart.
-- Each request and reply reads back as it was written, and no bytes can crash the decoders.
+The proofs are about the public calls, for any list of devices and any options.
+
+**Of the master, whatever frames and clock readings it's given:**
+- It sends nothing while a request is unanswered and its timeout hasn't passed, and a retry is the
+  same frame. It accepts a reply exactly when that has the open request's address and bit, and is of
+  a kind that's given above for that request.
+- A device's status is exactly the one that its accepted replies and `:offline` notices call for. It's
+  `:fresh` only if it has been reset, and each of its reads has been answered since it was last found
+  to have restarted or gone offline, with a latest answer that's a value within its `max_age`
+  (proofs/freshness.stet).
+- A command is accepted if its device is listed and isn't offline. It's then held until its one
+  outcome is reported, and a device's outcomes come in order. The link isn't left idle while a
+  command waits, unless its device has yet to be reset (proofs/outcomes.stet).
+- The frames sent to offline devices in a cycle never exceed `probes_per_cycle`, and none of those
+  devices gets two. Cycles start at least `cycle_time` apart.
+- No cycle starts until the last one has polled every device that isn't offline. While such a device
+  is owed a routine poll, a burst of commands and collections stops at `urgent_burst`. A device that's
+  ready for one of those waits for fewer of the others' than there are devices (proofs/turns.stet).
+
+**Of a device:**
+- It runs a command at most once however often it's retried, even if it restarts between tries. If it
+  doesn't restart, a retry gets the same reply as the first try.
+- It drops an event only when a request with a new bit follows the reply that carried it.
+
+**Of the two together,** on a link that loses, damages, repeats and delays frames, while the device
+restarts and goes offline, and whatever the other devices say (proofs/link.stet):
+- A submitted command runs at most once. If it ends as `:done` or `:refused`, it ran and gave that
+  answer. If it's `:not_sent`, it never runs, and if it's `:unknown`, it was sent
+  (proofs/commands.stet). This proof knows a command by its bytes, so it leaves out one that has the
+  same bytes as another for that device.
+- A reading is what the device answered to that very request.
+- The events reported are the ones raised, in order, with none skipped or repeated. A restart loses
+  only those that hadn't reached the master (proofs/events.stet).
+
+Those three start with a new master and a new device. They assume that frames aren't reordered, that
+the checksum catches all damage, and that nothing else sends frames with the device's address.
+
+**Of frames:** each request and reply reads back as it was written, and no bytes can crash the
+decoders.
 
 ## What's only tested
-- The few lines of `device.receive` that pass a decoded request to the proved code, and encode its
-  reply.
-- The rules on a link that also damages, repeats and delays frames while devices restart
-  (tests/bad_link.tests), and that every event and outcome does arrive once the link is mended.
-- That the master never sends a command as a new request twice, and that its outcome is true.
-- Freshness, the timing of reads, and the full read after a restart or an outage.
-- That devices take fair turns, and that each offline device gets at most one probe in a cycle.
+- That things happen in the end: every cycle ends, and once a link is mended, every event and outcome
+  arrives and every device is fresh again (tests/bad_link.tests).
+- When reads fall due, how many retries a request gets, and that a device sets its flag.
+- That offline devices take turns at the probes, which aren't put off when a cycle overruns, and that
+  a device's commands and events alternate.
+- That a command with the same bytes as an earlier one runs again.
+- That a new master can take over devices that are already running.
+- The frames' exact bytes, that damaged ones are refused, which listings are refused, and the text of
+  notices and errors.
 
-Indexes and counters in the master are checked at run time, as is the range of each option.
+Indexes and counters in the master are checked at run time, as is the range of each option. A check
+that failed would panic, and only the decoders are proved never to.
