@@ -113,15 +113,15 @@ pub fn Link.deliver_request(edit self, answer: Answer) -> Task? {
   }
 
   request = @requests.first() else return none
-  var tasks = List<Task>()
+  var performed: Task? = none, calls = 0
   sent = @device.receive(request.encode(), task => {
-    tasks.push(task)
+    performed = task
+    calls += 1
     answer
   })
 
   // So no task goes uncounted.
-  prove tasks.size <= 1
-  performed = tasks.first()
+  prove calls <= 1
 
   if sent is some(bytes) and Reply.decode(bytes) is some(reply) { @replies.push(reply) }
   if request.bit == @bit { @was_heard_this_round = true }
