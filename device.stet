@@ -1,5 +1,5 @@
 // The device's end of the link. It speaks only when spoken to.
-import ./frame { Address, Answer, Reply, ReplyBody, Request, Task }
+import ./frame { Address, Answer, Reply, ReplyBody, Request, Task, reply_reads_back }
 
 pub type Device {
   pub readonly address: Address,
@@ -55,6 +55,16 @@ pub fn Device.receive(edit self, frame: [u8], perform: fn(Task) -> Answer) -> Li
     @saved is some(reply) and result == reply.encode()
   }
 
+  // What's sent is the saved reply, though a probe isn't sent its answer.
+  claim if result is some(bytes) {
+    Reply.decode(bytes) is some(sent) and match @saved {
+      some(last) if last.body is :answer(_) and heard?.body == :check => sent
+        == Reply { ..last, body: :idle }
+      some(last) => sent == last
+      none => sent.address == @address and heard?.bit == sent.bit and sent.body is :restarted
+    }
+  }
+
   // An event is dropped exactly when a new request follows the reply that carried it.
   claim if is_new and old @saved is some(last) and last.body is :event(_) {
     @events.into_list() == (old @events).into_list()[1..]
@@ -64,7 +74,9 @@ pub fn Device.receive(edit self, frame: [u8], perform: fn(Task) -> Answer) -> Li
 
   request = try Request.decode(frame)
   if request.address != @address { return none }
-  @respond(request, perform).encode()
+  reply = @respond(request, perform)
+  proof reply_reads_back(reply)
+  reply.encode()
 }
 
 fn Device.respond(edit self, request: Request, perform: fn(Task) -> Answer) -> Reply {

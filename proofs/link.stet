@@ -113,8 +113,37 @@ pub fn Link.deliver_request(edit self, answer: Answer) -> Task? {
   }
 
   request = @requests.first() else return none
+  (sent, performed) = hear(edit @device, request, answer)
+  if sent is some(reply) { @replies.push(reply) }
+  if request.bit == @bit { @was_heard_this_round = true }
+  if performed is some(task) { @performed_this_round = (task, answer) }
+  performed
+}
+
+// Passes a request's frame to the device. Returns its reply, and the task that it performed.
+fn hear(edit device: Device, request: Request, answer: Answer) -> (Reply?, Task?) {
+  proved require request.address == device.address
+  spec is_new =
+    request.body is :reset or (old device.saved is some(last) and last.bit != request.bit)
+
+  claim result.1 == if is_new and request.body is :task(task) { task } else { none }
+  claim result.0 is some(reply) and reply.bit == request.bit
+  claim if is_new { result.0 == device.saved } else { identical(device, old device) }
+  claim if is_new and result.0 is some(reply) {
+    reply.answers(request) and (request.body is not :task(_) or reply.body == :answer(answer))
+  }
+
+  claim if not is_new and result.0 is some(reply) {
+    match device.saved {
+      some(saved) =>
+        reply == saved or (saved.body is :answer(_) and reply == Reply { ..saved, body: :idle })
+      none => reply.address == request.address and reply.body is :restarted
+    }
+  }
+
+  proof frame.request_reads_back(request)
   var performed: Task? = none, calls = 0
-  sent = @device.receive(request.encode(), task => {
+  sent = device.receive(request.encode(), task => {
     performed = task
     calls += 1
     answer
@@ -122,11 +151,8 @@ pub fn Link.deliver_request(edit self, answer: Answer) -> Task? {
 
   // So no task goes uncounted.
   prove calls <= 1
-
-  if sent is some(bytes) and Reply.decode(bytes) is some(reply) { @replies.push(reply) }
-  if request.bit == @bit { @was_heard_this_round = true }
-  if performed is some(task) { @performed_this_round = (task, answer) }
-  performed
+  bytes = sent else return (none, performed)
+  (Reply.decode(bytes), performed)
 }
 
 // Returns the reply if the master accepted it.
