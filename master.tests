@@ -186,6 +186,17 @@ test "a probe finds that a device restarted while it was offline" {
   expect rig.notices == [:online(0), :restarted(0)]
 }
 
+test "a device comes back after a reset that its master wasn't waiting for" {
+  var rig = Rig.new(plain_listings(1))
+  rig.run(2s)
+
+  // The master's next request has the same bit as its first.
+  late_reset = rig.requests[0].encode()
+  _ = rig.devices[0].receive(late_reset, _ => panic("a reset isn't a task"))
+  rig.run(3s)
+  expect rig.master.status(0, rig.now) == :fresh
+}
+
 test "every address and every point can be used at once" {
   set_time_limit(120s)
   var listings = List.filled_by(256, index => Listing { address: u8(index) })
