@@ -9,7 +9,7 @@ pub type Device {
   // The reply to the last request. It's none until the master has reset the device.
   internal readonly saved: Reply?,
 }
-  claim @saved?.body != :restarted
+  claim if @saved is some(reply) { reply.address == @address and reply.body is not :restarted }
 
   // An event that has been sent is still held.
   claim if @saved is some(reply) and reply.body is :event(event) { @events.first() == event }
@@ -63,6 +63,11 @@ pub fn Device.receive(edit self, frame: [u8], perform: fn(Task) -> Answer) -> Li
       some(last) => sent == last
       none => sent.address == @address and heard?.bit == sent.bit and sent.body is :restarted
     }
+  }
+
+  // Whatever state the device is in, a probe gets a reply that the master accepts.
+  claim if result is some(bytes) and heard is some(probe) and probe.body is :reset | :check {
+    Reply.decode(bytes) is some(sent) and sent.answers(probe)
   }
 
   // An event is dropped exactly when a new request follows the reply that carried it.

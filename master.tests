@@ -197,6 +197,50 @@ test "a device comes back after a reset that its master wasn't waiting for" {
   expect rig.master.status(0, rig.now) == :fresh
 }
 
+// What can put the two ends out of step, on a link that keeps none of its promises.
+type Upset =
+  | turns(Turns)
+  | stray_request(Bool, RequestBody)
+  | stray_reply(Bool, ReplyBody)
+  | toggle_mute
+  | raise
+  | submit
+  | restart
+  | new_master
+
+type Turns = Int where 1 <= it <= 8
+
+test "a device comes back on a sound link, whatever either end has heard" (
+  has_read: Bool,
+  upsets: List<Upset>,
+) {
+  reads: List<Read> = if has_read { [Read { point: 1, period: 2s }] } else { [] }
+  listings = [Listing { address: 0, reads }]
+  var rig = Rig.new(listings)
+  for upset in upsets {
+    match upset {
+      :turns(count) => for _ in 0..count { rig.step(rig.now + 1s) }
+      :stray_request(bit, body) =>
+        _ = rig.devices[0].receive(Request { address: 0, bit, body }.encode(), _ => :done([]))
+      :stray_reply(bit, body) => rig.master.receive(reply_frame(0, bit, body))
+      :toggle_mute => if rig.muted.has(0) { rig.muted.clear() } else { rig.muted.add(0) }
+      :raise => rig.devices[0].raise([1])
+      :submit => _ = rig.master.submit(0, [1]) catch :offline(_) { continue }
+      :restart => rig.restart(0)
+      :new_master => rig.master = Master.new(listings)
+    }
+  }
+
+  rig.muted.clear()
+  rig.run(5s)
+  expect rig.master.status(0, rig.now) == :fresh
+  expect rig.devices[0].events.is_empty()
+
+  id = rig.master.submit(0, [2])
+  rig.run(1s)
+  expect rig.notices.has(:outcome(0, id, :done([2])))
+}
+
 test "every address and every point can be used at once" {
   set_time_limit(120s)
   var listings = List.filled_by(256, index => Listing { address: u8(index) })
