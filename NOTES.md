@@ -29,7 +29,7 @@
   wait for the full read.
 - When a device goes offline, its queued commands end as `:not_sent`.
 - A device's commands go out in order, and alternate with the collection of its events.
-- A probe has one try. It gets a saved event, but not the saved answer to a read or a command.
+- A probe has one try. It gets a saved event, but not the saved reply to a read, a command or a reset.
 - A device is reset at most once in a cycle. If it restarts again, it waits for the next.
 - A read happens in the first cycle that starts once its period has passed, and missed cycles
   aren't made up. A period that's shorter than `cycle_time` is refused, as is an address or a

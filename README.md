@@ -111,6 +111,7 @@ The proofs are about the public calls, for any list of devices and any options.
 - It runs a command at most once however often it's retried, even if it restarts between tries. If it
   doesn't restart, a retry gets the same reply as the first try.
 - It drops an event only when a request with a new bit follows the reply that carried it.
+- Whatever it has heard before, it answers a probe with a reply that the master accepts.
 
 **Of the two together,** on a link that loses, damages, repeats and delays frames, while the device
 restarts and goes offline, and whatever the other devices say (proofs/link.stet):
@@ -130,7 +131,8 @@ decoders.
 
 ## What's only tested
 - That things happen in the end: every cycle ends, and once a link is mended, every event and outcome
-  arrives and every device is fresh again (tests/bad_link.tests).
+  arrives and every device is fresh again (tests/bad_link.tests). A device also comes back after
+  either end has heard stray frames.
 - When reads fall due, how many retries a request gets, and that a device sets its flag.
 - That offline devices take turns at the probes, which aren't put off when a cycle overruns, and that
   a device's commands and events alternate.

@@ -55,10 +55,10 @@ pub fn Device.receive(edit self, frame: [u8], perform: fn(Task) -> Answer) -> Li
     @saved is some(reply) and result == reply.encode()
   }
 
-  // What's sent is the saved reply, though a probe isn't sent its answer.
+  // What's sent is the saved reply, though a probe isn't sent an answer or `:ready`.
   claim if result is some(bytes) {
     Reply.decode(bytes) is some(sent) and match @saved {
-      some(last) if last.body is :answer(_) and heard?.body == :check => sent
+      some(last) if last.body is :answer(_) | :ready and heard?.body == :check => sent
         == Reply { ..last, body: :idle }
       some(last) => sent == last
       none => sent.address == @address and heard?.bit == sent.bit and sent.body is :restarted
@@ -85,6 +85,8 @@ pub fn Device.receive(edit self, frame: [u8], perform: fn(Task) -> Answer) -> Li
 }
 
 fn Device.respond(edit self, request: Request, perform: fn(Task) -> Answer) -> Reply {
+  proved require request.address == @address
+
   // A reset may come from a new master, so its bit neither marks a repeat nor confirms an event.
   if request.body is not :reset {
     // This could be the retry of a command that ran before the restart, so nothing is run.
@@ -110,10 +112,10 @@ fn reply_to(request: Request, take body: ReplyBody, events_held: Size) -> Reply 
   Reply { address: request.address, bit: request.bit, has_events: events_held > carried, body }
 }
 
-// A check that repeats a task's bit is a probe, from a master that has given up on that task. It
-// isn't sent the answer, which could keep the device offline if it's too long to get through.
+// A check that repeats another request's bit is a probe. Its master would ignore a saved answer or
+// `:ready`, and the device would then stay offline.
 fn repeat(saved: Reply, request: Request) -> Reply {
-  if request.body is :check and saved.body is :answer(_) {
+  if request.body is :check and saved.body is :answer(_) | :ready {
     Reply { ..saved, body: :idle }
   } else {
     saved

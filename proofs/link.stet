@@ -135,8 +135,8 @@ fn hear(edit device: Device, request: Request, answer: Answer) -> (Reply?, Task?
 
   claim if not is_new and result.0 is some(reply) {
     match device.saved {
-      some(saved) =>
-        reply == saved or (saved.body is :answer(_) and reply == Reply { ..saved, body: :idle })
+      some(saved) => reply == saved
+        or (saved.body is :answer(_) | :ready and reply == Reply { ..saved, body: :idle })
       none => reply.address == request.address and reply.body is :restarted
     }
   }
