@@ -103,9 +103,10 @@ The proofs are about the public calls, for any list of devices and any options.
   command waits, unless its device has yet to be reset (proofs/outcomes.stet).
 - The frames sent to offline devices in a cycle never exceed `probes_per_cycle`, and none of those
   devices gets two. Cycles start at least `cycle_time` apart.
-- No cycle starts until the last one has polled every device that isn't offline. While such a device
-  is owed a routine poll, a burst of commands and collections stops at `urgent_burst`. A device that's
-  ready for one of those waits for fewer of the others' than there are devices (proofs/turns.stet).
+- No cycle starts until the last one has polled every device that isn't offline. While any device
+  is owed a routine poll or a probe, a burst of commands and collections stops at `urgent_burst`. A
+  device that's ready for one of those waits for fewer of the others' than there are devices
+  (proofs/turns.stet).
 
 **Of a device:**
 - It runs a command at most once however often it's retried, even if it restarts between tries. If it

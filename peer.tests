@@ -36,6 +36,24 @@ test "busy devices take turns, and a routine poll follows each burst" {
       + "1 collect, 0 collect, 3 check, 1 collect, 1 collect"
 }
 
+test "a flood of commands doesn't put off a probe, or the cycles that wait for it" {
+  var rig = Rig.new(plain_listings(3), Options { urgent_burst: 2 })
+  rig.unplugged.add(2)
+  rig.run(1s)
+  for _ in 0..100 { _ = rig.master.submit(0, [1]) }
+
+  rig.clear_records()
+  while rig.requests.size < 9 { rig.step(rig.now + 1s) }
+  expect rig.asked()
+    == "0 command, 0 command, 1 check, 0 command, 0 command, 2 reset, 0 command, 0 command, "
+      + "0 command"
+
+  rig.now += 1s
+  rig.clear_records()
+  while rig.requests.is_empty() { rig.step(rig.now) }
+  expect rig.asked() == "0 check"
+}
+
 test "bursts and turns carry on from one cycle into the next" {
   var rig = Rig.new(plain_listings(3), Options { urgent_burst: 2 })
   rig.run(999ms)

@@ -1,13 +1,25 @@
 // What it means for `Master.next` to give out turns fairly.
 part of master
 
-// Each urgent turn adds to the burst, which overruns only while no device is owed a routine poll.
-// A burst ends only with a routine poll, or when no urgent work is left.
+// Whether this cycle has yet to send some device a reset, a read that's due, a check or a probe.
+spec fn Master.owes_poll(self) -> Bool {
+  any peer in @peers {
+    if peer.presence is :offline {
+      not peer.was_asked_this_cycle and @probes_this_cycle < @options.probes_per_cycle
+    } else if peer.needs_reset {
+      not peer.was_reset_this_cycle
+    } else {
+      not peer.was_asked_this_cycle or not peer.schedule.due.is_empty()
+    }
+  }
+}
+
+// Each urgent turn adds to the burst, which overruns only while the cycle owes no poll. A burst
+// ends only with a routine poll, or when no urgent work is left.
 spec fn keeps_to_burst(before: Master, after: Master, action: Action) -> Bool {
   match started_turn(before, after, action) {
     some(turn) if is_urgent(turn.job) => after.urgent_in_a_row == before.urgent_in_a_row + 1
-      and (after.urgent_in_a_row <= after.options.urgent_burst
-        or every peer in after.peers { peer.routine_job() is none })
+      and (after.urgent_in_a_row <= after.options.urgent_burst or not after.owes_poll())
     some(_) => after.urgent_in_a_row == 0
     none => after.urgent_in_a_row == before.urgent_in_a_row
       or every peer in after.peers { peer.urgent_job() is none }
