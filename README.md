@@ -102,7 +102,9 @@ The proofs are about the public calls, for any list of devices and any options.
   outcome is reported, and a device's outcomes come in order. The link isn't left idle while a
   command waits, unless its device has yet to be reset (proofs/outcomes.stet).
 - The frames sent to offline devices in a cycle never exceed `probes_per_cycle`, and none of those
-  devices gets two. Cycles start at least `cycle_time` apart.
+  devices gets two.
+- Cycles start at least `cycle_time` apart, and no later than the link and the last cycle's polls
+  allow. A `:wait` lasts until the open request's timeout, or if no poll is owed, the next cycle.
 - No cycle starts until the last one has polled every device that isn't offline. While any device
   is owed a routine poll or a probe, a burst of commands and collections stops at `urgent_burst`. A
   device that's ready for one of those waits for fewer of the others' than there are devices
@@ -135,8 +137,7 @@ decoders.
   arrives and every device is fresh again (tests/bad_link.tests). A device also comes back after
   either end has heard stray frames.
 - When reads fall due, how many retries a request gets, and that a device sets its flag.
-- That offline devices take turns at the probes, which aren't put off when a cycle overruns, and that
-  a device's commands and events alternate.
+- That offline devices take turns at the probes, and that a device's commands and events alternate.
 - That a command with the same bytes as an earlier one runs again.
 - That a new master can take over devices that are already running.
 - The frames' exact bytes, that damaged ones are refused, which listings are refused, and the text of

@@ -84,6 +84,8 @@ internal data Exchange {
 }
 
 pub fn Master.new(listings: [Listing], options: Options = Options {}) -> Master fails SetupError {
+  claim if succeeds { result.options == options }
+
   setup.validate(listings, options)
   Master { options, peers: listings.map(listing => Peer.new(listing)) }
 }
@@ -122,6 +124,16 @@ pub fn Master.next(edit self, now: MonotonicTime) -> Action {
     @next_cycle_at == old @next_cycle_at
   } else {
     now >= old @next_cycle_at and @next_cycle_at == now + @options.cycle_time
+  }
+
+  claim starts_on_time(old self, self, result, now)
+
+  // It waits only for a reply or for the next cycle, and no longer than it has to.
+  claim if result is :wait(until) {
+    match @exchange {
+      some(open) => until == open.deadline
+      none => until == @next_cycle_at and not @owes_poll()
+    }
   }
 
   // Urgent work can't shut out routine polls or another device's urgent work, even across cycles.

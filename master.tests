@@ -22,6 +22,21 @@ test "nothing is sent while an exchange is open, and then the same frame is sent
   expect master.next(start + 100ms) == :wait(start + 200ms)
 }
 
+test "each wait ends at the timeout or at the next cycle, whatever those are" {
+  timeout = each<Duration>(1us, 30ms, 10m)
+  cycle_time = each<Duration>(1us, 50ms, 1h)
+  var master = Master.new(plain_listings(1), Options { timeout, cycle_time })
+  start = Clock.monotonic()
+  expect master.next(start) is :send(_)
+  expect master.next(start) == :wait(start + timeout)
+
+  expect master.receive(reply_frame(0, false, :ready))
+  expect master.next(start) == :report(:online(0))
+  expect master.next(start) == :wait(start + cycle_time)
+  expect master.next(start + cycle_time - 1us) == :wait(start + cycle_time)
+  expect master.next(start + cycle_time) is :send(_)
+}
+
 test "a device is offline once its retries have run out" {
   retries = each(0, 1, 4)
   var rig = Rig.new(plain_listings(2), Options { retries })

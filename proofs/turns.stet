@@ -57,6 +57,15 @@ spec fn leaves_nobody_out(before: Master, after: Master, action: Action) -> Bool
   }
 }
 
+// Once the link is free, a cycle starts exactly when it's time and the last one owes no poll.
+spec fn starts_on_time(before: Master, after: Master, action: Action, now: MonotonicTime) -> Bool {
+  is_link_free = started_turn(before, after, action) is not none
+    or (action is :wait(_) and after.exchange is none)
+
+  (after.cycle != before.cycle)
+    == (is_link_free and now >= before.next_cycle_at and not before.owes_poll())
+}
+
 // Returns the turn whose first try `action` sends.
 spec fn started_turn(before: Master, after: Master, action: Action) -> Turn? {
   is_retry = before.exchange is some(open) and open.retries_left > 0
