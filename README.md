@@ -88,7 +88,8 @@ the control byte, 0x80 is the alternating bit, 0x40 is a reply's flag, and the r
 Until it has been reset, a device answers every other request with 0x12, restarted.
 
 ## What's proved
-The proofs are about the public calls, for any list of devices and any options.
+The proofs are about the public calls, for any options and any list of devices. `Master.new` refuses a
+list exactly when it repeats an address or a device's point, or has a period below `cycle_time`.
 
 **Of the master, whatever frames and clock readings it's given:**
 - It sends nothing while a request is unanswered and its timeout hasn't passed, and a retry is the
@@ -140,8 +141,7 @@ decoders.
 - That offline devices take turns at the probes, and that a device's commands and events alternate.
 - That a command with the same bytes as an earlier one runs again.
 - That a new master can take over devices that are already running.
-- The frames' exact bytes, that damaged ones are refused, which listings are refused, and the text of
-  notices and errors.
+- The frames' exact bytes, that damaged ones are refused, and the text of notices and errors.
 
 Indexes and counters in the master are checked at run time, as is the range of each option. A check
 that failed would panic, and only the decoders are proved never to.

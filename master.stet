@@ -84,6 +84,7 @@ internal data Exchange {
 }
 
 pub fn Master.new(listings: [Listing], options: Options = Options {}) -> Master fails SetupError {
+  claim succeeds == setup.is_valid(listings, options)
   claim if succeeds { result.options == options }
 
   setup.validate(listings, options)

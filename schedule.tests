@@ -1,3 +1,5 @@
+import random
+import ./frame { Task }
 import ./master { Master }
 import ./rig { Rig }
 import ./setup { Listing, Options, Period }
@@ -28,6 +30,31 @@ test "each point is read at its own period" {
   expect rig.notices == [:online(0), :reading(0, 1, :done([1])), :reading(0, 2, :done([2]))]
   rig.run(3s)
   expect rig.asked() == "0 read 1, 0 read 1, 0 read 1, 0 read 2"
+}
+
+test "a point is read in the first cycle that starts once its period has passed" (seed: u32) {
+  var rng = random.new(seed)
+  unit = each<Duration>(1us, 1ms, 1h)
+  cycle_time = unit * (1 + rng.below(10))
+  reads = List.filled_by(4, index => Read {
+    point: u16(index),
+    period: cycle_time + unit * rng.below(30),
+  })
+
+  var rig = Rig.new([Listing { address: 0, reads }], Options { cycle_time })
+  var read_at = Map<Point, MonotonicTime>()
+  for _ in 0..40 {
+    due = reads.filter(
+      listed => read_at.get(listed.point) is not some(time) or rig.now - time >= listed.period
+    )
+    for listed in due { read_at[listed.point] = rig.now }
+
+    rig.run(cycle_time)
+    expect rig.tasks == due.map(listed => Task.read(listed.point))
+
+    // The next cycle may start late.
+    rig.now += unit * rng.below(3)
+  }
 }
 
 test "a read that's late in its cycle isn't skipped in the next" {

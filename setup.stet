@@ -42,28 +42,36 @@ SetupError is Shown {
 }
 
 internal fn validate(listings: [Listing], options: Options) fails SetupError {
-  claim if succeeds {
-    every later in 0..listings.size {
-      every earlier in 0..later { listings[earlier].address != listings[later].address }
-    }
-  }
-
-  claim if succeeds {
-    every listing in listings { listing.has_distinct_points() }
-  }
+  claim succeeds == is_valid(listings, options)
 
   var addresses = Set<Address>()
-  for listing in listings {
+  for at, listing in listings {
+    invariant every address: Address {
+      addresses.has(address) == any earlier in 0..at { listings[earlier].address == address }
+    }
+
     address = listing.address
     if addresses.has(address) { fail :duplicate_address(address) }
     addresses.add(address)
 
     var points = Set<Point>()
-    for listed in listing.reads {
+    for index, listed in listing.reads {
+      invariant every point: Point {
+        points.has(point) == any earlier in 0..index { listing.reads[earlier].point == point }
+      }
+
       if points.has(listed.point) { fail :duplicate_point(address, listed.point) }
       if listed.period < options.cycle_time { fail :period_too_short(address, listed.point) }
       points.add(listed.point)
     }
+  }
+}
+
+internal spec fn is_valid(listings: [Listing], options: Options) -> Bool {
+  every later, listing in listings {
+    listing.has_distinct_points()
+      and (every listed in listing.reads { listed.period >= options.cycle_time })
+      and every earlier in 0..later { listings[earlier].address != listing.address }
   }
 }
 
