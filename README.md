@@ -114,6 +114,8 @@ list exactly when it repeats an address or a device's point, or has a period bel
 **Of a device:**
 - It runs a command at most once however often it's retried, even if it restarts between tries. If it
   doesn't restart, a retry gets the same reply as the first try.
+- Once it's reset, each new reply's flag says whether it holds events besides any in that reply. A new
+  collection gets the oldest one.
 - It drops an event only when a request with a new bit follows the reply that carried it.
 - Whatever it has heard before, it answers a probe with a reply that the master accepts.
 
@@ -137,7 +139,7 @@ decoders.
 - That things happen in the end: every cycle ends, and once a link is mended, every event and outcome
   arrives and every device is fresh again (tests/bad_link.tests). A device also comes back after
   either end has heard stray frames.
-- When reads fall due, how many retries a request gets, and that a device sets its flag.
+- When reads fall due, how many retries a request gets, and the flag of a device that isn't yet reset.
 - That offline devices take turns at the probes, and that a device's commands and events alternate.
 - That a command with the same bytes as an earlier one runs again.
 - That a new master can take over devices that are already running.

@@ -70,6 +70,12 @@ pub fn Device.receive(edit self, frame: [u8], perform: fn(Task) -> Answer) -> Li
     Reply.decode(bytes) is some(sent) and sent.answers(probe)
   }
 
+  // A new reply flags any event that it doesn't carry, and a collection gets one if there's any.
+  claim if (is_new or is_reset) and @saved is some(reply) {
+    (reply.body is :event(_)) == (heard?.body == :collect and not @events.is_empty())
+      and reply.has_events == (@events.size > if reply.body is :event(_) { 1 } else { 0 })
+  }
+
   // An event is dropped exactly when a new request follows the reply that carried it.
   claim if is_new and old @saved is some(last) and last.body is :event(_) {
     @events.into_list() == (old @events).into_list()[1..]
