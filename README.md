@@ -141,7 +141,7 @@ decoders.
   either end has heard stray frames.
 - When reads fall due, how many retries a request gets, and the flag of a device that isn't yet reset.
 - That offline devices take turns at the probes, and that a device's commands and events alternate.
-- That a command with the same bytes as an earlier one runs again.
+- That commands with the same bytes each run once, unless they end as `:unknown` or `:not_sent`.
 - That a new master can take over devices that are already running.
 - The frames' exact bytes, that damaged ones are refused, and the text of notices and errors.
 

@@ -199,6 +199,39 @@ test "commands end when their device goes offline, and don't run when it comes b
   expect rig.notices == [:outcome(0, later, :done([4]))]
 }
 
+type Trouble = calm | muted | unplugged | restart
+
+test "commands with the same bytes each run once, unless their outcome says otherwise" (
+  troubles: List<Trouble>,
+) {
+  var rig = between_cycles(), accepted = 0
+  for trouble in troubles {
+    for _ in 0..2 {
+      _ = rig.master.submit(0, [1]) catch :offline(_) { break }
+      accepted += 1
+    }
+
+    match trouble {
+      :calm => {}
+      :muted => rig.muted.add(0)
+      :unplugged => rig.unplugged.add(0)
+      :restart => rig.restart(0)
+    }
+
+    rig.carry_on(150ms)
+    rig.muted.clear()
+    rig.unplugged.clear()
+  }
+
+  rig.carry_on(2s)
+  outcomes =
+    rig.notices.filter_map(notice => if notice is :outcome(_, _, how) { how } else { none })
+  done = outcomes.count(how => how is :done(_))
+  expect outcomes.size == accepted
+  expect done <= rig.tasks.size <= done + outcomes.count(how => how is :unknown)
+  if troubles.all(trouble => trouble is :calm) { expect done == accepted }
+}
+
 test "a command waits for the first reset, and is refused for a device that isn't listed" {
   var rig = Rig.new(plain_listings(1))
   expect rig.master.submit(1, [1]) fails :unlisted(1)

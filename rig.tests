@@ -42,6 +42,11 @@ pub fn Rig.clear_records(edit self) {
 // Does what's due from now until just before `duration` has passed.
 pub fn Rig.run(edit self, duration: Duration) {
   @clear_records()
+  @carry_on(duration)
+}
+
+// Does the same, and keeps the earlier records.
+pub fn Rig.carry_on(edit self, duration: Duration) {
   end = @now + duration
   while @now < end { @step(end) }
 }
