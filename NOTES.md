@@ -7,6 +7,20 @@
   unanswered, since a flipped bit would confirm an event that the master may never have received.
 - **What is a full read?** Here it's every read that the user listed for the device.
 - **Which frames?** The spec names no standard, so the format is this package's own.
+- **Can a new master start while the old one's frames are still on the link?** Here it has to wait.
+  If it doesn't, it can take the old one's replies for its own, and report a command as `:done` that
+  never ran. Ruling that out needs a session number in the frames.
+- **Can the link reorder frames?** Here it can't. A command's frame that arrives after the next
+  request runs again. Ruling that out needs a counter in place of the spec's one bit.
+- **What if an event is too long to get through within `timeout`?** Here it's never dropped, and each
+  probe gets it again, so its device stays offline. A limit on an event's size would prevent that.
+- **Should a probe's reply count if it's late?** Here it doesn't. So a device that's a little slower
+  than `timeout` works, thanks to retries, until it first goes offline, and then stays offline.
+- **Should one read that's never answered take its whole device offline?** Here it does, and the full
+  read starts again after each probe, so the points after it are never read. It could be skipped.
+- **Should a queued command expire?** Here it doesn't. If its device restarts at every read, while
+  more than `urgent_burst` others are always busy, it can wait for as long as that lasts. It could
+  end as `:not_sent` at the second restart in a cycle.
 
 ## Rules that must always hold
 1. Only one exchange is open on the link at a time.
@@ -23,7 +37,6 @@
 - A device's unconfirmed events are lost if it restarts. It can save `device.events` and raise them
   again, and then the master may get the oldest one twice.
 - A new master gets any event that the old one received but hadn't yet confirmed.
-- A new master should start only once the old one's frames have left the link.
 - A request that finds its device restarted isn't sent again. If it's a command, its outcome is
   `:unknown`, even on the first try. Commands still in the queue go out after the reset, and don't
   wait for the full read.

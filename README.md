@@ -73,7 +73,8 @@ while a read is refused, or a value is older than its `max_age`, which is three 
 
 ## The link
 It may lose, damage, repeat or delay frames, but it must not reorder them. Your driver finds where
-each frame ends, for example by a silence on the line, and passes in whole frames.
+each frame ends, for example by a silence on the line, and passes in whole frames. Start a new
+master only once the old one's frames have left the link.
 
 A frame is the address, a control byte, a payload, and the little-endian CRC-32 of those three. In
 the control byte, 0x80 is the alternating bit, 0x40 is a reply's flag, and the rest is the kind.
