@@ -140,7 +140,8 @@ decoders.
 - That things happen in the end: every cycle ends, and once a link is mended, every event and outcome
   arrives and every device is fresh again (tests/bad_link.tests). A device also comes back after
   either end has heard stray frames.
-- When reads fall due, how many retries a request gets, and the flag of a device that isn't yet reset.
+- Which reads a cycle owes a device, and that each of them is sent.
+- How many retries a request gets, and the flag of a device that isn't yet reset.
 - That offline devices take turns at the probes, and that a device's commands and events alternate.
 - That commands with the same bytes each run once, unless they end as `:unknown` or `:not_sent`.
 - That a new master can take over devices that are already running.
