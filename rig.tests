@@ -1,10 +1,11 @@
 // A master and its devices on a link that has no delay, and that loses only what a test asks it to.
 import ./frame { Request, RequestBody }
-import ./polling { Address, Answer, Device, Listing, Master, Notice, Options, Task }
+import ./polling { Address, Answer, Device, Listing, Master, Notice, Options, Point, Read, Task }
 
 pub data Rig {
   master: Master,
   devices: List<Device>,
+  start: MonotonicTime,
   now: MonotonicTime,
   // These devices hear nothing.
   unplugged: Set<Address> = Set(),
@@ -12,17 +13,23 @@ pub data Rig {
   muted: Set<Address> = Set(),
   // These devices refuse every read and command.
   refusing: Set<Address> = Set(),
+  // The answer to a read of one of these points is lost.
+  silent: Set<(Address, Point)> = Set(),
   // What has happened since the start of the last `run`.
   requests: List<Request> = [],
   notices: List<Notice> = [],
   tasks: List<Task> = [],
+  // The requests and notices together, each with its time in milliseconds.
+  timeline: List<Text> = [],
 }
 
 pub fn Rig.new(listings: [Listing], options: Options = Options {}) -> Rig {
+  start = Clock.monotonic()
   Rig {
     master: Master.new(listings, options) catch e { panic("{e}") },
     devices: listings.map(listing => Device.new(listing.address, 1000)),
-    now: Clock.monotonic(),
+    start,
+    now: start,
   }
 }
 
@@ -31,12 +38,18 @@ pub fn plain_listings(count: u8) -> List<Listing> {
   List.filled_by(count, index => Listing { address: u8(index) })
 }
 
+// Lists a device that has points 1 to `count`.
+pub fn listing_of(address: Address, count: Size, period: Duration = 1s) -> Listing {
+  Listing { address, reads: List.filled_by(count, index => Read { point: u16(index + 1), period }) }
+}
+
 pub fn Rig.restart(edit self, address: Address) { @devices[address] = Device.new(address, 1000) }
 
 pub fn Rig.clear_records(edit self) {
   @requests.clear()
   @notices.clear()
   @tasks.clear()
+  @timeline.clear()
 }
 
 // Does what's due from now until just before `duration` has passed.
@@ -55,13 +68,20 @@ pub fn Rig.carry_on(edit self, duration: Duration) {
 pub fn Rig.step(edit self, end: MonotonicTime) {
   match @master.next(@now) {
     :send(frame) => @carry(frame)
-    :report(notice) => @notices.push(notice)
+    :report(notice) => {
+      @note("{notice}")
+      @notices.push(notice)
+    }
     :wait(until) => @now = min(until, end)
   }
 }
 
+fn Rig.note(edit self, line: Str) { @timeline.push("{(@now - @start).ms()}: {line}") }
+
 fn Rig.carry(edit self, frame: [u8]) {
-  @requests.push(Request.decode(frame) else panic("the master sent a bad frame"))
+  request = Request.decode(frame) else panic("the master sent a bad frame")
+  @note("{request.address} {describe(request.body)}")
+  @requests.push(request)
   for edit device in @devices {
     address = device.address
     if @unplugged.has(address) { continue }
@@ -70,6 +90,7 @@ fn Rig.carry(edit self, frame: [u8]) {
       if @refusing.has(address) { :refused([]) } else { answer(task) }
     }) else continue
 
+    if request.body is :task(:read(point)) and @silent.has((address, point)) { continue }
     if not @muted.has(address) { @master.receive(reply) }
   }
 }

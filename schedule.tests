@@ -1,7 +1,7 @@
 import random
 import ./frame { Task }
 import ./master { Master }
-import ./rig { Rig }
+import ./rig { Rig, listing_of }
 import ./setup { Listing, Options, Period }
 
 // Device 0 has point 1, which is read every second, and point 2, which is read every third.
@@ -183,4 +183,80 @@ test "reads that can't be kept to are refused" {
   expect Master.new([Listing { address: 4, reads: [each_second] }], Options {
     cycle_time: each(1s + 1us, 2s),
   }) fails :period_too_short(4, 1)
+}
+
+// Device 1 has points 1 to 5, and never answers a read of point 2.
+fn silent_point(period: Duration = 1s) -> Rig {
+  var rig = Rig.new([listing_of(1, 5, period)])
+  rig.silent.add((1, 2))
+  rig
+}
+
+test "a device loses only the point that it doesn't answer" {
+  var rig = silent_point()
+  rig.run(1s)
+  expect rig.timeline == [
+    "0: 1 reset",
+    "0: device 1 is online",
+    "0: 1 read 1",
+    "0: device 1, point 1: [01]",
+    "0: 1 read 2",
+    "100: 1 read 2",
+    "200: 1 read 2",
+    "300: 1 check",
+    "300: device 1, point 2: no answer",
+  ]
+  expect rig.requests.map(request => request.bit) == [false, true, false, false, false, false]
+  expect rig.master.status(1, rig.now) == :initializing
+
+  for _ in 1..60 {
+    rig.run(1s)
+    expect rig.asked()
+      == "1 read 3, 1 read 4, 1 read 5, 1 read 1, 1 read 2, 1 read 2, 1 read 2, 1 check"
+    expect not rig.notices.has(:offline(1))
+    expect rig.master.status(1, rig.now) == :stale
+  }
+
+  rig.silent.clear()
+  for _ in 0..2 {
+    rig.run(1s)
+    expect rig.asked() == "1 read 3, 1 read 4, 1 read 5, 1 read 1, 1 read 2"
+    expect rig.master.status(1, rig.now) == :fresh
+  }
+}
+
+test "reads that were put off are due in the next cycle, and the unanswered one waits its period" {
+  var rig = silent_point(60s)
+  rig.run(1s)
+  rig.run(1ms)
+  expect rig.asked() == "1 read 3, 1 read 4, 1 read 5"
+  rig.run(59s - 1ms)
+  expect rig.tasks.is_empty()
+  rig.run(1ms)
+  expect rig.asked() == "1 read 1, 1 read 2"
+}
+
+test "a device that answers no reads takes the time of only one in each cycle" {
+  var rig = Rig.new([listing_of(1, 50), listing_of(2, 1)])
+  for point in 1..=50 { rig.silent.add((1, u16(point))) }
+
+  rig.run(60s)
+  expect rig.timeline.filter(line => line.ends_with("no answer"))
+    == List.filled_by(60, n => "{1000 * n + 300}: device 1, point {n % 50 + 1}: no answer")
+  expect rig.notices.count(notice => notice is :reading(2, _, _)) == 60
+}
+
+test "a device that answers neither a read nor the check after it goes offline" {
+  var rig = Rig.new([listing_of(1, 1)])
+  rig.run(500ms)
+  rig.unplugged.add(1)
+  rig.run(2s)
+  expect rig.timeline == [
+    "1000: 1 read 1",
+    "1100: 1 read 1",
+    "1200: 1 read 1",
+    "1300: 1 check",
+    "1400: device 1 is offline",
+    "2000: 1 check",
+  ]
 }
