@@ -148,6 +148,15 @@ pub fn Master.next(edit self, now: MonotonicTime) -> Action {
     none => learns_nothing(old self, self) and loses_nothing(old self, self, result)
   }
 
+  // No read takes a device offline, or costs it a command.
+  claim if old @exchange is some(open) and open.request.body is :task(:read(_)) {
+    every index, was in old @peers {
+      @peers.get(index) is some(peer)
+        and peer.presence == was.presence
+        and identical(peer.commands, was.commands)
+    }
+  }
+
   // The link isn't left idle while a device has urgent work.
   claim if result is :wait(_) and @exchange is none {
     every peer in @peers { peer.urgent_job() is none }

@@ -260,3 +260,56 @@ test "a device that answers neither a read nor the check after it goes offline" 
     "2000: 1 check",
   ]
 }
+
+test "whichever points are silent, the others are read and every command is done" (seed: u32) {
+  var rng = random.new(seed)
+  listings = List.filled_by(2, index => listing_of(u8(index), 1 + rng.below(4)))
+  var rig = Rig.new(listings, Options { retries: rng.below(4), urgent_burst: 1 + rng.below(3) })
+  for _ in 0..rng.below(8) { rig.silent.add((u8(rng.below(2)), u16(1 + rng.below(4)))) }
+
+  for _ in 0..20 {
+    _ = rig.master.submit(u8(rng.below(2)), [1])
+    rig.carry_on(rng.below(300) * 1ms)
+    expect not rig.notices.any(notice => notice is :offline(_))
+  }
+
+  rig.carry_on(1s)
+  expect rig.notices.count(notice => notice is :outcome(_, _, :done(_))) == 20
+
+  // Each cycle gets at least one point further round a device's list.
+  rig.run(5s)
+  for listing in listings {
+    for listed in listing.reads {
+      is_silent = rig.silent.has((listing.address, listed.point))
+      told = if is_silent { "no answer" } else { "[0{listed.point}]" }
+      line = "device {listing.address}, point {listed.point}: {told}"
+      expect rig.notices.any(notice => "{notice}" == line)
+      if is_silent { expect rig.master.status(listing.address, rig.now) == :stale }
+    }
+  }
+}
+
+test "a cycle's reads go round from the latest unanswered point, and stop at the next" (seed: u32) {
+  var rng = random.new(seed)
+  reads = List.filled_by(5, index => Read { point: u16(index), period: 1s * (1 + rng.below(4)) })
+  var rig = Rig.new([Listing { address: 0, reads }])
+  var asked_at = Map<Point, MonotonicTime>(), first = 0
+  for _ in 0..40 {
+    rig.silent.clear()
+    for _ in 0..rng.below(3) { rig.silent.add((0, u16(rng.below(5)))) }
+
+    var expected = List<Task>()
+    for listed in reads[first..] + reads[..first] {
+      if asked_at.get(listed.point) is some(time) and rig.now - time < listed.period { continue }
+      asked_at[listed.point] = rig.now
+      expected.push(:read(listed.point))
+      if rig.silent.has((0, listed.point)) {
+        first = listed.point + 1
+        break
+      }
+    }
+
+    rig.run(1s)
+    expect rig.tasks == expected
+  }
+}
