@@ -16,8 +16,6 @@
   probe gets it again, so its device stays offline. A limit on an event's size would prevent that.
 - **Should a probe's reply count if it's late?** Here it doesn't. So a device that's a little slower
   than `timeout` works, thanks to retries, until it first goes offline, and then stays offline.
-- **Should one read that's never answered take its whole device offline?** Here it does, and the full
-  read starts again after each probe, so the points after it are never read. It could be skipped.
 - **Should a queued command expire?** Here it doesn't. If its device restarts at every read, while
   more than `urgent_burst` others are always busy, it can wait for as long as that lasts. It could
   end as `:not_sent` at the second restart in a cycle.
@@ -29,9 +27,10 @@
    only after the next request confirms it.
 4. Offline devices never take more than their allotted polls in a cycle.
 5. A device is never called fresh on old values, or on values from before it was found to have
-   restarted or gone offline.
+   restarted or gone offline, or while a point's latest read went unanswered.
 6. Every command that's accepted ends with exactly one outcome, and that outcome is true.
 7. No device, however busy or broken, keeps the others from being polled.
+8. A device that answers its checks is never reported offline because of a read.
 
 ## Other rules that a user would notice
 - A device's unconfirmed events are lost if it restarts. It can save `device.events` and raise them
@@ -47,5 +46,8 @@
 - A read happens in the first cycle that starts once its period has passed, and missed cycles
   aren't made up. A period that's shorter than `cycle_time` is refused, as is an address or a
   device's point that's listed twice.
+- A read counts as unanswered from when its last try times out, so its device isn't fresh while the
+  check that follows is open. That check isn't a probe, and no other kind of request gets one.
+- A restart's full read takes place even if an unanswered read had ended that cycle's reads.
 - A value's age counts from the first try of its request.
 - A device with no reads is fresh from its reset until it goes offline or is found to have restarted.

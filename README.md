@@ -54,14 +54,14 @@ demo/main.stet is a longer story, with a lost reply, a pulled cable and a restar
 | `device.receive(frame, perform)` | Returns the frame to send back, if any. It calls `perform` for each new read or command. |
 | `device.raise(bytes)` | Queues an event. It fails if the queue is full. |
 
-A notice is a `:reading`, an `:event`, a command's `:outcome`, `:online`, `:offline` or
-`:restarted`. A command ends as `:done`, `:refused`, `:not_sent` or `:unknown`. The last means that
-the device went offline or restarted before it answered, so the command may have run.
+A notice is a `:reading`, a read's `:no_answer`, an `:event`, a command's `:outcome`, `:online`,
+`:offline` or `:restarted`. A command ends as `:done`, `:refused`, `:not_sent` or `:unknown`. The last
+means that the device went offline or restarted before it answered, so the command may have run.
 
 | Option | Default | Meaning |
 |-|-|-|
 | `timeout` | 100ms | How long to wait for a reply. It has to cover sending the longest request and its reply. |
-| `retries` | 2 | How often a request is sent again before its device is offline. |
+| `retries` | 2 | How often an unanswered request is sent again. |
 | `cycle_time` | 1s | The least time between the starts of two cycles. |
 | `probes_per_cycle` | 1 | The polls that a cycle allots to all offline devices together. |
 | `urgent_burst` | 8 | How many commands and event collections may go ahead of each routine poll. |
@@ -69,7 +69,14 @@ the device went offline or restarted before it answered, so the command may have
 In each cycle, every device that isn't offline gets its reads that are due, or else a short check,
 and then offline devices are probed. Every reply has a flag that says whether events are waiting.
 A device that restarts or comes back gets all its reads again before it's `:fresh`. It's `:stale`
-while a read is refused, or a value is older than its `max_age`, which is three periods by default.
+while a point's latest read was refused or unanswered, or a value is older than its `max_age`, which
+is three periods by default.
+
+A device goes offline when a request's last try times out, unless that's a read. Then it's at once
+sent one check with the same bit, and goes offline only if that times out too. If it replies, and
+hasn't restarted, the read is reported as `:no_answer` and waits for its next period. The device's
+remaining reads are put off to the next cycle. From then on its reads go round its list, starting
+after its latest unanswered point, until it restarts or goes offline.
 
 ## The link
 It may lose, damage, repeat or delay frames, but it must not reorder them. Your driver finds where

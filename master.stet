@@ -46,6 +46,7 @@ pub type Master {
   claim if @exchange is some(open) {
     open.turn.index < @peers.size
       and @peers[open.turn.index].is_asking(open.turn.job, open.request)
+      and @peers[open.turn.index].was_asked_this_cycle
       and (open.retries_left == 0 or @peers[open.turn.index].presence is not :offline)
   }
 
@@ -142,8 +143,10 @@ pub fn Master.next(edit self, now: MonotonicTime) -> Action {
   claim keeps_urgent_line(old self, self, result)
   claim leaves_nobody_out(old self, self, result)
 
-  // What the master knows of a device changes only if it gives up on that device.
+  // What the master knows of a device changes only if a request to it goes unanswered.
   claim match (old self).failed_turn(now) {
+    some(Turn { index, job: :read(entry) }) =>
+      follows_up(old self, self, result, index, entry) and loses_nothing(old self, self, result)
     some(turn) => gives_up(old self, self, result, turn)
     none => learns_nothing(old self, self) and loses_nothing(old self, self, result)
   }
@@ -169,6 +172,10 @@ pub fn Master.next(edit self, now: MonotonicTime) -> Action {
 
   if edit @exchange is some(open) {
     if now < open.deadline { return :wait(open.deadline) }
+    if open.retries_left == 0 and open.turn.job is :read(entry) {
+      return :send(@open(Turn { index: open.turn.index, job: :follow_up(entry) }, now).encode())
+    }
+
     open.retries_left -= 1
     open.deadline = now + @options.timeout
     return :send(open.request.encode())
@@ -228,9 +235,10 @@ fn Master.index_of(self, address: Address) -> Size? {
   @peers.find_where(peer => peer.address == address)
 }
 
+// An unanswered read is left open, for `next` to follow up with a check.
 fn Master.close_if_unanswered(edit self, now: MonotonicTime) {
   open = @exchange else return
-  if now < open.deadline or open.retries_left > 0 { return }
+  if now < open.deadline or open.retries_left > 0 or open.turn.job is :read(_) { return }
   @peers[open.turn.index].give_up(open.turn.job, edit @notices)
   @exchange = none
 }
@@ -300,7 +308,7 @@ fn Master.open(edit self, turn: Turn, now: MonotonicTime) -> Request {
     @probes_this_cycle < @options.probes_per_cycle
   }
 
-  claim learns_nothing(old self, self)
+  claim turn.job is :follow_up(_) or learns_nothing(old self, self)
 
   is_probe = @peers[turn.index].presence is :offline
   if is_probe {
@@ -314,7 +322,7 @@ fn Master.open(edit self, turn: Turn, now: MonotonicTime) -> Request {
     request,
     asked_at: now,
     deadline: now + @options.timeout,
-    retries_left: if is_probe { 0 } else { @options.retries },
+    retries_left: if is_probe or turn.job is :follow_up(_) { 0 } else { @options.retries },
   }
 
   request

@@ -20,7 +20,8 @@ pub type Notice =
   | outcome(Address, CommandId, Outcome)
   | event(Address, List<u8>)  // The device keeps it until the master's next request.
   | reading(Address, Point, Answer)
-  | online(Address)  // The device answered for the first time, or after being offline.
+  | no_answer(Address, Point)  // The device didn't answer this read, but did answer a check.
+  | online(Address)            // The device answered for the first time, or after being offline.
   | offline(Address)
   | restarted(Address)  // The device lost its memory, and with it any events that were waiting.
 
@@ -32,6 +33,7 @@ pub Notice is Shown {
       :reading(address, point, :done(value)) => "device {address}, point {point}: {in_hex(value)}"
       :reading(address, point, :refused(reason)) =>
         "device {address}, point {point}: refused {in_hex(reason)}"
+      :no_answer(address, point) => "device {address}, point {point}: no answer"
       :online(address) => "device {address} is online"
       :offline(address) => "device {address} is offline"
       :restarted(address) => "device {address} has restarted"

@@ -6,8 +6,9 @@ import ./setup { Listing }
 
 internal type Presence = unknown | online | offline
 
-// The purpose of an exchange. A read has the index of its entry in the schedule.
-internal type Job = reset | check | collect | read(Size) | command(CommandId)
+// The purpose of an exchange. A read has the index of its entry in the schedule. So does a
+// follow-up, which is the check that tells a silent point from a silent device.
+internal type Job = reset | check | collect | read(Size) | follow_up(Size) | command(CommandId)
 
 internal data Command { id: CommandId, bytes: List<u8> }
 
@@ -96,6 +97,11 @@ internal fn Peer.begin(edit self, job: Job) -> Request {
       @schedule.due.pop_front()
       :task(:read(@schedule.entries[index].point))
     }
+    :follow_up(index) => {
+      // The read has already gone unanswered, so the device isn't fresh while the check is open.
+      @schedule.entries[index].last = :no_value
+      :check
+    }
   }
 
   Request { address: @address, bit: @bit, body }
@@ -105,7 +111,7 @@ internal fn Peer.begin(edit self, job: Job) -> Request {
 internal spec fn Peer.is_asking(self, job: Job, request: Request) -> Bool {
   is_right_body = match job {
     :reset => request.body is :reset
-    :check => request.body is :check
+    :check | :follow_up(_) => request.body is :check
     :collect => request.body is :collect
     :read(index) =>
       request.body is :task(:read(point)) and @schedule.entries.get(index)?.point == point
@@ -127,10 +133,10 @@ internal fn Peer.is_awaiting(self, job: Job, reply: Reply) -> Bool {
 
 // A probe is a check, and gets the saved reply if that holds an event.
 table can_end(job: Job, body: ReplyBody) -> Bool {
-  :reset                  | :ready                           => true
-  :check or :collect      | :idle or :event(_) or :restarted => true
-  :read(_) or :command(_) | :answer(_) or :restarted         => true
-  _                       | _                                => false
+  :reset                              | :ready                           => true
+  :check or :follow_up(_) or :collect | :idle or :event(_) or :restarted => true
+  :read(_) or :command(_)             | :answer(_) or :restarted         => true
+  _                                   | _                                => false
 }
 
 // Ends a job with the reply that it was awaiting. `asked_at` is the time of its first try.
@@ -146,6 +152,11 @@ internal fn Peer.finish(
   if @presence is not :online {
     @presence = :online
     notices.push_back(:online(@address))
+  }
+
+  if job is :follow_up(index) and reply.body is not :restarted {
+    @schedule.put_off_after(index)
+    notices.push_back(:no_answer(@address, @schedule.entries[index].point))
   }
 
   match reply.body {

@@ -6,11 +6,11 @@ import ./setup { Read }
 pub type Status =
   | initializing  // It hasn't yet been reset and read in full, since it started or came back.
   | fresh         // Every read has a value that's within its `max_age`.
-  | stale         // Some value is too old, or the device refused to give it.
+  | stale         // Some value is too old, or its latest read was refused or went unanswered.
   | offline
 
 // A value is dated by the first try of its request, since a retry may get a saved reply.
-internal type LastRead = unread | refused | asked_at(MonotonicTime)
+internal type LastRead = unread | no_value | asked_at(MonotonicTime)
 
 internal data Entry {
   point: Point,
@@ -20,8 +20,13 @@ internal data Entry {
   last: LastRead = :unread,
 }
 
-// `due` has the indexes of the entries that this cycle has yet to read.
-internal data Schedule { entries: List<Entry>, due: Deque<Size> = Deque() }
+internal data Schedule {
+  entries: List<Entry>,
+  // The indexes of the entries that this cycle has yet to read.
+  due: Deque<Size> = Deque(),
+  // Each cycle goes round the entries from this index.
+  first_to_read: Size = 0,
+}
 
 internal fn Schedule.new(reads: [Read]) -> Schedule {
   Schedule {
@@ -39,7 +44,9 @@ internal fn Schedule.start_cycle(edit self, now: MonotonicTime) {
   claim @has_same_values(old self)
 
   @due.clear()
-  for index, edit entry in @entries {
+  for offset in 0..@entries.size {
+    index = (@first_to_read + offset) % @entries.size
+    edit entry = @entries[index]
     if entry.last is :unread or now >= entry.due_at {
       entry.due_at = now + entry.period
       @due.push_back(index)
@@ -51,6 +58,7 @@ internal fn Schedule.start_cycle(edit self, now: MonotonicTime) {
 internal fn Schedule.start_full_read(edit self) {
   claim @has_forgotten(old self)
 
+  @first_to_read = 0
   @due.clear()
   for index, edit entry in @entries {
     entry.last = :unread
@@ -61,8 +69,18 @@ internal fn Schedule.start_full_read(edit self) {
 internal fn Schedule.record(edit self, index: Size, answer: Answer, asked_at: MonotonicTime) {
   @entries[index].last = match answer {
     :done(_) => :asked_at(asked_at)
-    :refused(_) => :refused
+    :refused(_) => :no_value
   }
+}
+
+// Ends this cycle's reads at an unanswered one, so that silent points cost a cycle only one read's
+// timeouts. That one goes last from now on, so that it can't shut the others out.
+internal fn Schedule.put_off_after(edit self, unanswered: Size) {
+  claim @has_same_values(old self)
+
+  for index in @due { @entries[index].due_at = MonotonicTime.distant_past() }
+  @due.clear()
+  @first_to_read = unanswered + 1
 }
 
 internal fn Schedule.status(self, now: MonotonicTime) -> Status {
@@ -78,6 +96,13 @@ fn Entry.is_fresh(self, now: MonotonicTime) -> Bool {
 internal spec fn Schedule.has_same_values(self, other: Schedule) -> Bool {
   @entries.size == other.entries.size and every index, entry in @entries {
     entry == Entry { ..other.entries[index], due_at: entry.due_at }
+  }
+}
+
+// Whether this has the reads of `other`, and all of their values but one.
+internal spec fn Schedule.has_lost_value(self, other: Schedule, lost: Int) -> Bool {
+  @entries.size == other.entries.size and every index, was in other.entries {
+    @entries[index] == if index == lost { Entry { ..was, last: :no_value } } else { was }
   }
 }
 

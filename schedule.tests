@@ -261,6 +261,48 @@ test "a device that answers neither a read nor the check after it goes offline" 
   ]
 }
 
+test "a device stops being fresh as soon as a read's last try times out" {
+  var rig = two_reads()
+  rig.run(1s)
+  rig.muted.add(0)
+  rig.run(300ms)
+  expect rig.status() == :fresh
+  rig.run(1ms)
+  expect rig.asked() == "0 check"
+  expect rig.status() == :stale
+}
+
+test "a restart that's found by the check after a read is an ordinary restart" {
+  var rig = Rig.new([listing_of(0, 2, 3s)])
+  rig.run(3s)
+  rig.muted.add(0)
+  rig.run(250ms)
+  rig.muted.clear()
+  rig.restart(0)
+  rig.run(1s)
+  expect rig.asked() == "0 check, 0 reset, 0 read 1, 0 read 2, 0 check"
+  expect rig.notices == [:restarted(0), :reading(0, 1, :done([1])), :reading(0, 2, :done([2]))]
+}
+
+test "reads start from the first point again after a restart or going offline" {
+  var rig = Rig.new([listing_of(0, 3)])
+  rig.silent.add((0, 1))
+  rig.run(1s)
+  rig.silent.clear()
+  if each(false, true) {
+    rig.restart(0)
+  } else {
+    rig.unplugged.add(0)
+    rig.run(1s)
+    rig.unplugged.clear()
+  }
+
+  for _ in 0..2 {
+    rig.run(1s)
+    expect rig.tasks == [:read(1), :read(2), :read(3)]
+  }
+}
+
 test "whichever points are silent, the others are read and every command is done" (seed: u32) {
   var rng = random.new(seed)
   listings = List.filled_by(2, index => listing_of(u8(index), 1 + rng.below(4)))

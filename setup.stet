@@ -7,7 +7,8 @@ pub type Count = Int where it >= 1
 pub data Options {
   // How long to wait for a reply. It has to cover sending the longest request and its reply.
   timeout: Period = 100ms,
-  // How many times an unanswered request is sent again before its device counts as offline.
+  // How many times an unanswered request is sent again. Its device then counts as offline, though
+  // after a read it first gets one check.
   retries: Size = 2,
   // The least time from the start of one cycle to the start of the next.
   cycle_time: Period = 1s,

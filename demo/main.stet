@@ -109,6 +109,7 @@ fn describe(notice: Notice) -> Text {
   match notice {
     :reading(address, _, :done(value)) => "{name(address)} reads: {value.utf8_lossy()}"
     :reading(address, point, :refused(_)) => "{name(address)} refused to read point {point}"
+    :no_answer(address, point) => "{name(address)} didn't answer a read of point {point}"
     :event(address, event) => "{name(address)} event: {event.utf8_lossy()}"
     :outcome(address, _, outcome) => "{name(address)} command {describe_outcome(outcome)}"
     :online(address) => "{name(address)} is online"

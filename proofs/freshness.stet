@@ -1,5 +1,5 @@
 // Rule 5: a device is never called fresh on old values, or on values from before it was found to
-// have restarted or gone offline.
+// have restarted or gone offline, or while a point's latest read went unanswered.
 part of proved
 
 // A master with any devices, and a diary that an onlooker keeps about one of them. The onlooker
@@ -22,11 +22,11 @@ type Diary {
   is_reset: Bool = false,
   // The point that's being read, and the time of its first try.
   open_read: (Point, MonotonicTime)? = none,
-  // Each point's latest answer since the device restarted or went offline.
+  // How each point's latest read ended, since the device restarted or went offline.
   samples: Map<Point, Sample> = Map(),
 }
 
-type Sample { asked_at: MonotonicTime, is_refused: Bool }
+type Sample { asked_at: MonotonicTime, has_value: Bool }
 
 // The master always gives the status that the diary calls for.
 pub proof fn status_is_true(onlooker: Onlooker, now: MonotonicTime) {
@@ -42,7 +42,7 @@ spec fn Diary.status(self, reads: [Read], now: MonotonicTime) -> Status {
 
   are_all_good = every listed in reads {
     @samples.get(listed.point) is some(sample)
-      and not sample.is_refused
+      and sample.has_value
       and now - sample.asked_at <= max_age_of(listed)
   }
 
@@ -61,10 +61,12 @@ pub fn Onlooker.next(edit self, now: MonotonicTime) {
   match @master.next(now) {
     :send(sent) => {
       request = Request.decode(sent) else return
-      if request.address == @listing.address
-          and request.body is :task(:read(point))
-          and @diary.open_read is none {
-        @diary.open_read = (point, now)
+      if request.address != @listing.address { return }
+      if request.body is :task(:read(point)) {
+        if @diary.open_read is none { @diary.open_read = (point, now) }
+      } else if @diary.open_read.take() is some((point, asked_at)) {
+        // The master has moved on, so the read went unanswered.
+        @diary.samples[point] = Sample { asked_at, has_value: false }
       }
     }
     :report(:offline(address)) if address == @listing.address => @diary = Diary {
@@ -86,7 +88,7 @@ pub fn Onlooker.receive(edit self, bytes: [u8]) {
     :ready => @diary.is_reset = true
     :restarted => @diary = Diary {}
     :answer(answer) => if open_read is some((point, asked_at)) {
-      @diary.samples[point] = Sample { asked_at, is_refused: answer is :refused(_) }
+      @diary.samples[point] = Sample { asked_at, has_value: answer is :done(_) }
     }
     :idle | :event(_) => {}
   }
@@ -112,5 +114,5 @@ spec fn Diary.agrees_with(self, peer: Peer, listing: Listing) -> Bool {
 
 spec fn Diary.last_read(self, point: Point) -> LastRead {
   sample = @samples.get(point) else return :unread
-  if sample.is_refused { :refused } else { :asked_at(sample.asked_at) }
+  if sample.has_value { :asked_at(sample.asked_at) } else { :no_value }
 }

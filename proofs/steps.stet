@@ -12,6 +12,31 @@ internal spec fn Master.failed_turn(self, now: MonotonicTime) -> Turn? {
   }
 }
 
+// The read's device is sent one check with the same bit, and loses only that read's value.
+spec fn follows_up(
+  before: Master,
+  after: Master,
+  action: Action,
+  asked: Size,
+  entry: Size,
+) -> Bool {
+  action is :send(_)
+    and after.exchange is some(open)
+    and open.turn == Turn { index: asked, job: :follow_up(entry) }
+    and open.retries_left == 0
+    and after.peers.size == before.peers.size
+    and every index, was in before.peers {
+      peer = after.peers[index]
+      if index == asked {
+        peer.presence == was.presence
+          and has_same_sequence(peer, was)
+          and peer.schedule.has_lost_value(was.schedule, entry)
+      } else {
+        identical(peer, was)
+      }
+    }
+}
+
 // The turn's device is marked as offline and reported at once, and the others are left alone.
 spec fn gives_up(before: Master, after: Master, action: Action, turn: Turn) -> Bool {
   after.exchange is none
@@ -61,7 +86,8 @@ spec fn accepts(before: Master, after: Master, open: Exchange, reply: Reply) -> 
     peer = after.peers[index]
     if index == open.turn.index {
       greeting = if was.presence is :online { [] } else { [Notice.online(was.address)] }
-      after.notices.into_list() == greeting + notices_of(open, reply)
+      after.notices.into_list()
+          == greeting + silence_of(was, open.turn.job, reply) + notices_of(open, reply)
         and peer.address == was.address
         and peer.presence is :online
         and peer.bit != was.bit
@@ -72,6 +98,13 @@ spec fn accepts(before: Master, after: Master, open: Exchange, reply: Reply) -> 
       identical(peer, was)
     }
   }
+}
+
+// A follow-up's reply shows that only the point is silent, unless it tells of a restart.
+spec fn silence_of(peer: Peer, job: Job, reply: Reply) -> [Notice] {
+  :follow_up(index) = job else return []
+  entry = peer.schedule.entries.get(index) else return []
+  if reply.body is :restarted { [] } else { [:no_answer(peer.address, entry.point)] }
 }
 
 spec fn notices_of(open: Exchange, reply: Reply) -> [Notice] {

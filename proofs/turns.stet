@@ -66,10 +66,11 @@ spec fn starts_on_time(before: Master, after: Master, action: Action, now: Monot
     == (is_link_free and now >= before.next_cycle_at and not before.owes_poll())
 }
 
-// Returns the turn whose first try `action` sends.
+// Returns the turn whose first try `action` sends. A read's follow-up is part of the read's turn.
 spec fn started_turn(before: Master, after: Master, action: Action) -> Turn? {
-  is_retry = before.exchange is some(open) and open.retries_left > 0
-  if action is :send(_) and not is_retry { after.exchange?.turn } else { none }
+  is_same_turn =
+    before.exchange is some(open) and (open.retries_left > 0 or open.turn.job is :read(_))
+  if action is :send(_) and not is_same_turn { after.exchange?.turn } else { none }
 }
 
 spec fn is_urgent(job: Job) -> Bool { job is :collect | :command(_) }

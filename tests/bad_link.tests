@@ -23,14 +23,17 @@ const listings: List<Listing> = [
   },
 ]
 
-// The kinds of request, which are in the low bits of a frame's second byte.
+// The kinds of frame, which are in the low bits of its second byte.
 const kind_mask: u8 = 0x3f
 const reset_kind: u8 = 0x01
+const check_kind: u8 = 0x02
 const collect_kind: u8 = 0x03
+const read_kind: u8 = 0x04
 const command_kind: u8 = 0x05
+const restarted_kind: u8 = 0x12
 
-// A reading, with the time of its request's first try.
-type Sample { asked_at: Duration, is_refused: Bool }
+// How a read ended, with the time of its first try.
+type Sample { asked_at: Duration, has_value: Bool }
 
 // A device, and the truth about it. Its events are numbered from 0.
 type Station {
@@ -44,8 +47,10 @@ type Station {
   is_reported_offline: Bool = false,
   // Whether the master has had a reply to a reset since it last reported a restart.
   is_reset: Bool = false,
-  // The readings that were reported since it restarted or went offline.
+  // The reads that have ended since it restarted or went offline.
   samples: Map<Point, Sample> = Map(),
+  // The point that's owed a `:no_answer` notice.
+  unanswered: Point? = none,
   polls_this_cycle: Int = 0,
   routine_polls_this_cycle: Int = 0,
   probes_this_cycle: Int = 0,
@@ -60,8 +65,9 @@ type Submitted {
   outcome: Outcome? = none,
 }
 
-// The request that the master has neither had a reply to nor given up on.
-type OpenRequest { frame: List<u8>, tries: Int }
+// The request that the master has neither had a reply to nor given up on. If it's the check that
+// follows a read, `unanswered` is that read's point.
+type OpenRequest { frame: List<u8>, tries: Int, unanswered: Point? = none }
 
 type World {
   options: Options,
@@ -94,6 +100,8 @@ fn World.new(options: Options) -> World {
 fn to_bytes(number: Int) -> List<u8> { "{number}".into_bytes() }
 fn to_number(bytes: [u8]) -> Int { bytes.to_int() else panic("these bytes were never sent") }
 
+fn kind_of(frame: [u8]) -> u8 { frame[1] & kind_mask }
+
 fn World.now(self) -> MonotonicTime { @start + @elapsed }
 
 // Takes the master's reports, and then its frame if it has one.
@@ -117,6 +125,7 @@ fn World.run_master(edit self) {
     }
   }
 
+  expect @stations.all((_, station) => station.unanswered is none)
   @check_statuses()
 }
 
@@ -140,9 +149,18 @@ fn World.check_send(edit self, frame: [u8]) {
   expect @elapsed >= @busy_until
   @busy_until = @elapsed + @options.timeout
 
+  // A read's last try is followed by a check with the same address and bit.
+  if @open is some(open) and kind_of(open.frame) == read_kind and open.tries > @options.retries {
+    expect frame[..2] == [open.frame[0], open.frame[1] - read_kind + check_kind]
+    point = open.frame.le16(2) else panic("a read has a point")
+    @stations[frame[0]].samples[point] = Sample { asked_at: @first_try_at, has_value: false }
+    @open = OpenRequest { frame, tries: 1, unanswered: point }
+    return
+  }
+
   // A probe has only one try, and ends with no notice.
   if edit @open is some(open) and not @stations[open.frame[0]].is_reported_offline {
-    expect frame == open.frame and open.tries <= @options.retries
+    expect frame == open.frame and open.tries <= @options.retries and open.unanswered is none
     open.tries += 1
     return
   }
@@ -155,7 +173,7 @@ fn World.check_send(edit self, frame: [u8]) {
 fn World.check_new_request(edit self, frame: [u8]) {
   edit target = @stations[frame[0]]
   target.polls_this_cycle += 1
-  kind = frame[1] & kind_mask
+  kind = kind_of(frame)
   if kind == command_kind {
     edit command = @commands[to_number(frame[2..frame.size - 4])]
     expect not command.was_sent and command.outcome is none
@@ -186,13 +204,18 @@ fn World.check_notice(edit self, notice: Notice) {
       expect is_refused == (value[2] == 1)
       taken_at = to_number(value[3..]) * 1us
       expect taken_at >= @first_try_at
-      @stations[address].samples[point] = Sample { asked_at: @first_try_at, is_refused }
+      @stations[address].samples[point] = Sample {
+        asked_at: @first_try_at,
+        has_value: not is_refused,
+      }
     }
+    :no_answer(address, point) => expect @stations[address].unanswered.take() == point
     :online(address) => @stations[address].is_reported_offline = false
     :offline(address) => {
       expect @open.take() is some(open)
         and open.frame[0] == address
-        and open.tries == @options.retries + 1
+        and kind_of(open.frame) != read_kind
+        and open.tries == if open.unanswered is none { @options.retries + 1 } else { 1 }
       expect not @stations[address].is_reported_offline
       @stations[address].is_reported_offline = true
       @stations[address].samples.clear()
@@ -230,7 +253,7 @@ fn Station.expected_status(self, elapsed: Duration) -> Status {
   for listed in @reads {
     sample = @samples[listed.point]
     max_age = listed.max_age else (listed.period * 3)
-    if sample.is_refused or elapsed - sample.asked_at > max_age { return :stale }
+    if not sample.has_value or elapsed - sample.asked_at > max_age { return :stale }
   }
 
   :fresh
@@ -282,7 +305,8 @@ fn World.deliver_reply(edit self) {
 
   @busy_until = @elapsed
   open = @open.take() else panic("a reply was accepted with no request open")
-  if (open.frame[1] & kind_mask) == reset_kind { @stations[frame[0]].is_reset = true }
+  if kind_of(open.frame) == reset_kind { @stations[frame[0]].is_reset = true }
+  if kind_of(frame) != restarted_kind { @stations[frame[0]].unanswered = open.unanswered }
 }
 
 fn World.raise(edit self, address: Address) {

@@ -10,6 +10,7 @@ test printed {
   :event(4, [16])                            => "device 4, event: [10]"
   :reading(4, 9, :done([2]))                 => "device 4, point 9: [02]"
   :reading(4, 9, :refused([2]))              => "device 4, point 9: refused [02]"
+  :no_answer(4, 9)                           => "device 4, point 9: no answer"
   :online(4)                                 => "device 4 is online"
   :offline(4)                                => "device 4 is offline"
   :restarted(4)                              => "device 4 has restarted"
