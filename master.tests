@@ -1,6 +1,6 @@
 import ./device { Device }
 import ./frame { ReplyBody, RequestBody }
-import ./rig { Rig, plain_listings }
+import ./rig { Rig, listing_of, plain_listings }
 import ./setup { Read }
 
 test "each device is reset, and then checked once in each cycle with a new bit" {
@@ -199,6 +199,56 @@ test "a probe finds that a device restarted while it was offline" {
   rig.run(1s)
   expect rig.asked() == "0 check, 0 reset"
   expect rig.notices == [:online(0), :restarted(0)]
+}
+
+test "a probe's late reply brings its device back, while another's probe stays open" {
+  var rig = Rig.new([listing_of(1, 1), listing_of(2, 1)], Options { probes_per_cycle: 2 })
+  rig.run(500ms)
+  rig.unplugged.extend([1, 2])
+  rig.run(1400ms)
+  expect rig.timeline.filter(line => line.contains("device"))
+    == ["1400: device 1 is offline", "1800: device 2 is offline"]
+
+  rig.unplugged = Set.of([2])
+  rig.delays[1] = 120ms
+  rig.run(200ms)
+  reply = rig.arrivals[0].frame
+  rig.carry_on(30ms)
+  expect not rig.master.receive(reply)
+  rig.carry_on(500ms)
+  expect rig.timeline == [
+    "2000: 1 check",
+    "2100: 2 check",
+    "2120: device 1 is online",
+    "2200: 1 read 1",
+    "2300: 1 read 1",
+    "2320: device 1, point 1: [01]",
+  ]
+}
+
+test "an event that takes longer than all its tries arrives once, and its device comes back" {
+  var rig = Rig.new([listing_of(1, 1)])
+  rig.event_delay = 450ms
+  rig.run(500ms)
+  rig.devices[0].raise([7])
+  rig.run(2s)
+  expect rig.timeline == [
+    "1000: 1 read 1",
+    "1000: device 1, point 1: [01]",
+    "1000: 1 collect",
+    "1100: 1 collect",
+    "1200: 1 collect",
+    "1300: device 1 is offline",
+    "2000: 1 check",
+    "2450: device 1 is online",
+    "2450: device 1, event: [07]",
+    "2450: 1 read 1",
+    "2450: device 1, point 1: [01]",
+  ]
+  expect rig.master.status(1, rig.now) == :fresh
+
+  rig.run(60s)
+  expect rig.notices.all(notice => notice is :reading(_, _, _))
 }
 
 test "a device comes back after a reset that its master wasn't waiting for" {

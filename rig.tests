@@ -1,5 +1,5 @@
-// A master and its devices on a link that has no delay, and that loses only what a test asks it to.
-import ./frame { Request, RequestBody }
+// A master and its devices on a link that delays and loses only what a test asks it to.
+import ./frame { Reply, Request, RequestBody }
 import ./polling { Address, Answer, Device, Listing, Master, Notice, Options, Point, Read, Task }
 
 pub data Rig {
@@ -15,6 +15,11 @@ pub data Rig {
   refusing: Set<Address> = Set(),
   // The answer to a read of one of these points is lost.
   silent: Set<(Address, Point)> = Set(),
+  // How long these devices' replies take, and how much longer any reply takes if it has an event.
+  delays: Map<Address, Duration> = Map(),
+  event_delay: Duration = 0s,
+  // The replies that are on their way, soonest first.
+  arrivals: List<Arrival> = [],
   // What has happened since the start of the last `run`.
   requests: List<Request> = [],
   notices: List<Notice> = [],
@@ -22,6 +27,8 @@ pub data Rig {
   // The requests and notices together, each with its time in milliseconds.
   timeline: List<Text> = [],
 }
+
+pub data Arrival { at: MonotonicTime, frame: List<u8> }
 
 pub fn Rig.new(listings: [Listing], options: Options = Options {}) -> Rig {
   start = Clock.monotonic()
@@ -72,7 +79,11 @@ pub fn Rig.step(edit self, end: MonotonicTime) {
       @note("{notice}")
       @notices.push(notice)
     }
-    :wait(until) => @now = min(until, end)
+    :wait(until) => @now = min(min(until, end), @arrivals.first()?.at else end)
+  }
+
+  while @arrivals.first() is some(arrival) and arrival.at <= @now {
+    @master.receive(@arrivals.remove(0).frame)
   }
 }
 
@@ -91,7 +102,18 @@ fn Rig.carry(edit self, frame: [u8]) {
     }) else continue
 
     if request.body is :task(:read(point)) and @silent.has((address, point)) { continue }
-    if not @muted.has(address) { @master.receive(reply) }
+    if @muted.has(address) { continue }
+
+    var at = @now + (@delays.get(address) else 0s)
+    if Reply.decode(reply)?.body is some(:event(_)) { at += @event_delay }
+
+    // A device's replies stay in order.
+    if @arrivals.last_where(other => other.frame[0] == address) is some(ahead) {
+      at = max(at, ahead.at)
+    }
+
+    @arrivals.push(Arrival { at, frame: reply })
+    @arrivals.sort_by(arrival => arrival.at)
   }
 }
 
