@@ -1,3 +1,4 @@
+import random
 import ./device { Device }
 import ./frame { ReplyBody, RequestBody }
 import ./rig { Rig, listing_of, plain_listings }
@@ -249,6 +250,36 @@ test "an event that takes longer than all its tries arrives once, and its device
 
   rig.run(60s)
   expect rig.notices.all(notice => notice is :reading(_, _, _))
+}
+
+test "slow devices come back with each event once, and don't hold up another" (seed: u32) {
+  var rng = random.new(seed)
+  options = Options { retries: rng.below(3), probes_per_cycle: 1 + rng.below(2) }
+  var rig = Rig.new(List.filled_by(3, index => listing_of(u8(index), 1)), options)
+  for slow in 0..2 {
+    rig.delays[u8(slow)] = rng.below(100 * (options.retries + 1)) * 1ms
+  }
+
+  rig.event_delay = rng.below(2500) * 1ms
+
+  for event in 0..3 {
+    for slow in 0..2 { rig.devices[slow].raise([u8(event)]) }
+    rig.unplugged.add(u8(rng.below(2)))
+    rig.carry_on(rng.below(2000) * 1ms)
+    rig.unplugged.clear()
+    rig.carry_on(rng.below(2000) * 1ms)
+  }
+
+  for _ in 0..60 {
+    rig.carry_on(2s)
+    expect rig.master.status(2, rig.now) == :fresh
+  }
+
+  for slow in 0..2 {
+    expect rig.master.status(u8(slow), rig.now) == :fresh
+    expect rig.notices.filter(notice => notice is :event(from, _) and from == slow)
+      == List.filled_by(3, event => Notice.event(u8(slow), [u8(event)]))
+  }
 }
 
 test "a device comes back after a reset that its master wasn't waiting for" {

@@ -1,5 +1,5 @@
 // Laws about several calls. This file is only here for its proofs, and users can't import it.
-part proofs/commands, proofs/events, proofs/freshness, proofs/link, proofs/outcomes
+part proofs/commands, proofs/events, proofs/freshness, proofs/link, proofs/outcomes, proofs/probes
 
 import ./device { Device }
 import ./frame { Address, Answer, Point, Reply, Request, RequestBody, Task }
