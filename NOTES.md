@@ -12,10 +12,6 @@
   never ran. Ruling that out needs a session number in the frames.
 - **Can the link reorder frames?** Here it can't. A command's frame that arrives after the next
   request runs again. Ruling that out needs a counter in place of the spec's one bit.
-- **What if an event is too long to get through within `timeout`?** Here it's never dropped, and each
-  probe gets it again, so its device stays offline. A limit on an event's size would prevent that.
-- **Should a probe's reply count if it's late?** Here it doesn't. So a device that's a little slower
-  than `timeout` works, thanks to retries, until it first goes offline, and then stays offline.
 - **Should a queued command expire?** Here it doesn't. If its device restarts at every read, while
   more than `urgent_burst` others are always busy, it can wait for as long as that lasts. It could
   end as `:not_sent` at the second restart in a cycle.
@@ -30,7 +26,7 @@
    restarted or gone offline, or while a point's latest read went unanswered.
 6. Every command that's accepted ends with exactly one outcome, and that outcome is true.
 7. No device, however busy or broken, keeps the others from being polled.
-8. A device that answers its checks is never reported offline because of a read.
+8. A device that answers its checks within `timeout` is never reported offline because of a read.
 
 ## Other rules that a user would notice
 - A device's unconfirmed events are lost if it restarts. It can save `device.events` and raise them
@@ -42,12 +38,17 @@
 - When a device goes offline, its queued commands end as `:not_sent`.
 - A device's commands go out in order, and alternate with the collection of its events.
 - A probe has one try. It gets a saved event, but not the saved reply to a read, a command or a reset.
+- A late reply to a probe leaves another device's open request its deadline and retries. Until its
+  first probe, an offline device's frames are ignored.
+- An event may be of any size. If it takes longer than all its tries, its device goes offline, and it
+  arrives as the reply to a probe.
 - A device is reset at most once in a cycle. If it restarts again, it waits for the next.
 - A read happens in the first cycle that starts once its period has passed, and missed cycles
   aren't made up. A period that's shorter than `cycle_time` is refused, as is an address or a
   device's point that's listed twice.
 - A read counts as unanswered from when its last try times out, so its device isn't fresh while the
   check that follows is open. That check isn't a probe, and no other kind of request gets one.
+- That check has one try, so a device that's slower than `timeout` does go offline at a silent point.
 - A restart's full read takes place even if an unanswered read had ended that cycle's reads.
 - A value's age counts from the first try of its request.
 - A device with no reads is fresh from its reset until it goes offline or is found to have restarted.

@@ -47,7 +47,7 @@ demo/main.stet is a longer story, with a lost reply, a pulled cable and a restar
 |-|-|
 | `Master.new(listings, options)` | Lists the devices and their periodic reads. |
 | `master.next(now)` | Returns `:send(frame)`, `:report(notice)` or `:wait(until)`. Call it again after each, and after `receive` or `submit`. |
-| `master.receive(frame)` | Takes a frame from the link. It ignores all but the awaited reply. |
+| `master.receive(frame)` | Takes a frame from the link. It ignores all but the reply to the open request or to a probe, and returns whether it accepted it. |
 | `master.submit(address, bytes)` | Queues a command and returns its id. It fails if the device is offline or isn't listed. |
 | `master.status(address, now)` | Returns `:initializing`, `:fresh`, `:stale` or `:offline`. It counts readings that `next` has yet to report, so take those first. |
 | `Device.new(address, event_capacity)` | Makes a device that has just started. |
@@ -77,6 +77,9 @@ sent one check with the same bit, and goes offline only if that times out too. I
 hasn't restarted, the read is reported as `:no_answer` and waits for its next period. The device's
 remaining reads are put off to the next cycle. From then on its reads go round its list, starting
 after its latest unanswered point, until it restarts or goes offline.
+
+A probe holds the link for one `timeout` at most, but its reply brings the device back however late
+it arrives. So pass in every frame, even while no request is open.
 
 ## The link
 It may lose, damage, repeat or delay frames, but it must not reorder them. Your driver finds where

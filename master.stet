@@ -1,7 +1,7 @@
 // The master's end of the link, which decides whose turn it is and keeps one exchange open.
 part proofs/steps, proofs/turns
 
-import ./frame { Address, Reply, Request }
+import ./frame { Address, Point, Reply, Request }
 import ./notice { CommandId, Notice }
 import ./peer { Command, Job, Peer }
 import ./schedule { Status }
@@ -38,16 +38,16 @@ pub type Master {
   claim every peer in @peers { peer.presence is not :offline or peer.commands.is_empty() }
   claim every peer in @peers { peer.presence is not :unknown or peer.needs_reset }
   claim every peer in @peers { peer.was_asked_this_cycle or not peer.was_reset_this_cycle }
-
-  // Nothing is sent while a report waits.
-  claim @exchange is none or @notices.is_empty()
+  claim every peer in @peers { peer.presence is :offline or peer.probed_at is none }
 
   // The open request is the one for its job, and isn't retried if it's a probe.
   claim if @exchange is some(open) {
     open.turn.index < @peers.size
       and @peers[open.turn.index].is_asking(open.turn.job, open.request)
       and @peers[open.turn.index].was_asked_this_cycle
-      and (open.retries_left == 0 or @peers[open.turn.index].presence is not :offline)
+      and if @peers[open.turn.index].presence is :offline {
+        open.retries_left == 0 and @peers[open.turn.index].probed_at is not none
+      }
   }
 
   claim every pub method { @options == old @options }
@@ -105,6 +105,9 @@ pub fn Master.next(edit self, now: MonotonicTime) -> Action {
     result is not :send(_) and @exchange == old @exchange
   }
 
+  // Nothing is sent while a report waits.
+  claim if result is :send(_) { @notices.is_empty() }
+
   // While it has retries left, the open request stays the same, and is sent again when it's due.
   claim if old @exchange is some(open) and open.retries_left > 0 {
     @exchange is some(still_open)
@@ -121,6 +124,8 @@ pub fn Master.next(edit self, now: MonotonicTime) -> Action {
   claim @probes_this_cycle
     == (if @cycle == old @cycle { old @probes_this_cycle } else { 0 })
       + (if result is :send(_) and @is_probing() { 1 } else { 0 })
+
+  claim remembers_probes(old self, self, result)
 
   claim if @cycle == old @cycle {
     @next_cycle_at == old @next_cycle_at
@@ -165,7 +170,8 @@ pub fn Master.next(edit self, now: MonotonicTime) -> Action {
     every peer in @peers { peer.urgent_job() is none }
   }
 
-  @close_if_unanswered(now)
+  // Earlier reports go first, so that a device is reported as offline as soon as it counts as such.
+  if @notices.is_empty() { @close_if_unanswered(now) }
 
   // Reports come first, so the user has an event before the request that confirms it goes out.
   if @notices.pop_front() is some(notice) { return :report(notice) }
@@ -186,27 +192,30 @@ pub fn Master.next(edit self, now: MonotonicTime) -> Action {
   :send(@open(turn, now).encode())
 }
 
-// Handles a frame from the link, and returns whether it was the reply to the open request. Any
-// other frame, such as noise, an echo or a late repeat, changes nothing.
+// Handles a frame from the link, and returns whether it was accepted: as the reply to the open
+// request, or to an offline device's probe, however late. Any other frame, such as noise, an echo
+// or a repeat, changes nothing.
 pub fn Master.receive(edit self, frame: [u8]) -> ignorable Bool {
-  claim if result { @exchange is none } else { identical(self, old self) }
+  claim result or identical(self, old self)
   claim result
-    == (old @exchange is some(open)
-      and Reply.decode(frame) is some(reply)
-      and reply.answers(open.request))
+    == (Reply.decode(frame) is some(reply)
+      and any index in 0..old @peers.size { (old self).answered_by(reply, index) is not none })
 
-  claim if result and old @exchange is some(open) and Reply.decode(frame) is some(reply) {
-    accepts(old self, self, open, reply)
+  claim every index in 0..old @peers.size {
+    if Reply.decode(frame) is some(reply) and (old self).answered_by(reply, index) is some(job) {
+      accepts(old self, self, index, job, reply)
+    }
   }
 
   reply = Reply.decode(frame) else return false
-  open = @exchange else return false
-  edit peer = @peers[open.turn.index]
-  if not peer.is_awaiting(open.turn.job, reply) { return false }
+  if @exchange is some(open) and @peers[open.turn.index].is_awaiting(open.turn.job, reply) {
+    @peers[open.turn.index].finish(open.turn.job, open.asked_at, reply, edit @notices)
+    @exchange = none
+    return true
+  }
 
-  peer.finish(open.turn.job, open.asked_at, reply, edit @notices)
-  @exchange = none
-  true
+  index = @index_of(reply.address) else return false
+  @peers[index].receive_late(reply, edit @notices)
 }
 
 // Queues a command, which ends with one `:outcome` notice. It's urgent, so call `next` again even
@@ -314,6 +323,7 @@ fn Master.open(edit self, turn: Turn, now: MonotonicTime) -> Request {
   if is_probe {
     @probes_this_cycle += 1
     @next_to_probe = turn.index + 1
+    @peers[turn.index].probed_at = now
   }
 
   request = @peers[turn.index].begin(turn.job)

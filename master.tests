@@ -252,6 +252,41 @@ test "an event that takes longer than all its tries arrives once, and its device
   expect rig.notices.all(notice => notice is :reading(_, _, _))
 }
 
+// Device 1 went offline before its first reset, and has since missed one probe.
+fn probed() -> Rig {
+  var rig = Rig.new(plain_listings(2))
+  rig.unplugged.add(1)
+  rig.run(2s)
+  rig
+}
+
+test "a late reply counts only if it fits a probe since its device last went offline" {
+  var rig = probed()
+  expect not rig.master.receive(reply_frame(1, true, :ready))
+  expect not rig.master.receive(reply_frame(1, false, :idle))
+  expect not rig.master.receive(reply_frame(2, false, :ready))
+  expect rig.master.receive(reply_frame(1, false, :ready))
+
+  rig.run(1s)
+  expect rig.notices == [:online(1), :offline(1)]
+  expect not rig.master.receive(reply_frame(1, true, :idle))
+
+  rig.run(1s)
+  expect not rig.master.receive(reply_frame(1, true, :answer(:done([1]))))
+  expect rig.master.receive(reply_frame(1, true, :idle))
+}
+
+test "a late reply leaves another device's request its deadline and retries" {
+  var rig = probed()
+  rig.unplugged.add(0)
+  rig.run(each<Duration>(50ms, 100ms, 300ms))
+  expect rig.master.receive(reply_frame(1, false, :ready))
+  rig.carry_on(500ms)
+  expect rig.notices[..2] == [:online(1), :offline(0)]
+  expect rig.timeline.filter(line => line.contains(" 0 "))
+    == ["2000: 0 check", "2100: 0 check", "2200: 0 check", "2300: device 0 is offline"]
+}
+
 test "slow devices come back with each event once, and don't hold up another" (seed: u32) {
   var rng = random.new(seed)
   options = Options { retries: rng.below(3), probes_per_cycle: 1 + rng.below(2) }

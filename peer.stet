@@ -16,6 +16,8 @@ internal data Peer {
   address: Address,
   schedule: Schedule,
   presence: Presence = :unknown,
+  // When the device was last probed, if it's offline and has been probed since it went offline.
+  probed_at: MonotonicTime? = none,
   // The bit of the open request, or else of the next. It flips only when a reply is accepted, since
   // the device takes a flipped bit to mean that its reply arrived.
   bit: Bool = false,
@@ -68,10 +70,14 @@ internal fn Peer.routine_job(self) -> Job? {
   if @was_asked_this_cycle { none } else { :check }
 }
 
-// Returns the job that probes an offline device, unless it has been asked in this cycle. A device
-// that may still hold an event isn't reset, since it would then send that event a second time.
+// Returns the job that probes an offline device, unless it has been asked in this cycle.
 internal fn Peer.probe_job(self) -> Job? {
   if @presence is not :offline or @was_asked_this_cycle { return none }
+  @kind_of_probe()
+}
+
+// A device that may still hold an event isn't reset, since it would then send it a second time.
+fn Peer.kind_of_probe(self) -> Job {
   if @needs_reset { :reset } else { :check }
 }
 
@@ -121,12 +127,18 @@ internal spec fn Peer.is_asking(self, job: Job, request: Request) -> Bool {
   request.address == @address and request.bit == @bit and is_right_body and @allows(job)
 }
 
+// Returns the probe that the device has been sent since it went offline, if any.
+internal spec fn Peer.unanswered_probe(self) -> Request? {
+  if @probed_at is none { return none }
+  Request { address: @address, bit: @bit, body: if @needs_reset { :reset } else { :check } }
+}
+
 // A device is reset exactly when it needs to be, and an offline one is only probed.
 internal spec fn Peer.allows(self, job: Job) -> Bool {
   (job is :reset) == @needs_reset and (@presence is not :offline or job is :reset | :check)
 }
 
-// Whether this is the reply to the open request, and not a late one to an earlier request.
+// Whether this is the reply to `job`, and not a repeat of the one to an earlier request.
 internal fn Peer.is_awaiting(self, job: Job, reply: Reply) -> Bool {
   reply.address == @address and reply.bit == @bit and can_end(job, reply.body)
 }
@@ -137,6 +149,17 @@ table can_end(job: Job, body: ReplyBody) -> Bool {
   :check or :follow_up(_) or :collect | :idle or :event(_) or :restarted => true
   :read(_) or :command(_)             | :answer(_) or :restarted         => true
   _                                   | _                                => false
+}
+
+// Handles a reply that comes while this device has no request open, and returns whether it answers
+// a probe. Every probe of an offline device is the same frame, so it doesn't matter which.
+internal fn Peer.receive_late(edit self, reply: Reply, edit notices: Deque<Notice>) -> Bool {
+  probed_at = @probed_at else return false
+  probe = @kind_of_probe()
+  if not @is_awaiting(probe, reply) { return false }
+
+  @finish(probe, probed_at, reply, edit notices)
+  true
 }
 
 // Ends a job with the reply that it was awaiting. `asked_at` is the time of its first try.
@@ -151,6 +174,7 @@ internal fn Peer.finish(
   @has_events = reply.has_events
   if @presence is not :online {
     @presence = :online
+    @probed_at = none
     notices.push_back(:online(@address))
   }
 

@@ -88,7 +88,11 @@ pub fn EventRun.deliver_reply(edit self) {
   reply = @link.deliver_reply() else return
 
   // The reply's event passes from the device to the master.
-  prove before.events_in_master() == [] and @link.events_in_master() == events_of(reply)
+  spec waiting = before.master.notices.into_list()
+  spec added = @link.master.notices.into_list()[waiting.size..]
+  prove @link.master.notices.into_list() == waiting + added
+  prove events_in(added, @link.device.address) == events_of(reply)
+  prove @link.events_in_master() == before.events_in_master() + events_of(reply)
   prove if @link.device.saved is none { @link.events_in_device() == before.events_in_device() }
   prove if @link.device.saved is not none {
     before.events_in_device() == events_of(reply) + @link.events_in_device()

@@ -2,10 +2,10 @@
 // this.
 part of master
 
-// Returns the turn whose last try has timed out, unless it's a probe.
+// Returns the turn whose last try has timed out, unless it's a probe or a report has to go first.
 internal spec fn Master.failed_turn(self, now: MonotonicTime) -> Turn? {
   open = try @exchange
-  if now >= open.deadline and open.retries_left == 0 and not @is_probing() {
+  if now >= open.deadline and open.retries_left == 0 and not @is_probing() and @notices.is_empty() {
     open.turn
   } else {
     none
@@ -68,6 +68,16 @@ spec fn has_same_sequence(peer: Peer, was: Peer) -> Bool {
   peer.address == was.address and peer.bit == was.bit and peer.needs_reset == was.needs_reset
 }
 
+// A device counts as probed from when it's sent a probe, and no timeout or new cycle undoes that.
+spec fn remembers_probes(before: Master, after: Master, action: Action) -> Bool {
+  every index, was in before.peers {
+    is_probed_now =
+      action is :send(_) and after.exchange?.turn.index == index and was.presence is :offline
+    after.peers.get(index) is some(peer)
+      and (peer.probed_at is not none) == (was.probed_at is not none or is_probed_now)
+  }
+}
+
 // No notice or command is lost, made up or moved, and the oldest notice is reported first.
 spec fn loses_nothing(before: Master, after: Master, action: Action) -> Bool {
   are_notices_kept = if action is :report(oldest) {
@@ -80,44 +90,58 @@ spec fn loses_nothing(before: Master, after: Master, action: Action) -> Bool {
     and every index in 0..before.peers.size { after.unfinished(index) == before.unfinished(index) }
 }
 
-// The reply is reported, its device's bit flips, and the other devices are left alone.
-spec fn accepts(before: Master, after: Master, open: Exchange, reply: Reply) -> Bool {
-  after.peers.size == before.peers.size and every index, was in before.peers {
-    peer = after.peers[index]
-    if index == open.turn.index {
-      greeting = if was.presence is :online { [] } else { [Notice.online(was.address)] }
-      after.notices.into_list()
-          == greeting + silence_of(was, open.turn.job, reply) + notices_of(open, reply)
-        and peer.address == was.address
-        and peer.presence is :online
-        and peer.bit != was.bit
-        and peer.needs_reset == (reply.body is :restarted)
-        and peer.has_events == reply.has_events
-        and identical(peer.commands, was.commands)
-    } else {
-      identical(peer, was)
-    }
+// Returns the job of a peer's that this reply answers: its open request, or else its probe.
+spec fn Master.answered_by(self, reply: Reply, index: Int) -> Job? {
+  if @exchange is some(open) and open.turn.index == index {
+    return if reply.answers(open.request) { open.turn.job } else { none }
   }
+
+  probe = try (try @peers.get(index)).unanswered_probe()
+  if not reply.answers(probe) { return none }
+  if probe.body is :reset { :reset } else { :check }
 }
 
-// A follow-up's reply shows that only the point is silent, unless it tells of a restart.
-spec fn silence_of(peer: Peer, job: Job, reply: Reply) -> [Notice] {
-  :follow_up(index) = job else return []
-  entry = peer.schedule.entries.get(index) else return []
-  if reply.body is :restarted { [] } else { [:no_answer(peer.address, entry.point)] }
+// The reply is reported and its device's bit flips. The other devices are left alone, and so is an
+// open request to one of them.
+spec fn accepts(before: Master, after: Master, asked: Int, job: Job, reply: Reply) -> Bool {
+  after.exchange == (if before.exchange?.turn.index == asked { none } else { before.exchange })
+    and after.peers.size == before.peers.size
+    and every index, was in before.peers {
+      peer = after.peers[index]
+      if index == asked {
+        greeting = if was.presence is :online { [] } else { [Notice.online(was.address)] }
+        after.notices.into_list()
+            == before.notices.into_list() + greeting + notices_of(was, job, reply)
+          and peer.address == was.address
+          and peer.presence is :online
+          and peer.bit != was.bit
+          and peer.needs_reset == (reply.body is :restarted)
+          and peer.has_events == reply.has_events
+          and identical(peer.commands, was.commands)
+      } else {
+        identical(peer, was)
+      }
+    }
 }
 
-spec fn notices_of(open: Exchange, reply: Reply) -> [Notice] {
+spec fn notices_of(peer: Peer, job: Job, reply: Reply) -> [Notice] {
   from = reply.address
-  match (open.turn.job, open.request.body, reply.body) {
+  match (job, point_of(peer, job), reply.body) {
     (:command(id), _, :answer(:done(bytes))) => [:outcome(from, id, :done(bytes))]
     (:command(id), _, :answer(:refused(reason))) => [:outcome(from, id, :refused(reason))]
     (:command(id), _, :restarted) => [:restarted(from), :outcome(from, id, :unknown)]
     (_, _, :restarted) => [:restarted(from)]
-    (_, :task(:read(point)), :answer(answer)) => [:reading(from, point, answer)]
+    (:read(_), some(point), :answer(answer)) => [:reading(from, point, answer)]
+    (:follow_up(_), some(point), :idle) => [:no_answer(from, point)]
+    (:follow_up(_), some(point), :event(event)) => [:no_answer(from, point), :event(from, event)]
     (_, _, :event(event)) => [:event(from, event)]
     else => []
   }
+}
+
+spec fn point_of(peer: Peer, job: Job) -> Point? {
+  (:read(index) | :follow_up(index)) = job else return none
+  peer.schedule.entries.get(index)?.point
 }
 
 // Returns a peer's commands that have no outcome yet, oldest first.

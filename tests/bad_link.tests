@@ -45,6 +45,8 @@ type Station {
   events_reported: List<Int> = [],
   events_wiped: Set<Int> = Set(),
   is_reported_offline: Bool = false,
+  // The latest probe since it went offline, until a reply is accepted.
+  probe: List<u8>? = none,
   // Whether the master has had a reply to a reset since it last reported a restart.
   is_reset: Bool = false,
   // The reads that have ended since it restarted or went offline.
@@ -184,7 +186,11 @@ fn World.check_new_request(edit self, frame: [u8]) {
     expect target.routine_polls_this_cycle <= 2 + 2 * target.reads.size
   }
 
-  if target.is_reported_offline { target.probes_this_cycle += 1 }
+  if target.is_reported_offline {
+    target.probes_this_cycle += 1
+    target.probe = copy frame
+  }
+
   expect target.probes_this_cycle <= 1
   expect @stations.values().sum(station => station.probes_this_cycle) <= @options.probes_per_cycle
 }
@@ -303,10 +309,17 @@ fn World.deliver_reply(edit self) {
   frame = @replies.pop_front() else return
   if not @master.receive(frame) { return }
 
-  @busy_until = @elapsed
-  open = @open.take() else panic("a reply was accepted with no request open")
-  if kind_of(open.frame) == reset_kind { @stations[frame[0]].is_reset = true }
-  if kind_of(frame) != restarted_kind { @stations[frame[0]].unanswered = open.unanswered }
+  edit station = @stations[frame[0]]
+  probe = station.probe.take()
+  request = if @open?.frame[0] == frame[0] and @open.take() is some(open) {
+    if kind_of(frame) != restarted_kind { station.unanswered = open.unanswered }
+    @busy_until = @elapsed
+    open.frame
+  } else {
+    probe else panic("a reply was accepted with no request open and no probe sent")
+  }
+
+  if kind_of(request) == reset_kind { station.is_reset = true }
 }
 
 fn World.raise(edit self, address: Address) {
