@@ -1,4 +1,4 @@
-import ./rig { Rig, plain_listings }
+import ./rig { Rig, listing_of, plain_listings }
 import ./setup { Options, Read }
 
 test "flagged events are collected ahead of routine polls, and confirmed by the next request" {
@@ -178,6 +178,37 @@ test "a command isn't run again by a device that restarts before the retry" {
   expect rig.tasks == [:command([2])]
   expect rig.notices
     == [:restarted(0), :outcome(0, sent, :unknown), :outcome(0, queued, :done([2]))]
+}
+
+test "a command ends even if its device restarts at every read while others are busy" {
+  listings = List.filled_by(5, index => listing_of(u8(index + 1), if index == 0 { 1 } else { 0 }))
+  var rig = Rig.new(listings, Options { urgent_burst: 1 })
+  for listing in listings { rig.delays[listing.address] = 10ms }
+  rig.restarts[1] = [true]
+  rig.busy.extend([2, 3, 4, 5])
+  rig.run(500ms)
+
+  _ = rig.master.submit(1, [1])
+  rig.run(60s)
+  expect rig.timeline.filter(line => line.contains("command"))
+    == ["1030: device 1, command 0: not sent"]
+  expect rig.tasks.is_empty()
+}
+
+test "a restart keeps the queue if its cycle hasn't yet reset the device" {
+  var rig = Rig.new([listing_of(1, 1)])
+  rig.run(1500ms)
+  rig.restart(1)
+  sent = rig.master.submit(1, [1])
+  queued = rig.master.submit(1, [2])
+  rig.run(1ms)
+  expect rig.asked() == "1 command, 1 reset, 1 command, 1 read 1"
+  expect rig.notices == [
+    :restarted(1),
+    :outcome(1, sent, :unknown),
+    :outcome(1, queued, :done([2])),
+    :reading(1, 1, :done([1])),
+  ]
 }
 
 test "commands end when their device goes offline, and don't run when it comes back" {

@@ -13,6 +13,10 @@ pub data Rig {
   muted: Set<Address> = Set(),
   // These devices refuse every read and command.
   refusing: Set<Address> = Set(),
+  // These devices raise an event just before each request to them.
+  busy: Set<Address> = Set(),
+  // Whether these devices restart just before each of their reads. Each pattern repeats.
+  restarts: Map<Address, List<Bool>> = Map(),
   // The answer to a read of one of these points is lost.
   silent: Set<(Address, Point)> = Set(),
   // How long these devices' replies take, and how much longer any reply takes if it has an event.
@@ -50,7 +54,11 @@ pub fn listing_of(address: Address, count: Size, period: Duration = 1s) -> Listi
   Listing { address, reads: List.filled_by(count, index => Read { point: u16(index + 1), period }) }
 }
 
-pub fn Rig.restart(edit self, address: Address) { @devices[address] = Device.new(address, 1000) }
+pub fn Rig.restart(edit self, address: Address) {
+  for edit device in @devices {
+    if device.address == address { device = Device.new(address, 1000) }
+  }
+}
 
 pub fn Rig.clear_records(edit self) {
   @requests.clear()
@@ -96,6 +104,17 @@ fn Rig.carry(edit self, frame: [u8]) {
   for edit device in @devices {
     address = device.address
     if @unplugged.has(address) { continue }
+    if request.address == address {
+      if @busy.has(address) {
+        device.raise([0]) catch e { panic("{e}") }
+      }
+
+      if request.body is :task(:read(_)) and edit @restarts.get(address) is some(pattern) {
+        if pattern[0] { device = Device.new(address, 1000) }
+        pattern.push(pattern.remove(0))
+      }
+    }
+
     reply = device.receive(frame, task => {
       @tasks.push(task)
       if @refusing.has(address) { :refused([]) } else { answer(task) }
