@@ -195,6 +195,29 @@ test "a command ends even if its device restarts at every read while others are 
   expect rig.tasks.is_empty()
 }
 
+test "every command ends, whenever its device restarts and however many others are busy" {
+  set_time_limit(120s)
+  cycle_time = each<Duration>(10ms, 300ms)
+  var listings = plain_listings(u8(each(1..8)))
+  listings[0] = listing_of(0, each(1, 2), cycle_time)
+  var rig = Rig.new(listings, Options { cycle_time, urgent_burst: each(1, 2) })
+  for listing in listings { rig.delays[listing.address] = 10ms }
+  for listing in listings[1..] { rig.busy.add(listing.address) }
+  rig.restarts[0] = [true]
+  for _ in 0..each(0..3) { rig.restarts[0].push(each(false, true)) }
+  rig.run(500ms)
+
+  for command in 0..3 { _ = rig.master.submit(0, [u8(command)]) }
+  rig.run(3s)
+  outcomes =
+    rig.notices.filter_map(notice => if notice is :outcome(_, _, how) { how } else { none })
+  expect outcomes.size == 3
+  for command, outcome in outcomes {
+    runs = rig.tasks.count(task => task == :command([u8(command)]))
+    expect (runs, outcome) == (1, :done([u8(command)])) or (runs, outcome) == (0, :not_sent)
+  }
+}
+
 test "a restart keeps the queue if its cycle hasn't yet reset the device" {
   var rig = Rig.new([listing_of(1, 1)])
   rig.run(1500ms)
