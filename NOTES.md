@@ -12,9 +12,6 @@
   never ran. Ruling that out needs a session number in the frames.
 - **Can the link reorder frames?** Here it can't. A command's frame that arrives after the next
   request runs again. Ruling that out needs a counter in place of the spec's one bit.
-- **Should a queued command expire?** Here it doesn't. If its device restarts at every read, while
-  more than `urgent_burst` others are always busy, it can wait for as long as that lasts. It could
-  end as `:not_sent` at the second restart in a cycle.
 
 ## Rules that must always hold
 1. Only one exchange is open on the link at a time.
@@ -33,8 +30,11 @@
   again, and then the master may get the oldest one twice.
 - A new master gets any event that the old one received but hadn't yet confirmed.
 - A request that finds its device restarted isn't sent again. If it's a command, its outcome is
-  `:unknown`, even on the first try. Commands still in the queue go out after the reset, and don't
-  wait for the full read.
+  `:unknown`, even on the first try.
+- If a device is found to have restarted in a cycle that has already sent it a reset, its queued
+  commands end as `:not_sent`, in order, after `:restarted` and any open command's `:unknown`. New
+  commands are still accepted. After any other restart, the queue goes out after the reset, and
+  doesn't wait for the full read.
 - When a device goes offline, its queued commands end as `:not_sent`.
 - A device's commands go out in order, and alternate with the collection of its events.
 - A probe has one try. It gets a saved event, but not the saved reply to a read, a command or a reset.

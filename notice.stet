@@ -14,7 +14,9 @@ pub type Outcome =
   | refused(List<u8>)
   // The device went offline or restarted before it answered, so the command may have run.
   | unknown
-  | not_sent  // The device went offline while the command was queued, so it never runs.
+  // It never runs. While it was queued, the device went offline, or was found to have restarted in
+  // a cycle that had already sent it a reset.
+  | not_sent
 
 pub type Notice =
   | outcome(Address, CommandId, Outcome)

@@ -192,6 +192,9 @@ internal fn Peer.finish(
 
       // An earlier try may have run before the restart, so the command isn't sent again.
       if job is :command(id) { notices.push_back(:outcome(@address, id, :unknown)) }
+
+      // The queue would wait for the next cycle's reset, and for ever if that kept happening.
+      if @was_reset_this_cycle { @drop_commands(edit notices) }
     }
     :idle => {}
     :event(event) => notices.push_back(:event(@address, event))
@@ -227,9 +230,16 @@ internal fn Peer.give_up(edit self, job: Job, edit notices: Deque<Notice>) {
 
   // Commands aren't kept for the device's return, since by then they may no longer be wanted.
   if job is :command(id) { notices.push_back(:outcome(@address, id, :unknown)) }
-  spec earlier = notices.into_list()
+  @drop_commands(edit notices)
+}
+
+// Ends the queued commands as `:not_sent`, in order.
+fn Peer.drop_commands(edit self, edit notices: Deque<Notice>) {
+  claim notices.into_list() == (old notices).into_list() + (old self).queued_outcomes()
+
   for at, command in @commands {
-    invariant notices.into_list() == earlier + not_sent(@address, @commands.into_list()[..at])
+    invariant notices.into_list()
+      == (old notices).into_list() + not_sent(@address, @commands.into_list()[..at])
 
     notices.push_back(:outcome(@address, command.id, :not_sent))
   }
@@ -240,7 +250,12 @@ internal fn Peer.give_up(edit self, job: Job, edit notices: Deque<Notice>) {
 // Returns how the device's commands end if `job` goes unanswered.
 internal spec fn Peer.last_outcomes(self, job: Job) -> [Notice] {
   (if job is :command(id) { [Notice.outcome(@address, id, :unknown)] } else { [] })
-    + not_sent(@address, @commands.into_list())
+    + @queued_outcomes()
+}
+
+// Returns how the queued commands end if they're dropped.
+internal spec fn Peer.queued_outcomes(self) -> [Notice] {
+  not_sent(@address, @commands.into_list())
 }
 
 spec fn not_sent(address: Address, commands: [Command]) -> [Notice] {

@@ -166,6 +166,7 @@ test "a command whose reply was lost is retried, and runs once" {
 
 test "a command isn't run again by a device that restarts before the retry" {
   var rig = between_cycles()
+  rig.run(1s)
   sent = rig.master.submit(0, [1])
   queued = rig.master.submit(0, [2])
   rig.muted.add(0)
@@ -178,6 +179,28 @@ test "a command isn't run again by a device that restarts before the retry" {
   expect rig.tasks == [:command([2])]
   expect rig.notices
     == [:restarted(0), :outcome(0, sent, :unknown), :outcome(0, queued, :done([2]))]
+}
+
+test "a restart after its cycle's reset ends the queued commands, and new ones are accepted" {
+  var rig = between_cycles()
+  ids = List.filled_by(3, command => rig.master.submit(0, [u8(command)]))
+  rig.muted.add(0)
+  rig.run(50ms)
+  expect rig.tasks == [:command([0])]
+
+  rig.restart(0)
+  rig.muted.clear()
+  rig.run(500ms)
+  later = rig.master.submit(0, [3])
+  rig.carry_on(2s)
+  expect rig.tasks == [:command([3])]
+  expect rig.notices == [
+    :restarted(0),
+    :outcome(0, ids[0], :unknown),
+    :outcome(0, ids[1], :not_sent),
+    :outcome(0, ids[2], :not_sent),
+    :outcome(0, later, :done([3])),
+  ]
 }
 
 test "a command ends even if its device restarts at every read while others are busy" {

@@ -111,4 +111,13 @@ pub fn EventRun.submit(edit self, address: Address, command: List<u8>) {
   _ = @link.submit(address, command)
 }
 
-pub fn EventRun.carry(edit self, traffic: Traffic) { @link.carry(traffic) }
+pub fn EventRun.carry(edit self, traffic: Traffic) {
+  spec waiting = @link.master.notices.into_list()
+  @link.carry(traffic)
+
+  // Another device's reply brings none of this one's events.
+  spec added = @link.master.notices.into_list()[waiting.size..]
+  prove @link.master.notices.into_list() == waiting + added
+  prove every each in added { each is not :event(from, _) or from != @link.device.address }
+  prove events_in(added, @link.device.address) == []
+}

@@ -47,7 +47,25 @@ pub fn Ledger.next(edit self, now: MonotonicTime) -> Action {
   action
 }
 
-pub fn Ledger.receive(edit self, bytes: [u8]) { @master.receive(bytes) }
+pub fn Ledger.receive(edit self, bytes: [u8]) {
+  spec before = @master
+  @master.receive(bytes)
+
+  // The new notices end exactly the commands that the master no longer holds.
+  spec added = @master.notices.into_list()[before.notices.size..]
+  prove @master.notices.into_list() == before.notices.into_list() + added
+  prove every peer in before.peers {
+    ended_in(peer.queued_outcomes(), @address)
+      == if peer.address == @address {
+        peer.commands.into_list().map(command => command.id)
+      } else {
+        []
+      }
+  }
+
+  prove before.unfinished(@index).map(command => command.id)
+    == ended_in(added, @address) + @master.unfinished(@index).map(command => command.id)
+}
 
 spec fn ended_in(notices: [Notice], address: Address) -> [CommandId] {
   notices.flat_map(each => if each is :outcome(from, id, _) and from == address {

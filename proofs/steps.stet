@@ -102,7 +102,7 @@ spec fn Master.answered_by(self, reply: Reply, index: Int) -> Job? {
 }
 
 // The reply is reported and its device's bit flips. The other devices are left alone, and so is an
-// open request to one of them.
+// open request to one of them. Only a restart after this cycle's reset costs a device its queue.
 spec fn accepts(before: Master, after: Master, asked: Int, job: Job, reply: Reply) -> Bool {
   after.exchange == (if before.exchange?.turn.index == asked { none } else { before.exchange })
     and after.peers.size == before.peers.size
@@ -110,14 +110,20 @@ spec fn accepts(before: Master, after: Master, asked: Int, job: Job, reply: Repl
       peer = after.peers[index]
       if index == asked {
         greeting = if was.presence is :online { [] } else { [Notice.online(was.address)] }
+        drops_queue = reply.body is :restarted and was.was_reset_this_cycle
+        dropped = if drops_queue { was.queued_outcomes() } else { [] }
         after.notices.into_list()
-            == before.notices.into_list() + greeting + notices_of(was, job, reply)
+            == before.notices.into_list() + greeting + notices_of(was, job, reply) + dropped
           and peer.address == was.address
           and peer.presence is :online
           and peer.bit != was.bit
           and peer.needs_reset == (reply.body is :restarted)
           and peer.has_events == reply.has_events
-          and identical(peer.commands, was.commands)
+          and if drops_queue {
+            peer.commands.is_empty()
+          } else {
+            identical(peer.commands, was.commands)
+          }
       } else {
         identical(peer, was)
       }

@@ -56,6 +56,7 @@ type Station {
   polls_this_cycle: Int = 0,
   routine_polls_this_cycle: Int = 0,
   probes_this_cycle: Int = 0,
+  was_reset_this_cycle: Bool = false,
 }
 
 // A command's bytes are its index among these. `answer` is what the device said when it ran.
@@ -144,6 +145,7 @@ fn World.check_new_cycle(edit self) {
     station.polls_this_cycle = 0
     station.routine_polls_this_cycle = 0
     station.probes_this_cycle = 0
+    station.was_reset_this_cycle = false
   }
 }
 
@@ -176,6 +178,7 @@ fn World.check_new_request(edit self, frame: [u8]) {
   edit target = @stations[frame[0]]
   target.polls_this_cycle += 1
   kind = kind_of(frame)
+  if kind == reset_kind { target.was_reset_this_cycle = true }
   if kind == command_kind {
     edit command = @commands[to_number(frame[2..frame.size - 4])]
     expect not command.was_sent and command.outcome is none
@@ -242,7 +245,8 @@ fn World.check_outcome(edit self, address: Address, id: CommandId, outcome: Outc
   match outcome {
     :done(bytes) => expect command.answer == :done(bytes)
     :refused(reason) => expect command.answer == :refused(reason)
-    :not_sent => expect not command.was_sent and station.is_reported_offline
+    :not_sent => expect not command.was_sent
+      and (station.is_reported_offline or (station.was_reset_this_cycle and not station.is_reset))
     :unknown => expect command.was_sent and (station.is_reported_offline or not station.is_reset)
   }
 }
