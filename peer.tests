@@ -218,6 +218,21 @@ test "a command ends even if its device restarts at every read while others are 
   expect rig.tasks.is_empty()
 }
 
+test "a command is done even if its turn always falls between a restart and the reset" {
+  var listings = plain_listings(4)
+  listings[0] = listing_of(0, 1, 20ms)
+  var rig = Rig.new(listings, Options { cycle_time: 20ms, urgent_burst: 1 })
+  for listing in listings { rig.delays[listing.address] = 10ms }
+  rig.busy.extend([1, 2, 3])
+  rig.run(300ms)
+  rig.restarts[0] = [true, false]
+  rig.run(200ms)
+
+  id = rig.master.submit(0, [1])
+  rig.run(60s)
+  expect rig.notices.filter(notice => notice is :outcome(_, _, _)) == [:outcome(0, id, :done([1]))]
+}
+
 test "every command ends, whenever its device restarts and however many others are busy" {
   set_time_limit(120s)
   cycle_time = each<Duration>(10ms, 300ms)
