@@ -241,6 +241,7 @@ test "every command ends, whenever its device restarts and however many others a
   var rig = Rig.new(listings, Options { cycle_time, urgent_burst: each(1, 2) })
   for listing in listings { rig.delays[listing.address] = 10ms }
   for listing in listings[1..] { rig.busy.add(listing.address) }
+  rig.run(each(0..4) * 100ms)
   rig.restarts[0] = [true]
   for _ in 0..each(0..3) { rig.restarts[0].push(each(false, true)) }
   rig.run(500ms)
