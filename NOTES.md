@@ -35,6 +35,8 @@
   commands end as `:not_sent`, in order, after `:restarted` and any open command's `:unknown`. New
   commands are still accepted. After any other restart, the queue goes out after the reset, and
   doesn't wait for the full read.
+- If a command has waited through one reset and its device is owed another, no urgent work goes
+  ahead of that one. Otherwise the command could miss its turn in every cycle.
 - When a device goes offline, its queued commands end as `:not_sent`.
 - A device's commands go out in order, and alternate with the collection of its events.
 - A probe has one try. It gets a saved event, but not the saved reply to a read, a command or a reset.

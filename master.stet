@@ -263,11 +263,14 @@ fn Master.start_cycle(edit self, now: MonotonicTime) {
   for edit peer in @peers { peer.start_cycle(now) }
 }
 
-// Urgent jobs go first, but a routine one follows each burst, so that every cycle ends.
+// Urgent jobs go first, but a routine one follows each burst, so that every cycle ends. An overdue
+// reset cuts the burst short.
 fn Master.choose_turn(edit self) -> Turn? {
   routine = @routine_turn()
   may_be_urgent = routine is none or @urgent_in_a_row < @options.urgent_burst
-  if may_be_urgent and @find_turn(@next_urgent, peer => peer.urgent_job()) is some(urgent) {
+  if may_be_urgent
+      and @find_turn(@next_urgent, peer => peer.urgent_job()) is some(urgent)
+      and not @peers.any(peer => peer.is_reset_overdue()) {
     @urgent_in_a_row += 1
     @next_urgent = urgent.index + 1
     return urgent

@@ -25,6 +25,8 @@ internal data Peer {
   has_events: Bool = false,
   // The commands that haven't been sent, oldest first.
   commands: Deque<Command> = Deque(),
+  // The oldest command that was queued when the device was last sent a reset.
+  oldest_at_reset: CommandId? = none,
   // When both wait, commands and events alternate, so that neither can shut the other out.
   is_turn_of_events: Bool = false,
   // These start as true so that nothing is owed before the first cycle.
@@ -70,6 +72,12 @@ internal fn Peer.routine_job(self) -> Job? {
   if @was_asked_this_cycle { none } else { :check }
 }
 
+// Whether a command is waiting for its second reset. A device misses any urgent turn that comes
+// just before a reset, and one that restarts in every cycle could miss them all.
+internal fn Peer.is_reset_overdue(self) -> Bool {
+  @oldest_at_reset is some(id) and @commands.first()?.id == id and @routine_job() == :reset
+}
+
 // Returns the job that probes an offline device, unless it has been asked in this cycle.
 internal fn Peer.probe_job(self) -> Job? {
   if @presence is not :offline or @was_asked_this_cycle { return none }
@@ -87,6 +95,7 @@ internal fn Peer.begin(edit self, job: Job) -> Request {
   body: RequestBody = match job {
     :reset => {
       @was_reset_this_cycle = true
+      @oldest_at_reset = @commands.first()?.id
       :reset
     }
     :check => :check

@@ -64,7 +64,10 @@ pub fn Ledger.receive(edit self, bytes: [u8]) {
   }
 
   prove before.unfinished(@index).map(command => command.id)
-    == ended_in(added, @address) + @master.unfinished(@index).map(command => command.id)
+      == ended_in(added, @address) + @master.unfinished(@index).map(command => command.id) by {
+    cases before.exchange?.turn.index == @index
+    cases Reply.decode(bytes)?.address == @address
+  }
 }
 
 spec fn ended_in(notices: [Notice], address: Address) -> [CommandId] {
