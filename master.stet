@@ -59,6 +59,7 @@ pub type Master {
       and @next_urgent == old @next_urgent
       and every index, was in old @peers {
         @peers.get(index)?.was_asked_this_cycle == was.was_asked_this_cycle
+          and @peers.get(index)?.was_reset_this_cycle == was.was_reset_this_cycle
       }
   }
 
@@ -126,6 +127,7 @@ pub fn Master.next(edit self, now: MonotonicTime) -> Action {
       + (if result is :send(_) and @is_probing() { 1 } else { 0 })
 
   claim remembers_probes(old self, self, result)
+  claim remembers_resets(old self, self, result)
 
   claim if @cycle == old @cycle {
     @next_cycle_at == old @next_cycle_at

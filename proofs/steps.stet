@@ -78,6 +78,15 @@ spec fn remembers_probes(before: Master, after: Master, action: Action) -> Bool 
   }
 }
 
+// A device counts as reset in this cycle from when it's sent a reset until the next cycle starts.
+spec fn remembers_resets(before: Master, after: Master, action: Action) -> Bool {
+  every index, was in before.peers {
+    is_reset_now = started_turn(before, after, action) == Turn { index, job: :reset }
+    after.peers.get(index)?.was_reset_this_cycle
+      == (is_reset_now or (was.was_reset_this_cycle and after.cycle == before.cycle))
+  }
+}
+
 // No notice or command is lost, made up or moved, and the oldest notice is reported first.
 spec fn loses_nothing(before: Master, after: Master, action: Action) -> Bool {
   are_notices_kept = if action is :report(oldest) {
