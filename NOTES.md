@@ -1,18 +1,5 @@
 # Notes
 
-## Open questions about the spec
-- **Is the allotment of polls for each offline device, or for all of them?** Here it's for all of
-  them together, and each gets at most one poll in a cycle, so both readings hold.
-- **Does a probe flip the bit?** Here it doesn't. It keeps the bit of the request that went
-  unanswered, since a flipped bit would confirm an event that the master may never have received.
-- **What is a full read?** Here it's every read that the user listed for the device.
-- **Which frames?** The spec names no standard, so the format is this package's own.
-- **Can a new master start while the old one's frames are still on the link?** Here it has to wait.
-  If it doesn't, it can take the old one's replies for its own, and report a command as `:done` that
-  never ran. Ruling that out needs a session number in the frames.
-- **Can the link reorder frames?** Here it can't. A command's frame that arrives after the next
-  request runs again. Ruling that out needs a counter in place of the spec's one bit.
-
 ## Rules that must always hold
 1. Only one exchange is open on the link at a time.
 2. A command never runs twice. A retry carries the same bit and gets the saved reply.
@@ -25,7 +12,15 @@
 7. No device, however busy or broken, keeps the others from being polled.
 8. A device that answers its checks within `timeout` is never reported offline because of a read.
 
+Rules 2, 3 and 6 hold however late a reply comes. They need a link that doesn't reorder frames, and a
+new master has to wait until the old one's frames have gone.
+
 ## Other rules that a user would notice
+- The allotment of polls is for all offline devices together, and each gets at most one in a cycle.
+- A probe keeps the bit of the request that went unanswered, since a flipped bit would confirm an
+  event that the master may never have received.
+- A full read is every read that the user listed for the device.
+- The frames are this package's own. They have no session number and no counter.
 - A device's unconfirmed events are lost if it restarts. It can save `device.events` and raise them
   again, and then the master may get the oldest one twice.
 - A new master gets any event that the old one received but hadn't yet confirmed.
@@ -45,9 +40,9 @@
 - An event may be of any size. If it takes longer than all its tries, its device goes offline, and it
   arrives as the reply to a probe.
 - A device is reset at most once in a cycle. If it restarts again, it waits for the next.
-- A read happens in the first cycle that starts once its period has passed, and missed cycles
-  aren't made up. A period that's shorter than `cycle_time` is refused, as is an address or a
-  device's point that's listed twice.
+- A read happens in the first cycle that starts once its period has passed, unless an unanswered read
+  puts it off. Missed cycles aren't made up. A period that's shorter than `cycle_time` is refused, as
+  is an address or a device's point that's listed twice.
 - A read counts as unanswered from when its last try times out, so its device isn't fresh while the
   check that follows is open. That check isn't a probe, and no other kind of request gets one.
 - That check has one try, so a device that's slower than `timeout` does go offline at a silent point.

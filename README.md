@@ -82,9 +82,11 @@ A probe holds the link for one `timeout` at most, but its reply brings the devic
 it arrives. So pass in every frame, even while no request is open.
 
 ## The link
-It may lose, damage, repeat or delay frames, but it must not reorder them. Your driver finds where
-each frame ends, for example by a silence on the line, and passes in whole frames. Start a new
-master only once the old one's frames have left the link.
+It may lose, damage, repeat or delay frames. Your driver finds where each frame ends, for example by
+a silence on the line, and passes in whole frames.
+
+**The link must not reorder frames, and a new master must wait until the old one's frames have gone.**
+Otherwise a command may run twice, or be reported as `:done` without having run.
 
 A frame is the address, a control byte, a payload, and the little-endian CRC-32 of those three. In
 the control byte, 0x80 is the alternating bit, 0x40 is a reply's flag, and the rest is the kind.
