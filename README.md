@@ -106,15 +106,22 @@ list exactly when it repeats an address or a device's point, or has a period bel
 
 **Of the master, whatever frames and clock readings it's given:**
 - It sends nothing while a request is unanswered and its timeout hasn't passed, and a retry is the
-  same frame. It accepts a reply exactly when that has the open request's address and bit, and is of
-  a kind that's given above for that request.
-- A device's status is exactly the one that its accepted replies and `:offline` notices call for. It's
-  `:fresh` only if it has been reset, and each of its reads has been answered since it was last found
-  to have restarted or gone offline, with a latest answer that's a value within its `max_age`
-  (proofs/freshness.stet).
+  same frame. It accepts a reply exactly when that fits the open request, or a probe that its device
+  has been sent since it last went offline. To fit, it needs that request's address and bit, and a
+  kind that's given above for it.
+- An offline device comes back exactly when such a reply to a probe arrives, however late
+  (proofs/probes.stet). Another device's open request keeps its deadline and retries.
+- No read takes a device offline. Its last try is followed by one check with the same bit. A reply to
+  that check, other than restarted, gives `:no_answer`, and leaves the device online with its queue.
+- A device's status is exactly the one that its requests, accepted replies and `:offline` notices call
+  for. It's `:fresh` only if it has been reset, and each of its points has been read since it was last
+  found to have restarted or gone offline, and the latest read of each to end gave a value that's
+  within its `max_age` (proofs/freshness.stet).
 - A command is accepted if its device is listed and isn't offline. It's then held until its one
   outcome is reported, and a device's outcomes come in order. The link isn't left idle while a
   command waits, unless its device has yet to be reset (proofs/outcomes.stet).
+- A restart ends a device's queued commands as `:not_sent` exactly when it's found in a cycle that has
+  already sent that device a reset.
 - The frames sent to offline devices in a cycle never exceed `probes_per_cycle`, and none of those
   devices gets two.
 - Cycles start at least `cycle_time` apart, and no later than the link and the last cycle's polls
@@ -151,8 +158,9 @@ decoders.
 ## What's only tested
 - That things happen in the end: every cycle ends, and once a link is mended, every event and outcome
   arrives and every device is fresh again (tests/bad_link.tests). A device also comes back after
-  either end has heard stray frames.
-- Which reads a cycle owes a device, and that each of them is sent.
+  either end has heard stray frames. Slow devices come back without holding up the others, and a
+  command ends even while its device keeps restarting and the others are busy.
+- Which reads a cycle owes a device, their order, and that each of them is sent or put off.
 - How many retries a request gets, and the flag of a device that isn't yet reset.
 - That offline devices take turns at the probes, and that a device's commands and events alternate.
 - That commands with the same bytes each run once, unless they end as `:unknown` or `:not_sent`.
