@@ -11,6 +11,11 @@
 6. Every command that's accepted ends with exactly one outcome, and that outcome is true.
 7. No device, however busy or broken, keeps the others from being polled.
 8. A device that answers its checks within `timeout` is never reported offline because of a read.
+9. While a timed poll is due, the link is never left idle, and no poll of the cycle starts unless
+   `timed_burst` timed polls have gone since the last one.
+10. However many timed polls are asked for, every cycle ends, every command ends, and no device shuts
+    out another's timed polls.
+11. A watched device is never fresh if it was last heard more than three `watch` periods ago.
 
 Rules 2, 3 and 6 hold however late a reply comes. They need a link that doesn't reorder frames, and a
 new master has to wait until the old one's frames have gone.
@@ -31,7 +36,8 @@ new master has to wait until the old one's frames have gone.
   commands are still accepted. After any other restart, the queue goes out after the reset, and
   doesn't wait for the full read.
 - If a command has waited through one reset and its device is owed another, no urgent work goes
-  ahead of that one. Otherwise the command could miss its turn in every cycle.
+  ahead of that one. Otherwise the command could miss its turn in every cycle. Timed polls still go
+  ahead of it, as rule 9 requires.
 - When a device goes offline, its queued commands end as `:not_sent`.
 - A device's commands go out in order, and alternate with the collection of its events.
 - A probe has one try. It gets a saved event, but not the saved reply to a read, a command or a reset.
@@ -40,12 +46,34 @@ new master has to wait until the old one's frames have gone.
 - An event may be of any size. If it takes longer than all its tries, its device goes offline, and it
   arrives as the reply to a probe.
 - A device is reset at most once in a cycle. If it restarts again, it waits for the next.
-- A read happens in the first cycle that starts once its period has passed, unless an unanswered read
-  puts it off. Missed cycles aren't made up. A period that's shorter than `cycle_time` is refused, as
-  is an address or a device's point that's listed twice.
+- An ordinary read happens in the first cycle that starts once its period has passed, unless an
+  unanswered ordinary read puts it off. Missed cycles aren't made up. Its period is refused if it's
+  shorter than `cycle_time`, as is an address or a device's point that's listed twice.
 - A read counts as unanswered from when its last try times out, so its device isn't fresh while the
   check that follows is open. That check isn't a probe, and no other kind of request gets one.
 - That check has one try, so a device that's slower than `timeout` does go offline at a silent point.
 - A restart's full read takes place even if an unanswered read had ended that cycle's reads.
 - A value's age counts from the first try of its request.
-- A device with no reads is fresh from its reset until it goes offline or is found to have restarted.
+- A device with no reads and no `watch` is fresh from its reset until it goes offline or is found to
+  have restarted.
+
+## Timed polls
+- A timed read falls due one period after the first try of its latest read, and at once when its
+  device is reset or comes back. Missed ones aren't made up.
+- An unanswered timed read puts off no other read, and doesn't change where the device's ordinary
+  reads start. Its point is then an ordinary read until it gives a value or a refusal, or its device
+  restarts or goes offline. It's next read in the first cycle that starts a period or more after the
+  unanswered read's first try.
+- A device was last heard at the first try of the latest request that it answered, other than a probe
+  or the check after a read. A reset that's sent as a probe doesn't count either.
+- A watched device is due a check one `watch` after it was last heard. If it hasn't been heard since
+  going offline, the check is due at once, and it's `:initializing`.
+- Only a device that's online and has been reset gets timed polls. They never interrupt an open
+  request, and they stand in for the cycle's short check.
+- Urgent work goes first, for up to `urgent_burst` turns ahead of each timed poll or poll of the cycle.
+- After `timed_burst` timed polls, one poll of the cycle goes, if any is owed. The count starts again
+  at each poll of the cycle and when the link falls idle, but not when a cycle starts.
+- Devices take turns at timed polls. Within a device, the read that fell due earliest goes first, with
+  ties in list order, and the check goes only if no timed read is due.
+- Among the cycle's polls, resets of devices that are listed with a watch or a timed read go first, in
+  list order. A reset that's sent as a probe stays last.
