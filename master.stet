@@ -23,13 +23,15 @@ pub type Master {
   next_cycle_at: MonotonicTime = MonotonicTime.distant_past(),
   probes_this_cycle: Size = 0,
   urgent_in_a_row: Size = 0,
+  timed_in_a_row: Size = 0,
   // The searches for a peer start at these indexes, so that each gets its turn.
   next_to_probe: Size = 0,
   next_urgent: Size = 0,
+  next_timed: Size = 0,
   internal readonly commands_accepted: Size = 0,
 }
   claim @probes_this_cycle <= @options.probes_per_cycle
-  claim @next_to_probe <= @peers.size and @next_urgent <= @peers.size
+  claim @next_to_probe <= @peers.size and @next_urgent <= @peers.size and @next_timed <= @peers.size
 
   claim every later in 0..@peers.size {
     every earlier in 0..later { @peers[earlier].address != @peers[later].address }
@@ -190,7 +192,7 @@ pub fn Master.next(edit self, now: MonotonicTime) -> Action {
   }
 
   if now >= @next_cycle_at and @routine_turn() is none { @start_cycle(now) }
-  turn = @choose_turn() else return :wait(@next_cycle_at)
+  turn = @choose_turn(now) else return :wait(@idle_until())
   :send(@open(turn, now).encode())
 }
 
@@ -265,11 +267,12 @@ fn Master.start_cycle(edit self, now: MonotonicTime) {
   for edit peer in @peers { peer.start_cycle(now) }
 }
 
-// Urgent jobs go first, but a routine one follows each burst, so that every cycle ends. An overdue
-// reset cuts the burst short.
-fn Master.choose_turn(edit self) -> Turn? {
+// Urgent jobs go first, then timed ones, and then the cycle's routine ones. Each burst is followed
+// by a job of lower rank, so that every cycle ends. An overdue reset cuts an urgent burst short.
+fn Master.choose_turn(edit self, now: MonotonicTime) -> Turn? {
   routine = @routine_turn()
-  may_be_urgent = routine is none or @urgent_in_a_row < @options.urgent_burst
+  timed = @find_turn(@next_timed, peer => peer.timed_job(now))
+  may_be_urgent = (routine is none and timed is none) or @urgent_in_a_row < @options.urgent_burst
   if may_be_urgent
       and @find_turn(@next_urgent, peer => peer.urgent_job()) is some(urgent)
       and not @peers.any(peer => peer.is_reset_overdue()) {
@@ -279,7 +282,24 @@ fn Master.choose_turn(edit self) -> Turn? {
   }
 
   @urgent_in_a_row = 0
+  if timed is some(turn) and (routine is none or @timed_in_a_row < @options.timed_burst) {
+    @timed_in_a_row += 1
+    @next_timed = turn.index + 1
+    return turn
+  }
+
+  @timed_in_a_row = 0
   routine
+}
+
+// Returns when the next cycle starts or the next timed poll falls due, whichever is sooner.
+fn Master.idle_until(self) -> MonotonicTime {
+  var until = @next_cycle_at
+  for peer in @peers {
+    if peer.next_timed_at() is some(due_at) { until = min(until, due_at) }
+  }
+
+  until
 }
 
 // Returns the next turn of this cycle, or none if the cycle is over. Probes come last, since each

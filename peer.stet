@@ -15,6 +15,10 @@ internal data Command { id: CommandId, bytes: List<u8> }
 internal data Peer {
   address: Address,
   schedule: Schedule,
+  watch: Duration?,
+  // The first try of the latest request that the device has answered since it last went offline.
+  // Probes and follow-ups don't count, since they may get a saved reply with an old flag.
+  heard_at: MonotonicTime? = none,
   presence: Presence = :unknown,
   // When the device was last probed, if it's offline and has been probed since it went offline.
   probed_at: MonotonicTime? = none,
@@ -35,7 +39,7 @@ internal data Peer {
 }
 
 internal fn Peer.new(listing: Listing) -> Peer {
-  Peer { address: listing.address, schedule: Schedule.new(listing.reads) }
+  Peer { address: listing.address, schedule: Schedule.new(listing.reads), watch: listing.watch }
 }
 
 internal fn Peer.status(self, now: MonotonicTime) -> Status {
@@ -49,14 +53,28 @@ internal fn Peer.start_cycle(edit self, now: MonotonicTime) {
   @was_reset_this_cycle = false
 }
 
+fn Peer.is_ready(self) -> Bool { @presence is :online and not @needs_reset }
+
 // Returns a job that shouldn't wait for the device's turn in the cycle.
 internal fn Peer.urgent_job(self) -> Job? {
   claim (result is not none)
     == (@presence is :online and not @needs_reset and (@has_events or not @commands.is_empty()))
 
-  if @presence is not :online or @needs_reset { return none }
+  if not @is_ready() { return none }
   if @has_events and (@is_turn_of_events or @commands.is_empty()) { return :collect }
   :command((try @commands.first()).id)
+}
+
+// Returns the timed poll that's due, if any.
+internal fn Peer.timed_job(self, now: MonotonicTime) -> Job? {
+  if now >= (try @next_timed_at()) { :check } else { none }
+}
+
+// Returns when the device's next timed poll falls due, which may be in the past.
+internal fn Peer.next_timed_at(self) -> MonotonicTime? {
+  if not @is_ready() { return none }
+  watch = try @watch
+  if @heard_at is some(time) { time + watch } else { MonotonicTime.distant_past() }
 }
 
 // Returns the next job that this cycle owes the device.
@@ -181,6 +199,7 @@ internal fn Peer.finish(
 ) {
   @bit = not @bit
   @has_events = reply.has_events
+  if @presence is not :offline and job is not :follow_up(_) { @heard_at = asked_at }
   if @presence is not :online {
     @presence = :online
     @probed_at = none
@@ -233,6 +252,7 @@ internal fn Peer.give_up(edit self, job: Job, edit notices: Deque<Notice>) {
 
   if @presence is not :offline {
     @presence = :offline
+    @heard_at = none
     @schedule.start_full_read()
     notices.push_back(:offline(@address))
   }

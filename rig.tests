@@ -44,6 +44,13 @@ pub fn Rig.new(listings: [Listing], options: Options = Options {}) -> Rig {
   }
 }
 
+// Returns a rig on which each reply takes 10 ms.
+pub fn Rig.paced(listings: [Listing], options: Options = Options {}) -> Rig {
+  var rig = Rig.new(listings, options)
+  for listing in listings { rig.delays[listing.address] = 10ms }
+  rig
+}
+
 // Lists devices 0, 1 and so on, so that each address is also an index of `devices`.
 pub fn plain_listings(count: u8) -> List<Listing> {
   List.filled_by(count, index => Listing { address: u8(index) })
@@ -78,6 +85,9 @@ pub fn Rig.carry_on(edit self, duration: Duration) {
   end = @now + duration
   while @now < end { @step(end) }
 }
+
+// Carries on until just before `elapsed` has passed since the start.
+pub fn Rig.run_until(edit self, elapsed: Duration) { @carry_on(@start + elapsed - @now) }
 
 // Takes one action, without letting the clock pass `end`.
 pub fn Rig.step(edit self, end: MonotonicTime) {
@@ -149,6 +159,11 @@ fn answer(task: Task) -> Answer {
 // Describes the requests, as in "0 reset, 1 read 5".
 pub fn Rig.asked(self) -> Text {
   @requests.map(request => "{request.address} {describe(request.body)}").join(", ")
+}
+
+// Returns the times, in milliseconds, of the timeline's lines that end with `ending`.
+pub fn Rig.times_of(self, ending: Str) -> List<Int> {
+  @timeline.filter_map(line => if line.ends_with(ending) { line.cut(':').0.to_int() } else { none })
 }
 
 fn describe(body: RequestBody) -> Text {

@@ -15,16 +15,19 @@ pub data Options {
   // The polls that a cycle allots to all offline devices together. They take turns, and none gets
   // more than one in a cycle.
   probes_per_cycle: Count = 1,
-  // How many urgent exchanges may go ahead of each routine one.
+  // How many urgent exchanges may go ahead of each timed poll or poll of the cycle.
   urgent_burst: Count = 8,
+  // How many timed polls may go ahead of each poll of the cycle.
+  timed_burst: Count = 8,
 }
 
 // A point to read in the first cycle that starts after each period has passed. Its value is stale
 // once it's older than `max_age`, which is three periods unless you say otherwise.
 pub data Read { point: Point, period: Period, max_age: Period? = none }
 
-// A device to poll. Its full read is all of its `reads`.
-pub data Listing { address: Address, reads: List<Read> = [] }
+// A device to poll. Its full read is all of its `reads`. If it has a `watch`, it's checked for
+// events whenever it hasn't been heard for that long.
+pub data Listing { address: Address, reads: List<Read> = [], watch: Period? = none }
 
 pub type SetupError =
   | duplicate_address(Address)
