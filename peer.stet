@@ -44,7 +44,12 @@ internal fn Peer.new(listing: Listing) -> Peer {
 
 internal fn Peer.status(self, now: MonotonicTime) -> Status {
   if @presence is :offline { return :offline }
-  if @needs_reset { :initializing } else { @schedule.status(now) }
+  if @needs_reset { return :initializing }
+
+  of_reads = @schedule.status(now)
+  watch = @watch else return of_reads
+  heard_at = @heard_at else return :initializing
+  if of_reads is :fresh and now - heard_at > watch * 3 { :stale } else { of_reads }
 }
 
 internal fn Peer.start_cycle(edit self, now: MonotonicTime) {

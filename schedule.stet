@@ -4,9 +4,14 @@ import ./setup { Read }
 
 // How far a device's values can be trusted.
 pub type Status =
-  | initializing  // It hasn't yet been reset and read in full, since it started or came back.
-  | fresh         // Every read has a value that's within its `max_age`.
-  | stale         // Some value is too old, or its latest read was refused or went unanswered.
+  // It hasn't yet been reset, read in full and, if it's watched, heard, since it started or came
+  // back.
+  | initializing
+  // Every read has a value that's within its `max_age`, and any watch has been kept.
+  | fresh
+  // Some value is too old, or its latest read was refused or went unanswered, or the device was
+  // last heard more than three `watch` periods ago.
+  | stale
   | offline
 
 // A value is dated by the first try of its request, since a retry may get a saved reply.

@@ -58,3 +58,68 @@ test "the check after a read doesn't count as hearing from a device" {
   expect rig.times_of("1 read 1") == [10, 110, 210]
   expect rig.times_of("1 check") == [310, 320, 520]
 }
+
+test "a watched device that comes back is initializing until it's heard" {
+  var rig = Rig.paced([Listing { address: 1, watch: 200ms }])
+  rig.run(300ms)
+  rig.unplugged.add(1)
+  rig.run(200ms)
+  rig.devices[0].raise([7])
+  rig.run_until(1500ms)
+  expect rig.status(1) == :offline
+
+  rig.unplugged.clear()
+  rig.run_until(2010ms)
+  expect rig.status(1) == :initializing
+  rig.run_until(2020ms)
+  expect rig.status(1) == :fresh
+
+  rig.run_until(2300ms)
+  expect rig.timeline == [
+    "400: 1 check",
+    "500: 1 check",
+    "600: 1 check",
+    "700: device 1 is offline",
+    "1000: 1 check",
+    "2000: 1 check",
+    "2010: device 1 is online",
+    "2010: 1 collect",
+    "2020: device 1, event: [07]",
+    "2210: 1 check",
+  ]
+}
+
+test "a watched device is stale while another's retries hold the link for three watches" {
+  var rig = Rig.paced([Listing { address: 1, watch: 50ms }, Listing { address: 2 }])
+  rig.unplugged.add(2)
+  rig.run_until(150ms)
+  expect rig.status(1) == :fresh
+  rig.run_until(151ms)
+  expect rig.status(1) == :stale
+  rig.run_until(319ms)
+  expect rig.status(1) == :stale
+  rig.run_until(320ms)
+  expect rig.status(1) == :fresh
+
+  expect rig.times_of("1 reset") == [0]
+  expect rig.times_of("2 reset") == [10, 110, 210]
+  expect rig.times_of("1 check") == [310]
+}
+
+test "a device that answers a retry was heard at the first try" {
+  var rig = Rig.paced([Listing { address: 1, watch: 200ms }])
+  rig.run(100ms)
+  rig.muted.add(1)
+  rig.run(150ms)
+  rig.muted.clear()
+  rig.carry_on(100ms)
+  expect rig.times_of("1 check") == [200, 300]
+  expect rig.master.status(1, rig.start + 800ms) == :fresh
+  expect rig.master.status(1, rig.start + 800ms + 1us) == :stale
+}
+
+test "a watched device with a point still to read is initializing, however long ago it was heard" {
+  var rig = Rig.paced([Listing { ..listing_of(1, 2), watch: 200ms }])
+  rig.run(20ms)
+  expect rig.master.status(1, rig.now + 1h) == :initializing
+}
