@@ -351,7 +351,7 @@ fn Master.open(edit self, turn: Turn, now: MonotonicTime) -> Request {
     @peers[turn.index].probed_at = now
   }
 
-  request = @peers[turn.index].begin(turn.job)
+  request = @peers[turn.index].begin(turn.job, now)
   @exchange = Exchange {
     turn,
     request,

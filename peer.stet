@@ -70,14 +70,24 @@ internal fn Peer.urgent_job(self) -> Job? {
   :command((try @commands.first()).id)
 }
 
-// Returns the timed poll that's due, if any.
+// Returns the timed poll that's due, if any. A read goes first, since it gets the flag too.
 internal fn Peer.timed_job(self, now: MonotonicTime) -> Job? {
-  if now >= (try @next_timed_at()) { :check } else { none }
+  if now < (try @next_timed_at()) { return none }
+  if @schedule.next_timed() is some((due_at, index)) and now >= due_at {
+    :read(index)
+  } else {
+    :check
+  }
 }
 
 // Returns when the device's next timed poll falls due, which may be in the past.
 internal fn Peer.next_timed_at(self) -> MonotonicTime? {
   if not @is_ready() { return none }
+  (read_at, _) = @schedule.next_timed() else return @next_check_at()
+  min(read_at, @next_check_at() else read_at)
+}
+
+fn Peer.next_check_at(self) -> MonotonicTime? {
   watch = try @watch
   if @heard_at is some(time) { time + watch } else { MonotonicTime.distant_past() }
 }
@@ -113,7 +123,7 @@ fn Peer.kind_of_probe(self) -> Job {
 }
 
 // Returns the request that starts a job.
-internal fn Peer.begin(edit self, job: Job) -> Request {
+internal fn Peer.begin(edit self, job: Job, now: MonotonicTime) -> Request {
   @was_asked_this_cycle = true
   body: RequestBody = match job {
     :reset => {
@@ -132,7 +142,7 @@ internal fn Peer.begin(edit self, job: Job) -> Request {
       :task(:command(command.bytes))
     }
     :read(index) => {
-      @schedule.due.pop_front()
+      @schedule.begin_read(index, now)
       :task(:read(@schedule.entries[index].point))
     }
     :follow_up(index) => {

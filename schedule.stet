@@ -1,4 +1,5 @@
 // One device's periodic reads: which are due, and how old their values are.
+import sorted
 import ./frame { Answer, Point }
 import ./setup { Read }
 
@@ -21,6 +22,7 @@ internal data Entry {
   point: Point,
   period: Duration,
   max_age: Duration,
+  is_timed: Bool,
   due_at: MonotonicTime = MonotonicTime.distant_past(),
   last: LastRead = :unread,
 }
@@ -31,16 +33,22 @@ internal data Schedule {
   due: Deque<Size> = Deque(),
   // Each cycle goes round the entries from this index.
   first_to_read: Size = 0,
+  // When each timed entry falls due, and its index. A device may have too many to search.
+  timers: sorted.SortedMap<(MonotonicTime, Size), ()> = sorted.SortedMap.new(),
 }
 
 internal fn Schedule.new(reads: [Read]) -> Schedule {
-  Schedule {
+  var schedule = Schedule {
     entries: reads.map(listed => Entry {
       point: listed.point,
       period: listed.period,
       max_age: listed.max_age else (listed.period * 3),
+      is_timed: listed.is_timed,
     }),
   }
+
+  schedule.start_full_read()
+  schedule
 }
 
 // Periods are counted from the starts of cycles. If they were counted from the reads, one that was
@@ -52,7 +60,7 @@ internal fn Schedule.start_cycle(edit self, now: MonotonicTime) {
   for offset in 0..@entries.size {
     index = (@first_to_read + offset) % @entries.size
     edit entry = @entries[index]
-    if entry.last is :unread or now >= entry.due_at {
+    if not entry.is_timed and (entry.last is :unread or now >= entry.due_at) {
       entry.due_at = now + entry.period
       @due.push_back(index)
     }
@@ -65,10 +73,31 @@ internal fn Schedule.start_full_read(edit self) {
 
   @first_to_read = 0
   @due.clear()
+  @timers.clear()
   for index, edit entry in @entries {
     entry.last = :unread
-    @due.push_back(index)
+    if entry.is_timed {
+      entry.due_at = MonotonicTime.distant_past()
+      _ = @timers.put((entry.due_at, index), ())
+    } else {
+      @due.push_back(index)
+    }
   }
+}
+
+// Returns when the next timed read falls due, and its index. Ties go in list order.
+internal fn Schedule.next_timed(self) -> (MonotonicTime, Size)? { (try @timers.first()).key }
+
+// Notes the first try of a read, which is a timed one or else the cycle's next.
+internal fn Schedule.begin_read(edit self, index: Size, now: MonotonicTime) {
+  if @entries[index].is_timed { @set_timer(index, now) } else { @due.pop_front() }
+}
+
+fn Schedule.set_timer(edit self, index: Size, asked_at: MonotonicTime) {
+  edit entry = @entries[index]
+  _ = @timers.remove((entry.due_at, index))
+  entry.due_at = asked_at + entry.period
+  _ = @timers.put((entry.due_at, index), ())
 }
 
 internal fn Schedule.record(edit self, index: Size, answer: Answer, asked_at: MonotonicTime) {

@@ -23,7 +23,13 @@ pub data Options {
 
 // A point to read in the first cycle that starts after each period has passed. Its value is stale
 // once it's older than `max_age`, which is three periods unless you say otherwise.
-pub data Read { point: Point, period: Period, max_age: Period? = none }
+pub data Read {
+  point: Point,
+  period: Period,
+  max_age: Period? = none,
+  // A timed read doesn't wait for a cycle, so its period may be shorter than `cycle_time`.
+  is_timed: Bool = false,
+}
 
 // A device to poll. Its full read is all of its `reads`. If it has a `watch`, it's checked for
 // events whenever it hasn't been heard for that long.
@@ -32,7 +38,7 @@ pub data Listing { address: Address, reads: List<Read> = [], watch: Period? = no
 pub type SetupError =
   | duplicate_address(Address)
   | duplicate_point(Address, Point)
-  | period_too_short(Address, Point)  // A point is read at most once in a cycle.
+  | period_too_short(Address, Point)  // A cycle reads a point at most once.
 
 SetupError is Shown {
   fn text(self) -> Text {
@@ -65,7 +71,10 @@ internal fn validate(listings: [Listing], options: Options) fails SetupError {
       }
 
       if points.has(listed.point) { fail :duplicate_point(address, listed.point) }
-      if listed.period < options.cycle_time { fail :period_too_short(address, listed.point) }
+      if not listed.is_timed and listed.period < options.cycle_time {
+        fail :period_too_short(address, listed.point)
+      }
+
       points.add(listed.point)
     }
   }
@@ -74,7 +83,7 @@ internal fn validate(listings: [Listing], options: Options) fails SetupError {
 internal spec fn is_valid(listings: [Listing], options: Options) -> Bool {
   every later, listing in listings {
     listing.has_distinct_points()
-      and (every listed in listing.reads { listed.period >= options.cycle_time })
+      and (every listed in listing.reads { listed.is_timed or listed.period >= options.cycle_time })
       and every earlier in 0..later { listings[earlier].address != listing.address }
   }
 }

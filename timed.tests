@@ -1,8 +1,14 @@
 // Timed polls, as a user sees them. Each reply takes 10 ms.
-import ./polling { Listing, Options, Status }
+import ./polling { Listing, Options, Read, Status }
 import ./rig { Rig, listing_of }
 
 fn Rig.status(self, address: u8) -> Status? { @master.status(address, @now) }
+
+// Lists a device that has timed points 1 to `count`.
+fn timed(address: u8, count: Size, period: Duration) -> Listing {
+  reads = listing_of(address, count, period).reads.map(listed => Read { ..listed, is_timed: true })
+  Listing { address, reads }
+}
 
 test "a watched device is checked one watch after it was last heard" {
   var rig = Rig.paced([Listing { address: 1, watch: 200ms }])
@@ -122,4 +128,57 @@ test "a watched device with a point still to read is initializing, however long 
   var rig = Rig.paced([Listing { ..listing_of(1, 2), watch: 200ms }])
   rig.run(20ms)
   expect rig.master.status(1, rig.now + 1h) == :initializing
+}
+
+test "devices take turns at timed reads, and each sends the one that fell due earliest" {
+  var rig =
+    Rig.paced([timed(1, 2, 10ms), timed(2, 1, 10ms), listing_of(3, 2)], Options { timed_burst: 2 })
+
+  rig.run(170ms)
+  expect rig.asked()
+    == "1 reset, 1 read 1, 1 read 2, 2 reset, 2 read 1, 1 read 1, 3 reset, 2 read 1, 1 read 2, "
+      + "3 read 1, 2 read 1, 1 read 1, 3 read 2, 2 read 1, 1 read 2, 2 read 1, 1 read 1"
+}
+
+test "a timed read follows each burst of commands" {
+  var rig = Rig.paced([Listing { address: 1 }, timed(2, 1, 10ms)], Options { urgent_burst: 2 })
+  rig.run(490ms)
+  rig.run(5ms)
+  for _ in 0..5 { _ = rig.master.submit(1, [1]) }
+  rig.run_until(580ms)
+  expect rig.times_of("1 command") == [500, 510, 530, 540, 560]
+  expect rig.times_of("2 read 1") == [490, 520, 550, 570]
+}
+
+test "a timed read keeps its own time, and those that were missed aren't made up" {
+  var rig = Rig.paced([timed(1, 1, 1500ms)])
+  rig.run(3100ms)
+  expect rig.times_of("1 read 1") == [10, 1510, 3010]
+  expect rig.times_of("1 check") == [1000, 2000, 3000]
+
+  rig.now = rig.start + 60s
+  rig.run(2s)
+  expect rig.times_of("1 read 1") == [60_000, 61_500]
+}
+
+test "a watched device is checked only if no timed read is due" {
+  var rig = Rig.paced([Listing { ..timed(1, 1, 100ms), watch: 50ms }])
+  rig.run(220ms)
+  expect rig.times_of("1 read 1") == [10, 110, 210]
+  expect rig.times_of("1 check") == [60, 160]
+}
+
+test "timed reads are due at once after a restart or going offline, and count for status" {
+  var rig = Rig.paced([timed(1, 2, 1h)])
+  rig.run(500ms)
+  expect rig.master.status(1, rig.start + 3h + 10ms) == :fresh
+  expect rig.master.status(1, rig.start + 3h + 11ms) == :stale
+
+  if each(false, true) { rig.restart(1) } else { rig.unplugged.add(1) }
+  rig.run(900ms)
+  rig.unplugged.clear()
+  rig.carry_on(1s)
+  expect rig.times_of("1 read 1") == if rig.notices.has(:restarted(1)) { [1020] } else { [2010] }
+  expect rig.times_of("1 read 2").size == 1
+  expect rig.status(1) == :fresh
 }
