@@ -222,7 +222,7 @@ internal fn Peer.finish(
   }
 
   if job is :follow_up(index) and reply.body is not :restarted {
-    @schedule.put_off_after(index)
+    @schedule.record_silence(index)
     notices.push_back(:no_answer(@address, @schedule.entries[index].point))
   }
 

@@ -18,11 +18,16 @@ pub type Status =
 // A value is dated by the first try of its request, since a retry may get a saved reply.
 internal type LastRead = unread | no_value | asked_at(MonotonicTime)
 
+internal type Timing =
+  | ordinary
+  | timed
+  | demoted  // It's listed as timed, but counts as ordinary since its latest read went unanswered.
+
 internal data Entry {
   point: Point,
   period: Duration,
   max_age: Duration,
-  is_timed: Bool,
+  timing: Timing,
   due_at: MonotonicTime = MonotonicTime.distant_past(),
   last: LastRead = :unread,
 }
@@ -43,7 +48,7 @@ internal fn Schedule.new(reads: [Read]) -> Schedule {
       point: listed.point,
       period: listed.period,
       max_age: listed.max_age else (listed.period * 3),
-      is_timed: listed.is_timed,
+      timing: if listed.is_timed { :timed } else { :ordinary },
     }),
   }
 
@@ -60,7 +65,7 @@ internal fn Schedule.start_cycle(edit self, now: MonotonicTime) {
   for offset in 0..@entries.size {
     index = (@first_to_read + offset) % @entries.size
     edit entry = @entries[index]
-    if not entry.is_timed and (entry.last is :unread or now >= entry.due_at) {
+    if entry.timing is not :timed and (entry.last is :unread or now >= entry.due_at) {
       entry.due_at = now + entry.period
       @due.push_back(index)
     }
@@ -76,11 +81,12 @@ internal fn Schedule.start_full_read(edit self) {
   @timers.clear()
   for index, edit entry in @entries {
     entry.last = :unread
-    if entry.is_timed {
+    if entry.timing is :ordinary {
+      @due.push_back(index)
+    } else {
+      entry.timing = :timed
       entry.due_at = MonotonicTime.distant_past()
       _ = @timers.put((entry.due_at, index), ())
-    } else {
-      @due.push_back(index)
     }
   }
 }
@@ -90,12 +96,14 @@ internal fn Schedule.next_timed(self) -> (MonotonicTime, Size)? { (try @timers.f
 
 // Notes the first try of a read, which is a timed one or else the cycle's next.
 internal fn Schedule.begin_read(edit self, index: Size, now: MonotonicTime) {
-  if @entries[index].is_timed { @set_timer(index, now) } else { @due.pop_front() }
+  if @entries[index].timing is :timed { @set_timer(index, now) } else { @due.pop_front() }
 }
 
+// Makes an entry a timed one that falls due a period after `asked_at`.
 fn Schedule.set_timer(edit self, index: Size, asked_at: MonotonicTime) {
   edit entry = @entries[index]
   _ = @timers.remove((entry.due_at, index))
+  entry.timing = :timed
   entry.due_at = asked_at + entry.period
   _ = @timers.put((entry.due_at, index), ())
 }
@@ -105,11 +113,25 @@ internal fn Schedule.record(edit self, index: Size, answer: Answer, asked_at: Mo
     :done(_) => :asked_at(asked_at)
     :refused(_) => :no_value
   }
+
+  if @entries[index].timing is :demoted { @set_timer(index, asked_at) }
+}
+
+// Notes that a point is silent, though its device isn't. A timed one is left to the cycles, since
+// its timeouts could otherwise fill the link.
+internal fn Schedule.record_silence(edit self, index: Size) {
+  edit entry = @entries[index]
+  if entry.timing is :timed {
+    entry.timing = :demoted
+    _ = @timers.remove((entry.due_at, index))
+  } else {
+    @put_off_after(index)
+  }
 }
 
 // Ends this cycle's reads at an unanswered one, so that silent points cost a cycle only one read's
 // timeouts. That one goes last from now on, so that it can't shut the others out.
-internal fn Schedule.put_off_after(edit self, unanswered: Size) {
+fn Schedule.put_off_after(edit self, unanswered: Size) {
   claim @has_same_values(old self)
 
   for index in @due { @entries[index].due_at = MonotonicTime.distant_past() }

@@ -182,3 +182,65 @@ test "timed reads are due at once after a restart or going offline, and count fo
   expect rig.times_of("1 read 2").size == 1
   expect rig.status(1) == :fresh
 }
+
+test "an unanswered timed read is an ordinary one until it gives a value" {
+  var rig = Rig.paced([timed(1, 2, 200ms)])
+  rig.silent.add((1, 1))
+  rig.run_until(1500ms)
+  expect rig.status(1) == :stale
+
+  rig.silent.clear()
+  rig.run_until(2500ms)
+  expect rig.status(1) == :fresh
+  expect rig.times_of("1 read 1") == [10, 110, 210, 1000, 1100, 1200, 2000, 2200, 2400]
+  expect rig.times_of("1 check") == [310, 1300]
+  expect rig.times_of("point 1: no answer") == [320, 1310]
+  expect rig.times_of("1 read 2") == [320, 520, 720, 920, 1310, 1510, 1710, 1910, 2110, 2310]
+}
+
+test "a refusal, a restart or going offline also makes it a timed read again" {
+  var rig = Rig.paced([timed(1, 1, 200ms)])
+  rig.silent.add((1, 1))
+  rig.run(1500ms)
+  rig.silent.clear()
+  match each("refusal", "restart", "offline") {
+    "refusal" => rig.refusing.add(1)
+    "restart" => rig.restart(1)
+    else => rig.unplugged.add(1)
+  }
+
+  _ = rig.master.submit(1, [1])
+  rig.run(400ms)
+  rig.unplugged.clear()
+  rig.run_until(2450ms)
+  expected = if rig.notices.has(:restarted(1)) {
+    [1520, 1720, 1920, 2120, 2320]
+  } else if rig.notices.has(:offline(1)) {
+    [2010, 2210, 2410]
+  } else {
+    [2000, 2200, 2400]
+  }
+
+  expect rig.times_of("1 read 1") == expected
+}
+
+test "an unanswered timed read puts off no other, and then waits for its period" {
+  var listing = listing_of(1, 3)
+  listing.reads[1] = Read { point: 2, period: 2s, is_timed: true }
+  var rig = Rig.paced([listing])
+  rig.silent.add((1, 2))
+  rig.run(4500ms)
+  expect rig.times_of("1 read 2") == [10, 110, 210, 3010, 3110, 3210]
+  expect rig.times_of("1 read 1") == [320, 1000, 2000, 3000, 4010]
+  expect rig.times_of("1 read 3") == [330, 1010, 2010, 4000]
+}
+
+test "an unanswered ordinary read doesn't put off a timed one" {
+  var listing = listing_of(1, 2)
+  listing.reads[1] = Read { point: 2, period: 200ms, is_timed: true }
+  var rig = Rig.paced([listing])
+  rig.silent.add((1, 1))
+  rig.run(1s)
+  expect rig.times_of("point 1: no answer") == [330]
+  expect rig.times_of("1 read 2") == [10, 330, 530, 730, 930]
+}
