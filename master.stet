@@ -305,6 +305,7 @@ fn Master.idle_until(self) -> MonotonicTime {
 // Returns the next turn of this cycle, or none if the cycle is over. Probes come last, since each
 // is likely to hold the link for a whole timeout.
 fn Master.routine_turn(self) -> Turn? {
+  if @find_turn(0, peer => peer.early_reset_job()) is some(turn) { return turn }
   if @find_turn(0, peer => peer.routine_job()) is some(turn) { return turn }
   if @probes_this_cycle >= @options.probes_per_cycle { return none }
   @find_turn(@next_to_probe, peer => peer.probe_job())

@@ -16,6 +16,8 @@ internal data Peer {
   address: Address,
   schedule: Schedule,
   watch: Duration?,
+  // Whether it's listed with a watch or a timed read.
+  has_timed_polls: Bool,
   // The first try of the latest request that the device has answered since it last went offline.
   // Probes and follow-ups don't count, since they may get a saved reply with an old flag.
   heard_at: MonotonicTime? = none,
@@ -39,7 +41,12 @@ internal data Peer {
 }
 
 internal fn Peer.new(listing: Listing) -> Peer {
-  Peer { address: listing.address, schedule: Schedule.new(listing.reads), watch: listing.watch }
+  Peer {
+    address: listing.address,
+    schedule: Schedule.new(listing.reads),
+    watch: listing.watch,
+    has_timed_polls: listing.has_timed_polls(),
+  }
 }
 
 internal fn Peer.status(self, now: MonotonicTime) -> Status {
@@ -103,6 +110,11 @@ internal fn Peer.routine_job(self) -> Job? {
 
   if @schedule.due.first() is some(index) { return :read(index) }
   if @was_asked_this_cycle { none } else { :check }
+}
+
+// Returns the reset that this cycle owes the device, if its timed polls are waiting for that.
+internal fn Peer.early_reset_job(self) -> Job? {
+  if @has_timed_polls and @routine_job() == :reset { :reset } else { none }
 }
 
 // Whether a command is waiting for its second reset. A device misses any urgent turn that comes

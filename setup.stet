@@ -35,6 +35,10 @@ pub data Read {
 // events whenever it hasn't been heard for that long.
 pub data Listing { address: Address, reads: List<Read> = [], watch: Period? = none }
 
+internal fn Listing.has_timed_polls(self) -> Bool {
+  @watch is not none or @reads.any(listed => listed.is_timed)
+}
+
 pub type SetupError =
   | duplicate_address(Address)
   | duplicate_point(Address, Point)

@@ -1,5 +1,5 @@
 // Timed polls, as a user sees them. Each reply takes 10 ms.
-import ./polling { Listing, Options, Read, Status }
+import ./polling { Listing, Master, Options, Read, Status }
 import ./rig { Rig, listing_of }
 
 fn Rig.status(self, address: u8) -> Status? { @master.status(address, @now) }
@@ -243,4 +243,56 @@ test "an unanswered ordinary read doesn't put off a timed one" {
   rig.run(1s)
   expect rig.times_of("point 1: no answer") == [330]
   expect rig.times_of("1 read 2") == [10, 330, 530, 730, 930]
+}
+
+test "a device with many points doesn't hold up another's timed read" {
+  var rig = Rig.paced([listing_of(1, 300, 60s), timed(2, 1, 250ms)])
+  rig.run(20ms)
+  while rig.now < rig.start + 4s {
+    expect rig.status(2) == :fresh
+    rig.step(rig.start + 4s)
+  }
+
+  expect rig.times_of("2 reset") == [0]
+  expect rig.times_of("1 reset") == [20]
+  expect rig.times_of("2 read 1") == List.filled_by(16, n => 10 + 250 * n)
+  expect rig.times_of("1 read 300") == [3140]
+  expect Master.new([listing_of(1, 300, 60s), listing_of(2, 1, 250ms)]) fails :period_too_short(
+    2,
+    1,
+  )
+}
+
+test "a device with many points doesn't hold up another's reset and alarm" {
+  var rig = Rig.paced([listing_of(1, 300, 60s), Listing { address: 2, watch: 200ms }])
+  rig.run(61s)
+  rig.restart(2)
+  rig.devices[1].raise([7])
+  rig.run(220ms)
+  expect rig.timeline.filter(line => line.contains(" 2 ") or line.contains("device 2")) == [
+    "61180: 2 check",
+    "61190: device 2 has restarted",
+    "61190: 2 reset",
+    "61200: 2 collect",
+    "61210: device 2, event: [07]",
+  ]
+  expect rig.requests.last()?.address == 1
+}
+
+test "devices with timed polls are reset first, in list order, but probes stay last" {
+  var rig = Rig.paced([listing_of(1, 1), timed(3, 1, 1h), Listing { address: 2, watch: 1h }])
+  rig.unplugged.add(2)
+  rig.run(1s)
+  expect rig.asked() == "3 reset, 3 read 1, 2 reset, 2 reset, 2 reset, 1 reset, 1 read 1"
+  rig.run(1s)
+  expect rig.asked() == "1 read 1, 3 check, 2 reset"
+}
+
+test "a device that restarts after its cycle's reset gets no timed polls until the next" {
+  var rig = Rig.paced([Listing { address: 1, watch: 200ms }])
+  rig.run(100ms)
+  rig.restart(1)
+  rig.run(1200ms)
+  expect rig.timeline
+    == ["200: 1 check", "210: device 1 has restarted", "1000: 1 reset", "1200: 1 check"]
 }
