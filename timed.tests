@@ -1,5 +1,6 @@
 // Timed polls, as a user sees them. Each reply takes 10 ms.
-import ./polling { Listing, Master, Options, Read, Status }
+import random
+import ./polling { Device, Listing, Master, Options, Read, Status }
 import ./rig { Rig, listing_of }
 
 fn Rig.status(self, address: u8) -> Status? { @master.status(address, @now) }
@@ -295,4 +296,55 @@ test "a device that restarts after its cycle's reset gets no timed polls until t
   rig.run(1200ms)
   expect rig.timeline
     == ["200: 1 check", "210: device 1 has restarted", "1000: 1 reset", "1200: 1 check"]
+}
+
+test "however many timed polls are due, cycles and commands end and every device has its turns" (
+  seed: u32,
+) {
+  var rng = random.new(seed)
+  cycle_time = each<Duration>(10ms, 300ms)
+  var listings: List<Listing> = [listing_of(1, 1, cycle_time), timed(2, 1, 1us), timed(3, 20, 1us)]
+  for address in 4..(4 + rng.below(4)) {
+    listings.push(Listing { address: u8(address), watch: 1us })
+  }
+
+  options = Options { cycle_time, urgent_burst: 1 + rng.below(2), timed_burst: 1 + rng.below(3) }
+  var rig = Rig.paced(listings, options)
+  for listing in listings[2..] { rig.busy.add(listing.address) }
+  rig.run(1s + 10ms * rng.below(50))
+
+  // Devices 1 and 2 restart at some of their reads, of which one is ordinary and one timed.
+  for address in 1..=2 {
+    rig.restarts[u8(address)] = List.filled_by(1 + rng.below(5), _ => rng.below(2) == 0)
+  }
+
+  rig.run(10ms * rng.below(50))
+  for listing in listings { _ = rig.master.submit(listing.address, [1]) }
+  cycle = rig.master.cycle
+  rig.run(8s)
+  expect rig.notices.count(notice => notice is :outcome(_, _, _)) == listings.size
+  expect rig.master.cycle > cycle + 1
+  for point in 1..=20 { expect not rig.times_of("3 read {point}").is_empty() }
+  for listing in listings[3..] { expect rig.times_of("{listing.address} check").size >= 20 }
+}
+
+test "every address and every point can be timed at once" {
+  set_time_limit(120s)
+  var listings = List.filled_by(256, index => Listing { address: u8(index), watch: 1s })
+  listings[255].reads =
+    List.filled_by(65536, index => Read { point: u16(index), period: 1s, is_timed: true })
+
+  var master = Master.new(listings), readings = 0
+  var devices = List.filled_by(256, index => Device.new(u8(index), 0))
+  now = Clock.monotonic()
+  loop {
+    match master.next(now) {
+      :send(frame) => master.receive(devices[frame[0]].receive(frame, _ => :done([])) else [])
+      :report(notice) => if notice is :reading(_, _, _) { readings += 1 }
+      :wait(_) => break
+    }
+  }
+
+  expect readings == 65536
+  expect listings.all(listing => master.status(listing.address, now) == :fresh)
 }

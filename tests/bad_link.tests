@@ -6,7 +6,7 @@ import polling { Point, Read, Status, Task }
 import random
 
 // Their addresses aren't their positions, and their reads differ in number, period and `max_age`.
-const listings: List<Listing> = [
+const untimed_listings: List<Listing> = [
   Listing {
     address: 9,
     reads: [Read { point: 2, period: 1s }, Read { point: 1, period: 3s, max_age: 4500ms }],
@@ -21,6 +21,24 @@ const listings: List<Listing> = [
       Read { point: 2, period: 1s },
     ],
   },
+]
+
+// A watch alone, timed reads among ordinary ones, both together, and neither.
+const timed_listings: List<Listing> = [
+  Listing { address: 0, watch: 150ms },
+  Listing {
+    address: 9,
+    reads: [Read { point: 2, period: 1s }, Read { point: 1, period: 100ms, is_timed: true }],
+  },
+  Listing {
+    address: 255,
+    reads: [
+      Read { point: 1, period: 2s, is_timed: true },
+      Read { point: 0, period: 200ms, max_age: 450ms, is_timed: true },
+    ],
+    watch: 80ms,
+  },
+  Listing { address: 1, reads: [Read { point: 7, period: 2s }] },
 ]
 
 // The kinds of frame, which are in the low bits of its second byte.
@@ -39,6 +57,9 @@ type Sample { asked_at: Duration, has_value: Bool }
 type Station {
   device: Device,
   reads: List<Read>,
+  watch: Duration?,
+  // When it was last heard, since it went offline.
+  heard_at: Duration? = none,
   is_unplugged: Bool = false,
   is_refusing: Bool = false,
   events_raised: Int = 0,
@@ -88,10 +109,10 @@ type World {
 }
 
 fn Station.new(listing: Listing) -> Station {
-  Station { device: Device.new(listing.address, 5), reads: listing.reads }
+  Station { device: Device.new(listing.address, 5), reads: listing.reads, watch: listing.watch }
 }
 
-fn World.new(options: Options) -> World {
+fn World.new(listings: [Listing], options: Options) -> World {
   World {
     options,
     master: Master.new(listings, options) catch e { panic("{e}") },
@@ -183,7 +204,7 @@ fn World.check_new_request(edit self, frame: [u8]) {
     edit command = @commands[to_number(frame[2..frame.size - 4])]
     expect not command.was_sent and command.outcome is none
     command.was_sent = true
-  } else if kind != collect_kind {
+  } else if kind != collect_kind and not target.may_be_timed(frame) {
     // At worst, a cycle has a probe, a full read, a reset and another full read.
     target.routine_polls_this_cycle += 1
     expect target.routine_polls_this_cycle <= 2 + 2 * target.reads.size
@@ -196,6 +217,12 @@ fn World.check_new_request(edit self, frame: [u8]) {
 
   expect target.probes_this_cycle <= 1
   expect @stations.values().sum(station => station.probes_this_cycle) <= @options.probes_per_cycle
+}
+
+fn Station.may_be_timed(self, frame: [u8]) -> Bool {
+  if kind_of(frame) == check_kind { return @watch is not none }
+  kind_of(frame) == read_kind
+    and @reads.any(listed => listed.is_timed and frame.le16(2) == listed.point)
 }
 
 fn World.check_notice(edit self, notice: Notice) {
@@ -227,6 +254,7 @@ fn World.check_notice(edit self, notice: Notice) {
         and open.tries == if open.unanswered is none { @options.retries + 1 } else { 1 }
       expect not @stations[address].is_reported_offline
       @stations[address].is_reported_offline = true
+      @stations[address].heard_at = none
       @stations[address].samples.clear()
     }
     :restarted(address) => {
@@ -260,6 +288,11 @@ fn World.check_statuses(self) {
 fn Station.expected_status(self, elapsed: Duration) -> Status {
   if @is_reported_offline { return :offline }
   if not @is_reset or @samples.size < @reads.size { return :initializing }
+  if @watch is some(watch) {
+    heard_at = @heard_at else return :initializing
+    if elapsed - heard_at > watch * 3 { return :stale }
+  }
+
   for listed in @reads {
     sample = @samples[listed.point]
     max_age = listed.max_age else (listed.period * 3)
@@ -317,6 +350,7 @@ fn World.deliver_reply(edit self) {
   probe = station.probe.take()
   request = if @open?.frame[0] == frame[0] and @open.take() is some(open) {
     if kind_of(frame) != restarted_kind { station.unanswered = open.unanswered }
+    if probe is none and open.unanswered is none { station.heard_at = @first_try_at }
     @busy_until = @elapsed
     open.frame
   } else {
@@ -398,7 +432,7 @@ type Step =
   | toggle_refusing
 
 fn World.take_step(edit self, step: Step, edit rng: random.Rng) {
-  address = listings[rng.below(listings.size)].address
+  address = @stations.keys()[rng.below(@stations.size)]
   match step {
     :run_master => @run_master()
     :deliver_request => @deliver_request()
@@ -416,10 +450,11 @@ fn World.take_step(edit self, step: Step, edit rng: random.Rng) {
 
 test "the rules hold on a bad link, and everything settles once it's mended" (seed: u32) {
   var rng = random.new(seed)
-  var world = World.new(Options {
+  var world = World.new(each(untimed_listings, timed_listings), Options {
     retries: rng.below(4),
     probes_per_cycle: 1 + rng.below(3),
     urgent_burst: 1 + rng.below(4),
+    timed_burst: 1 + rng.below(4),
   })
 
   // Each run has its own mix of steps, so that some are calm, some slow and some full of faults.
@@ -434,13 +469,13 @@ test "the rules hold on a bad link, and everything settles once it's mended" (se
 }
 
 test "a flood of events and commands for one device leaves every device fresh" {
-  var world = World.new(Options {})
+  var world = World.new(untimed_listings, Options {})
   for round in 0..2000 {
     world.raise(9)
     world.submit(9)
     world.run_cleanly()
     if round < 100 { continue }
-    for listing in listings {
+    for listing in untimed_listings {
       expect world.master.status(listing.address, world.now()) == :fresh
     }
   }
