@@ -16,6 +16,8 @@ pub type Action =
 pub type Master {
   options: Options,
   internal readonly peers: List<Peer>,
+  // Whether any peer has timed polls. If none has, each turn is spared the searches for them.
+  has_timed_polls: Bool,
   internal readonly exchange: Exchange? = none,
   internal readonly notices: Deque<Notice> = Deque(),
   // The number of cycles that have started.
@@ -92,7 +94,9 @@ pub fn Master.new(listings: [Listing], options: Options = Options {}) -> Master 
   claim if succeeds { result.options == options }
 
   setup.validate(listings, options)
-  Master { options, peers: listings.map(listing => Peer.new(listing)) }
+  peers = listings.map(listing => Peer.new(listing))
+  has_timed_polls = peers.any(peer => peer.has_timed_polls)
+  Master { options, peers, has_timed_polls }
 }
 
 // Returns the next thing to do. Call it again when you've done that.
@@ -271,7 +275,7 @@ fn Master.start_cycle(edit self, now: MonotonicTime) {
 // by a job of lower rank, so that every cycle ends. An overdue reset cuts an urgent burst short.
 fn Master.choose_turn(edit self, now: MonotonicTime) -> Turn? {
   routine = @routine_turn()
-  timed = @find_turn(@next_timed, peer => peer.timed_job(now))
+  timed = @timed_turn(now)
   may_be_urgent = (routine is none and timed is none) or @urgent_in_a_row < @options.urgent_burst
   if may_be_urgent
       and @find_turn(@next_urgent, peer => peer.urgent_job()) is some(urgent)
@@ -292,9 +296,14 @@ fn Master.choose_turn(edit self, now: MonotonicTime) -> Turn? {
   routine
 }
 
+fn Master.timed_turn(self, now: MonotonicTime) -> Turn? {
+  if @has_timed_polls { @find_turn(@next_timed, peer => peer.timed_job(now)) } else { none }
+}
+
 // Returns when the next cycle starts or the next timed poll falls due, whichever is sooner.
 fn Master.idle_until(self) -> MonotonicTime {
   var until = @next_cycle_at
+  if not @has_timed_polls { return until }
   for peer in @peers {
     if peer.next_timed_at() is some(due_at) { until = min(until, due_at) }
   }
@@ -305,7 +314,10 @@ fn Master.idle_until(self) -> MonotonicTime {
 // Returns the next turn of this cycle, or none if the cycle is over. Probes come last, since each
 // is likely to hold the link for a whole timeout.
 fn Master.routine_turn(self) -> Turn? {
-  if @find_turn(0, peer => peer.early_reset_job()) is some(turn) { return turn }
+  if @has_timed_polls and @find_turn(0, peer => peer.early_reset_job()) is some(turn) {
+    return turn
+  }
+
   if @find_turn(0, peer => peer.routine_job()) is some(turn) { return turn }
   if @probes_this_cycle >= @options.probes_per_cycle { return none }
   @find_turn(@next_to_probe, peer => peer.probe_job())
