@@ -159,7 +159,7 @@ internal fn Peer.begin(edit self, job: Job, now: MonotonicTime) -> Request {
     }
     :follow_up(index) => {
       // The read has already gone unanswered, so the device isn't fresh while the check is open.
-      @schedule.entries[index].last = :no_value
+      @schedule.lose_value(index)
       :check
     }
   }

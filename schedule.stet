@@ -20,7 +20,7 @@ internal type LastRead = unread | no_value | asked_at(MonotonicTime)
 
 internal type Timing =
   | ordinary
-  | timed
+  | timed(MonotonicTime)  // It falls due at this time.
   | demoted  // It's listed as timed, but counts as ordinary since its latest read went unanswered.
 
 internal data Entry {
@@ -28,27 +28,36 @@ internal data Entry {
   period: Duration,
   max_age: Duration,
   timing: Timing,
+  // When the cycles next owe it, unless it's timed.
   due_at: MonotonicTime = MonotonicTime.distant_past(),
   last: LastRead = :unread,
 }
 
-internal data Schedule {
-  entries: List<Entry>,
+internal type Schedule {
+  internal readonly entries: List<Entry>,
   // The indexes of the entries that this cycle has yet to read.
-  due: Deque<Size> = Deque(),
+  internal readonly due: Deque<Size> = Deque(),
   // Each cycle goes round the entries from this index.
   first_to_read: Size = 0,
   // When each timed entry falls due, and its index. A device may have too many to search.
   timers: sorted.SortedMap<(MonotonicTime, Size), ()> = sorted.SortedMap.new(),
 }
+  claim @timers.is_valid()
+  claim every index, entry in @entries {
+    if entry.timing is :timed(due_at) { @timers.has((due_at, index)) }
+  }
+  claim every timer in @timers.entries() {
+    @entries.get(timer.key.1)?.timing == :timed(timer.key.0)
+  }
 
 internal fn Schedule.new(reads: [Read]) -> Schedule {
+  // The full read sets the timers.
   var schedule = Schedule {
     entries: reads.map(listed => Entry {
       point: listed.point,
       period: listed.period,
       max_age: listed.max_age else (listed.period * 3),
-      timing: if listed.is_timed { :timed } else { :ordinary },
+      timing: if listed.is_timed { :demoted } else { :ordinary },
     }),
   }
 
@@ -65,7 +74,7 @@ internal fn Schedule.start_cycle(edit self, now: MonotonicTime) {
   for offset in 0..@entries.size {
     index = (@first_to_read + offset) % @entries.size
     edit entry = @entries[index]
-    if entry.timing is not :timed and (entry.last is :unread or now >= entry.due_at) {
+    if entry.timing is not :timed(_) and (entry.last is :unread or now >= entry.due_at) {
       entry.due_at = now + entry.period
       @due.push_back(index)
     }
@@ -84,28 +93,34 @@ internal fn Schedule.start_full_read(edit self) {
     if entry.timing is :ordinary {
       @due.push_back(index)
     } else {
-      entry.timing = :timed
-      entry.due_at = MonotonicTime.distant_past()
-      _ = @timers.put((entry.due_at, index), ())
+      entry.timing = :timed(MonotonicTime.distant_past())
+      _ = @timers.put((MonotonicTime.distant_past(), index), ())
     }
   }
 }
 
 // Returns when the next timed read falls due, and its index. Ties go in list order.
-internal fn Schedule.next_timed(self) -> (MonotonicTime, Size)? { (try @timers.first()).key }
+internal fn Schedule.next_timed(self) -> (MonotonicTime, Size)? {
+  claim if result is some((due_at, index)) { @entries.get(index)?.timing == :timed(due_at) }
+  claim every index, entry in @entries {
+    if entry.timing is :timed(due_at) { result is some(first) and first <= (due_at, index) }
+  }
+
+  (try @timers.first()).key
+}
 
 // Notes the first try of a read, which is a timed one or else the cycle's next.
 internal fn Schedule.begin_read(edit self, index: Size, now: MonotonicTime) {
-  if @entries[index].timing is :timed { @set_timer(index, now) } else { @due.pop_front() }
+  if @entries[index].timing is :timed(_) { @set_timer(index, now) } else { @due.pop_front() }
 }
 
 // Makes an entry a timed one that falls due a period after `asked_at`.
 fn Schedule.set_timer(edit self, index: Size, asked_at: MonotonicTime) {
   edit entry = @entries[index]
-  _ = @timers.remove((entry.due_at, index))
-  entry.timing = :timed
-  entry.due_at = asked_at + entry.period
-  _ = @timers.put((entry.due_at, index), ())
+  if entry.timing is :timed(was_due_at) { _ = @timers.remove((was_due_at, index)) }
+  due_at = asked_at + entry.period
+  entry.timing = :timed(due_at)
+  _ = @timers.put((due_at, index), ())
 }
 
 internal fn Schedule.record(edit self, index: Size, answer: Answer, asked_at: MonotonicTime) {
@@ -117,13 +132,16 @@ internal fn Schedule.record(edit self, index: Size, answer: Answer, asked_at: Mo
   if @entries[index].timing is :demoted { @set_timer(index, asked_at) }
 }
 
+internal fn Schedule.lose_value(edit self, index: Size) { @entries[index].last = :no_value }
+
 // Notes that a point is silent, though its device isn't. A timed one is left to the cycles, since
 // its timeouts could otherwise fill the link.
 internal fn Schedule.record_silence(edit self, index: Size) {
   edit entry = @entries[index]
-  if entry.timing is :timed {
+  if entry.timing is :timed(due_at) {
     entry.timing = :demoted
-    _ = @timers.remove((entry.due_at, index))
+    entry.due_at = due_at
+    _ = @timers.remove((due_at, index))
   } else {
     @put_off_after(index)
   }
@@ -151,7 +169,9 @@ fn Entry.is_fresh(self, now: MonotonicTime) -> Bool {
 // Whether the two differ at most in when their reads are due.
 internal spec fn Schedule.has_same_values(self, other: Schedule) -> Bool {
   @entries.size == other.entries.size and every index, entry in @entries {
-    entry == Entry { ..other.entries[index], due_at: entry.due_at }
+    was = other.entries[index]
+    entry == Entry { ..was, due_at: entry.due_at, timing: entry.timing }
+      and (entry.timing == was.timing or (entry.timing is :timed(_) and was.timing is :timed(_)))
   }
 }
 
@@ -165,5 +185,10 @@ internal spec fn Schedule.has_lost_value(self, other: Schedule, lost: Int) -> Bo
 // Whether this has the reads of `other`, and none of their values.
 internal spec fn Schedule.has_forgotten(self, other: Schedule) -> Bool {
   @entries.size == other.entries.size
-    and every index, entry in @entries { entry == Entry { ..other.entries[index], last: :unread } }
+    and every index, was in other.entries { @entries[index] == was.forgotten() }
+}
+
+spec fn Entry.forgotten(self) -> Entry {
+  if @timing is :ordinary { return Entry { ..self, last: :unread } }
+  Entry { ..self, last: :unread, timing: :timed(MonotonicTime.distant_past()) }
 }
