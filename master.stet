@@ -43,6 +43,7 @@ pub type Master {
   claim every peer in @peers { peer.presence is not :unknown or peer.needs_reset }
   claim every peer in @peers { peer.was_asked_this_cycle or not peer.was_reset_this_cycle }
   claim every peer in @peers { peer.presence is :offline or peer.probed_at is none }
+  claim every peer in @peers { @has_timed_polls or peer.has_only_ordinary_polls() }
 
   // The open request is the one for its job, and isn't retried if it's a probe.
   claim if @exchange is some(open) {
@@ -61,6 +62,8 @@ pub type Master {
       and @probes_this_cycle == old @probes_this_cycle
       and @urgent_in_a_row == old @urgent_in_a_row
       and @next_urgent == old @next_urgent
+      and @timed_in_a_row == old @timed_in_a_row
+      and @next_timed == old @next_timed
       and every index, was in old @peers {
         @peers.get(index)?.was_asked_this_cycle == was.was_asked_this_cycle
           and @peers.get(index)?.was_reset_this_cycle == was.was_reset_this_cycle
@@ -143,11 +146,11 @@ pub fn Master.next(edit self, now: MonotonicTime) -> Action {
 
   claim starts_on_time(old self, self, result, now)
 
-  // It waits only for a reply or for the next cycle, and no longer than it has to.
+  // It waits only for a reply, the next cycle or a timed poll, and no longer than it has to.
   claim if result is :wait(until) {
     match @exchange {
       some(open) => until == open.deadline
-      none => until == @next_cycle_at and not @owes_poll()
+      none => not @owes_poll() and not @owes_timed_poll(now) and @is_next_due_at(until)
     }
   }
 
@@ -274,6 +277,21 @@ fn Master.start_cycle(edit self, now: MonotonicTime) {
 // Urgent jobs go first, then timed ones, and then the cycle's routine ones. Each burst is followed
 // by a job of lower rank, so that every cycle ends. An overdue reset cuts an urgent burst short.
 fn Master.choose_turn(edit self, now: MonotonicTime) -> Turn? {
+  claim identical(self, Master {
+    ..old self,
+    urgent_in_a_row: @urgent_in_a_row,
+    timed_in_a_row: @timed_in_a_row,
+    next_urgent: @next_urgent,
+    next_timed: @next_timed,
+  })
+
+  claim match result {
+    some(turn) => @may_start(turn)
+    none => not @owes_poll()
+      and not @owes_timed_poll(now)
+      and every peer in @peers { peer.urgent_job() is none }
+  }
+
   routine = @routine_turn()
   timed = @timed_turn(now)
   may_be_urgent = (routine is none and timed is none) or @urgent_in_a_row < @options.urgent_burst
@@ -297,11 +315,15 @@ fn Master.choose_turn(edit self, now: MonotonicTime) -> Turn? {
 }
 
 fn Master.timed_turn(self, now: MonotonicTime) -> Turn? {
+  claim (result is not none) == @owes_timed_poll(now)
+
   if @has_timed_polls { @find_turn(@next_timed, peer => peer.timed_job(now)) } else { none }
 }
 
 // Returns when the next cycle starts or the next timed poll falls due, whichever is sooner.
 fn Master.idle_until(self) -> MonotonicTime {
+  claim @is_next_due_at(result)
+
   var until = @next_cycle_at
   if not @has_timed_polls { return until }
   for peer in @peers {

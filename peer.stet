@@ -89,6 +89,10 @@ internal fn Peer.timed_job(self, now: MonotonicTime) -> Job? {
 
 // Returns when the device's next timed poll falls due, which may be in the past.
 internal fn Peer.next_timed_at(self) -> MonotonicTime? {
+  claim every time: MonotonicTime {
+    @is_timed_due(time) == (result is some(due_at) and time >= due_at)
+  }
+
   if not @is_ready() { return none }
   (read_at, _) = @schedule.next_timed() else return @next_check_at()
   min(read_at, @next_check_at() else read_at)
@@ -97,6 +101,20 @@ internal fn Peer.next_timed_at(self) -> MonotonicTime? {
 fn Peer.next_check_at(self) -> MonotonicTime? {
   watch = try @watch
   if @heard_at is some(time) { time + watch } else { MonotonicTime.distant_past() }
+}
+
+// Whether the device is owed a timed read, or the check that its watch calls for.
+internal spec fn Peer.is_timed_due(self, now: MonotonicTime) -> Bool {
+  is_check_due = @watch is some(watch) and match @heard_at {
+    some(heard_at) => now - heard_at >= watch
+    none => now >= MonotonicTime.distant_past()
+  }
+
+  @presence is :online and not @needs_reset and (is_check_due or @schedule.is_timed_due(now))
+}
+
+internal spec fn Peer.has_only_ordinary_polls(self) -> Bool {
+  @watch is none and every entry in @schedule.entries { entry.timing is :ordinary }
 }
 
 // Returns the next job that this cycle owes the device.

@@ -166,6 +166,10 @@ fn Entry.is_fresh(self, now: MonotonicTime) -> Bool {
   @last is :asked_at(time) and now - time <= @max_age
 }
 
+internal spec fn Schedule.is_timed_due(self, now: MonotonicTime) -> Bool {
+  any entry in @entries { entry.timing is :timed(due_at) and now >= due_at }
+}
+
 // Whether the two differ at most in when their reads are due.
 internal spec fn Schedule.has_same_values(self, other: Schedule) -> Bool {
   @entries.size == other.entries.size and every index, entry in @entries {

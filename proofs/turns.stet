@@ -14,6 +14,26 @@ spec fn Master.owes_poll(self) -> Bool {
   }
 }
 
+spec fn Master.owes_timed_poll(self, now: MonotonicTime) -> Bool {
+  any peer in @peers { peer.is_timed_due(now) }
+}
+
+// Whether the next cycle or a timed poll falls due at `time`, and neither does before.
+spec fn Master.is_next_due_at(self, time: MonotonicTime) -> Bool {
+  (time == @next_cycle_at or (time < @next_cycle_at and @owes_timed_poll(time)))
+    and every earlier: MonotonicTime { earlier >= time or not @owes_timed_poll(earlier) }
+}
+
+spec fn Master.may_start(self, turn: Turn) -> Bool {
+  peer = @peers.get(turn.index) else return false
+  peer.allows(turn.job)
+    and turn.job is not :follow_up(_)
+    and (if turn.job is :command(id) { peer.commands.first()?.id == id })
+    and if peer.presence is :offline {
+      not peer.was_asked_this_cycle and @probes_this_cycle < @options.probes_per_cycle
+    }
+}
+
 // Each urgent turn adds to the burst, which overruns only while the cycle owes no poll. A burst
 // ends only with a routine poll, or when no urgent work is left.
 spec fn keeps_to_burst(before: Master, after: Master, action: Action) -> Bool {
