@@ -154,10 +154,14 @@ pub fn Master.next(edit self, now: MonotonicTime) -> Action {
     }
   }
 
-  // Urgent work can't shut out routine polls or another device's urgent work, even across cycles.
-  claim keeps_to_burst(old self, self, result)
+  // Urgent work can't shut out polls or another device's urgent work, even across cycles.
+  claim keeps_to_burst(old self, self, result, now)
   claim keeps_urgent_line(old self, self, result)
   claim leaves_nobody_out(old self, self, result)
+
+  // Timed polls go ahead of the cycle's, and can't shut out those or another device's timed polls.
+  claim keeps_to_timed_burst(old self, self, result, now)
+  claim keeps_timed_line(old self, self, now)
 
   // What the master knows of a device changes only if a request to it goes unanswered.
   claim match (old self).failed_turn(now) {
@@ -199,6 +203,15 @@ pub fn Master.next(edit self, now: MonotonicTime) -> Action {
   }
 
   if now >= @next_cycle_at and @routine_turn() is none { @start_cycle(now) }
+  prove every index, was in old @peers {
+    @peers[index].has_same_timers(was) and @peers[index].is_timed_due(now) == was.is_timed_due(now)
+  }
+
+  prove @owes_timed_poll(now) == (old self).owes_timed_poll(now)
+  prove if @owes_timed_poll(now) {
+    @owes_poll() == ((old self).owes_poll() or @cycle != old @cycle)
+  }
+
   turn = @choose_turn(now) else return :wait(@idle_until())
   :send(@open(turn, now).encode())
 }
@@ -267,6 +280,7 @@ fn Master.start_cycle(edit self, now: MonotonicTime) {
   proved require @exchange is none
   claim learns_nothing(old self, self)
   claim every peer in @peers { not peer.was_asked_this_cycle }
+  claim every index, was in old @peers { @peers[index].has_same_timers(was) }
 
   @cycle += 1
   @next_cycle_at = now + @options.cycle_time
@@ -290,6 +304,18 @@ fn Master.choose_turn(edit self, now: MonotonicTime) -> Turn? {
     none => not @owes_poll()
       and not @owes_timed_poll(now)
       and every peer in @peers { peer.urgent_job() is none }
+  }
+
+  claim match result {
+    some(turn) if is_urgent(turn.job) =>
+      @timed_in_a_row == old @timed_in_a_row and @next_timed == old @next_timed
+    some(turn) if (old self).is_turn_of_timed(@owes_poll(), now) =>
+      @peers[turn.index].is_next_timed(turn.job, now)
+        and @timed_in_a_row == old @timed_in_a_row + 1
+        and moves_up_timed_line(old self, @next_timed, turn.index, now)
+    else => @timed_in_a_row == 0
+      and @next_timed == old @next_timed
+      and if result is some(turn) { @peers[turn.index].is_owed(turn.job) }
   }
 
   routine = @routine_turn()

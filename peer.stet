@@ -79,6 +79,11 @@ internal fn Peer.urgent_job(self) -> Job? {
 
 // Returns the timed poll that's due, if any. A read goes first, since it gets the flag too.
 internal fn Peer.timed_job(self, now: MonotonicTime) -> Job? {
+  claim match result {
+    some(job) => @is_next_timed(job, now)
+    none => not @is_timed_due(now)
+  }
+
   if now < (try @next_timed_at()) { return none }
   if @schedule.next_timed() is some((due_at, index)) and now >= due_at {
     :read(index)
@@ -111,6 +116,35 @@ internal spec fn Peer.is_timed_due(self, now: MonotonicTime) -> Bool {
   }
 
   @presence is :online and not @needs_reset and (is_check_due or @schedule.is_timed_due(now))
+}
+
+// Whether `job` is the timed read that fell due first, or else a check that's due.
+internal spec fn Peer.is_next_timed(self, job: Job, now: MonotonicTime) -> Bool {
+  @is_timed_due(now) and match job {
+    :read(index) => @schedule.is_first_due(index, now)
+    :check => not @schedule.is_timed_due(now)
+    else => false
+  }
+}
+
+// Whether `job` is one of the polls that this cycle has yet to send the device.
+internal spec fn Peer.is_owed(self, job: Job) -> Bool {
+  match job {
+    :reset => not @was_reset_this_cycle
+    :read(index) => @schedule.due.first() == index
+    :check => not @was_asked_this_cycle
+    else => false
+  }
+}
+
+// Whether the two are due the same timed polls at the same times.
+internal spec fn Peer.has_same_timers(self, other: Peer) -> Bool {
+  (@presence, @needs_reset, @watch, @heard_at)
+      == (other.presence, other.needs_reset, other.watch, other.heard_at)
+    and @schedule.entries.size == other.schedule.entries.size
+    and every index, entry in @schedule.entries {
+      entry.timing == other.schedule.entries[index].timing
+    }
 }
 
 internal spec fn Peer.has_only_ordinary_polls(self) -> Bool {

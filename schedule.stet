@@ -170,6 +170,15 @@ internal spec fn Schedule.is_timed_due(self, now: MonotonicTime) -> Bool {
   any entry in @entries { entry.timing is :timed(due_at) and now >= due_at }
 }
 
+// Whether a timed read is due, and none fell due before it. Ties go in list order.
+internal spec fn Schedule.is_first_due(self, first: Size, now: MonotonicTime) -> Bool {
+  @entries.get(first)?.timing is some(:timed(first_at))
+    and now >= first_at
+    and every index, entry in @entries {
+      if entry.timing is :timed(due_at) { (first_at, first) <= (due_at, index) }
+    }
+}
+
 // Whether the two differ at most in when their reads are due.
 internal spec fn Schedule.has_same_values(self, other: Schedule) -> Bool {
   @entries.size == other.entries.size and every index, entry in @entries {

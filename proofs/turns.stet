@@ -34,12 +34,13 @@ spec fn Master.may_start(self, turn: Turn) -> Bool {
     }
 }
 
-// Each urgent turn adds to the burst, which overruns only while the cycle owes no poll. A burst
-// ends only with a routine poll, or when no urgent work is left.
-spec fn keeps_to_burst(before: Master, after: Master, action: Action) -> Bool {
+// Each urgent turn adds to the burst, which overruns only while no poll is owed, timed or not. A
+// burst ends only with a poll, or when no urgent work is left.
+spec fn keeps_to_burst(before: Master, after: Master, action: Action, now: MonotonicTime) -> Bool {
   match started_turn(before, after, action) {
     some(turn) if is_urgent(turn.job) => after.urgent_in_a_row == before.urgent_in_a_row + 1
-      and (after.urgent_in_a_row <= after.options.urgent_burst or not after.owes_poll())
+      and (after.urgent_in_a_row <= after.options.urgent_burst
+        or not (after.owes_poll() or before.owes_timed_poll(now)))
     some(_) => after.urgent_in_a_row == 0
     none => after.urgent_in_a_row == before.urgent_in_a_row
       or every peer in after.peers { peer.urgent_job() is none }
@@ -58,6 +59,47 @@ spec fn keeps_urgent_line(before: Master, after: Master, action: Action) -> Bool
     }
   } else {
     after.next_urgent == before.next_urgent
+  }
+}
+
+// A poll is a timed one exactly when one is due, unless `timed_burst` of them have gone and the
+// cycle owes a poll. The count starts again only at a poll of the cycle or an idle wait.
+spec fn keeps_to_timed_burst(
+  before: Master,
+  after: Master,
+  action: Action,
+  now: MonotonicTime,
+) -> Bool {
+  is_new_cycle = after.cycle != before.cycle
+  match started_turn(before, after, action) {
+    some(turn) if not is_urgent(turn.job) => before.peers.get(turn.index) is some(was)
+      and if before.is_turn_of_timed(before.owes_poll() or is_new_cycle, now) {
+        was.is_next_timed(turn.job, now) and after.timed_in_a_row == before.timed_in_a_row + 1
+      } else {
+        (is_new_cycle or was.is_owed(turn.job)) and after.timed_in_a_row == 0
+      }
+    else => after.timed_in_a_row
+      == if action is :wait(_) and after.exchange is none { 0 } else { before.timed_in_a_row }
+  }
+}
+
+spec fn Master.is_turn_of_timed(self, is_poll_owed: Bool, now: MonotonicTime) -> Bool {
+  @owes_timed_poll(now) and (@timed_in_a_row < @options.timed_burst or not is_poll_owed)
+}
+
+// A device that's due a timed poll never loses its place in the line, and moves up whenever another
+// gets one. So it waits for fewer timed polls than there are devices.
+spec fn keeps_timed_line(before: Master, after: Master, now: MonotonicTime) -> Bool {
+  if after.timed_in_a_row <= before.timed_in_a_row { return after.next_timed == before.next_timed }
+  after.exchange is some(open)
+    and moves_up_timed_line(before, after.next_timed, open.turn.index, now)
+}
+
+spec fn moves_up_timed_line(before: Master, start: Int, polled: Int, now: MonotonicTime) -> Bool {
+  every index, was in before.peers {
+    index == polled
+      or not was.is_timed_due(now)
+      or before.place_in_line(index, start) < before.place_in_line(index, before.next_timed)
   }
 }
 
