@@ -45,11 +45,12 @@ pub type Master {
   claim every peer in @peers { peer.presence is :offline or peer.probed_at is none }
   claim every peer in @peers { @has_timed_polls or peer.has_only_ordinary_polls() }
 
-  // The open request is the one for its job, and isn't retried if it's a probe.
+  // The open request is the one for its job, and isn't retried if it's a follow-up or a probe.
   claim if @exchange is some(open) {
     open.turn.index < @peers.size
       and @peers[open.turn.index].is_asking(open.turn.job, open.request)
       and @peers[open.turn.index].was_asked_this_cycle
+      and (open.turn.job is not :follow_up(_) or open.retries_left == 0)
       and if @peers[open.turn.index].presence is :offline {
         open.retries_left == 0 and @peers[open.turn.index].probed_at is not none
       }

@@ -111,7 +111,7 @@ fn Peer.next_check_at(self) -> MonotonicTime? {
 // Whether the device is owed a timed read, or the check that its watch calls for.
 internal spec fn Peer.is_timed_due(self, now: MonotonicTime) -> Bool {
   is_check_due = @watch is some(watch) and match @heard_at {
-    some(heard_at) => now - heard_at >= watch
+    some(heard_at) => now >= heard_at + watch
     none => now >= MonotonicTime.distant_past()
   }
 

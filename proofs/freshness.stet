@@ -1,5 +1,6 @@
 // Rule 5: a device is never called fresh on old values, or on values from before it was found to
-// have restarted or gone offline, or while a point's latest read went unanswered.
+// have restarted or gone offline, or while a point's latest read went unanswered. Rule 11:
+// nor is it if it's watched, and was last heard more than three `watch` periods ago.
 part of proved
 
 // A master with any devices, and a diary that an onlooker keeps about one of them. The onlooker
@@ -16,6 +17,14 @@ pub type Onlooker { master: Master, index: Size, listing: Listing, diary: Diary 
       } else {
         @diary.open_read is none
       }
+  claim if @master.exchange is some(open)
+      and open.turn.index == @index
+      and open.turn.job is not :follow_up(_)
+      and not @diary.is_offline {
+        @diary.first_try == open.asked_at
+      } else {
+        @diary.first_try is none
+      }
 
 type Diary {
   is_offline: Bool = false,
@@ -24,6 +33,10 @@ type Diary {
   open_read: (Point, MonotonicTime)? = none,
   // How each point's latest read ended, since the device restarted or went offline.
   samples: Map<Point, Sample> = Map(),
+  // The first try of the open request, unless that's a probe or the check after a read.
+  first_try: MonotonicTime? = none,
+  // The first try of the latest such request to be answered, since the device went offline.
+  heard_at: MonotonicTime? = none,
 }
 
 type Sample { asked_at: MonotonicTime, has_value: Bool }
@@ -31,11 +44,21 @@ type Sample { asked_at: MonotonicTime, has_value: Bool }
 // The master always gives the status that the diary calls for.
 pub proof fn status_is_true(onlooker: Onlooker, now: MonotonicTime) {
   claim onlooker.master.status(onlooker.listing.address, now)
-    == onlooker.diary.status(onlooker.listing.reads, now)
+    == onlooker.diary.status(onlooker.listing, now)
 }
 
-spec fn Diary.status(self, reads: [Read], now: MonotonicTime) -> Status {
+// Nobody is told that all is well with a watched device that has long been silent.
+pub proof fn silence_is_noticed(onlooker: Onlooker, now: MonotonicTime) {
+  claim if onlooker.listing.watch is some(watch)
+      and onlooker.master.status(onlooker.listing.address, now) == :fresh {
+    onlooker.diary.heard_at is some(heard_at) and now - heard_at <= watch * 3
+  }
+}
+
+spec fn Diary.status(self, listing: Listing, now: MonotonicTime) -> Status {
+  reads = listing.reads
   if @is_offline { return :offline }
+  if listing.watch is not none and @heard_at is none { return :initializing }
   if not @is_reset or any listed in reads { not @samples.has(listed.point) } {
     return :initializing
   }
@@ -46,7 +69,10 @@ spec fn Diary.status(self, reads: [Read], now: MonotonicTime) -> Status {
       and now - sample.asked_at <= max_age_of(listed)
   }
 
-  if are_all_good { :fresh } else { :stale }
+  is_silent =
+    listing.watch is some(watch) and @heard_at is some(heard_at) and now - heard_at > watch * 3
+
+  if are_all_good and not is_silent { :fresh } else { :stale }
 }
 
 spec fn max_age_of(listed: Read) -> Duration { listed.max_age else (listed.period * 3) }
@@ -60,13 +86,17 @@ pub fn Onlooker.new(listings: [Listing], options: Options, index: Size) -> Onloo
 pub fn Onlooker.next(edit self, now: MonotonicTime) {
   match @master.next(now) {
     :send(sent) => {
+      proof if @master.exchange is some(open) { frame.request_reads_back(open.request) }
+
       request = Request.decode(sent) else return
       if request.address != @listing.address { return }
+      if @diary.first_try is none and not @diary.is_offline { @diary.first_try = now }
       if request.body is :task(:read(point)) {
         if @diary.open_read is none { @diary.open_read = (point, now) }
       } else if @diary.open_read.take() is some((point, asked_at)) {
         // The master has moved on, so the read went unanswered.
         @diary.samples[point] = Sample { asked_at, has_value: false }
+        @diary.first_try = none
       }
     }
     :report(:offline(address)) if address == @listing.address => @diary = Diary {
@@ -83,10 +113,11 @@ pub fn Onlooker.receive(edit self, bytes: [u8]) {
   if reply.address != @listing.address { return }
 
   @diary.is_offline = false
+  @diary.heard_at = @diary.first_try.take() else @diary.heard_at
   open_read = @diary.open_read.take()
   match reply.body {
     :ready => @diary.is_reset = true
-    :restarted => @diary = Diary {}
+    :restarted => @diary = Diary { heard_at: @diary.heard_at }
     :answer(answer) => if open_read is some((point, asked_at)) {
       @diary.samples[point] = Sample { asked_at, has_value: answer is :done(_) }
     }
@@ -103,7 +134,9 @@ spec fn Diary.agrees_with(self, peer: Peer, listing: Listing) -> Bool {
   peer.address == listing.address
     and (peer.presence is :offline) == @is_offline
     and peer.needs_reset != @is_reset
-    and (not @is_offline or @samples.is_empty())
+    and peer.watch == listing.watch
+    and peer.heard_at == @heard_at
+    and (not @is_offline or (@samples.is_empty() and @heard_at is none))
     and entries.size == listing.reads.size
     and every at, listed in listing.reads {
       entries[at].point == listed.point

@@ -30,6 +30,7 @@ spec fn follows_up(
       if index == asked {
         peer.presence == was.presence
           and has_same_sequence(peer, was)
+          and has_same_watch(peer, was)
           and peer.schedule.has_lost_value(was.schedule, entry)
       } else {
         identical(peer, was)
@@ -48,6 +49,8 @@ spec fn gives_up(before: Master, after: Master, action: Action, turn: Turn) -> B
           and after.notices.into_list() == was.last_outcomes(turn.job)
           and peer.presence is :offline
           and has_same_sequence(peer, was)
+          and peer.watch == was.watch
+          and peer.heard_at is none
           and peer.schedule.has_forgotten(was.schedule)
       } else {
         identical(peer, was)
@@ -60,12 +63,17 @@ spec fn learns_nothing(before: Master, after: Master) -> Bool {
     peer = after.peers[index]
     peer.presence == was.presence
       and has_same_sequence(peer, was)
+      and has_same_watch(peer, was)
       and peer.schedule.has_same_values(was.schedule)
   }
 }
 
 spec fn has_same_sequence(peer: Peer, was: Peer) -> Bool {
   peer.address == was.address and peer.bit == was.bit and peer.needs_reset == was.needs_reset
+}
+
+spec fn has_same_watch(peer: Peer, was: Peer) -> Bool {
+  peer.watch == was.watch and peer.heard_at == was.heard_at
 }
 
 // A device counts as probed from when it's sent a probe, and no timeout or new cycle undoes that.
