@@ -204,6 +204,8 @@ pub fn Master.next(edit self, now: MonotonicTime) -> Action {
   }
 
   if now >= @next_cycle_at and @routine_turn() is none { @start_cycle(now) }
+
+  // Neither a new cycle nor an unanswered probe changes which timed polls are due.
   prove every index, was in old @peers {
     @peers[index].has_same_timers(was) and @peers[index].is_timed_due(now) == was.is_timed_due(now)
   }
@@ -405,6 +407,10 @@ fn Master.open(edit self, turn: Turn, now: MonotonicTime) -> Request {
   }
 
   claim turn.job is :follow_up(_) or learns_nothing(old self, self)
+  claim @notices.is_empty()
+  claim if old @exchange is none and (old self).may_start(turn) {
+    every index in 0..@peers.size { @unfinished(index) == (old self).unfinished(index) }
+  }
 
   is_probe = @peers[turn.index].presence is :offline
   if is_probe {
