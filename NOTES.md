@@ -1,5 +1,12 @@
 # Notes
 
+## Open questions
+The ticket on timed polls leaves these open. Each says what the program does today.
+- Should an unanswered timed read also go last among its device's ordinary reads? It doesn't. So if
+  its point is still silent at its first ordinary read, it may put off the reads after it, once.
+- When is that first ordinary read due? A period after the unanswered read's first try, and not after
+  the start of that cycle.
+
 ## Rules that must always hold
 1. Only one exchange is open on the link at a time.
 2. A command never runs twice. A retry carries the same bit and gets the saved reply.

@@ -45,7 +45,7 @@ demo/main.stet is a longer story, with a lost reply, a pulled cable and a restar
 ## The calls
 | Call | What it does |
 |-|-|
-| `Master.new(listings, options)` | Lists the devices and their periodic reads. |
+| `Master.new(listings, options)` | Lists the devices, with their periodic reads and any watches. |
 | `master.next(now)` | Returns `:send(frame)`, `:report(notice)` or `:wait(until)`. Call it again after each, and after `receive` or `submit`. |
 | `master.receive(frame)` | Takes a frame from the link. It ignores all but the reply to the open request or to a probe, and returns whether it accepted it. |
 | `master.submit(address, bytes)` | Queues a command and returns its id. It fails if the device is offline or isn't listed. |
@@ -64,7 +64,8 @@ means that the device went offline or restarted before it answered, so the comma
 | `retries` | 2 | How often an unanswered request is sent again. |
 | `cycle_time` | 1s | The least time between the starts of two cycles. |
 | `probes_per_cycle` | 1 | The polls that a cycle allots to all offline devices together. |
-| `urgent_burst` | 8 | How many commands and event collections may go ahead of each routine poll. |
+| `urgent_burst` | 8 | How many commands and event collections may go ahead of each timed poll or poll of the cycle. |
+| `timed_burst` | 8 | How many timed polls may go ahead of each poll of the cycle. |
 
 In each cycle, every device that isn't offline gets its reads that are due, or else a short check,
 and then offline devices are probed. Every reply has a flag that says whether events are waiting.
@@ -80,6 +81,28 @@ after its latest unanswered point, until it restarts or goes offline.
 
 A probe holds the link for one `timeout` at most, but its reply brings the device back however late
 it arrives. So pass in every frame, even while no request is open.
+
+## Timed polls
+A cycle's polls wait for one another, so a device with many points holds up the rest. Timed polls keep
+their own time, during and between cycles, and their periods may be shorter than `cycle_time`.
+
+```stet
+const meter = Listing { address: 2, reads: [Read { point: 1, period: 250ms, is_timed: true }] }
+const alarm = Listing { address: 3, watch: 200ms }
+```
+
+**A timed read** falls due one period after the first try of its latest read, and at once when its
+device is reset or comes back. If it goes unanswered, it puts off no other read, but its point is an
+ordinary read until it gives a value or a refusal, or its device restarts or goes offline.
+
+**A watched device** is due a check one `watch` after it was last heard, and is `:stale` after more
+than three. It was last heard at the first try of the latest request that it answered, other than a
+probe or the check after a read. Until it has been heard since going offline, it's `:initializing`.
+
+Commands and event collections go first, then timed polls, and then the cycle's polls, within the
+limits of `urgent_burst` and `timed_burst`. Devices take turns at timed polls, and get them only when
+they're online and have been reset, so their resets go first in a cycle. A timed poll stands in for
+that cycle's short check. It never interrupts an open request, so another device's retries delay it.
 
 ## The link
 It may lose, damage, repeat or delay frames. Your driver finds where each frame ends, for example by
@@ -102,7 +125,8 @@ Until it has been reset, a device answers every other request with 0x12, restart
 
 ## What's proved
 The proofs are about the public calls, for any options and any list of devices. `Master.new` refuses a
-list exactly when it repeats an address or a device's point, or has a period below `cycle_time`.
+list exactly when it repeats an address or a device's point, or has a read that isn't timed and has a
+period below `cycle_time`.
 
 **Of the master, whatever frames and clock readings it's given:**
 - It sends nothing while a request is unanswered and its timeout hasn't passed, and a retry is the
@@ -116,7 +140,8 @@ list exactly when it repeats an address or a device's point, or has a period bel
 - A device's status is exactly the one that its requests, accepted replies and `:offline` notices call
   for. It's `:fresh` only if it has been reset, and each of its points has been read since it was last
   found to have restarted or gone offline, and the latest read of each to end gave a value that's
-  within its `max_age` (proofs/freshness.stet).
+  within its `max_age`. If it's watched, it also has to have been heard within the last three `watch`
+  periods (proofs/freshness.stet).
 - A command is accepted if its device is listed and isn't offline. It's then held until its one
   outcome is reported, and a device's outcomes come in order. The link isn't left idle while a
   command waits, unless its device has yet to be reset (proofs/outcomes.stet).
@@ -125,11 +150,17 @@ list exactly when it repeats an address or a device's point, or has a period bel
 - The frames sent to offline devices in a cycle never exceed `probes_per_cycle`, and none of those
   devices gets two.
 - Cycles start at least `cycle_time` apart, and no later than the link and the last cycle's polls
-  allow. A `:wait` lasts until the open request's timeout, or if no poll is owed, the next cycle.
+  allow. A `:wait` lasts until the open request's timeout, or if no poll is owed or due, until the
+  next cycle or timed poll, whichever is sooner.
 - No cycle starts until the last one has polled every device that isn't offline. While any device
-  is owed a routine poll or a probe, a burst of commands and collections stops at `urgent_burst`. A
-  device that's ready for one of those waits for fewer of the others' than there are devices
-  (proofs/turns.stet).
+  is owed a poll of the cycle or is due a timed one, a burst of commands and collections stops at
+  `urgent_burst`. A device that's ready for one of those waits for fewer of the others' than there
+  are devices (proofs/turns.stet).
+- While a timed poll is due, the link isn't left idle, and no poll of the cycle starts unless
+  `timed_burst` timed polls have gone since the last one. After that many, the next poll is the
+  cycle's, if it owes one. A device that's due a timed poll waits for fewer of the others' than there
+  are devices. It's then sent its timed read that fell due earliest, or its check if no read is due.
+  The times at which timed reads fall due are only tested.
 
 **Of a device:**
 - It runs a command at most once however often it's retried, even if it restarts between tries. If it
@@ -161,6 +192,9 @@ decoders.
   either end has heard stray frames. Slow devices come back without holding up the others, and a
   command ends even while its device keeps restarting and the others are busy.
 - Which reads a cycle owes a device, their order, and that each of them is sent or put off.
+- When a timed read falls due, when its point becomes an ordinary read and a timed one again, and that
+  resets of devices with timed polls go first. Also that cycles and commands end even if timed polls
+  fill the link (timed.tests). model.tests checks the order of all requests against a plain model.
 - How many retries a request gets, and the flag of a device that isn't yet reset.
 - That offline devices take turns at the probes, and that a device's commands and events alternate.
 - That commands with the same bytes each run once, unless they end as `:unknown` or `:not_sent`.
