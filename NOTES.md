@@ -1,11 +1,15 @@
 # Notes
 
 ## Open questions
-The ticket on timed polls leaves these open. Each says what the program does today.
-- Should an unanswered timed read also go last among its device's ordinary reads? It doesn't. So if
-  its point is still silent at its first ordinary read, it may put off the reads after it, once.
-- When is that first ordinary read due? A period after the unanswered read's first try, and not after
-  the start of that cycle.
+The ticket on requested probes leaves these open. Each says what the program does today.
+- May a requested probe go beyond the cycle's allotment? The ticket wants it as soon as the link is
+  free, but doesn't lift rule 4, which is in SPEC.md. So it counts against `probes_per_cycle`, and
+  waits for the next cycle if those are used up, or if its device has had its one probe in this one.
+- Should some of the allotment be kept for the usual probes? None is. So a user whose requests use it
+  up in every cycle leaves the other offline devices unprobed.
+- Should a request whose device has had its probe in this cycle hold up later requests? It doesn't.
+  They go ahead of it in that cycle, and it keeps its place for the next.
+- Does "whose probe is open" cover a usual probe too? It does, so asking then adds no second probe.
 
 ## Rules that must always hold
 1. Only one exchange is open on the link at a time.
@@ -23,6 +27,8 @@ The ticket on timed polls leaves these open. Each says what the program does tod
 10. However many timed polls are asked for, every cycle ends, every command ends, and no device shuts
     out another's timed polls.
 11. A watched device is never fresh if it was last heard more than three `watch` periods ago.
+12. A device that the user asks for gets its probe, unless it comes back first.
+13. A requested probe never interrupts an open request, its retries or the check after a read.
 
 Rules 2, 3 and 6 hold however late a reply comes. They need a link that doesn't reorder frames, and a
 new master has to wait until the old one's frames have gone.
@@ -52,7 +58,8 @@ new master has to wait until the old one's frames have gone.
   first probe, an offline device's frames are ignored.
 - An event may be of any size. If it takes longer than all its tries, its device goes offline, and it
   arrives as the reply to a probe.
-- A device is reset at most once in a cycle. If it restarts again, it waits for the next.
+- A device is reset at most once in a cycle, though a requested probe may repeat a reset that went
+  unanswered. If it restarts again, it waits for the next.
 - An ordinary read happens in the first cycle that starts once its period has passed, unless an
   unanswered ordinary read puts it off. Missed cycles aren't made up. Its period is refused if it's
   shorter than `cycle_time`, as is an address or a device's point that's listed twice.
@@ -67,10 +74,12 @@ new master has to wait until the old one's frames have gone.
 ## Timed polls
 - A timed read falls due one period after the first try of its latest read, and at once when its
   device is reset or comes back. Missed ones aren't made up.
-- An unanswered timed read puts off no other read, and doesn't change where the device's ordinary
-  reads start. Its point is then an ordinary read until it gives a value or a refusal, or its device
-  restarts or goes offline. It's next read in the first cycle that starts a period or more after the
-  unanswered read's first try.
+- An unanswered timed read puts off no other read. Its point is then an ordinary read until it gives
+  a value or a refusal, or its device restarts or goes offline.
+- That point doesn't go last among the ordinary reads. So if it's still silent at its first ordinary
+  read, it may put off the reads after it, once.
+- That first ordinary read is in the first cycle that starts a period or more after the unanswered
+  read's first try.
 - A device was last heard at the first try of the latest request that it answered, other than a probe
   or the check after a read. A reset that's sent as a probe doesn't count either.
 - A watched device is due a check one `watch` after it was last heard. If it hasn't been heard since
@@ -83,4 +92,14 @@ new master has to wait until the old one's frames have gone.
 - Devices take turns at timed polls. Within a device, the read that fell due earliest goes first, with
   ties in list order, and the check goes only if no timed read is due.
 - Among the cycle's polls, resets of devices that are listed with a watch or a timed read go first, in
-  list order. A reset that's sent as a probe stays last.
+  list order. A reset that's sent as a usual probe stays last.
+
+## Requested probes
+- A requested probe is a poll of the cycle, for both bursts and for rule 9, and goes ahead of the
+  cycle's other polls. It doesn't hold back the start of a cycle, and then counts against the new one.
+- It may go in the cycle in which its device went offline, though a usual probe may not.
+- It goes ahead of a command's second reset too, and so ahead of the urgent work that waits for that.
+- It doesn't change whose turn is next at the usual probes. If its device's turn comes in the same
+  cycle, it stands in for that one.
+- A probe is open until its reply is accepted, or until `next` finds that it has timed out.
+- A request that has lapsed stays so, even if its device goes offline again.
