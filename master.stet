@@ -24,6 +24,8 @@ pub type Master {
   pub readonly cycle: Size = 0,
   next_cycle_at: MonotonicTime = MonotonicTime.distant_past(),
   probes_this_cycle: Size = 0,
+  // The indexes of the peers that are waiting for a requested probe, in the order of asking.
+  internal readonly requested: List<Size> = [],
   urgent_in_a_row: Size = 0,
   timed_in_a_row: Size = 0,
   // The searches for a peer start at these indexes, so that each gets its turn.
@@ -78,6 +80,17 @@ SubmitError is Shown {
     match self {
       :unlisted(address) => "device {address} isn't listed"
       :offline(address) => "device {address} is offline"
+    }
+  }
+}
+
+pub type ProbeError = unlisted(Address) | not_offline(Address)
+
+ProbeError is Shown {
+  fn text(self) -> Text {
+    match self {
+      :unlisted(address) => "device {address} isn't listed"
+      :not_offline(address) => "device {address} isn't offline"
     }
   }
 }
@@ -242,7 +255,11 @@ pub fn Master.receive(edit self, frame: [u8]) -> ignorable Bool {
   }
 
   index = @index_of(reply.address) else return false
-  @peers[index].receive_late(reply, edit @notices)
+  if not @peers[index].receive_late(reply, edit @notices) { return false }
+
+  // The device has come back, so any request for a probe lapses.
+  if @requested.find(index) is some(place) { @requested.remove(place) }
+  true
 }
 
 // Queues a command, which ends with one `:outcome` notice. It's urgent, so call `next` again even
@@ -260,6 +277,15 @@ pub fn Master.submit(edit self, address: Address, take command: List<u8>) -> Com
   @commands_accepted += 1
   peer.commands.push_back(Command { id, bytes: command })
   id
+}
+
+// Asks for an offline device to be probed ahead of the cycle's other polls, so call `next` again
+// even if you were told to wait. The probe waits for the next cycle if this one has used up
+// `probes_per_cycle`, or has already probed the device.
+pub fn Master.request_probe(edit self, address: Address) fails ProbeError {
+  index = @index_of(address) else fail :unlisted(address)
+  if @peers[index].presence is not :offline { fail :not_offline(address) }
+  if @exchange?.turn.index != index { @requested.push_unique(index) }
 }
 
 // Returns how far a device's values can be trusted, or none if it isn't listed.
@@ -291,8 +317,9 @@ fn Master.start_cycle(edit self, now: MonotonicTime) {
   for edit peer in @peers { peer.start_cycle(now) }
 }
 
-// Urgent jobs go first, then timed ones, and then the cycle's routine ones. Each burst is followed
-// by a job of lower rank, so that every cycle ends. An overdue reset cuts an urgent burst short.
+// Urgent jobs go first, then timed ones, and then the cycle's, starting with requested probes. Each
+// burst is followed by a job of lower rank, so that every cycle ends. An overdue reset cuts an
+// urgent burst short.
 fn Master.choose_turn(edit self, now: MonotonicTime) -> Turn? {
   claim identical(self, Master {
     ..old self,
@@ -321,7 +348,7 @@ fn Master.choose_turn(edit self, now: MonotonicTime) -> Turn? {
       and if result is some(turn) { @peers[turn.index].is_owed(turn.job) }
   }
 
-  routine = @routine_turn()
+  routine = @requested_turn() else @routine_turn()
   timed = @timed_turn(now)
   may_be_urgent = (routine is none and timed is none) or @urgent_in_a_row < @options.urgent_burst
   if may_be_urgent
@@ -360,6 +387,16 @@ fn Master.idle_until(self) -> MonotonicTime {
   }
 
   until
+}
+
+// Returns the first requested probe that this cycle's allotment has room for.
+fn Master.requested_turn(self) -> Turn? {
+  if @probes_this_cycle >= @options.probes_per_cycle { return none }
+  for index in @requested {
+    if @peers[index].requested_job() is some(job) { return Turn { index, job } }
+  }
+
+  none
 }
 
 // Returns the next turn of this cycle, or none if the cycle is over. Probes come last, since each
@@ -415,8 +452,12 @@ fn Master.open(edit self, turn: Turn, now: MonotonicTime) -> Request {
   is_probe = @peers[turn.index].presence is :offline
   if is_probe {
     @probes_this_cycle += 1
-    @next_to_probe = turn.index + 1
     @peers[turn.index].probed_at = now
+    @peers[turn.index].was_probed_this_cycle = true
+    match @requested.find(turn.index) {
+      some(place) => _ = @requested.remove(place)
+      none => @next_to_probe = turn.index + 1
+    }
   }
 
   request = @peers[turn.index].begin(turn.job, now)

@@ -24,6 +24,7 @@ internal data Peer {
   presence: Presence = :unknown,
   // When the device was last probed, if it's offline and has been probed since it went offline.
   probed_at: MonotonicTime? = none,
+  was_probed_this_cycle: Bool = false,
   // The bit of the open request, or else of the next. It flips only when a reply is accepted, since
   // the device takes a flipped bit to mean that its reply arrived.
   bit: Bool = false,
@@ -63,6 +64,7 @@ internal fn Peer.start_cycle(edit self, now: MonotonicTime) {
   @schedule.start_cycle(now)
   @was_asked_this_cycle = false
   @was_reset_this_cycle = false
+  @was_probed_this_cycle = false
 }
 
 fn Peer.is_ready(self) -> Bool { @presence is :online and not @needs_reset }
@@ -179,6 +181,12 @@ internal fn Peer.is_reset_overdue(self) -> Bool {
 internal fn Peer.probe_job(self) -> Job? {
   if @presence is not :offline or @was_asked_this_cycle { return none }
   @kind_of_probe()
+}
+
+// Returns the same job for a device that the user has asked for, unless it has had this cycle's
+// probe.
+internal fn Peer.requested_job(self) -> Job? {
+  if @was_probed_this_cycle { none } else { @kind_of_probe() }
 }
 
 // A device that may still hold an event isn't reset, since it would then send it a second time.

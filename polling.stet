@@ -25,6 +25,7 @@ pub type Notice = notice.Notice
 pub type CommandId = notice.CommandId
 pub type Outcome = notice.Outcome
 pub type SubmitError = master.SubmitError
+pub type ProbeError = master.ProbeError
 pub type Status = schedule.Status
 
 pub type Listing = setup.Listing

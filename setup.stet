@@ -12,8 +12,8 @@ pub data Options {
   retries: Size = 2,
   // The least time from the start of one cycle to the start of the next.
   cycle_time: Period = 1s,
-  // The polls that a cycle allots to all offline devices together. They take turns, and none gets
-  // more than one in a cycle.
+  // The polls that a cycle allots to all offline devices together, including requested probes. They
+  // take turns, and none gets more than one in a cycle.
   probes_per_cycle: Count = 1,
   // How many urgent exchanges may go ahead of each timed poll or poll of the cycle.
   urgent_burst: Count = 8,

@@ -1,0 +1,142 @@
+// Requested probes, as a user sees them. Each reply takes 10 ms.
+import ./polling { Address, Listing, Options, ProbeError }
+import ./rig { Rig, listing_of }
+
+// Device 1 has 50 points. The others have none, and are unplugged from the start.
+fn with_unplugged(addresses: [Address], probes_per_cycle: Int = 1) -> Rig {
+  listings = [listing_of(1, 50)] + addresses.map(address => Listing { address })
+  var rig = Rig.paced(listings, Options { retries: 0, probes_per_cycle })
+  rig.unplugged.extend(addresses)
+  rig
+}
+
+fn Rig.ask_for(edit self, addresses: [Address]) {
+  for address in addresses { @master.request_probe(address) }
+}
+
+// Returns the timeline without its readings.
+fn Rig.story(self) -> List<Text> { @timeline.filter(line => not line.contains("point")) }
+
+test "a requested probe waits for neither its turn nor the cycle's reads" {
+  var rig = with_unplugged([2, 3, 4])
+  rig.run(1105ms)
+  rig.unplugged.clear()
+  rig.ask_for([4])
+  rig.run(20ms)
+  expect rig.story() == ["1110: 4 reset", "1120: device 4 is online", "1120: 1 read 12"]
+}
+
+test "asking again changes nothing, and an unanswered probe ends the request with no notice" {
+  var rig = with_unplugged([2])
+  rig.run(1105ms)
+  rig.ask_for([2, 2])
+  rig.run(45ms)
+  rig.ask_for([2])
+  rig.run_until(1225ms)
+  expect rig.story() == ["1110: 2 reset", "1210: 1 read 12", "1220: 1 read 13"]
+  expect rig.master.status(2, rig.now) == :offline
+
+  rig.run_until(3s)
+  expect rig.times_of("2 reset") == [1110, 2500]
+}
+
+test "requested probes go in the order that they were asked for" {
+  var rig = with_unplugged([2, 3], probes_per_cycle: 2)
+  rig.run(1105ms)
+  rig.unplugged.clear()
+  rig.ask_for([3, 2, 3])
+  rig.run(30ms)
+  expect rig.story() == [
+    "1110: 3 reset",
+    "1120: device 3 is online",
+    "1120: 2 reset",
+    "1130: device 2 is online",
+    "1130: 1 read 12",
+  ]
+}
+
+test "a requested probe doesn't change whose turn is next at the usual ones" {
+  var rig = with_unplugged([2, 3, 4], probes_per_cycle: 3)
+  rig.run(1105ms)
+  rig.unplugged = Set.of([2, 4])
+  rig.ask_for([3])
+  rig.run(800ms)
+  expect rig.story()[..2] == ["1110: 3 reset", "1120: device 3 is online"]
+  expect rig.story().last_items(3) == ["1500: 1 read 50", "1510: 2 reset", "1610: 4 reset"]
+}
+
+test "a command and a timed poll go ahead of a requested probe" {
+  var rig = Rig.paced(
+    [listing_of(1, 50), Listing { address: 2 }, Listing { address: 3, watch: 370ms }],
+    Options { retries: 0 },
+  )
+
+  rig.unplugged.add(2)
+  rig.run(1105ms)
+  rig.unplugged.clear()
+  rig.ask_for([2])
+  _ = rig.master.submit(1, [1])
+  rig.run(40ms)
+  expect rig.timeline.filter(line => not line.contains("device"))
+    == ["1110: 1 command", "1120: 3 check", "1130: 2 reset", "1140: 1 read 12"]
+}
+
+test "a request lapses if its device comes back first" {
+  var rig = with_unplugged([2])
+  rig.run(1400ms)
+  rig.unplugged.clear()
+  rig.delays[2] = 605ms
+  rig.run_until(2103ms)
+  rig.delays[2] = 10ms
+  rig.ask_for([2])
+  rig.run_until(3s)
+  expect rig.times_of("2 reset") == [510, 1500]
+  expect rig.times_of("device 2 is online") == [2105]
+  expect rig.times_of("1 read 12").last() == 2110
+  expect rig.times_of("1 read 13").last() == 2120
+  expect rig.times_of("2 check") == [2500]
+}
+
+test "asking fails, and changes nothing, unless the device is listed and offline" {
+  var rig = with_unplugged([2])
+  expect rig.master.request_probe(2) fails :not_offline(2)
+  rig.run(1s)
+  expect rig.times_of("2 reset") == [510]
+
+  rig.run(105ms)
+  expect rig.master.request_probe(1) fails :not_offline(1)
+  expect rig.master.request_probe(9) fails :unlisted(9)
+  rig.run_until(2s)
+  expect rig.times_of("2 reset") == [1500]
+
+  expect "{ProbeError.not_offline(1)}" == "device 1 isn't offline"
+  expect "{ProbeError.unlisted(9)}" == "device 9 isn't listed"
+}
+
+test "requests beyond the allotment go first in the cycles that follow" {
+  var rig = with_unplugged([2, 3, 4])
+  rig.run(1105ms)
+  rig.ask_for([4, 3])
+  rig.run(2800ms)
+  expect rig.timeline.filter(line => line.ends_with("reset"))
+    == ["1110: 4 reset", "2000: 3 reset", "3500: 2 reset"]
+}
+
+test "a request waits for the next cycle if a usual probe has used up the allotment" {
+  var rig = with_unplugged([2, 3, 4])
+  rig.run(1700ms)
+  rig.ask_for([4])
+  rig.run(405ms)
+  expect rig.story() == ["2000: 4 reset", "2100: 1 read 1"]
+}
+
+test "a device that has had this cycle's probe keeps its place, and holds up no other" {
+  var rig = with_unplugged([2, 3, 4], probes_per_cycle: 2)
+  rig.run(1105ms)
+  rig.ask_for([3])
+  rig.run(200ms)
+  rig.ask_for([3, 4, 2])
+  rig.run_until(3s)
+  expect rig.timeline.filter(line => line.ends_with("reset"))
+    == ["1110: 3 reset", "1310: 4 reset", "2000: 3 reset", "2100: 2 reset"]
+}
