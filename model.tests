@@ -32,10 +32,15 @@ type ModelDevice {
   has_command_from_before_reset: Bool = false,
   was_asked: Bool = true,
   was_sent_reset: Bool = true,
+  was_probed: Bool = false,
 }
 
 fn ModelDevice.is_ready(self) -> Bool { @is_reset and not @is_offline }
 fn ModelDevice.is_owed_reset(self) -> Bool { not (@is_offline or @is_reset or @was_sent_reset) }
+
+fn ModelDevice.probe(self) -> RequestBody {
+  if @is_reset { :check } else { :reset }
+}
 
 fn ModelDevice.urgent(self) -> RequestBody? {
   if not @is_ready() { return none }
@@ -95,6 +100,7 @@ type Model {
   devices: List<ModelDevice>,
   next_cycle_at: Duration = at_once,
   probes: Int = 0,
+  asked_for: List<Int> = [],
   urgent_count: Int = 0,
   timed_count: Int = 0,
   last_probed: Int = -1,
@@ -102,7 +108,7 @@ type Model {
   last_timed: Int = -1,
 }
 
-type Poll { address: Int, body: RequestBody }
+type Poll { address: Int, body: RequestBody, is_requested: Bool = false }
 
 fn Model.first_after(self, last: Int, wanted: fn(ModelDevice) -> RequestBody?) -> Poll? {
   for offset in 1..=@devices.size {
@@ -123,8 +129,14 @@ fn Model.owed(self) -> Poll? {
   if @probes == @options.probes_per_cycle { return none }
   @first_after(@last_probed, device => {
     if device.was_asked or not device.is_offline { return none }
-    if device.is_reset { RequestBody.check } else { :reset }
+    device.probe()
   })
+}
+
+fn Model.requested(self) -> Poll? {
+  if @probes == @options.probes_per_cycle { return none }
+  address = try @asked_for.first_where(each => not @devices[each].was_probed)
+  Poll { address, body: @devices[address].probe(), is_requested: true }
 }
 
 fn Model.start_cycle(edit self, now: Duration) {
@@ -133,6 +145,7 @@ fn Model.start_cycle(edit self, now: Duration) {
   for edit device in @devices {
     device.was_asked = false
     device.was_sent_reset = false
+    device.was_probed = false
     for edit point in device.points {
       point.is_owed = not point.is_timed() and (point.due_at <= now or not point.was_read)
       if point.is_owed { point.due_at = now + point.listed.period }
@@ -142,7 +155,7 @@ fn Model.start_cycle(edit self, now: Duration) {
 
 fn Model.choose(edit self, now: Duration) -> Poll? {
   if now >= @next_cycle_at and @owed() is none { @start_cycle(now) }
-  owed = @owed()
+  owed = @requested() else @owed()
   timed = @first_after(@last_timed, device => device.timed(now))
   is_held = @devices.any(device => device.has_command_from_before_reset and device.is_owed_reset())
     or (@urgent_count >= @options.urgent_burst and (owed else timed) is not none)
@@ -170,7 +183,12 @@ fn Model.send(edit self, poll: Poll, now: Duration) {
   device.was_asked = true
   if device.is_offline {
     @probes += 1
-    @last_probed = poll.address
+    device.was_probed = true
+    if poll.is_requested {
+      @asked_for.retain(address => address != poll.address)
+    } else {
+      @last_probed = poll.address
+    }
   }
 
   match poll.body {
@@ -235,11 +253,16 @@ type Pair {
   rng: random.Rng,
   start: MonotonicTime,
   now: Duration = 0s,
+  // How likely the user is to ask for a probe, before each turn and during each try.
+  impatience: F64,
+  // The address of the open request. The master only learns of a timeout at its next clock reading.
+  open: Int? = none,
 }
 
 const tick = 10ms
 
 fn Pair.next(edit self) -> Action {
+  @open = none
   loop {
     action = @master.next(@start + @now)
     if action is not :report(_) { return action }
@@ -253,10 +276,24 @@ fn Pair.expect_request(edit self, poll: Poll) -> Request {
   request
 }
 
+fn Pair.maybe_ask(edit self) {
+  if @rng.float() >= @impatience { return }
+  address = @rng.below(@model.devices.size)
+  if not @model.devices[address].is_offline {
+    expect @master.request_probe(u8(address)) fails :not_offline(_)
+    return
+  }
+
+  @master.request_probe(u8(address))
+  if address != @open and not @model.asked_for.has(address) { @model.asked_for.push(address) }
+}
+
 // Lets each try of a request time out or be answered, and returns the reply.
 fn Pair.exchange(edit self, poll: Poll, tries: Int, loss: F64) -> Reply? {
   for _ in 0..tries {
     request = @expect_request(poll)
+    @open = poll.address
+    @maybe_ask()
     if @rng.float() < loss {
       @now += @model.options.timeout
       continue
@@ -278,6 +315,7 @@ fn Pair.exchange(edit self, poll: Poll, tries: Int, loss: F64) -> Reply? {
 
     @now += tick * @rng.below(3)
     expect @master.receive(reply.encode())
+    @open = none
     return reply
   }
 
@@ -310,6 +348,7 @@ fn Pair.take_turn(edit self, loss: F64) {
   if device.is_offline { return }
 
   expect @master.next(@start + @now) == :report(:offline(device.listing.address))
+  @open = none
   device.is_offline = true
   device.heard_at = none
   device.forget_values()
@@ -355,6 +394,7 @@ test "the master takes the same turns as the model, and gives the same statuses"
     model: Model { options, devices },
     rng,
     start: Clock.monotonic(),
+    impatience: each(0.0, 0.1, 0.8),
   }
 
   for _ in 0..500 {
@@ -364,6 +404,7 @@ test "the master takes the same turns as the model, and gives the same statuses"
       target.commands += 1
     }
 
+    pair.maybe_ask()
     pair.take_turn(loss)
     for device in pair.model.devices {
       expect pair.master.status(device.listing.address, pair.start + pair.now)

@@ -140,3 +140,91 @@ test "a device that has had this cycle's probe keeps its place, and holds up no 
   expect rig.timeline.filter(line => line.ends_with("reset"))
     == ["1110: 3 reset", "1310: 4 reset", "2000: 3 reset", "2100: 2 reset"]
 }
+
+test "asking while a usual probe is open adds no second one" {
+  var rig = with_unplugged([2])
+  rig.run(1400ms)
+  rig.run(150ms)
+  rig.ask_for([2])
+  rig.run_until(3s)
+  expect rig.times_of("2 reset") == [1500, 2500]
+}
+
+test "a device can be probed in the cycle in which it went offline" {
+  var rig = with_unplugged([2])
+  rig.run(700ms)
+  rig.unplugged.clear()
+  rig.ask_for([2])
+  rig.run(305ms)
+  expect rig.story() == ["700: 2 reset", "710: device 2 is online", "1000: 1 read 1"]
+}
+
+test "a requested probe doesn't hold back the start of a cycle" {
+  var rig = with_unplugged([2])
+  rig.run(1s)
+  rig.ask_for([2])
+  rig.run(2s)
+  expect rig.times_of("2 reset") == [1000, 2500]
+  expect rig.times_of("1 read 1") == [1100, 2000]
+}
+
+test "a requested probe waits for a read's retries and its check, and has one try" {
+  var rig = Rig.paced([listing_of(1, 1), Listing { address: 2 }, Listing { address: 3 }])
+  rig.unplugged.add(2)
+  rig.run(1s)
+  rig.silent.add((1, 1))
+  rig.run(each<Duration>(5ms, 100ms, 300ms, 305ms))
+  rig.ask_for([2])
+  rig.run_until(2s)
+  expect rig.asked() == "1 read 1, 1 read 1, 1 read 1, 1 check, 2 reset, 3 check"
+  expect rig.times_of("2 reset") == [1310]
+}
+
+test "a requested probe ends a burst of commands" {
+  var rig = with_unplugged([2])
+  rig.run(1105ms)
+  rig.ask_for([2])
+  for _ in 0..17 { _ = rig.master.submit(1, [1]) }
+  rig.run(280ms)
+  burst = "1 command, ".repeat(8)
+  expect rig.asked() == "{burst}2 reset, {burst}1 read 12, 1 command"
+}
+
+test "a late reply to a requested probe brings its device back" {
+  var rig = with_unplugged([2, 3])
+  rig.run(1105ms)
+  rig.unplugged = Set.of([2])
+  rig.delays[3] = 1700ms
+  rig.ask_for([3])
+  rig.run(1710ms)
+  expect rig.times_of("3 reset") == [1110]
+  expect rig.times_of("device 3 is online") == [2810]
+}
+
+test "a request that has lapsed stays so when its device goes offline again" {
+  var rig = with_unplugged([2])
+  rig.run(1400ms)
+  rig.unplugged.clear()
+  rig.delays[2] = 300ms
+  rig.run(300ms)
+  rig.unplugged.add(2)
+  rig.ask_for([2])
+  rig.run(100ms)
+  _ = rig.master.submit(2, [1])
+  rig.run_until(3s)
+  expect rig.times_of("device 2 is offline") == [1900]
+  expect rig.times_of("2 check") == [2500]
+}
+
+test "every address can be asked for at once" {
+  var addresses = List.filled_by(256, index => u8(index))
+  listings = addresses.map(address => Listing { address })
+  var rig = Rig.paced(listings, Options { retries: 0, cycle_time: 1h, probes_per_cycle: 256 })
+  rig.unplugged.extend(addresses)
+  rig.run(1m)
+
+  addresses.reverse()
+  rig.ask_for(addresses + addresses)
+  rig.run(1m)
+  expect rig.requests.map(request => request.address) == addresses
+}

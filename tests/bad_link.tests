@@ -68,6 +68,8 @@ type Station {
   is_reported_offline: Bool = false,
   // The latest probe since it went offline, until a reply is accepted.
   probe: List<u8>? = none,
+  // The cycle in which the user asked for a probe, until that's sent or the device comes back.
+  asked_for_in: Int? = none,
   // Whether the master has had a reply to a reset since it last reported a restart.
   is_reset: Bool = false,
   // The reads that have ended since it restarted or went offline.
@@ -163,6 +165,7 @@ fn World.check_new_cycle(edit self) {
 
   @cycle_started_at = @elapsed
   for _, edit station in @stations {
+    if station.asked_for_in is some(cycle) { expect @master.cycle <= cycle + @stations.size }
     station.polls_this_cycle = 0
     station.routine_polls_this_cycle = 0
     station.probes_this_cycle = 0
@@ -198,6 +201,10 @@ fn World.check_send(edit self, frame: [u8]) {
 fn World.check_new_request(edit self, frame: [u8]) {
   edit target = @stations[frame[0]]
   target.polls_this_cycle += 1
+
+  // A requested probe can bring a device back for a full read in the cycle that took it offline.
+  if target.asked_for_in.take() is not none { target.routine_polls_this_cycle = 0 }
+
   kind = kind_of(frame)
   if kind == reset_kind { target.was_reset_this_cycle = true }
   if kind == command_kind {
@@ -347,6 +354,7 @@ fn World.deliver_reply(edit self) {
   if not @master.receive(frame) { return }
 
   edit station = @stations[frame[0]]
+  station.asked_for_in = none
   probe = station.probe.take()
   request = if @open?.frame[0] == frame[0] and @open.take() is some(open) {
     if kind_of(frame) != restarted_kind { station.unanswered = open.unanswered }
@@ -369,6 +377,21 @@ fn World.raise(edit self, address: Address) {
 fn World.submit(edit self, address: Address) {
   id = @master.submit(address, to_bytes(@commands.size)) catch :offline(_) { return }
   @commands.push(Submitted { address, id })
+}
+
+fn World.request_probe(edit self, address: Address) {
+  // After this, a probe whose timeout has passed is no longer open.
+  @run_master()
+
+  edit station = @stations[address]
+  if not station.is_reported_offline {
+    expect @master.request_probe(address) fails :not_offline(_)
+    return
+  }
+
+  @master.request_probe(address)
+  is_open = @open?.frame[0] == address and @elapsed < @busy_until
+  if not is_open and station.asked_for_in is none { station.asked_for_in = @master.cycle }
 }
 
 fn World.restart(edit self, address: Address) {
@@ -430,6 +453,7 @@ type Step =
   | restart
   | toggle_plug
   | toggle_refusing
+  | request_probe
 
 fn World.take_step(edit self, step: Step, edit rng: random.Rng) {
   address = @stations.keys()[rng.below(@stations.size)]
@@ -440,6 +464,7 @@ fn World.take_step(edit self, step: Step, edit rng: random.Rng) {
     :tick => @elapsed += rng.below(150) * 1ms
     :raise => @raise(address)
     :submit => @submit(address)
+    :request_probe => @request_probe(address)
     :disturb_request => disturb(edit @requests, edit rng)
     :disturb_reply => disturb(edit @replies, edit rng)
     :restart => @restart(address)
@@ -458,7 +483,7 @@ test "the rules hold on a bad link, and everything settles once it's mended" (se
   })
 
   // Each run has its own mix of steps, so that some are calm, some slow and some full of faults.
-  greatest_weights = [20.0, 20.0, 20.0, 6.0, 2.0, 2.0, 3.0, 3.0, 0.3, 0.3, 0.5]
+  greatest_weights = [20.0, 20.0, 20.0, 6.0, 2.0, 2.0, 3.0, 3.0, 0.3, 0.3, 0.5, each(0.0, 6.0)]
   weights = greatest_weights.map(weight => weight * (0.05 + rng.float()))
   for _ in 0..3000 {
     step = Step.all[rng.weighted(weights) else panic("the weights are positive")]
