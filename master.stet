@@ -44,8 +44,18 @@ pub type Master {
   claim every peer in @peers { peer.presence is not :offline or peer.commands.is_empty() }
   claim every peer in @peers { peer.presence is not :unknown or peer.needs_reset }
   claim every peer in @peers { peer.was_asked_this_cycle or not peer.was_reset_this_cycle }
+  claim every peer in @peers { peer.was_asked_this_cycle or not peer.was_probed_this_cycle }
   claim every peer in @peers { peer.presence is :offline or peer.probed_at is none }
   claim every peer in @peers { @has_timed_polls or peer.has_only_ordinary_polls() }
+
+  // A device waits for at most one requested probe, and only while it's offline with none open.
+  claim every index in @requested {
+    @peers.get(index)?.presence == :offline and @exchange?.turn.index != index
+  }
+
+  claim every later in 0..@requested.size {
+    every earlier in 0..later { @requested[earlier] != @requested[later] }
+  }
 
   // The open request is the one for its job, and isn't retried if it's a follow-up or a probe.
   claim if @exchange is some(open) {
@@ -63,6 +73,7 @@ pub type Master {
     @cycle == old @cycle
       and @next_cycle_at == old @next_cycle_at
       and @probes_this_cycle == old @probes_this_cycle
+      and @next_to_probe == old @next_to_probe
       and @urgent_in_a_row == old @urgent_in_a_row
       and @next_urgent == old @next_urgent
       and @timed_in_a_row == old @timed_in_a_row
@@ -70,6 +81,7 @@ pub type Master {
       and every index, was in old @peers {
         @peers.get(index)?.was_asked_this_cycle == was.was_asked_this_cycle
           and @peers.get(index)?.was_reset_this_cycle == was.was_reset_this_cycle
+          and @peers.get(index)?.was_probed_this_cycle == was.was_probed_this_cycle
       }
   }
 
@@ -149,6 +161,7 @@ pub fn Master.next(edit self, now: MonotonicTime) -> Action {
     == (if @cycle == old @cycle { old @probes_this_cycle } else { 0 })
       + (if result is :send(_) and @is_probing() { 1 } else { 0 })
 
+  claim probes_each_once(old self, self, result)
   claim remembers_probes(old self, self, result)
   claim remembers_resets(old self, self, result)
 
@@ -164,7 +177,7 @@ pub fn Master.next(edit self, now: MonotonicTime) -> Action {
   claim if result is :wait(until) {
     match @exchange {
       some(open) => until == open.deadline
-      none => not @owes_poll() and not @owes_timed_poll(now) and @is_next_due_at(until)
+      none => not @has_poll_to_send() and not @owes_timed_poll(now) and @is_next_due_at(until)
     }
   }
 
@@ -176,6 +189,9 @@ pub fn Master.next(edit self, now: MonotonicTime) -> Action {
   // Timed polls go ahead of the cycle's, and can't shut out those or another device's timed polls.
   claim keeps_to_timed_burst(old self, self, result, now)
   claim keeps_timed_line(old self, self, now)
+
+  // Requested probes go ahead of the cycle's other polls, in order, and none is forgotten.
+  claim keeps_request_line(old self, self, result)
 
   // What the master knows of a device changes only if a request to it goes unanswered.
   claim match (old self).failed_turn(now) {
@@ -216,9 +232,22 @@ pub fn Master.next(edit self, now: MonotonicTime) -> Action {
     return :send(open.request.encode())
   }
 
+  @start_turn(now)
+}
+
+// Uses the free link for the next turn, starting a cycle first if it's time.
+fn Master.start_turn(edit self, now: MonotonicTime) -> Action {
+  proved require @exchange is none and @notices.is_empty()
+  claim keeps_to_burst(old self, self, result, now)
+  claim keeps_urgent_line(old self, self, result)
+  claim leaves_nobody_out(old self, self, result)
+  claim keeps_to_timed_burst(old self, self, result, now)
+  claim keeps_request_line(old self, self, result)
+  claim learns_nothing(old self, self) and loses_nothing(old self, self, result)
+
   if now >= @next_cycle_at and @routine_turn() is none { @start_cycle(now) }
 
-  // Neither a new cycle nor an unanswered probe changes which timed polls are due.
+  // A new cycle doesn't change which timed polls are due.
   prove every index, was in old @peers {
     @peers[index].has_same_timers(was) and @peers[index].is_timed_due(now) == was.is_timed_due(now)
   }
@@ -247,6 +276,9 @@ pub fn Master.receive(edit self, frame: [u8]) -> ignorable Bool {
     }
   }
 
+  // A request for a probe lapses exactly when its device comes back.
+  claim @requested == (old @requested).filter(index => @peers.get(index)?.presence == :offline)
+
   reply = Reply.decode(frame) else return false
   if @exchange is some(open) and @peers[open.turn.index].is_awaiting(open.turn.job, reply) {
     @peers[open.turn.index].finish(open.turn.job, open.asked_at, reply, edit @notices)
@@ -268,7 +300,7 @@ pub fn Master.submit(edit self, address: Address, take command: List<u8>) -> Com
     fails SubmitError {
   claim succeeds
     == any peer in old @peers { peer.address == address and peer.presence is not :offline }
-  claim @exchange == old @exchange
+  claim @exchange == old @exchange and @requested == old @requested
 
   edit peer = @peers[@index_of(address) else fail :unlisted(address)]
   if peer.presence is :offline { fail :offline(address) }
@@ -283,6 +315,16 @@ pub fn Master.submit(edit self, address: Address, take command: List<u8>) -> Com
 // even if you were told to wait. The probe waits for the next cycle if this one has used up
 // `probes_per_cycle`, or has already probed the device.
 pub fn Master.request_probe(edit self, address: Address) fails ProbeError {
+  claim succeeds == any peer in old @peers { peer.address == address and peer.presence is :offline }
+  claim identical(self, Master { ..old self, requested: @requested })
+  claim if fails { @requested == old @requested }
+  claim every index, peer in @peers {
+    if succeeds and peer.address == address {
+      is_repeat = (old @requested).has(index) or @exchange?.turn.index == index
+      @requested == if is_repeat { old @requested } else { old @requested + [index] }
+    }
+  }
+
   index = @index_of(address) else fail :unlisted(address)
   if @peers[index].presence is not :offline { fail :not_offline(address) }
   if @exchange?.turn.index != index { @requested.push_unique(index) }
@@ -299,6 +341,8 @@ fn Master.index_of(self, address: Address) -> Size? {
 
 // An unanswered read is left open, for `next` to follow up with a check.
 fn Master.close_if_unanswered(edit self, now: MonotonicTime) {
+  claim not @notices.is_empty() or identical(@peers, old @peers)
+
   open = @exchange else return
   if now < open.deadline or open.retries_left > 0 or open.turn.job is :read(_) { return }
   @peers[open.turn.index].give_up(open.turn.job, edit @notices)
@@ -331,7 +375,7 @@ fn Master.choose_turn(edit self, now: MonotonicTime) -> Turn? {
 
   claim match result {
     some(turn) => @may_start(turn)
-    none => not @owes_poll()
+    none => not @has_poll_to_send()
       and not @owes_timed_poll(now)
       and every peer in @peers { peer.urgent_job() is none }
   }
@@ -339,13 +383,13 @@ fn Master.choose_turn(edit self, now: MonotonicTime) -> Turn? {
   claim match result {
     some(turn) if is_urgent(turn.job) =>
       @timed_in_a_row == old @timed_in_a_row and @next_timed == old @next_timed
-    some(turn) if (old self).is_turn_of_timed(@owes_poll(), now) =>
+    some(turn) if (old self).is_turn_of_timed(@has_poll_to_send(), now) =>
       @peers[turn.index].is_next_timed(turn.job, now)
         and @timed_in_a_row == old @timed_in_a_row + 1
         and moves_up_timed_line(old self, @next_timed, turn.index, now)
     else => @timed_in_a_row == 0
       and @next_timed == old @next_timed
-      and if result is some(turn) { @peers[turn.index].is_owed(turn.job) }
+      and if result is some(turn) { @is_turn_of_cycle(turn) }
   }
 
   routine = @requested_turn() else @routine_turn()
@@ -391,6 +435,11 @@ fn Master.idle_until(self) -> MonotonicTime {
 
 // Returns the first requested probe that this cycle's allotment has room for.
 fn Master.requested_turn(self) -> Turn? {
+  claim match @first_request() {
+    some(place) => result is some(turn) and turn.index == @requested[place] and @may_start(turn)
+    none => result is none
+  }
+
   if @probes_this_cycle >= @options.probes_per_cycle { return none }
   for index in @requested {
     if @peers[index].requested_job() is some(job) { return Turn { index, job } }
@@ -445,6 +494,7 @@ fn Master.open(edit self, turn: Turn, now: MonotonicTime) -> Request {
 
   claim turn.job is :follow_up(_) or learns_nothing(old self, self)
   claim @notices.is_empty()
+  claim opens(old self, self, turn)
   claim if old @exchange is none and (old self).may_start(turn) {
     every index in 0..@peers.size { @unfinished(index) == (old self).unfinished(index) }
   }

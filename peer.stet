@@ -352,7 +352,9 @@ internal fn Peer.give_up(edit self, job: Job, edit notices: Deque<Notice>) {
 // Ends the queued commands as `:not_sent`, in order.
 fn Peer.drop_commands(edit self, edit notices: Deque<Notice>) {
   claim notices.into_list() == (old notices).into_list() + (old self).queued_outcomes()
+  claim if (old @commands).is_empty() { identical(self, old self) }
 
+  if @commands.is_empty() { return }
   for at, command in @commands {
     invariant notices.into_list()
       == (old notices).into_list() + not_sent(@address, @commands.into_list()[..at])

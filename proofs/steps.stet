@@ -86,6 +86,17 @@ spec fn remembers_probes(before: Master, after: Master, action: Action) -> Bool 
   }
 }
 
+// No device is sent two frames in a cycle while it's offline.
+spec fn probes_each_once(before: Master, after: Master, action: Action) -> Bool {
+  every index, was in before.peers {
+    was_probed = was.was_probed_this_cycle and after.cycle == before.cycle
+    is_probed_now =
+      action is :send(_) and after.exchange?.turn.index == index and was.presence is :offline
+    after.peers.get(index)?.was_probed_this_cycle == (was_probed or is_probed_now)
+      and not (was_probed and is_probed_now)
+  }
+}
+
 // A device counts as reset in this cycle from when it's sent a reset until the next cycle starts.
 spec fn remembers_resets(before: Master, after: Master, action: Action) -> Bool {
   every index, was in before.peers {

@@ -1,7 +1,7 @@
 // What it means for `Master.next` to give out turns fairly.
 part of master
 
-// Whether this cycle has yet to send some device a reset, a read that's due, a check or a probe.
+// Whether this cycle has yet to send a reset, a read that's due, a check or a usual probe.
 spec fn Master.owes_poll(self) -> Bool {
   any peer in @peers {
     if peer.presence is :offline {
@@ -12,6 +12,20 @@ spec fn Master.owes_poll(self) -> Bool {
       not peer.was_asked_this_cycle or not peer.schedule.due.is_empty()
     }
   }
+}
+
+// Returns the place in line of the first request that this cycle's allotment has room for.
+spec fn Master.first_request(self) -> Int? {
+  if @probes_this_cycle >= @options.probes_per_cycle { return none }
+  @requested.find_where(index => @peers.get(index)?.was_probed_this_cycle == false)
+}
+
+spec fn Master.has_poll_to_send(self) -> Bool { @owes_poll() or @first_request() is not none }
+
+// Whether `turn` is the first requested probe, or if there's none, a poll that the cycle owes.
+spec fn Master.is_turn_of_cycle(self, turn: Turn) -> Bool {
+  if @first_request() is some(place) { return @requested.get(place) == turn.index }
+  @peers.get(turn.index) is some(peer) and peer.is_owed(turn.job)
 }
 
 spec fn Master.owes_timed_poll(self, now: MonotonicTime) -> Bool {
@@ -30,7 +44,9 @@ spec fn Master.may_start(self, turn: Turn) -> Bool {
     and turn.job is not :follow_up(_)
     and (if turn.job is :command(id) { peer.commands.first()?.id == id })
     and if peer.presence is :offline {
-      not peer.was_asked_this_cycle and @probes_this_cycle < @options.probes_per_cycle
+      not peer.was_probed_this_cycle
+        and @probes_this_cycle < @options.probes_per_cycle
+        and (not peer.was_asked_this_cycle or @requested.has(turn.index))
     }
 }
 
@@ -40,7 +56,7 @@ spec fn keeps_to_burst(before: Master, after: Master, action: Action, now: Monot
   match started_turn(before, after, action) {
     some(turn) if is_urgent(turn.job) => after.urgent_in_a_row == before.urgent_in_a_row + 1
       and (after.urgent_in_a_row <= after.options.urgent_burst
-        or not (after.owes_poll() or before.owes_timed_poll(now)))
+        or not (after.has_poll_to_send() or before.owes_timed_poll(now)))
     some(_) => after.urgent_in_a_row == 0
     none => after.urgent_in_a_row == before.urgent_in_a_row
       or every peer in after.peers { peer.urgent_job() is none }
@@ -73,10 +89,10 @@ spec fn keeps_to_timed_burst(
   is_new_cycle = after.cycle != before.cycle
   match started_turn(before, after, action) {
     some(turn) if not is_urgent(turn.job) => before.peers.get(turn.index) is some(was)
-      and if before.is_turn_of_timed(before.owes_poll() or is_new_cycle, now) {
+      and if before.is_turn_of_timed(before.has_poll_to_send() or is_new_cycle, now) {
         was.is_next_timed(turn.job, now) and after.timed_in_a_row == before.timed_in_a_row + 1
       } else {
-        (is_new_cycle or was.is_owed(turn.job)) and after.timed_in_a_row == 0
+        (is_new_cycle or before.is_turn_of_cycle(turn)) and after.timed_in_a_row == 0
       }
     else => after.timed_in_a_row
       == if action is :wait(_) and after.exchange is none { 0 } else { before.timed_in_a_row }
@@ -103,8 +119,25 @@ spec fn moves_up_timed_line(before: Master, start: Int, polled: Int, now: Monoto
   }
 }
 
+// Each poll of the cycle is the first requested probe that the allotment has room for, if there is
+// one. Only that request leaves the line, and the usual probes keep their turns.
+spec fn keeps_request_line(before: Master, after: Master, action: Action) -> Bool {
+  has_new_allotment = after.cycle != before.cycle and not before.requested.is_empty()
+  first: Int? = if has_new_allotment { 0 } else { before.first_request() }
+  if started_turn(before, after, action) is some(turn)
+      and not is_urgent(turn.job)
+      and after.timed_in_a_row == 0
+      and first is some(place) {
+    before.requested.get(place) == turn.index
+      and after.requested == before.requested[..place] + before.requested[place + 1..]
+      and after.next_to_probe == before.next_to_probe
+  } else {
+    after.requested == before.requested
+  }
+}
+
 // No cycle starts until every device that isn't offline has been sent a request in the last one,
-// and an offline device is only probed if this cycle has sent it nothing.
+// and an offline device is only probed if this cycle has sent it nothing, or the user has asked.
 spec fn leaves_nobody_out(before: Master, after: Master, action: Action) -> Bool {
   is_new_cycle = after.cycle != before.cycle
   every index, was in before.peers {
@@ -112,7 +145,7 @@ spec fn leaves_nobody_out(before: Master, after: Master, action: Action) -> Bool
     is_asked_now = started_turn(before, after, action)?.index == index
     after.peers.get(index)?.was_asked_this_cycle == (was_asked or is_asked_now)
       and if was.presence is :offline {
-        not (was_asked and is_asked_now)
+        not (was_asked and is_asked_now) or before.requested.has(index)
       } else {
         was.was_asked_this_cycle or not is_new_cycle
       }
@@ -140,4 +173,25 @@ spec fn is_urgent(job: Job) -> Bool { job is :collect | :command(_) }
 // How many peers come before the one at `index`, going round the list from `start`.
 spec fn Master.place_in_line(self, index: Int, start: Int) -> Int {
   if index >= start { index - start } else { index - start + @peers.size }
+}
+
+// What the first try of a turn changes, of all that decides later turns.
+spec fn opens(before: Master, after: Master, turn: Turn) -> Bool {
+  after.peers.size == before.peers.size
+    and (every index, was in before.peers {
+      peer = after.peers[index]
+      if index == turn.index {
+        peer.was_asked_this_cycle
+          and peer.was_probed_this_cycle == (was.was_probed_this_cycle or was.presence is :offline)
+      } else {
+        identical(peer, was)
+      }
+    })
+    and (before.requested.has(turn.index) or after.requested == before.requested)
+    and every place, index in before.requested {
+      if index == turn.index {
+        after.requested == before.requested[..place] + before.requested[place + 1..]
+          and after.next_to_probe == before.next_to_probe
+      }
+    }
 }
