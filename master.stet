@@ -23,7 +23,7 @@ pub type Master {
   // The number of cycles that have started.
   pub readonly cycle: Size = 0,
   next_cycle_at: MonotonicTime = MonotonicTime.distant_past(),
-  probes_this_cycle: Size = 0,
+  internal readonly probes_this_cycle: Size = 0,
   // The indexes of the peers that are waiting for a requested probe, in the order of asking.
   internal readonly requested: List<Size> = [],
   urgent_in_a_row: Size = 0,
@@ -45,6 +45,7 @@ pub type Master {
   claim every peer in @peers { peer.presence is not :unknown or peer.needs_reset }
   claim every peer in @peers { peer.was_asked_this_cycle or not peer.was_reset_this_cycle }
   claim every peer in @peers { peer.was_asked_this_cycle or not peer.was_probed_this_cycle }
+  claim every peer in @peers { @probes_this_cycle > 0 or not peer.was_probed_this_cycle }
   claim every peer in @peers { peer.presence is :offline or peer.probed_at is none }
   claim every peer in @peers { @has_timed_polls or peer.has_only_ordinary_polls() }
 
@@ -168,7 +169,9 @@ pub fn Master.next(edit self, now: MonotonicTime) -> Action {
   claim if @cycle == old @cycle {
     @next_cycle_at == old @next_cycle_at
   } else {
-    now >= old @next_cycle_at and @next_cycle_at == now + @options.cycle_time
+    @cycle == old @cycle + 1
+      and now >= old @next_cycle_at
+      and @next_cycle_at == now + @options.cycle_time
   }
 
   claim starts_on_time(old self, self, result, now)
@@ -192,6 +195,7 @@ pub fn Master.next(edit self, now: MonotonicTime) -> Action {
 
   // Requested probes go ahead of the cycle's other polls, in order, and none is forgotten.
   claim keeps_request_line(old self, self, result)
+  claim probes_in_every_cycle(old self, self, result)
 
   // What the master knows of a device changes only if a request to it goes unanswered.
   claim match (old self).failed_turn(now) {
@@ -243,6 +247,7 @@ fn Master.start_turn(edit self, now: MonotonicTime) -> Action {
   claim leaves_nobody_out(old self, self, result)
   claim keeps_to_timed_burst(old self, self, result, now)
   claim keeps_request_line(old self, self, result)
+  claim probes_in_every_cycle(old self, self, result)
   claim learns_nothing(old self, self) and loses_nothing(old self, self, result)
 
   if now >= @next_cycle_at and @routine_turn() is none { @start_cycle(now) }

@@ -1,5 +1,6 @@
 // Laws about several calls. This file is only here for its proofs, and users can't import it.
 part proofs/commands, proofs/events, proofs/freshness, proofs/link, proofs/outcomes, proofs/probes
+part proofs/requests
 
 import ./device { Device }
 import ./frame { Address, Answer, Point, Reply, Request, RequestBody, Task }

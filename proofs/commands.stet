@@ -89,6 +89,8 @@ pub fn CommandRun.submit(edit self, address: Address, command: List<u8>) {
   }
 }
 
+pub fn CommandRun.request_probe(edit self, address: Address) { @link.request_probe(address) }
+
 pub fn CommandRun.next(edit self, now: MonotonicTime) {
   address = @link.device.address
   match @link.next(now) {

@@ -111,6 +111,8 @@ pub fn EventRun.submit(edit self, address: Address, command: List<u8>) {
   _ = @link.submit(address, command)
 }
 
+pub fn EventRun.request_probe(edit self, address: Address) { @link.request_probe(address) }
+
 pub fn EventRun.carry(edit self, traffic: Traffic) {
   spec waiting = @link.master.notices.into_list()
   @link.carry(traffic)

@@ -129,6 +129,8 @@ pub fn Onlooker.submit(edit self, address: Address, command: List<u8>) {
   _ = @master.submit(address, command)
 }
 
+pub fn Onlooker.request_probe(edit self, address: Address) { @master.request_probe(address) }
+
 spec fn Diary.agrees_with(self, peer: Peer, listing: Listing) -> Bool {
   entries = peer.schedule.entries
   peer.address == listing.address

@@ -103,6 +103,8 @@ pub fn Link.submit(edit self, address: Address, command: List<u8>) -> CommandId 
   @master.submit(address, command)
 }
 
+pub fn Link.request_probe(edit self, address: Address) { @master.request_probe(address) }
+
 // Returns the task that the device performed, if any. It ends with `answer`.
 pub fn Link.deliver_request(edit self, answer: Answer) -> Task? {
   // The device performs at most one task in a round, and never one that's left from an earlier

@@ -34,6 +34,8 @@ pub fn Ledger.submit(edit self, address: Address, command: List<u8>) {
   if address == @address { @accepted = proof_only(@accepted + [id]) }
 }
 
+pub fn Ledger.request_probe(edit self, address: Address) { @master.request_probe(address) }
+
 pub fn Ledger.next(edit self, now: MonotonicTime) -> Action {
   // The link is never left idle while a command has yet to end, unless its device awaits a reset.
   claim if result is :wait(_)

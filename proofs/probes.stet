@@ -34,4 +34,6 @@ pub fn Lookout.submit(edit self, address: Address, command: List<u8>) {
   _ = @master.submit(address, command)
 }
 
+pub fn Lookout.request_probe(edit self, address: Address) { @master.request_probe(address) }
+
 fn is_offline(polled: Master, index: Size) -> Bool { polled.peers.get(index)?.presence == :offline }

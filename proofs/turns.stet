@@ -136,6 +136,21 @@ spec fn keeps_request_line(before: Master, after: Master, action: Action) -> Boo
   }
 }
 
+// A cycle that began with a device offline doesn't end without a probe while that device stays so,
+// and its first probe is for the oldest request.
+spec fn probes_in_every_cycle(before: Master, after: Master, action: Action) -> Bool {
+  is_new_cycle = after.cycle != before.cycle
+  owes_first_probe = before.probes_this_cycle == 0
+    and any was in before.peers { was.presence is :offline and not was.was_asked_this_cycle }
+  is_first_probe = after.probes_this_cycle > 0 and (is_new_cycle or before.probes_this_cycle == 0)
+
+  not (is_new_cycle and owes_first_probe)
+    and if is_first_probe and before.requested.first() is some(oldest) {
+      started_turn(before, after, action)?.index == oldest
+        and after.requested == before.requested[1..]
+    }
+}
+
 // No cycle starts until every device that isn't offline has been sent a request in the last one,
 // and an offline device is only probed if this cycle has sent it nothing, or the user has asked.
 spec fn leaves_nobody_out(before: Master, after: Master, action: Action) -> Bool {
