@@ -158,11 +158,9 @@ pub fn Master.next(edit self, now: MonotonicTime) -> Action {
   claim result is :send(_) or @exchange is none or @exchange == old @exchange
 
   // Every frame to an offline device counts against its cycle's allotment.
-  claim @probes_this_cycle
-    == (if @cycle == old @cycle { old @probes_this_cycle } else { 0 })
-      + (if result is :send(_) and @is_probing() { 1 } else { 0 })
-
+  claim counts_probes(old self, self, result)
   claim probes_each_once(old self, self, result)
+
   claim remembers_probes(old self, self, result)
   claim remembers_resets(old self, self, result)
 
@@ -242,6 +240,8 @@ pub fn Master.next(edit self, now: MonotonicTime) -> Action {
 // Uses the free link for the next turn, starting a cycle first if it's time.
 fn Master.start_turn(edit self, now: MonotonicTime) -> Action {
   proved require @exchange is none and @notices.is_empty()
+  claim counts_probes(old self, self, result)
+  claim probes_each_once(old self, self, result)
   claim keeps_to_burst(old self, self, result, now)
   claim keeps_urgent_line(old self, self, result)
   claim leaves_nobody_out(old self, self, result)
@@ -281,8 +281,9 @@ pub fn Master.receive(edit self, frame: [u8]) -> ignorable Bool {
     }
   }
 
-  // A request for a probe lapses exactly when its device comes back.
+  // A request for a probe lapses exactly when its device comes back, and no other loses its place.
   claim @requested == (old @requested).filter(index => @peers.get(index)?.presence == :offline)
+  claim every place, index in @requested { (old @requested)[place..].has(index) }
 
   reply = Reply.decode(frame) else return false
   if @exchange is some(open) and @peers[open.turn.index].is_awaiting(open.turn.job, reply) {
@@ -295,7 +296,7 @@ pub fn Master.receive(edit self, frame: [u8]) -> ignorable Bool {
   if not @peers[index].receive_late(reply, edit @notices) { return false }
 
   // The device has come back, so any request for a probe lapses.
-  if @requested.find(index) is some(place) { @requested.remove(place) }
+  @requested.retain(waiting => waiting != index)
   true
 }
 

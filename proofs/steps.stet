@@ -86,6 +86,12 @@ spec fn remembers_probes(before: Master, after: Master, action: Action) -> Bool 
   }
 }
 
+spec fn counts_probes(before: Master, after: Master, action: Action) -> Bool {
+  after.probes_this_cycle
+    == (if after.cycle == before.cycle { before.probes_this_cycle } else { 0 })
+      + (if action is :send(_) and after.is_probing() { 1 } else { 0 })
+}
+
 // No device is sent two frames in a cycle while it's offline.
 spec fn probes_each_once(before: Master, after: Master, action: Action) -> Bool {
   every index, was in before.peers {
