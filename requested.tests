@@ -1,4 +1,5 @@
 // Requested probes, as a user sees them. Each reply takes 10 ms.
+import random
 import ./polling { Address, Listing, Options, ProbeError }
 import ./rig { Rig, listing_of }
 
@@ -214,6 +215,38 @@ test "a request that has lapsed stays so when its device goes offline again" {
   rig.run_until(3s)
   expect rig.times_of("device 2 is offline") == [1900]
   expect rig.times_of("2 check") == [2500]
+}
+
+test "on a full link, however often the user asks, probes go and cycles and commands end" (
+  seed: u32,
+) {
+  var rng = random.new(seed)
+  var listings: List<Listing> = [listing_of(1, 1, 10ms), Listing { address: 2, watch: 1us }]
+  for address in 3..=5 { listings.push(Listing { address: u8(address) }) }
+  var rig = Rig.paced(listings, Options {
+    retries: 0,
+    cycle_time: 10ms,
+    probes_per_cycle: 1 + rng.below(4),
+    urgent_burst: 1 + rng.below(2),
+    timed_burst: 1 + rng.below(3),
+  })
+
+  rig.busy.add(2)
+  rig.unplugged.extend([3, 4, 5])
+  rig.restarts[1] = List.filled_by(1 + rng.below(5), _ => rng.below(2) == 0)
+  rig.run(2s + 10ms * rng.below(50))
+
+  rig.clear_records()
+  for address in 1..=2 { _ = rig.master.submit(u8(address), [1]) }
+  cycle = rig.master.cycle
+  for _ in 0..500 {
+    rig.ask_for([5, 4, 3])
+    rig.carry_on(10ms)
+  }
+
+  expect rig.notices.count(notice => notice is :outcome(_, _, _)) == 2
+  expect rig.master.cycle > cycle + 2
+  for address in 3..=5 { expect rig.times_of("{address} reset").size >= 2 }
 }
 
 test "every address can be asked for at once" {
