@@ -46,9 +46,10 @@ demo/main.stet is a longer story, with a lost reply, a pulled cable and a restar
 | Call | What it does |
 |-|-|
 | `Master.new(listings, options)` | Lists the devices, with their periodic reads and any watches. |
-| `master.next(now)` | Returns `:send(frame)`, `:report(notice)` or `:wait(until)`. Call it again after each, and after `receive` or `submit`. |
+| `master.next(now)` | Returns `:send(frame)`, `:report(notice)` or `:wait(until)`. Call it again after each, and after `receive`, `submit` or `request_probe`. |
 | `master.receive(frame)` | Takes a frame from the link. It ignores all but the reply to the open request or to a probe, and returns whether it accepted it. |
 | `master.submit(address, bytes)` | Queues a command and returns its id. It fails if the device is offline or isn't listed. |
+| `master.request_probe(address)` | Asks for an offline device to be probed out of turn. It fails if the device isn't offline or isn't listed. |
 | `master.status(address, now)` | Returns `:initializing`, `:fresh`, `:stale` or `:offline`. It counts readings that `next` has yet to report, so take those first. |
 | `Device.new(address, event_capacity)` | Makes a device that has just started. |
 | `device.receive(frame, perform)` | Returns the frame to send back, if any. It calls `perform` for each new read or command. |
@@ -63,7 +64,7 @@ means that the device went offline or restarted before it answered, so the comma
 | `timeout` | 100ms | How long to wait for a reply. It has to cover sending the longest request and its reply. |
 | `retries` | 2 | How often an unanswered request is sent again. |
 | `cycle_time` | 1s | The least time between the starts of two cycles. |
-| `probes_per_cycle` | 1 | The polls that a cycle allots to all offline devices together. |
+| `probes_per_cycle` | 1 | The polls that a cycle allots to all offline devices together, including requested probes. |
 | `urgent_burst` | 8 | How many commands and event collections may go ahead of each timed poll or poll of the cycle. |
 | `timed_burst` | 8 | How many timed polls may go ahead of each poll of the cycle. |
 
@@ -81,6 +82,21 @@ after its latest unanswered point, until it restarts or goes offline.
 
 A probe holds the link for one `timeout` at most, but its reply brings the device back however late
 it arrives. So pass in every frame, even while no request is open.
+
+## Requested probes
+When you plug a device back in, call `master.request_probe(address)`. Its probe then waits for neither
+its turn among the offline devices nor the cycle's resets, reads and checks. Commands, event
+collections and timed polls still go first, within their bursts. If there's no reply, nothing is
+reported, and the request is over.
+
+**A requested probe counts against `probes_per_cycle`.** If this cycle has used those up, or has
+already probed that device, it waits for the start of a later cycle. With the default of 1, that's so
+once the cycle's usual probe has gone. If your requests use up every cycle's allotment, the other
+offline devices aren't probed.
+
+Requests go in the order that you made them, though one whose device has had this cycle's probe holds
+up no other. Asking for a device that's already waiting, or whose probe is open, changes nothing. A
+request lapses if its device comes back first.
 
 ## Timed polls
 A cycle's polls wait for one another, so a device with many points holds up the rest. Timed polls keep
@@ -148,7 +164,14 @@ period below `cycle_time`.
 - A restart ends a device's queued commands as `:not_sent` exactly when it's found in a cycle that has
   already sent that device a reset.
 - The frames sent to offline devices in a cycle never exceed `probes_per_cycle`, and none of those
-  devices gets two.
+  devices gets two. That includes requested probes.
+- A request for a probe is accepted exactly when its device is listed and offline, and otherwise
+  changes nothing. Unless a probe of that device is open, it's held until the device is probed or
+  comes back. That's no later than the next cycle, plus one for each request that was ahead of it
+  (proofs/requests.stet). That cycles end is only tested.
+- Each poll of the cycle is the oldest requested probe that the allotment has room for, if there is
+  one, and the link isn't left idle while there is. That probe doesn't change whose turn is next at
+  the usual ones. It never interrupts an open request, its retries or the check after a read.
 - Cycles start at least `cycle_time` apart, and no later than the link and the last cycle's polls
   allow. A `:wait` lasts until the open request's timeout, or if no poll is owed or due, until the
   next cycle or timed poll, whichever is sooner.
@@ -195,6 +218,7 @@ decoders.
 - When a timed read falls due, when its point becomes an ordinary read and a timed one again, and that
   resets of devices with timed polls go first. Also that cycles and commands end even if timed polls
   fill the link (timed.tests). model.tests checks the order of all requests against a plain model.
+- That cycles and commands end however often you ask for probes (requested.tests).
 - How many retries a request gets, and the flag of a device that isn't yet reset.
 - That offline devices take turns at the probes, and that a device's commands and events alternate.
 - That commands with the same bytes each run once, unless they end as `:unknown` or `:not_sent`.
