@@ -99,7 +99,7 @@ new master has to wait until the old one's frames have gone.
   cycle's other polls. It doesn't hold back the start of a cycle, and then counts against the new one.
 - It may go in the cycle in which its device went offline, though a usual probe may not.
 - It goes ahead of a command's second reset too, and so ahead of the urgent work that waits for that.
-- It doesn't change whose turn is next at the usual probes. If its device's turn comes in the same
-  cycle, it stands in for that one.
+- It doesn't change whose turn is next at the usual probes. But any that go later in that cycle pass
+  over its device, which has had its one probe.
 - A probe is open until its reply is accepted, or until `next` finds that it has timed out.
 - A request that has lapsed stays so, even if its device goes offline again.
