@@ -144,53 +144,76 @@ The proofs are about the public calls, for any options and any list of devices. 
 list exactly when it repeats an address or a device's point, or has a read that isn't timed and has a
 period below `cycle_time`.
 
+No proof says how long a cycle takes, or that it ends. The limits on waiting below count turns or
+cycles, and a cycle with many reads can take far longer than `cycle_time`.
+
 **Of the master, whatever frames and clock readings it's given:**
-- It sends nothing while a request is unanswered and its timeout hasn't passed, and a retry is the
-  same frame. It accepts a reply exactly when that fits the open request, or a probe that its device
-  has been sent since it last went offline. To fit, it needs that request's address and bit, and a
-  kind that's given above for it.
+
+*Requests and replies*
+- It sends nothing while a request is unanswered and its timeout hasn't passed. A retry is the same
+  frame.
+- It accepts a reply exactly when that fits the open request, or a probe that its device has been sent
+  since it last went offline. To fit, it needs that request's address and bit, and a kind that's given
+  above for it.
 - An offline device comes back exactly when such a reply to a probe arrives, however late
   (proofs/probes.stet). Another device's open request keeps its deadline and retries.
-- No read takes a device offline. Its last try is followed by one check with the same bit. A reply to
-  that check, other than restarted, gives `:no_answer`, and leaves the device online with its queue.
-- A device's status is exactly the one that its requests, accepted replies and `:offline` notices call
-  for. It's `:fresh` only if it has been reset, and each of its points has been read since it was last
-  found to have restarted or gone offline, and the latest read of each to end gave a value that's
-  within its `max_age`. If it's watched, it also has to have been heard within the last three `watch`
-  periods (proofs/freshness.stet).
-- A command is accepted if its device is listed and isn't offline. It's then held until its one
-  outcome is reported, and a device's outcomes come in order. The link isn't left idle while a
-  command waits, unless its device has yet to be reset (proofs/outcomes.stet).
+- An unanswered read doesn't itself take a device offline, but is followed by one check with the same
+  bit. If the device answers that in time, and hasn't restarted, the read gives `:no_answer` and the
+  device stays online with its queued commands. The check has one try, so a device that's slower than
+  `timeout` does go offline at a silent point.
+
+*Status* (proofs/freshness.stet)
+- A device is `:offline` from its `:offline` notice until it comes back.
+- Otherwise it's `:initializing` until it has been reset and each of its points has been read. If it's
+  found to have restarted, it needs both again, and if it goes offline, it needs the reads again. A
+  watched device also has to have been heard since it last went offline.
+- After that, it's `:fresh` exactly when each point's latest finished read gave a value that's within
+  its `max_age` and, if it's watched, it was heard within the last three `watch` periods.
+
+*Commands*
+- A command is accepted exactly when its device is listed and isn't offline. It's then held until its
+  one outcome is reported, and a device's outcomes come in order (proofs/outcomes.stet).
+- The link isn't left idle while a command waits, unless its device is waiting for a reset.
 - A restart ends a device's queued commands as `:not_sent` exactly when it's found in a cycle that has
   already sent that device a reset.
+- While there's a poll to send, no more than `urgent_burst` commands and collections go in a row.
+  Devices take turns at those, so one that's ready waits for fewer of the others' turns than there are
+  devices (proofs/turns.stet). That commands and collections go ahead of polls is only tested, and
+  REVIEWS.md has a case in which they don't.
+
+*Probes*
 - The frames sent to offline devices in a cycle never exceed `probes_per_cycle`, and none of those
   devices gets two. That includes requested probes.
-- A request for a probe is accepted exactly when its device is listed and offline, and otherwise
-  changes nothing. Unless a probe of that device is open, it's held until the device is probed or
-  comes back. That's no later than the next cycle, plus one for each request that was ahead of it
-  (proofs/requests.stet). That cycles end is only tested.
-- Each poll of the cycle is the oldest requested probe that the allotment has room for, if there is
-  one, and the link isn't left idle while there is. That probe doesn't change whose turn is next at
-  the usual ones. It never interrupts an open request, its retries or the check after a read.
-- Cycles start at least `cycle_time` apart, and no later than the link and the last cycle's polls
-  allow. A `:wait` lasts until the open request's timeout, or if no poll is owed or due, until the
-  next cycle or timed poll, whichever is sooner.
-- No cycle starts until the last one has polled every device that isn't offline. While any device
-  is owed a poll of the cycle or is due a timed one, a burst of commands and collections stops at
-  `urgent_burst`. A device that's ready for one of those waits for fewer of the others' than there
-  are devices (proofs/turns.stet).
+- `request_probe` succeeds exactly when its device is listed and offline. It changes nothing if it
+  fails, or if that device is already waiting or has a probe open, even a usual one.
+- Otherwise the device is probed, unless it comes back first. That's by the next cycle, plus one cycle
+  for each request that was ahead of it (proofs/requests.stet).
+- While the cycle's allotment has room, requested probes go ahead of its other polls, oldest first,
+  and the link isn't left idle. One whose device has had this cycle's probe is passed over.
+- A requested probe never interrupts an open request, its retries or the check after a read.
+- Nor does it move the master's place in the round of usual probes. That they follow that round is
+  only tested.
+
+*Cycles and timed polls*
+- A cycle starts as soon as `cycle_time` has passed since the last one started, the link is free, and
+  the last one has no polls left, apart from requested probes. It never starts sooner, or before every
+  device that isn't offline has been sent a request in the last one.
+- A `:wait` lasts until the open request's timeout. With no request open, the master waits only if it
+  has no poll to send, and then until the next cycle or timed poll, whichever is sooner.
 - While a timed poll is due, the link isn't left idle, and no poll of the cycle starts unless
-  `timed_burst` timed polls have gone since the last one. After that many, the next poll is the
-  cycle's, if it owes one. A device that's due a timed poll waits for fewer of the others' than there
-  are devices. It's then sent its timed read that fell due earliest, or its check if no read is due.
-  The times at which timed reads fall due are only tested.
+  `timed_burst` timed polls have gone since the last one. After that many with no idle time between,
+  the next poll is the cycle's, if it has one waiting.
+- Devices take turns at timed polls, so one that's due waits for fewer of the others' turns than
+  there are devices. It's then sent its timed read that fell due earliest, or its check if no read is
+  due. The times at which timed reads fall due are only tested.
 
 **Of a device:**
 - It runs a command at most once however often it's retried, even if it restarts between tries. If it
   doesn't restart, a retry gets the same reply as the first try.
 - Once it's reset, each new reply's flag says whether it holds events besides any in that reply. A new
   collection gets the oldest one.
-- It drops an event only when a request with a new bit follows the reply that carried it.
+- Unless it restarts, it drops an event only when a request with a new bit follows the reply that
+  carried it.
 - Whatever it has heard before, it answers a probe with a reply that the master accepts.
 
 **Of the two together,** on a link that loses, damages, repeats and delays frames, while the device
