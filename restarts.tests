@@ -1,0 +1,44 @@
+// What a restart costs its device and the others, as a user sees it. Each reply takes 10 ms.
+import ./polling { Listing }
+import ./rig { Rig, listing_of }
+
+test "one device's second restart holds up no other's command or alarm" {
+  var rig =
+    Rig.paced([listing_of(1, 2300), Listing { address: 3, watch: 200ms }, Listing { address: 2 }])
+
+  rig.run(30s)
+  rig.restart(2)
+  rig.devices[2].raise([2])
+  for command in 0..2 { _ = rig.master.submit(2, [u8(command)]) }
+  rig.run(18465ms)
+  rig.restart(2)
+  rig.run_until(49s)
+
+  _ = rig.master.submit(1, [1])
+  rig.devices[1].raise([3])
+  rig.run(220ms)
+  expect rig.times_of("1 command") == [49_000]
+  expect rig.notices.has(:event(3, [3]))
+}
+
+test "a restart ends a command that has already waited through a reset" {
+  var rig = Rig.paced([Listing { address: 1 }])
+  rig.run(1985ms)
+  rig.restart(1)
+  rig.devices[0].raise([7])
+  for command in 0..2 { _ = rig.master.submit(1, [u8(command)]) }
+  rig.run(15ms)
+  rig.restart(1)
+  rig.run_until(3s)
+  expect rig.timeline == [
+    "1985: 1 command",
+    "1995: device 1 has restarted",
+    "1995: device 1, command 0: may have run",
+    "1995: 1 reset",
+    "2005: 1 collect",
+    "2015: device 1 has restarted",
+    "2015: device 1, command 1: not sent",
+    "2015: 1 reset",
+  ]
+  expect rig.tasks.is_empty()
+}
