@@ -182,6 +182,8 @@ pub fn Master.next(edit self, now: MonotonicTime) -> Action {
     }
   }
 
+  claim puts_urgent_work_first(old self, self, result)
+
   // Urgent work can't shut out polls or another device's urgent work, even across cycles.
   claim keeps_to_burst(old self, self, result, now)
   claim keeps_urgent_line(old self, self, result)
@@ -242,6 +244,7 @@ fn Master.start_turn(edit self, now: MonotonicTime) -> Action {
   proved require @exchange is none and @notices.is_empty()
   claim counts_probes(old self, self, result)
   claim probes_each_once(old self, self, result)
+  claim puts_urgent_work_first(old self, self, result)
   claim keeps_to_burst(old self, self, result, now)
   claim keeps_urgent_line(old self, self, result)
   claim leaves_nobody_out(old self, self, result)

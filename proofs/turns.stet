@@ -50,6 +50,15 @@ spec fn Master.may_start(self, turn: Turn) -> Bool {
     }
 }
 
+// Until the burst is used up, no device's urgent work waits for a poll, whatever state the others
+// are in.
+spec fn puts_urgent_work_first(before: Master, after: Master, action: Action) -> Bool {
+  is_poll = started_turn(before, after, action) is some(turn) and not is_urgent(turn.job)
+  if is_poll and before.urgent_in_a_row < before.options.urgent_burst {
+    every was in before.peers { was.urgent_job() is none }
+  }
+}
+
 // Each urgent turn adds to the burst, which overruns only while no poll is owed, timed or not. A
 // burst ends only with a poll, or when no urgent work is left.
 spec fn keeps_to_burst(before: Master, after: Master, action: Action, now: MonotonicTime) -> Bool {
