@@ -29,6 +29,8 @@ The ticket on requested probes leaves these open. Each says what the program doe
 11. A watched device is never fresh if it was last heard more than three `watch` periods ago.
 12. A device that the user asks for gets its probe, unless it comes back first.
 13. A requested probe never interrupts an open request, its retries or the check after a read.
+14. A device that's waiting for a reset takes only its own turn from others' commands and events.
+15. However often devices restart, every cycle ends, and so does every accepted command.
 
 Rules 2, 3 and 6 hold however late a reply comes. They need a link that doesn't reorder frames, and a
 new master has to wait until the old one's frames have gone.
@@ -44,13 +46,11 @@ new master has to wait until the old one's frames have gone.
 - A new master gets any event that the old one received but hadn't yet confirmed.
 - A request that finds its device restarted isn't sent again. If it's a command, its outcome is
   `:unknown`, even on the first try.
-- If a device is found to have restarted in a cycle that has already sent it a reset, its queued
-  commands end as `:not_sent`, in order, after `:restarted` and any open command's `:unknown`. New
-  commands are still accepted. After any other restart, the queue goes out after the reset, and
-  doesn't wait for the full read.
-- If a command has waited through one reset and its device is owed another, no urgent work goes
-  ahead of that one. Otherwise the command could miss its turn in every cycle. Timed polls still go
-  ahead of it, as rule 9 requires.
+- A restart ends a device's whole queue as `:not_sent` if it's found in a cycle that has already sent
+  the device a reset, or if any command in the queue was there at the first try of its latest reset.
+  Those outcomes come in order, after `:restarted` and any open command's `:unknown`. New commands
+  are still accepted. After any other restart, the queue goes out after the reset, and doesn't wait
+  for the full read.
 - When a device goes offline, its queued commands end as `:not_sent`.
 - A device's commands go out in order, and alternate with the collection of its events.
 - A probe has one try. It gets a saved event, but not the saved reply to a read, a command or a reset.
@@ -98,7 +98,6 @@ new master has to wait until the old one's frames have gone.
 - A requested probe is a poll of the cycle, for both bursts and for rule 9, and goes ahead of the
   cycle's other polls. It doesn't hold back the start of a cycle, and then counts against the new one.
 - It may go in the cycle in which its device went offline, though a usual probe may not.
-- It goes ahead of a command's second reset too, and so ahead of the urgent work that waits for that.
 - It doesn't change whose turn is next at the usual probes. But any that go later in that cycle pass
   over its device, which has had its one probe.
 - A probe is open until its reply is accepted, or until `next` finds that it has timed out.

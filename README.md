@@ -175,11 +175,10 @@ cycles, and a cycle with many reads can take far longer than `cycle_time`.
   one outcome is reported, and a device's outcomes come in order (proofs/outcomes.stet).
 - The link isn't left idle while a command waits, unless its device is waiting for a reset.
 - A restart ends a device's queued commands as `:not_sent` exactly when it's found in a cycle that has
-  already sent that device a reset.
-- While there's a poll to send, no more than `urgent_burst` commands and collections go in a row.
-  Devices take turns at those, so one that's ready waits for fewer of the others' turns than there are
-  devices (proofs/turns.stet). That commands and collections go ahead of polls is only tested, and
-  REVIEWS.md has a case in which they don't.
+  already sent that device a reset, or one of them was already queued at its latest reset.
+- Commands and collections go ahead of every poll until `urgent_burst` have gone in a row, and no
+  more go while there's a poll to send. Devices take turns at those, so one that's ready waits for
+  fewer of the others' turns than there are devices (proofs/turns.stet).
 
 *Probes*
 - The frames sent to offline devices in a cycle never exceed `probes_per_cycle`, and none of those

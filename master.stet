@@ -82,6 +82,7 @@ pub type Master {
       and every index, was in old @peers {
         @peers.get(index)?.was_asked_this_cycle == was.was_asked_this_cycle
           and @peers.get(index)?.was_reset_this_cycle == was.was_reset_this_cycle
+          and @peers[index].newest_at_reset == was.newest_at_reset
           and @peers.get(index)?.was_probed_this_cycle == was.was_probed_this_cycle
       }
   }
@@ -371,8 +372,7 @@ fn Master.start_cycle(edit self, now: MonotonicTime) {
 }
 
 // Urgent jobs go first, then timed ones, and then the cycle's, starting with requested probes. Each
-// burst is followed by a job of lower rank, so that every cycle ends. An overdue reset cuts an
-// urgent burst short.
+// burst is followed by a job of lower rank, so that every cycle ends.
 fn Master.choose_turn(edit self, now: MonotonicTime) -> Turn? {
   claim identical(self, Master {
     ..old self,
@@ -404,9 +404,7 @@ fn Master.choose_turn(edit self, now: MonotonicTime) -> Turn? {
   routine = @requested_turn() else @routine_turn()
   timed = @timed_turn(now)
   may_be_urgent = (routine is none and timed is none) or @urgent_in_a_row < @options.urgent_burst
-  if may_be_urgent
-      and @find_turn(@next_urgent, peer => peer.urgent_job()) is some(urgent)
-      and not @peers.any(peer => peer.is_reset_overdue()) {
+  if may_be_urgent and @find_turn(@next_urgent, peer => peer.urgent_job()) is some(urgent) {
     @urgent_in_a_row += 1
     @next_urgent = urgent.index + 1
     return urgent

@@ -28,8 +28,8 @@ type ModelDevice {
   heard_at: Duration? = none,
   has_events: Bool = false,
   is_turn_of_events: Bool = false,
-  commands: Int = 0,
-  has_command_from_before_reset: Bool = false,
+  // For each queued command, whether it was already queued at the latest reset.
+  commands: List<Bool> = [],
   was_asked: Bool = true,
   was_sent_reset: Bool = true,
   was_probed: Bool = false,
@@ -44,8 +44,8 @@ fn ModelDevice.probe(self) -> RequestBody {
 
 fn ModelDevice.urgent(self) -> RequestBody? {
   if not @is_ready() { return none }
-  if @has_events and (@is_turn_of_events or @commands == 0) { return :collect }
-  if @commands > 0 { :task(:command([])) } else { none }
+  if @has_events and (@is_turn_of_events or @commands.is_empty()) { return :collect }
+  if @commands.is_empty() { none } else { :task(:command([])) }
 }
 
 fn ModelDevice.timed(self, now: Duration) -> RequestBody? {
@@ -75,11 +75,6 @@ fn ModelDevice.forget_values(edit self) {
     due_at = if point.listed.is_timed { at_once } else { point.due_at }
     point = ModelPoint { listed: point.listed, due_at, is_owed: not point.listed.is_timed }
   }
-}
-
-fn ModelDevice.drop_commands(edit self) {
-  @commands = 0
-  @has_command_from_before_reset = false
 }
 
 fn ModelDevice.status(self, now: Duration) -> Status {
@@ -157,9 +152,7 @@ fn Model.choose(edit self, now: Duration) -> Poll? {
   if now >= @next_cycle_at and @owed() is none { @start_cycle(now) }
   owed = @requested() else @owed()
   timed = @first_after(@last_timed, device => device.timed(now))
-  is_held = @devices.any(device => device.has_command_from_before_reset and device.is_owed_reset())
-    or (@urgent_count >= @options.urgent_burst and (owed else timed) is not none)
-
+  is_held = @urgent_count >= @options.urgent_burst and (owed else timed) is not none
   if not is_held and @first_after(@last_urgent, device => device.urgent()) is some(poll) {
     @urgent_count += 1
     @last_urgent = poll.address
@@ -194,14 +187,13 @@ fn Model.send(edit self, poll: Poll, now: Duration) {
   match poll.body {
     :reset => {
       device.was_sent_reset = true
-      device.has_command_from_before_reset = device.commands > 0
+      device.commands = device.commands.map(_ => true)
     }
     :check => {}
     :collect => device.is_turn_of_events = false
     :task(:command(_)) => {
       device.is_turn_of_events = true
-      device.commands -= 1
-      device.has_command_from_before_reset = false
+      _ = device.commands.remove(0)
     }
     :task(:read(number)) => {
       edit point = device.points[number]
@@ -225,7 +217,7 @@ fn ModelDevice.hear(
   @is_reset = reply.body is not :restarted
   if not @is_reset {
     @forget_values()
-    if @was_sent_reset { @drop_commands() }
+    if @was_sent_reset or @commands.has(true) { @commands.clear() }
     return
   }
 
@@ -352,7 +344,7 @@ fn Pair.take_turn(edit self, loss: F64) {
   device.is_offline = true
   device.heard_at = none
   device.forget_values()
-  device.drop_commands()
+  device.commands.clear()
 }
 
 fn any_listing(address: Int, cycle_time: Duration, edit rng: random.Rng) -> Listing {
@@ -401,7 +393,7 @@ test "the master takes the same turns as the model, and gives the same statuses"
     edit target = pair.model.devices[pair.rng.below(listings.size)]
     if pair.rng.below(5) == 0 and not target.is_offline {
       _ = pair.master.submit(target.listing.address, [])
-      target.commands += 1
+      target.commands.push(false)
     }
 
     pair.maybe_ask()

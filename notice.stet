@@ -14,8 +14,8 @@ pub type Outcome =
   | refused(List<u8>)
   // The device went offline or restarted before it answered, so the command may have run.
   | unknown
-  // It never runs. While it was queued, the device went offline, or was found to have restarted in
-  // a cycle that had already sent it a reset.
+  // It never runs. While it was queued, the device went offline, or was found to have restarted,
+  // either in a cycle that had already sent it a reset or with a command queued since before one.
   | not_sent
 
 pub type Notice =

@@ -32,8 +32,8 @@ internal data Peer {
   has_events: Bool = false,
   // The commands that haven't been sent, oldest first.
   commands: Deque<Command> = Deque(),
-  // The oldest command that was queued when the device was last sent a reset.
-  oldest_at_reset: CommandId? = none,
+  // The newest command that was queued at the first try of the device's latest reset.
+  newest_at_reset: CommandId? = none,
   // When both wait, commands and events alternate, so that neither can shut the other out.
   is_turn_of_events: Bool = false,
   // These start as true so that nothing is owed before the first cycle.
@@ -171,12 +171,6 @@ internal fn Peer.early_reset_job(self) -> Job? {
   if @has_timed_polls and @routine_job() == :reset { :reset } else { none }
 }
 
-// Whether a command is waiting for its second reset. A device misses any urgent turn that comes
-// just before a reset, and one that restarts in every cycle could miss them all.
-internal fn Peer.is_reset_overdue(self) -> Bool {
-  @oldest_at_reset is some(id) and @commands.first()?.id == id and @routine_job() == :reset
-}
-
 // Returns the job that probes an offline device, unless it has been asked in this cycle.
 internal fn Peer.probe_job(self) -> Job? {
   if @presence is not :offline or @was_asked_this_cycle { return none }
@@ -200,7 +194,7 @@ internal fn Peer.begin(edit self, job: Job, now: MonotonicTime) -> Request {
   body: RequestBody = match job {
     :reset => {
       @was_reset_this_cycle = true
-      @oldest_at_reset = @commands.first()?.id
+      @newest_at_reset = @commands.last()?.id
       :reset
     }
     :check => :check
@@ -308,8 +302,8 @@ internal fn Peer.finish(
       // An earlier try may have run before the restart, so the command isn't sent again.
       if job is :command(id) { notices.push_back(:outcome(@address, id, :unknown)) }
 
-      // The queue would wait for the next cycle's reset, and for ever if that kept happening.
-      if @was_reset_this_cycle { @drop_commands(edit notices) }
+      // A device that kept restarting could otherwise keep its queue waiting for ever.
+      if @was_reset_this_cycle or @has_command_from_before_reset() { @drop_commands(edit notices) }
     }
     :idle => {}
     :event(event) => notices.push_back(:event(@address, event))
@@ -320,6 +314,10 @@ internal fn Peer.finish(
       notices.push_back(:outcome(@address, id, outcome_of(answer)))
     }
   }
+}
+
+internal fn Peer.has_command_from_before_reset(self) -> Bool {
+  @commands.first() is some(oldest) and @newest_at_reset is some(id) and Int(oldest.id) <= Int(id)
 }
 
 fn outcome_of(answer: Answer) -> Outcome {

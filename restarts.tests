@@ -42,3 +42,24 @@ test "a restart ends a command that has already waited through a reset" {
   ]
   expect rig.tasks.is_empty()
 }
+
+test "a restart ends the whole queue if any of it waited through the reset, and otherwise none" {
+  var rig = Rig.paced([Listing { address: 1 }])
+  rig.run(1975ms)
+  rig.restart(1)
+  early = each(3, 4)
+  for command in 0..early { _ = rig.master.submit(1, [u8(command)]) }
+
+  // Command 0 finds the restart, and command 1 is done as the cycle ends.
+  rig.run(25ms)
+  expect rig.asked() == "1 command, 1 reset, 1 command"
+  for command in early..5 { _ = rig.master.submit(1, [u8(command)]) }
+  rig.restart(1)
+  rig.run(1s)
+  expect rig.times_of("command 2: may have run") == [2015]
+  if early == 4 {
+    expect rig.times_of("not sent") == [2015, 2015] and rig.tasks.is_empty()
+  } else {
+    expect rig.tasks == [:command([3]), :command([4])]
+  }
+}

@@ -104,11 +104,14 @@ spec fn probes_each_once(before: Master, after: Master, action: Action) -> Bool 
 }
 
 // A device counts as reset in this cycle from when it's sent a reset until the next cycle starts.
+// That reset's first try marks the end of its queue.
 spec fn remembers_resets(before: Master, after: Master, action: Action) -> Bool {
   every index, was in before.peers {
     is_reset_now = started_turn(before, after, action) == Turn { index, job: :reset }
     after.peers.get(index)?.was_reset_this_cycle
-      == (is_reset_now or (was.was_reset_this_cycle and after.cycle == before.cycle))
+        == (is_reset_now or (was.was_reset_this_cycle and after.cycle == before.cycle))
+      and after.peers[index].newest_at_reset
+        == if is_reset_now { was.commands.last()?.id } else { was.newest_at_reset }
   }
 }
 
@@ -136,7 +139,8 @@ spec fn Master.answered_by(self, reply: Reply, index: Int) -> Job? {
 }
 
 // The reply is reported and its device's bit flips. The other devices are left alone, and so is an
-// open request to one of them. Only a restart after this cycle's reset costs a device its queue.
+// open request to one of them. A device loses its queue only by a restart, after this cycle's reset
+// or with a command that has waited through a reset.
 spec fn accepts(before: Master, after: Master, asked: Int, job: Job, reply: Reply) -> Bool {
   after.exchange == (if before.exchange?.turn.index == asked { none } else { before.exchange })
     and after.peers.size == before.peers.size
@@ -144,7 +148,8 @@ spec fn accepts(before: Master, after: Master, asked: Int, job: Job, reply: Repl
       peer = after.peers[index]
       if index == asked {
         greeting = if was.presence is :online { [] } else { [Notice.online(was.address)] }
-        drops_queue = reply.body is :restarted and was.was_reset_this_cycle
+        drops_queue = reply.body is :restarted
+          and (was.was_reset_this_cycle or was.has_command_from_before_reset())
         dropped = if drops_queue { was.queued_outcomes() } else { [] }
         after.notices.into_list()
             == before.notices.into_list() + greeting + notices_of(was, job, reply) + dropped

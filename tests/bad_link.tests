@@ -80,6 +80,10 @@ type Station {
   routine_polls_this_cycle: Int = 0,
   probes_this_cycle: Int = 0,
   was_reset_this_cycle: Bool = false,
+  // How many commands had been submitted, for any device, at the first try of its latest reset.
+  submitted_at_reset: Size = 0,
+  // Whether its latest restart should have ended its queue.
+  has_lost_queue: Bool = false,
 }
 
 // A command's bytes are its index among these. `answer` is what the device said when it ran.
@@ -89,6 +93,10 @@ type Submitted {
   was_sent: Bool = false,
   answer: Answer? = none,
   outcome: Outcome? = none,
+}
+
+fn Submitted.is_queued_for(self, address: Address) -> Bool {
+  @address == address and not @was_sent and @outcome is none
 }
 
 // The request that the master has neither had a reply to nor given up on. If it's the check that
@@ -206,7 +214,11 @@ fn World.check_new_request(edit self, frame: [u8]) {
   if target.asked_for_in.take() is not none { target.routine_polls_this_cycle = 0 }
 
   kind = kind_of(frame)
-  if kind == reset_kind { target.was_reset_this_cycle = true }
+  if kind == reset_kind {
+    target.was_reset_this_cycle = true
+    target.submitted_at_reset = @commands.size
+  }
+
   if kind == command_kind {
     edit command = @commands[to_number(frame[2..frame.size - 4])]
     expect not command.was_sent and command.outcome is none
@@ -265,8 +277,11 @@ fn World.check_notice(edit self, notice: Notice) {
       @stations[address].samples.clear()
     }
     :restarted(address) => {
-      @stations[address].is_reset = false
-      @stations[address].samples.clear()
+      edit station = @stations[address]
+      station.is_reset = false
+      station.samples.clear()
+      station.has_lost_queue = station.was_reset_this_cycle
+        or @commands[..station.submitted_at_reset].any(command => command.is_queued_for(address))
     }
   }
 }
@@ -281,7 +296,7 @@ fn World.check_outcome(edit self, address: Address, id: CommandId, outcome: Outc
     :done(bytes) => expect command.answer == :done(bytes)
     :refused(reason) => expect command.answer == :refused(reason)
     :not_sent => expect not command.was_sent
-      and (station.is_reported_offline or (station.was_reset_this_cycle and not station.is_reset))
+      and (station.is_reported_offline or (station.has_lost_queue and not station.is_reset))
     :unknown => expect command.was_sent and (station.is_reported_offline or not station.is_reset)
   }
 }
