@@ -1,5 +1,5 @@
 // What a restart costs its device and the others, as a user sees it. Each reply takes 10 ms.
-import ./polling { Listing }
+import ./polling { Listing, Options }
 import ./rig { Rig, listing_of }
 
 test "one device's second restart holds up no other's command or alarm" {
@@ -62,4 +62,35 @@ test "a restart ends the whole queue if any of it waited through the reset, and 
   } else {
     expect rig.tasks == [:command([3]), :command([4])]
   }
+}
+
+test "a restarted device's alarm waits ten timeouts from its last reset, and not for a long cycle" {
+  var rig = Rig.paced([listing_of(1, 2300), Listing { address: 2, watch: 200ms }])
+  rig.run(500ms)
+  rig.restart(2)
+  rig.devices[1].raise([7])
+  rig.run_until(1500ms)
+  expect rig.times_of("device 2 has restarted") == [610]
+  expect rig.times_of("2 reset") == [0, 1000]
+  expect rig.times_of("event: [07]") == [1020]
+}
+
+test "after a second reset in a cycle, only the device's ordinary reads wait for the next" {
+  var rig =
+    Rig.paced([Listing { ..listing_of(1, 1, 1h), watch: 200ms }], Options { cycle_time: 1h })
+  rig.run(5s)
+  rig.restart(1)
+  rig.devices[0].raise([7])
+  rig.run_until(6s)
+  _ = rig.master.submit(1, [1])
+  rig.run_until(7s)
+  expect rig.times_of("1 reset") == [0, 5020]
+  expect rig.times_of("event: [07]") == [5040]
+  expect rig.times_of("1 command") == [6000]
+  expect rig.times_of("1 check").has(5230)
+  expect rig.master.status(1, rig.now) == :initializing
+
+  rig.run_until(1h + 100ms)
+  expect rig.times_of("1 read 1") == [10, 3_600_010]
+  expect rig.master.status(1, rig.now) == :fresh
 }
