@@ -1,4 +1,5 @@
 // What a restart costs its device and the others, as a user sees it. Each reply takes 10 ms.
+import random
 import ./polling { Listing, Options }
 import ./rig { Rig, listing_of }
 
@@ -93,4 +94,43 @@ test "after a second reset in a cycle, only the device's ordinary reads wait for
   rig.run_until(1h + 100ms)
   expect rig.times_of("1 read 1") == [10, 3_600_010]
   expect rig.master.status(1, rig.now) == :fresh
+}
+
+test "however long a cycle is, a restarted device's alarm and command don't wait for it" (
+  seed: u32,
+) {
+  var rng = random.new(seed)
+  options = Options {
+    timeout: 10ms * (2 + rng.below(9)),
+    cycle_time: each<Duration>(100ms, 3s, 1h),
+    urgent_burst: 1 + rng.below(3),
+  }
+
+  var listings: List<Listing> = [
+    listing_of(0, rng.below(400), options.cycle_time),
+    listing_of(1, rng.below(400), options.cycle_time),
+  ]
+
+  address = u8(rng.below(2))
+  if rng.below(2) == 0 { listings[address].watch = 200ms }
+  var rig = Rig.paced(listings, options)
+  while not rig.notices.has(:online(address)) { rig.carry_on(100ms) }
+
+  for round in 0..4 {
+    rig.carry_on(10ms * rng.below(150))
+    rig.restart(address)
+    rig.devices[address].raise([u8(round)])
+
+    // If nothing else finds the restart, this command does.
+    _ = rig.master.submit(address, [0])
+    rig.notices.clear()
+    while not rig.notices.has(:restarted(address)) { rig.step(rig.now + 1h) }
+    id = rig.master.submit(address, [1])
+
+    // The reset, the collection and the command may each wait for one poll.
+    reset_at = rig.start + 1ms * (rig.times_of("{address} reset").last() else panic("it's online"))
+    rig.carry_on(max(reset_at + options.timeout * 10 - rig.now, 0s) + 61ms)
+    expect rig.notices.has(:event(address, [u8(round)]))
+    expect rig.notices.has(:outcome(address, id, :done([1])))
+  }
 }
