@@ -58,15 +58,18 @@ new master has to wait until the old one's frames have gone.
   first probe, an offline device's frames are ignored.
 - An event may be of any size. If it takes longer than all its tries, its device goes offline, and it
   arrives as the reply to a probe.
-- A device is reset at most once in a cycle, though a requested probe may repeat a reset that went
-  unanswered. If it restarts again, it waits for the next.
+- A device's first reset isn't urgent, and nor is one that's sent as a probe. Both count as that
+  cycle's reset. A requested probe may repeat an unanswered reset without waiting ten `timeout`s.
+- A reset that's waiting out its ten `timeout`s doesn't hold back the start of a cycle.
+- Ordinary reads that a restart has left to the next cycle wait for it even if their device goes
+  offline and comes back meanwhile.
 - An ordinary read happens in the first cycle that starts once its period has passed, unless an
   unanswered ordinary read puts it off. Missed cycles aren't made up. Its period is refused if it's
   shorter than `cycle_time`, as is an address or a device's point that's listed twice.
 - A read counts as unanswered from when its last try times out, so its device isn't fresh while the
   check that follows is open. That check isn't a probe, and no other kind of request gets one.
 - That check has one try, so a device that's slower than `timeout` does go offline at a silent point.
-- A restart's full read takes place even if an unanswered read had ended that cycle's reads.
+- An unanswered read that ended a cycle's reads doesn't put off the full read after a restart.
 - A value's age counts from the first try of its request.
 - A device with no reads and no `watch` is fresh from its reset until it goes offline or is found to
   have restarted.
@@ -92,7 +95,8 @@ new master has to wait until the old one's frames have gone.
 - Devices take turns at timed polls. Within a device, the read that fell due earliest goes first, with
   ties in list order, and the check goes only if no timed read is due.
 - Among the cycle's polls, resets of devices that are listed with a watch or a timed read go first, in
-  list order. A reset that's sent as a usual probe stays last.
+  list order. A reset that's sent as a usual probe stays last. One that goes because the urgent burst
+  is used up is a poll of the cycle, for both bursts.
 
 ## Requested probes
 - A requested probe is a poll of the cycle, for both bursts and for rule 9, and goes ahead of the

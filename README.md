@@ -65,7 +65,7 @@ means that the device went offline or restarted before it answered, so the comma
 | `retries` | 2 | How often an unanswered request is sent again. |
 | `cycle_time` | 1s | The least time between the starts of two cycles. |
 | `probes_per_cycle` | 1 | The polls that a cycle allots to all offline devices together, including requested probes. |
-| `urgent_burst` | 8 | How many commands and event collections may go ahead of each timed poll or poll of the cycle. |
+| `urgent_burst` | 8 | How many commands, event collections and resets after a restart may go ahead of each timed poll or poll of the cycle. |
 | `timed_burst` | 8 | How many timed polls may go ahead of each poll of the cycle. |
 
 In each cycle, every device that isn't offline gets its reads that are due, or else a short check,
@@ -83,10 +83,22 @@ after its latest unanswered point, until it restarts or goes offline.
 A probe holds the link for one `timeout` at most, but its reply brings the device back however late
 it arrives. So pass in every frame, even while no request is open.
 
+## Restarts
+When a device is found to have restarted, its reset is *urgent work*, like commands and event
+collections, and takes that device's turn among them. Its commands, events and timed polls wait only
+for the reset.
+
+If this cycle has already sent the device a reset, the new one waits until ten `timeout`s after the
+latest one's first try, or for the next cycle if that's sooner. Its ordinary reads then wait for the
+next cycle, so if it has any, it's `:initializing` until then.
+
+Such a restart ends the device's queued commands as `:not_sent`. So does any restart, if one of them
+was already queued at the first try of the device's latest reset.
+
 ## Requested probes
 When you plug a device back in, call `master.request_probe(address)`. Its probe then waits for neither
-its turn among the offline devices nor the cycle's resets, reads and checks. Commands, event
-collections and timed polls still go first, within their bursts. If there's no reply, nothing is
+its turn among the offline devices nor the cycle's resets, reads and checks. Urgent work and
+timed polls still go first, within their bursts. If there's no reply, nothing is
 reported, and the request is over.
 
 **A requested probe counts against `probes_per_cycle`.** If this cycle has used those up, or has
@@ -115,7 +127,7 @@ ordinary read until it gives a value or a refusal, or its device restarts or goe
 than three. It was last heard at the first try of the latest request that it answered, other than a
 probe or the check after a read. Until it has been heard since going offline, it's `:initializing`.
 
-Commands and event collections go first, then timed polls, and then the cycle's polls, within the
+Urgent work goes first, then timed polls, and then the cycle's polls, within the
 limits of `urgent_burst` and `timed_burst`. Devices take turns at timed polls, and get them only when
 they're online and have been reset, so their resets go first in a cycle. A timed poll stands in for
 that cycle's short check. It never interrupts an open request, so another device's retries delay it.
@@ -170,14 +182,17 @@ cycles, and a cycle with many reads can take far longer than `cycle_time`.
 - After that, it's `:fresh` exactly when each point's latest finished read gave a value that's within
   its `max_age` and, if it's watched, it was heard within the last three `watch` periods.
 
-*Commands*
+*Commands and restarts*
 - A command is accepted exactly when its device is listed and isn't offline. It's then held until its
   one outcome is reported, and a device's outcomes come in order (proofs/outcomes.stet).
 - The link isn't left idle while a command waits, unless its device is waiting for a reset.
+- A restarted device's reset is urgent work at once, unless this cycle has already sent it one. Then
+  it's urgent from ten `timeout`s after that one's first try, or from the next cycle, and isn't sent
+  sooner.
 - A restart ends a device's queued commands as `:not_sent` exactly when it's found in a cycle that has
   already sent that device a reset, or one of them was already queued at its latest reset.
-- Commands and collections go ahead of every poll until `urgent_burst` have gone in a row, and no
-  more go while there's a poll to send. Devices take turns at those, so one that's ready waits for
+- Urgent work goes ahead of every poll until it has had `urgent_burst` turns in a row, and gets no
+  more while there's a poll to send. Devices take turns at those, so one that's ready waits for
   fewer of the others' turns than there are devices (proofs/turns.stet).
 
 *Probes*
@@ -198,7 +213,7 @@ cycles, and a cycle with many reads can take far longer than `cycle_time`.
   the last one has no polls left, apart from requested probes. It never starts sooner, or before every
   device that isn't offline has been sent a request in the last one.
 - A `:wait` lasts until the open request's timeout. With no request open, the master waits only if it
-  has no poll to send, and then until the next cycle or timed poll, whichever is sooner.
+  has no poll to send, and then until the next cycle, timed poll or reset, whichever is soonest.
 - While a timed poll is due, the link isn't left idle, and no poll of the cycle starts unless
   `timed_burst` timed polls have gone since the last one. After that many with no idle time between,
   the next poll is the cycle's, if it has one waiting.

@@ -7,6 +7,9 @@ import ./peer { Command, Job, Peer }
 import ./schedule { Status }
 import ./setup { Listing, Options, SetupError }
 
+// Within a cycle, a device's resets are this far apart, so that they can't fill the link.
+const timeouts_between_resets = 10
+
 // What the user should do next.
 pub type Action =
   | send(List<u8>)  // Put this frame on the link.
@@ -82,6 +85,7 @@ pub type Master {
       and every index, was in old @peers {
         @peers.get(index)?.was_asked_this_cycle == was.was_asked_this_cycle
           and @peers.get(index)?.was_reset_this_cycle == was.was_reset_this_cycle
+          and @peers[index].next_reset_at == was.next_reset_at
           and @peers[index].newest_at_reset == was.newest_at_reset
           and @peers.get(index)?.was_probed_this_cycle == was.was_probed_this_cycle
       }
@@ -163,7 +167,8 @@ pub fn Master.next(edit self, now: MonotonicTime) -> Action {
   claim probes_each_once(old self, self, result)
 
   claim remembers_probes(old self, self, result)
-  claim remembers_resets(old self, self, result)
+  claim remembers_resets(old self, self, result, now)
+  claim spaces_resets(old self, self, result, now)
 
   claim if @cycle == old @cycle {
     @next_cycle_at == old @next_cycle_at
@@ -175,7 +180,8 @@ pub fn Master.next(edit self, now: MonotonicTime) -> Action {
 
   claim starts_on_time(old self, self, result, now)
 
-  // It waits only for a reply, the next cycle or a timed poll, and no longer than it has to.
+  // It waits only for a reply, the next cycle, a timed poll or a reset, and no longer than it has
+  // to.
   claim if result is :wait(until) {
     match @exchange {
       some(open) => until == open.deadline
@@ -183,11 +189,11 @@ pub fn Master.next(edit self, now: MonotonicTime) -> Action {
     }
   }
 
-  claim puts_urgent_work_first(old self, self, result)
+  claim puts_urgent_work_first(old self, self, result, now)
 
   // Urgent work can't shut out polls or another device's urgent work, even across cycles.
   claim keeps_to_burst(old self, self, result, now)
-  claim keeps_urgent_line(old self, self, result)
+  claim keeps_urgent_line(old self, self, result, now)
   claim leaves_nobody_out(old self, self, result)
 
   // Timed polls go ahead of the cycle's, and can't shut out those or another device's timed polls.
@@ -217,7 +223,7 @@ pub fn Master.next(edit self, now: MonotonicTime) -> Action {
 
   // The link isn't left idle while a device has urgent work.
   claim if result is :wait(_) and @exchange is none {
-    every peer in @peers { peer.urgent_job() is none }
+    every peer in @peers { peer.urgent_job(now) is none }
   }
 
   // Earlier reports go first, so that a device is reported as offline as soon as it counts as such.
@@ -245,9 +251,11 @@ fn Master.start_turn(edit self, now: MonotonicTime) -> Action {
   proved require @exchange is none and @notices.is_empty()
   claim counts_probes(old self, self, result)
   claim probes_each_once(old self, self, result)
-  claim puts_urgent_work_first(old self, self, result)
+  claim remembers_resets(old self, self, result, now)
+  claim spaces_resets(old self, self, result, now)
+  claim puts_urgent_work_first(old self, self, result, now)
   claim keeps_to_burst(old self, self, result, now)
-  claim keeps_urgent_line(old self, self, result)
+  claim keeps_urgent_line(old self, self, result, now)
   claim leaves_nobody_out(old self, self, result)
   claim keeps_to_timed_burst(old self, self, result, now)
   claim keeps_request_line(old self, self, result)
@@ -386,11 +394,11 @@ fn Master.choose_turn(edit self, now: MonotonicTime) -> Turn? {
     some(turn) => @may_start(turn)
     none => not @has_poll_to_send()
       and not @owes_timed_poll(now)
-      and every peer in @peers { peer.urgent_job() is none }
+      and every peer in @peers { peer.urgent_job(now) is none }
   }
 
   claim match result {
-    some(turn) if is_urgent(turn.job) =>
+    some(turn) if @was_urgent(turn) =>
       @timed_in_a_row == old @timed_in_a_row and @next_timed == old @next_timed
     some(turn) if (old self).is_turn_of_timed(@has_poll_to_send(), now) =>
       @peers[turn.index].is_next_timed(turn.job, now)
@@ -404,7 +412,7 @@ fn Master.choose_turn(edit self, now: MonotonicTime) -> Turn? {
   routine = @requested_turn() else @routine_turn()
   timed = @timed_turn(now)
   may_be_urgent = (routine is none and timed is none) or @urgent_in_a_row < @options.urgent_burst
-  if may_be_urgent and @find_turn(@next_urgent, peer => peer.urgent_job()) is some(urgent) {
+  if may_be_urgent and @find_turn(@next_urgent, peer => peer.urgent_job(now)) is some(urgent) {
     @urgent_in_a_row += 1
     @next_urgent = urgent.index + 1
     return urgent
@@ -427,14 +435,14 @@ fn Master.timed_turn(self, now: MonotonicTime) -> Turn? {
   if @has_timed_polls { @find_turn(@next_timed, peer => peer.timed_job(now)) } else { none }
 }
 
-// Returns when the next cycle starts or the next timed poll falls due, whichever is sooner.
+// Returns when the next cycle, timed poll or urgent reset falls due, whichever is soonest.
 fn Master.idle_until(self) -> MonotonicTime {
   claim @is_next_due_at(result)
 
   var until = @next_cycle_at
-  if not @has_timed_polls { return until }
   for peer in @peers {
-    if peer.next_timed_at() is some(due_at) { until = min(until, due_at) }
+    if peer.has_restarted() { until = min(until, peer.next_reset_at) }
+    if @has_timed_polls and peer.next_timed_at() is some(due_at) { until = min(until, due_at) }
   }
 
   until
@@ -515,6 +523,10 @@ fn Master.open(edit self, turn: Turn, now: MonotonicTime) -> Request {
       some(place) => _ = @requested.remove(place)
       none => @next_to_probe = turn.index + 1
     }
+  }
+
+  if turn.job is :reset {
+    @peers[turn.index].next_reset_at = now + @options.timeout * timeouts_between_resets
   }
 
   request = @peers[turn.index].begin(turn.job, now)

@@ -25,6 +25,7 @@ type ModelDevice {
   first_point: Int = 0,
   is_offline: Bool = false,
   is_reset: Bool = false,
+  has_answered: Bool = false,
   heard_at: Duration? = none,
   has_events: Bool = false,
   is_turn_of_events: Bool = false,
@@ -32,6 +33,9 @@ type ModelDevice {
   commands: List<Bool> = [],
   was_asked: Bool = true,
   was_sent_reset: Bool = true,
+  // Ten timeouts after the first try of its latest reset.
+  reset_pause_ends: Duration = at_once,
+  has_restarted_after_reset: Bool = false,
   was_probed: Bool = false,
 }
 
@@ -42,8 +46,12 @@ fn ModelDevice.probe(self) -> RequestBody {
   if @is_reset { :check } else { :reset }
 }
 
-fn ModelDevice.urgent(self) -> RequestBody? {
-  if not @is_ready() { return none }
+fn ModelDevice.urgent(self, now: Duration) -> RequestBody? {
+  if @is_offline or not @has_answered { return none }
+  if not @is_reset {
+    return if @was_sent_reset and now < @reset_pause_ends { none } else { :reset }
+  }
+
   if @has_events and (@is_turn_of_events or @commands.is_empty()) { return :collect }
   if @commands.is_empty() { none } else { :task(:command([])) }
 }
@@ -60,7 +68,7 @@ fn ModelDevice.timed(self, now: Duration) -> RequestBody? {
 
 fn ModelDevice.owed(self) -> RequestBody? {
   if @is_owed_reset() { return :reset }
-  if not @is_ready() { return none }
+  if not @is_ready() or @has_restarted_after_reset { return none }
   for point in @points[@first_point..] + @points[..@first_point] {
     if point.is_owed { return :task(:read(point.listed.point)) }
   }
@@ -140,6 +148,7 @@ fn Model.start_cycle(edit self, now: Duration) {
   for edit device in @devices {
     device.was_asked = false
     device.was_sent_reset = false
+    device.has_restarted_after_reset = false
     device.was_probed = false
     for edit point in device.points {
       point.is_owed = not point.is_timed() and (point.due_at <= now or not point.was_read)
@@ -153,7 +162,7 @@ fn Model.choose(edit self, now: Duration) -> Poll? {
   owed = @requested() else @owed()
   timed = @first_after(@last_timed, device => device.timed(now))
   is_held = @urgent_count >= @options.urgent_burst and (owed else timed) is not none
-  if not is_held and @first_after(@last_urgent, device => device.urgent()) is some(poll) {
+  if not is_held and @first_after(@last_urgent, device => device.urgent(now)) is some(poll) {
     @urgent_count += 1
     @last_urgent = poll.address
     return poll
@@ -187,6 +196,7 @@ fn Model.send(edit self, poll: Poll, now: Duration) {
   match poll.body {
     :reset => {
       device.was_sent_reset = true
+      device.reset_pause_ends = now + @options.timeout * 10
       device.commands = device.commands.map(_ => true)
     }
     :check => {}
@@ -213,10 +223,12 @@ fn ModelDevice.hear(
 ) {
   if not @is_offline and not is_follow_up { @heard_at = asked_at }
   @is_offline = false
+  @has_answered = true
   @has_events = reply.has_events
   @is_reset = reply.body is not :restarted
   if not @is_reset {
     @forget_values()
+    if @was_sent_reset { @has_restarted_after_reset = true }
     if @was_sent_reset or @commands.has(true) { @commands.clear() }
     return
   }
@@ -317,7 +329,8 @@ fn Pair.exchange(edit self, poll: Poll, tries: Int, loss: F64) -> Reply? {
 fn Pair.take_turn(edit self, loss: F64) {
   poll = @model.choose(@now) else {
     var until = @now
-    while until < @model.next_cycle_at and @model.devices.all(each => each.timed(until) is none) {
+    while until < @model.next_cycle_at
+        and @model.devices.all(each => (each.timed(until) else each.urgent(until)) is none) {
       until += tick
     }
 
@@ -364,7 +377,7 @@ test "the master takes the same turns as the model, and gives the same statuses"
   options = Options {
     timeout: tick * 3,
     retries: rng.below(2),
-    cycle_time: tick * (1 + rng.below(40)),
+    cycle_time: tick * (1 + rng.below(each(40, 200))),
     probes_per_cycle: 1 + rng.below(2),
     urgent_burst: 1 + rng.below(3),
     timed_burst: 1 + rng.below(4),

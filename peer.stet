@@ -39,6 +39,10 @@ internal data Peer {
   // These start as true so that nothing is owed before the first cycle.
   was_asked_this_cycle: Bool = true,
   was_reset_this_cycle: Bool = true,
+  // The earliest that this cycle may send the device another reset.
+  next_reset_at: MonotonicTime = MonotonicTime.distant_past(),
+  // After a restart that follows this cycle's reset, ordinary reads wait, so that the cycle ends.
+  are_reads_held: Bool = false,
 }
 
 internal fn Peer.new(listing: Listing) -> Peer {
@@ -64,16 +68,27 @@ internal fn Peer.start_cycle(edit self, now: MonotonicTime) {
   @schedule.start_cycle(now)
   @was_asked_this_cycle = false
   @was_reset_this_cycle = false
+  @next_reset_at = MonotonicTime.distant_past()
+  @are_reads_held = false
   @was_probed_this_cycle = false
 }
 
 fn Peer.is_ready(self) -> Bool { @presence is :online and not @needs_reset }
 
-// Returns a job that shouldn't wait for the device's turn in the cycle.
-internal fn Peer.urgent_job(self) -> Job? {
-  claim (result is not none)
-    == (@presence is :online and not @needs_reset and (@has_events or not @commands.is_empty()))
+// Whether the device is online, and hasn't been reset since it was found to have restarted.
+internal fn Peer.has_restarted(self) -> Bool { @presence is :online and @needs_reset }
 
+// Returns a job that shouldn't wait for the device's turn in the cycle.
+internal fn Peer.urgent_job(self, now: MonotonicTime) -> Job? {
+  spec has_work = if @needs_reset {
+    now >= @next_reset_at
+  } else {
+    @has_events or not @commands.is_empty()
+  }
+
+  claim (result is not none) == (@presence is :online and has_work)
+
+  if @has_restarted() and now >= @next_reset_at { return :reset }
   if not @is_ready() { return none }
   if @has_events and (@is_turn_of_events or @commands.is_empty()) { return :collect }
   :command((try @commands.first()).id)
@@ -133,7 +148,7 @@ internal spec fn Peer.is_next_timed(self, job: Job, now: MonotonicTime) -> Bool 
 internal spec fn Peer.is_owed(self, job: Job) -> Bool {
   match job {
     :reset => not @was_reset_this_cycle
-    :read(index) => @schedule.due.first() == index
+    :read(index) => not @are_reads_held and @schedule.due.first() == index
     :check => not @was_asked_this_cycle
     else => false
   }
@@ -157,12 +172,12 @@ internal spec fn Peer.has_only_ordinary_polls(self) -> Bool {
 internal fn Peer.routine_job(self) -> Job? {
   if @presence is :offline { return none }
 
-  // A cycle has one reset for each device, so that it ends even if one keeps restarting.
+  // A cycle owes each device only one reset, so that it ends even if one keeps restarting.
   if @needs_reset {
     return if @was_reset_this_cycle { none } else { :reset }
   }
 
-  if @schedule.due.first() is some(index) { return :read(index) }
+  if not @are_reads_held and @schedule.due.first() is some(index) { return :read(index) }
   if @was_asked_this_cycle { none } else { :check }
 }
 
@@ -296,6 +311,7 @@ internal fn Peer.finish(
     :ready => @needs_reset = false
     :restarted => {
       @needs_reset = true
+      @are_reads_held = @was_reset_this_cycle
       @schedule.start_full_read()
       notices.push_back(:restarted(@address))
 

@@ -218,7 +218,7 @@ test "a command ends even if its device restarts at every read while others are 
   expect rig.tasks.is_empty()
 }
 
-test "a command ends even if its turn always falls between a restart and the reset" {
+test "a command is done even if its turn always falls between a restart and the reset" {
   var listings = plain_listings(4)
   listings[0] = listing_of(0, 1, 20ms)
   var rig = Rig.new(listings, Options { cycle_time: 20ms, urgent_burst: 1 })
@@ -230,7 +230,7 @@ test "a command ends even if its turn always falls between a restart and the res
 
   id = rig.master.submit(0, [1])
   rig.run(60s)
-  expect rig.notices.filter(notice => notice is :outcome(_, _, _)) == [:outcome(0, id, :not_sent)]
+  expect rig.notices.filter(notice => notice is :outcome(_, _, _)) == [:outcome(0, id, :done([1]))]
 }
 
 test "every command ends, whenever its device restarts and however many others are busy" {

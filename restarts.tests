@@ -12,6 +12,17 @@ test "one device's second restart holds up no other's command or alarm" {
   rig.devices[2].raise([2])
   for command in 0..2 { _ = rig.master.submit(2, [u8(command)]) }
   rig.run(18465ms)
+  expect rig.timeline.filter(line => line.contains(": 2 ") or line.contains("device 2")) == [
+    "30000: 2 command",
+    "30010: device 2 has restarted",
+    "30010: device 2, command 0: may have run",
+    "30010: 2 reset",
+    "30020: 2 collect",
+    "30030: device 2, event: [02]",
+    "30030: 2 command",
+    "30040: device 2, command 1: done [01]",
+  ]
+
   rig.restart(2)
   rig.run_until(49s)
 
@@ -19,7 +30,7 @@ test "one device's second restart holds up no other's command or alarm" {
   rig.devices[1].raise([3])
   rig.run(220ms)
   expect rig.times_of("1 command") == [49_000]
-  expect rig.notices.has(:event(3, [3]))
+  expect rig.times_of("device 3, event: [03]") == [49_060]
 }
 
 test "a restart ends a command that has already waited through a reset" {
@@ -133,4 +144,65 @@ test "however long a cycle is, a restarted device's alarm and command don't wait
     expect rig.notices.has(:event(address, [u8(round)]))
     expect rig.notices.has(:outcome(address, id, :done([1])))
   }
+}
+
+test "an urgent reset takes its device's turn among the commands, within the burst" {
+  var rig = Rig.paced([listing_of(1, 50), Listing { address: 2 }, Listing { address: 3 }], Options {
+    urgent_burst: 3,
+  })
+
+  rig.run(1100ms)
+  rig.restart(3)
+  for _ in 0..3 {
+    for address in 2..=3 { _ = rig.master.submit(u8(address), [1]) }
+  }
+
+  rig.run(90ms)
+  expect rig.asked()
+    == "2 command, 3 command, 2 command, 1 read 11, 3 reset, 2 command, 3 command, 1 read 12, "
+      + "3 command"
+}
+
+test "an idle master wakes for a second reset, or for the next cycle if that's sooner" {
+  (cycle_time, due_at) = each<(Duration, Duration)>((1h, 1s), (700ms, 700ms))
+  var rig = Rig.paced([Listing { address: 1 }], Options { cycle_time })
+  rig.muted.add(1)
+  rig.run(150ms)
+  rig.muted.clear()
+  rig.run_until(300ms)
+  rig.restart(1)
+  _ = rig.master.submit(1, [1])
+  rig.run_until(400ms)
+  expect rig.master.next(rig.now) == :wait(rig.start + due_at)
+
+  rig.run_until(1100ms)
+  expect rig.times_of("1 reset") == [0, 100, 200, due_at.ms()]
+}
+
+test "however often devices restart, cycles and commands end, and another is polled" (seed: u32) {
+  var rng = random.new(seed)
+  var listings: List<Listing> = [listing_of(0, 30)]
+  for address in 1..=(1 + rng.below(12)) {
+    listings.push(Listing { ..listing_of(u8(address), rng.below(3)), watch: 20ms })
+  }
+
+  var rig = Rig.paced(listings, Options {
+    timeout: 11ms,
+    urgent_burst: 1 + rng.below(2),
+    timed_burst: 1 + rng.below(2),
+  })
+
+  rig.busy.add(0)
+  chance = rng.float()
+  for step in 0..1000 {
+    for listing in listings[1..] {
+      if rng.float() < chance { rig.restart(listing.address) }
+    }
+
+    if step < 200 and step % 10 == 0 { _ = rig.master.submit(u8(rng.below(listings.size)), [1]) }
+    rig.carry_on(10ms)
+  }
+
+  expect rig.notices.count(notice => notice is :outcome(_, _, _)) == 20
+  expect rig.times_of("0 read 30").size >= 2
 }

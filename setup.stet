@@ -15,7 +15,8 @@ pub data Options {
   // The polls that a cycle allots to all offline devices together, including requested probes. They
   // take turns, and none gets more than one in a cycle.
   probes_per_cycle: Count = 1,
-  // How many urgent exchanges may go ahead of each timed poll or poll of the cycle.
+  // How many urgent exchanges may go ahead of each timed poll or poll of the cycle. Those are
+  // commands, event collections and the resets of devices that have restarted.
   urgent_burst: Count = 8,
   // How many timed polls may go ahead of each poll of the cycle.
   timed_burst: Count = 8,

@@ -289,7 +289,7 @@ test "devices with timed polls are reset first, in list order, but probes stay l
   expect rig.asked() == "1 read 1, 3 check, 2 reset"
 }
 
-test "a device that restarts after its cycle's reset gets no timed polls until the next" {
+test "a device that restarts after its cycle's reset gets no timed polls until it has another" {
   var rig = Rig.paced([Listing { address: 1, watch: 200ms }])
   rig.run(100ms)
   rig.restart(1)

@@ -104,14 +104,24 @@ spec fn probes_each_once(before: Master, after: Master, action: Action) -> Bool 
 }
 
 // A device counts as reset in this cycle from when it's sent a reset until the next cycle starts.
-// That reset's first try marks the end of its queue.
-spec fn remembers_resets(before: Master, after: Master, action: Action) -> Bool {
+// That reset's first try marks the end of its queue, and starts the ten timeouts before another.
+spec fn remembers_resets(
+  before: Master,
+  after: Master,
+  action: Action,
+  now: MonotonicTime,
+) -> Bool {
   every index, was in before.peers {
-    is_reset_now = started_turn(before, after, action) == Turn { index, job: :reset }
-    after.peers.get(index)?.was_reset_this_cycle
-        == (is_reset_now or (was.was_reset_this_cycle and after.cycle == before.cycle))
-      and after.peers[index].newest_at_reset
-        == if is_reset_now { was.commands.last()?.id } else { was.newest_at_reset }
+    expected = if started_turn(before, after, action) == Turn { index, job: :reset } {
+      (true, now + before.options.timeout * 10, was.commands.last()?.id)
+    } else if after.cycle != before.cycle {
+      (false, MonotonicTime.distant_past(), was.newest_at_reset)
+    } else {
+      (was.was_reset_this_cycle, was.next_reset_at, was.newest_at_reset)
+    }
+
+    after.peers.get(index) is some(peer)
+      and (peer.was_reset_this_cycle, peer.next_reset_at, peer.newest_at_reset) == expected
   }
 }
 

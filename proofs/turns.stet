@@ -9,7 +9,7 @@ spec fn Master.owes_poll(self) -> Bool {
     } else if peer.needs_reset {
       not peer.was_reset_this_cycle
     } else {
-      not peer.was_asked_this_cycle or not peer.schedule.due.is_empty()
+      not peer.was_asked_this_cycle or not (peer.are_reads_held or peer.schedule.due.is_empty())
     }
   }
 }
@@ -32,10 +32,17 @@ spec fn Master.owes_timed_poll(self, now: MonotonicTime) -> Bool {
   any peer in @peers { peer.is_timed_due(now) }
 }
 
-// Whether the next cycle or a timed poll falls due at `time`, and neither does before.
+spec fn Master.owes_timed_poll_or_reset(self, now: MonotonicTime) -> Bool {
+  any peer in @peers {
+    peer.is_timed_due(now) or (peer.has_restarted() and now >= peer.next_reset_at)
+  }
+}
+
+// Whether the next cycle, a timed poll or an urgent reset falls due at `time`, and none does
+// before.
 spec fn Master.is_next_due_at(self, time: MonotonicTime) -> Bool {
-  (time == @next_cycle_at or (time < @next_cycle_at and @owes_timed_poll(time)))
-    and every earlier: MonotonicTime { earlier >= time or not @owes_timed_poll(earlier) }
+  (time == @next_cycle_at or (time < @next_cycle_at and @owes_timed_poll_or_reset(time)))
+    and every earlier: MonotonicTime { earlier >= time or not @owes_timed_poll_or_reset(earlier) }
 }
 
 spec fn Master.may_start(self, turn: Turn) -> Bool {
@@ -52,10 +59,17 @@ spec fn Master.may_start(self, turn: Turn) -> Bool {
 
 // Until the burst is used up, no device's urgent work waits for a poll, whatever state the others
 // are in.
-spec fn puts_urgent_work_first(before: Master, after: Master, action: Action) -> Bool {
-  is_poll = started_turn(before, after, action) is some(turn) and not is_urgent(turn.job)
+spec fn puts_urgent_work_first(
+  before: Master,
+  after: Master,
+  action: Action,
+  now: MonotonicTime,
+) -> Bool {
+  is_poll = started_turn(before, after, action) is some(turn) and not after.was_urgent(turn)
   if is_poll and before.urgent_in_a_row < before.options.urgent_burst {
-    every was in before.peers { was.urgent_job() is none }
+    every was in before.peers {
+      was.urgent_job(now) is none and not (was.has_restarted() and after.cycle != before.cycle)
+    }
   }
 }
 
@@ -63,27 +77,42 @@ spec fn puts_urgent_work_first(before: Master, after: Master, action: Action) ->
 // burst ends only with a poll, or when no urgent work is left.
 spec fn keeps_to_burst(before: Master, after: Master, action: Action, now: MonotonicTime) -> Bool {
   match started_turn(before, after, action) {
-    some(turn) if is_urgent(turn.job) => after.urgent_in_a_row == before.urgent_in_a_row + 1
+    some(turn) if after.was_urgent(turn) => after.urgent_in_a_row == before.urgent_in_a_row + 1
       and (after.urgent_in_a_row <= after.options.urgent_burst
         or not (after.has_poll_to_send() or before.owes_timed_poll(now)))
     some(_) => after.urgent_in_a_row == 0
     none => after.urgent_in_a_row == before.urgent_in_a_row
-      or every peer in after.peers { peer.urgent_job() is none }
+      or every peer in after.peers { peer.urgent_job(now) is none }
   }
 }
 
 // A device with urgent work never loses its place in the line, and moves up whenever another gets
 // an urgent turn. So it waits for fewer such turns than there are devices.
-spec fn keeps_urgent_line(before: Master, after: Master, action: Action) -> Bool {
-  if started_turn(before, after, action) is some(turn) and is_urgent(turn.job) {
+spec fn keeps_urgent_line(
+  before: Master,
+  after: Master,
+  action: Action,
+  now: MonotonicTime,
+) -> Bool {
+  if started_turn(before, after, action) is some(turn) and after.was_urgent(turn) {
     every index, peer in after.peers {
       index == turn.index
-        or peer.urgent_job() is none
+        or peer.urgent_job(now) is none
         or after.place_in_line(index, after.next_urgent)
           < after.place_in_line(index, before.next_urgent)
     }
   } else {
     after.next_urgent == before.next_urgent
+  }
+}
+
+// A cycle that has sent an online device a reset sends it no other until `next_reset_at`.
+spec fn spaces_resets(before: Master, after: Master, action: Action, now: MonotonicTime) -> Bool {
+  if started_turn(before, after, action) is some(Turn { index, job: :reset })
+      and before.peers.get(index) is some(was)
+      and was.presence is :online
+      and was.was_reset_this_cycle {
+    after.cycle != before.cycle or now >= was.next_reset_at
   }
 }
 
@@ -97,7 +126,7 @@ spec fn keeps_to_timed_burst(
 ) -> Bool {
   is_new_cycle = after.cycle != before.cycle
   match started_turn(before, after, action) {
-    some(turn) if not is_urgent(turn.job) => before.peers.get(turn.index) is some(was)
+    some(turn) if not after.was_urgent(turn) => before.peers.get(turn.index) is some(was)
       and if before.is_turn_of_timed(before.has_poll_to_send() or is_new_cycle, now) {
         was.is_next_timed(turn.job, now) and after.timed_in_a_row == before.timed_in_a_row + 1
       } else {
@@ -134,7 +163,7 @@ spec fn keeps_request_line(before: Master, after: Master, action: Action) -> Boo
   has_new_allotment = after.cycle != before.cycle and not before.requested.is_empty()
   first: Int? = if has_new_allotment { 0 } else { before.first_request() }
   if started_turn(before, after, action) is some(turn)
-      and not is_urgent(turn.job)
+      and not after.was_urgent(turn)
       and after.timed_in_a_row == 0
       and first is some(place) {
     before.requested.get(place) == turn.index
@@ -192,7 +221,10 @@ spec fn started_turn(before: Master, after: Master, action: Action) -> Turn? {
   if action is :send(_) and not is_same_turn { after.exchange?.turn } else { none }
 }
 
-spec fn is_urgent(job: Job) -> Bool { job is :collect | :command(_) }
+// Whether the turn that has just started was urgent. A reset is, unless it ended the burst.
+spec fn Master.was_urgent(self, turn: Turn) -> Bool {
+  turn.job is :collect | :command(_) or (turn.job is :reset and @urgent_in_a_row > 0)
+}
 
 // How many peers come before the one at `index`, going round the list from `start`.
 spec fn Master.place_in_line(self, index: Int, start: Int) -> Int {

@@ -80,7 +80,8 @@ type Station {
   routine_polls_this_cycle: Int = 0,
   probes_this_cycle: Int = 0,
   was_reset_this_cycle: Bool = false,
-  // How many commands had been submitted, for any device, at the first try of its latest reset.
+  // The first try of its latest reset, and how many commands had been submitted for any device.
+  reset_at: Duration = 0s,
   submitted_at_reset: Size = 0,
   // Whether its latest restart should have ended its queue.
   has_lost_queue: Bool = false,
@@ -214,8 +215,12 @@ fn World.check_new_request(edit self, frame: [u8]) {
   if target.asked_for_in.take() is not none { target.routine_polls_this_cycle = 0 }
 
   kind = kind_of(frame)
+  is_extra_reset =
+    kind == reset_kind and target.was_reset_this_cycle and not target.is_reported_offline
+  if is_extra_reset { expect @elapsed - target.reset_at >= @options.timeout * 10 }
   if kind == reset_kind {
     target.was_reset_this_cycle = true
+    target.reset_at = @elapsed
     target.submitted_at_reset = @commands.size
   }
 
@@ -223,7 +228,7 @@ fn World.check_new_request(edit self, frame: [u8]) {
     edit command = @commands[to_number(frame[2..frame.size - 4])]
     expect not command.was_sent and command.outcome is none
     command.was_sent = true
-  } else if kind != collect_kind and not target.may_be_timed(frame) {
+  } else if kind != collect_kind and not is_extra_reset and not target.may_be_timed(frame) {
     // At worst, a cycle has a probe, a full read, a reset and another full read.
     target.routine_polls_this_cycle += 1
     expect target.routine_polls_this_cycle <= 2 + 2 * target.reads.size
