@@ -17,6 +17,8 @@ pub data Rig {
   busy: Set<Address> = Set(),
   // Whether these devices restart just before each of their reads. Each pattern repeats.
   restarts: Map<Address, List<Bool>> = Map(),
+  // A device restarts just before it hears a read of one of these points.
+  crashing: Set<(Address, Point)> = Set(),
   // The answer to a read of one of these points is lost.
   silent: Set<(Address, Point)> = Set(),
   // How long these devices' replies take, and how much longer any reply takes if it has an event.
@@ -122,6 +124,10 @@ fn Rig.carry(edit self, frame: [u8]) {
       if request.body is :task(:read(_)) and edit @restarts.get(address) is some(pattern) {
         if pattern[0] { device = Device.new(address, 1000) }
         pattern.push(pattern.remove(0))
+      }
+
+      if request.body is :task(:read(point)) and @crashing.has((address, point)) {
+        device = Device.new(address, 1000)
       }
     }
 

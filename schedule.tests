@@ -355,3 +355,48 @@ test "a cycle's reads go round from the latest unanswered point, and stop at the
     expect rig.tasks == expected
   }
 }
+
+// Returns the points that have given a reading.
+fn Rig.points_read(self) -> Set<Point> {
+  Set.of(@notices.filter_map(notice => if notice is :reading(_, point, _) { point } else { none }))
+}
+
+test "a device that restarts at one read gives its later points" {
+  var rig = Rig.paced([listing_of(1, 5)])
+  rig.crashing.add((1, 2))
+  rig.run(60s)
+  expect rig.times_of("has restarted").first() == 30
+  expect rig.times_of("1 reset") == List.filled_by(60, cycle => 1000 * cycle)
+  for place, point in [3, 4, 5, 1, 2] {
+    expect rig.times_of("1 read {point}").last_items(59)
+      == List.filled_by(59, cycle => 1010 + 1000 * cycle + 10 * place)
+  }
+
+  expect rig.times_of("point 3: [03]").size == 59
+  expect rig.master.status(1, rig.now) == :initializing
+}
+
+test "a slow device that goes offline at a silent point gives its later points" {
+  var rig = silent_point()
+  rig.delays[1] = 120ms
+  rig.run(1650ms)
+  expect rig.times_of("is offline") == [640]
+  expect rig.times_of("is online") == [120, 1120]
+  for place, point in [3, 4, 5, 1, 2] {
+    expect rig.times_of("1 read {point}").first_where(time => time > 640) == 1120 + 120 * place
+  }
+}
+
+test "a long list on a flaky cable is finished" {
+  var rig = Rig.paced([listing_of(1, 2300)])
+  for _ in 0..3 {
+    rig.carry_on(19500ms)
+    rig.unplugged.add(1)
+    rig.carry_on(500ms)
+    rig.unplugged.clear()
+  }
+
+  expect rig.times_of("1 read 1950")[..3] == [19_500, 19_600, 19_700]
+  expect rig.asked().contains("1 read 1950, 1 check, 1 check, 1 read 1951")
+  expect rig.points_read().size == 2300
+}
