@@ -400,3 +400,26 @@ test "a long list on a flaky cable is finished" {
   expect rig.asked().contains("1 read 1950, 1 check, 1 check, 1 read 1951")
   expect rig.points_read().size == 2300
 }
+
+test "whichever reads crash a device or take it offline, it keeps giving the others" (seed: u32) {
+  var rng = random.new(seed)
+  listing = listing_of(1, 1 + rng.below(8))
+  var rig = Rig.paced([listing], Options { timeout: each<Duration>(20ms, 100ms) })
+
+  // If it's this slow, a silent point takes it offline.
+  if rng.below(2) == 0 { rig.delays[1] = 25ms }
+  var sound = Set<Point>()
+  for listed in listing.reads {
+    match rng.below(4) {
+      0 => rig.crashing.add((1, listed.point))
+      1 => rig.silent.add((1, listed.point))
+      else => sound.add(listed.point)
+    }
+  }
+
+  // Each cycle gets at least one point further round the list.
+  for _ in 0..3 {
+    rig.run(1s * listing.reads.size)
+    expect rig.points_read() == sound
+  }
+}
