@@ -81,6 +81,7 @@ new master has to wait until the old one's frames have gone.
   a value or a refusal, or its device restarts or goes offline.
 - That point doesn't go last among the ordinary reads. So if it's still silent at its first ordinary
   read, it may put off the reads after it, once.
+- While it's an ordinary read, it counts as one for where reads start after a restart or going offline.
 - That first ordinary read is in the first cycle that starts a period or more after the unanswered
   read's first try.
 - A device was last heard at the first try of the latest request that it answered, other than a probe

@@ -78,7 +78,13 @@ A device goes offline when a request's last try times out, unless that's a read.
 sent one check with the same bit, and goes offline only if that times out too. If it replies, and
 hasn't restarted, the read is reported as `:no_answer` and waits for its next period. The device's
 remaining reads are put off to the next cycle. From then on its reads go round its list, starting
-after its latest unanswered point, until it restarts or goes offline.
+after its latest unanswered point.
+
+After a device restarts or goes offline, its ordinary reads start after the latest one that it was
+sent, answered or not, so one that fails partway still gives its later points. Later cycles start at
+the same place, until an unanswered read, a restart or going offline moves it. The master can't know
+which read did the harm, so **a timed read that crashes its device can still shut out its other reads,
+and a crash just after an answer can cost the following point.**
 
 A probe holds the link for one `timeout` at most, but its reply brings the device back however late
 it arrives. So pass in every frame, even while no request is open.

@@ -23,6 +23,7 @@ type ModelDevice {
   listing: Listing,
   points: List<ModelPoint>,
   first_point: Int = 0,
+  latest_ordinary_read: Int = -1,
   is_offline: Bool = false,
   is_reset: Bool = false,
   has_answered: Bool = false,
@@ -78,7 +79,7 @@ fn ModelDevice.owed(self) -> RequestBody? {
 
 // A full read doesn't move the periods of ordinary reads.
 fn ModelDevice.forget_values(edit self) {
-  @first_point = 0
+  @first_point = @latest_ordinary_read + 1
   for edit point in @points {
     due_at = if point.listed.is_timed { at_once } else { point.due_at }
     point = ModelPoint { listed: point.listed, due_at, is_owed: not point.listed.is_timed }
@@ -208,7 +209,11 @@ fn Model.send(edit self, poll: Poll, now: Duration) {
     :task(:read(number)) => {
       edit point = device.points[number]
       point.is_owed = false
-      if point.is_timed() { point.due_at = now + point.listed.period }
+      if point.is_timed() {
+        point.due_at = now + point.listed.period
+      } else {
+        device.latest_ordinary_read = number
+      }
     }
   }
 }

@@ -39,6 +39,8 @@ internal type Schedule {
   internal readonly due: Deque<Size> = Deque(),
   // Each cycle goes round the entries from this index.
   first_to_read: Size = 0,
+  // The index after that of the latest ordinary read to be sent.
+  after_latest_read: Size = 0,
   // When each timed entry falls due, and its index. A device may have too many to search.
   timers: sorted.SortedMap<(MonotonicTime, Size), ()> = sorted.SortedMap.new(),
 }
@@ -81,14 +83,17 @@ internal fn Schedule.start_cycle(edit self, now: MonotonicTime) {
   }
 }
 
-// Stops trusting every value, and makes every read due.
+// Stops trusting every value, and makes every read due. The latest one goes last, since it may be
+// what made the device fail.
 internal fn Schedule.start_full_read(edit self) {
   claim @has_forgotten(old self)
 
-  @first_to_read = 0
+  @first_to_read = @after_latest_read
   @due.clear()
   @timers.clear()
-  for index, edit entry in @entries {
+  for offset in 0..@entries.size {
+    index = (@first_to_read + offset) % @entries.size
+    edit entry = @entries[index]
     entry.last = :unread
     if entry.timing is :ordinary {
       @due.push_back(index)
@@ -111,7 +116,9 @@ internal fn Schedule.next_timed(self) -> (MonotonicTime, Size)? {
 
 // Notes the first try of a read, which is a timed one or else the cycle's next.
 internal fn Schedule.begin_read(edit self, index: Size, now: MonotonicTime) {
-  if @entries[index].timing is :timed(_) { @set_timer(index, now) } else { @due.pop_front() }
+  if @entries[index].timing is :timed(_) { return @set_timer(index, now) }
+  @due.pop_front()
+  @after_latest_read = index + 1
 }
 
 // Makes an entry a timed one that falls due a period after `asked_at`.

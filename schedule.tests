@@ -155,7 +155,7 @@ test "a device that has restarted is read in full before it's fresh again" {
     expect rig.status() == if rig.requests.size < 4 { Status.initializing } else { :fresh }
   }
 
-  expect rig.asked() == "0 read 1, 0 reset, 0 read 1, 0 read 2"
+  expect rig.asked() == "0 read 1, 0 reset, 0 read 2, 0 read 1"
 }
 
 test "a device that comes back is read in full before it's fresh again" {
@@ -172,7 +172,7 @@ test "a device that comes back is read in full before it's fresh again" {
     expect rig.status() == if rig.requests.size < 3 { Status.initializing } else { :fresh }
   }
 
-  expect rig.asked() == "0 check, 0 read 1, 0 read 2"
+  expect rig.asked() == "0 check, 0 read 2, 0 read 1"
 }
 
 test "reads that can't be kept to are refused" {
@@ -280,11 +280,11 @@ test "a restart that's found by the check after a read is an ordinary restart" {
   rig.muted.clear()
   rig.restart(0)
   rig.run(1s)
-  expect rig.asked() == "0 check, 0 reset, 0 read 1, 0 read 2, 0 check"
-  expect rig.notices == [:restarted(0), :reading(0, 1, :done([1])), :reading(0, 2, :done([2]))]
+  expect rig.asked() == "0 check, 0 reset, 0 read 2, 0 read 1, 0 check"
+  expect rig.notices == [:restarted(0), :reading(0, 2, :done([2])), :reading(0, 1, :done([1]))]
 }
 
-test "reads start from the first point again after a restart or going offline" {
+test "after a restart or going offline, each cycle starts after the read that found it" {
   var rig = Rig.new([listing_of(0, 3)])
   rig.silent.add((0, 1))
   rig.run(1s)
@@ -299,7 +299,7 @@ test "reads start from the first point again after a restart or going offline" {
 
   for _ in 0..2 {
     rig.run(1s)
-    expect rig.tasks == [:read(1), :read(2), :read(3)]
+    expect rig.tasks == [:read(3), :read(1), :read(2)]
   }
 }
 
@@ -397,7 +397,7 @@ test "a long list on a flaky cable is finished" {
   }
 
   expect rig.times_of("1 read 1950")[..3] == [19_500, 19_600, 19_700]
-  expect rig.asked().contains("1 read 1950, 1 check, 1 check, 1 read 1951")
+  expect rig.asked().contains("1 read 1950, 1 check, 1 check, 1 check, 1 read 1951")
   expect rig.points_read().size == 2300
 }
 
@@ -422,4 +422,21 @@ test "whichever reads crash a device or take it offline, it keeps giving the oth
     rig.run(1s * listing.reads.size)
     expect rig.points_read() == sound
   }
+}
+
+test "a full read starts after the latest read even if that was answered, or else at the first" {
+  (answered, expected) = each<(Int, List<Task>)>(
+    (0, [:read(1), :read(2), :read(3)]),
+    (2, [:read(3), :read(1), :read(2)]),
+    (3, [:read(1), :read(2), :read(3)]),
+  )
+
+  var rig = Rig.paced([listing_of(1, 3)])
+  rig.run(10ms + 10ms * answered)
+  if each(false, true) { rig.restart(1) } else { rig.unplugged.add(1) }
+  _ = rig.master.submit(1, [1])
+  rig.run_until(1s)
+  rig.unplugged.clear()
+  rig.run(1s)
+  expect rig.tasks == expected
 }
