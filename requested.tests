@@ -261,3 +261,16 @@ test "every address can be asked for at once" {
   rig.run(1m)
   expect rig.requests.map(request => request.address) == addresses
 }
+
+test "asking just after a device's probe was sent gets it another in the next cycle" {
+  addresses = List.filled_by(32, index => u8(index + 1))
+  var rig = Rig.paced(addresses.map(address => Listing { address }))
+  rig.unplugged.extend(addresses)
+  rig.run(9600ms)
+  rig.run(50ms)
+  rig.unplugged = Set.of(addresses[1..])
+  rig.ask_for([1])
+  rig.run_until(11s)
+  expect rig.times_of(" 1 reset") == [9600, 10_600]
+  expect rig.times_of("device 1 is online") == [10_610]
+}
