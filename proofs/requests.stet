@@ -35,9 +35,7 @@ pub fn Requester.new(listings: [Listing], options: Options, index: Size) -> Requ
 pub fn Requester.request_probe(edit self, address: Address) {
   ahead = @master.requested.size
   @master.request_probe(address)
-  if address == @address and @waiting is none and @master.exchange?.request.address != address {
-    @waiting = Waiting { cycle: @master.cycle, ahead }
-  }
+  if address == @address and @waiting is none { @waiting = Waiting { cycle: @master.cycle, ahead } }
 }
 
 pub fn Requester.next(edit self, now: MonotonicTime) {
