@@ -1,15 +1,7 @@
 # Notes
 
 ## Open questions
-The ticket on requested probes leaves these open. Each says what the program does today.
-- May a requested probe go beyond the cycle's allotment? The ticket wants it as soon as the link is
-  free, but doesn't lift rule 4, which is in SPEC.md. So it counts against `probes_per_cycle`, and
-  waits for the next cycle if those are used up, or if its device has had its one probe in this one.
-- Should some of the allotment be kept for the usual probes? None is. So a user whose requests use it
-  up in every cycle leaves the other offline devices unprobed.
-- Should a request whose device has had its probe in this cycle hold up later requests? It doesn't.
-  They go ahead of it in that cycle, and it keeps its place for the next.
-- Does "whose probe is open" cover a usual probe too? It does, so asking then adds no second probe.
+None.
 
 ## Rules that must always hold
 1. Only one exchange is open on the link at a time.
@@ -105,5 +97,4 @@ new master has to wait until the old one's frames have gone.
 - It may go in the cycle in which its device went offline, though a usual probe may not.
 - It doesn't change whose turn is next at the usual probes. But any that go later in that cycle pass
   over its device, which has had its one probe.
-- A probe is open until its reply is accepted, or until `next` finds that it has timed out.
 - A request that has lapsed stays so, even if its device goes offline again.

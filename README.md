@@ -113,8 +113,8 @@ once the cycle's usual probe has gone. If your requests use up every cycle's all
 offline devices aren't probed.
 
 Requests go in the order that you made them, though one whose device has had this cycle's probe holds
-up no other. Asking for a device that's already waiting, or whose probe is open, changes nothing. A
-request lapses if its device comes back first.
+up no other. Asking for a device that's already waiting changes nothing. A request made while the
+device's probe is open waits like any other, and any request lapses if its device comes back first.
 
 ## Timed polls
 A cycle's polls wait for one another, so a device with many points holds up the rest. Timed polls keep
@@ -205,7 +205,7 @@ cycles, and a cycle with many reads can take far longer than `cycle_time`.
 - The frames sent to offline devices in a cycle never exceed `probes_per_cycle`, and none of those
   devices gets two. That includes requested probes.
 - `request_probe` succeeds exactly when its device is listed and offline. It changes nothing if it
-  fails, or if that device is already waiting or has a probe open, even a usual one.
+  fails, or if that device is already waiting.
 - Otherwise the device is probed, unless it comes back first. That's by the next cycle, plus one cycle
   for each request that was ahead of it (proofs/requests.stet).
 - While the cycle's allotment has room, requested probes go ahead of its other polls, oldest first,

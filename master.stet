@@ -52,11 +52,8 @@ pub type Master {
   claim every peer in @peers { peer.presence is :offline or peer.probed_at is none }
   claim every peer in @peers { @has_timed_polls or peer.has_only_ordinary_polls() }
 
-  // A device waits for at most one requested probe, and only while it's offline with none open.
-  claim every index in @requested {
-    @peers.get(index)?.presence == :offline and @exchange?.turn.index != index
-  }
-
+  // A device waits for at most one requested probe, and only while it's offline.
+  claim every index in @requested { @peers.get(index)?.presence == :offline }
   claim every later in 0..@requested.size {
     every earlier in 0..later { @requested[earlier] != @requested[later] }
   }
@@ -300,6 +297,7 @@ pub fn Master.receive(edit self, frame: [u8]) -> ignorable Bool {
   reply = Reply.decode(frame) else return false
   if @exchange is some(open) and @peers[open.turn.index].is_awaiting(open.turn.job, reply) {
     @peers[open.turn.index].finish(open.turn.job, open.asked_at, reply, edit @notices)
+    @requested.retain(waiting => waiting != open.turn.index)
     @exchange = none
     return true
   }
@@ -338,14 +336,14 @@ pub fn Master.request_probe(edit self, address: Address) fails ProbeError {
   claim if fails { @requested == old @requested }
   claim every index, peer in @peers {
     if succeeds and peer.address == address {
-      is_repeat = (old @requested).has(index) or @exchange?.turn.index == index
-      @requested == if is_repeat { old @requested } else { old @requested + [index] }
+      @requested
+        == if (old @requested).has(index) { old @requested } else { old @requested + [index] }
     }
   }
 
   index = @index_of(address) else fail :unlisted(address)
   if @peers[index].presence is not :offline { fail :not_offline(address) }
-  if @exchange?.turn.index != index { @requested.push_unique(index) }
+  @requested.push_unique(index)
 }
 
 // Returns how far a device's values can be trusted, or none if it isn't listed.

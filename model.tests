@@ -264,14 +264,11 @@ type Pair {
   now: Duration = 0s,
   // How likely the user is to ask for a probe, before each turn and during each try.
   impatience: F64,
-  // The address of the open request. The master only learns of a timeout at its next clock reading.
-  open: Int? = none,
 }
 
 const tick = 10ms
 
 fn Pair.next(edit self) -> Action {
-  @open = none
   loop {
     action = @master.next(@start + @now)
     if action is not :report(_) { return action }
@@ -294,14 +291,13 @@ fn Pair.maybe_ask(edit self) {
   }
 
   @master.request_probe(u8(address))
-  if address != @open and not @model.asked_for.has(address) { @model.asked_for.push(address) }
+  if not @model.asked_for.has(address) { @model.asked_for.push(address) }
 }
 
 // Lets each try of a request time out or be answered, and returns the reply.
 fn Pair.exchange(edit self, poll: Poll, tries: Int, loss: F64) -> Reply? {
   for _ in 0..tries {
     request = @expect_request(poll)
-    @open = poll.address
     @maybe_ask()
     if @rng.float() < loss {
       @now += @model.options.timeout
@@ -324,7 +320,6 @@ fn Pair.exchange(edit self, poll: Poll, tries: Int, loss: F64) -> Reply? {
 
     @now += tick * @rng.below(3)
     expect @master.receive(reply.encode())
-    @open = none
     return reply
   }
 
@@ -353,12 +348,12 @@ fn Pair.take_turn(edit self, loss: F64) {
     reply = @exchange(Poll { ..poll, body: :check }, 1, loss / 2.0)
   }
 
+  if reply is not none { @model.asked_for.retain(address => address != poll.address) }
   edit device = @model.devices[poll.address]
   if reply is some(heard) { return device.hear(poll.body, asked_at, heard, is_follow_up) }
   if device.is_offline { return }
 
   expect @master.next(@start + @now) == :report(:offline(device.listing.address))
-  @open = none
   device.is_offline = true
   device.heard_at = none
   device.forget_values()

@@ -27,18 +27,19 @@ test "a requested probe waits for neither its turn nor the cycle's reads" {
   expect rig.story() == ["1110: 4 reset", "1120: device 4 is online", "1120: 1 read 12"]
 }
 
-test "asking again changes nothing, and an unanswered probe ends the request with no notice" {
+test "asking again changes nothing until the probe is sent, and silence brings no notice" {
   var rig = with_unplugged([2])
   rig.run(1105ms)
   rig.ask_for([2, 2])
   rig.run(45ms)
-  rig.ask_for([2])
+  asks_during_probe = each(false, true)
+  if asks_during_probe { rig.ask_for([2, 2]) }
   rig.run_until(1225ms)
   expect rig.story() == ["1110: 2 reset", "1210: 1 read 12", "1220: 1 read 13"]
   expect rig.master.status(2, rig.now) == :offline
 
-  rig.run_until(3s)
-  expect rig.times_of("2 reset") == [1110, 2500]
+  rig.run_until(4s)
+  expect rig.times_of("2 reset") == [1110, if asks_during_probe { 2000 } else { 2500 }, 3500]
 }
 
 test "requested probes go in the order that they were asked for" {
@@ -142,13 +143,24 @@ test "a device that has had this cycle's probe keeps its place, and holds up no 
     == ["1110: 3 reset", "1310: 4 reset", "2000: 3 reset", "2100: 2 reset"]
 }
 
-test "asking while a usual probe is open adds no second one" {
+test "a request made while a usual probe is open waits like any other" {
   var rig = with_unplugged([2])
   rig.run(1400ms)
   rig.run(150ms)
   rig.ask_for([2])
   rig.run_until(3s)
-  expect rig.times_of("2 reset") == [1500, 2500]
+  expect rig.times_of("2 reset") == [1500, 2000]
+}
+
+test "a request made while a probe is open lapses if that probe is answered" {
+  var rig = with_unplugged([2])
+  rig.run(1400ms)
+  rig.unplugged.clear()
+  rig.run(105ms)
+  rig.ask_for([2])
+  rig.run_until(3s)
+  expect rig.times_of("2 reset") == [1500]
+  expect rig.times_of("2 check") == [2500]
 }
 
 test "a device can be probed in the cycle in which it went offline" {

@@ -400,7 +400,7 @@ fn World.submit(edit self, address: Address) {
 }
 
 fn World.request_probe(edit self, address: Address) {
-  // After this, a probe whose timeout has passed is no longer open.
+  // After this, any device that has come back has been reported.
   @run_master()
 
   edit station = @stations[address]
@@ -410,8 +410,7 @@ fn World.request_probe(edit self, address: Address) {
   }
 
   @master.request_probe(address)
-  is_open = @open?.frame[0] == address and @elapsed < @busy_until
-  if not is_open and station.asked_for_in is none { station.asked_for_in = @master.cycle }
+  if station.asked_for_in is none { station.asked_for_in = @master.cycle }
 }
 
 fn World.restart(edit self, address: Address) {
