@@ -286,3 +286,20 @@ test "asking just after a device's probe was sent gets it another in the next cy
   expect rig.times_of(" 1 reset") == [9600, 10_600]
   expect rig.times_of("device 1 is online") == [10_610]
 }
+
+test "asking for dead devices every second doesn't shut out one that's plugged in" {
+  (count, limit) = each<(u8, Duration)>((2, 10s), (4, 30s))
+  addresses = List.filled_by(count, index => u8(index + 1))
+  var rig = Rig.paced(addresses.map(address => Listing { address }))
+  rig.unplugged.extend(addresses)
+  rig.run(1700ms)
+
+  dead = addresses[..count - 1]
+  rig.unplugged = Set.of(dead)
+  while rig.now + 1s <= rig.start + limit {
+    rig.ask_for(dead)
+    rig.carry_on(1s)
+  }
+
+  expect rig.master.status(count, rig.now) == :fresh
+}
