@@ -303,3 +303,29 @@ test "asking for dead devices every second doesn't shut out one that's plugged i
 
   expect rig.master.status(count, rig.now) == :fresh
 }
+
+test "whatever the user asks for, every offline device is probed in the end" (seed: u32) {
+  var rng = random.new(seed)
+  count = 2 + rng.below(4)
+  listings = List.filled_by(count, index => listing_of(u8(index), 1))
+  var rig = Rig.paced(listings, Options { retries: 0, probes_per_cycle: 1 + rng.below(3) })
+
+  // Some devices answer each probe late, and then go offline again at their read.
+  for listing in listings {
+    rig.delays[listing.address] = 250ms
+    if rng.below(3) > 0 { rig.unplugged.add(listing.address) }
+  }
+
+  chances = List.filled_by(count, _ => [0.0, 0.05, 1.0][rng.below(3)])
+  var last_sent_in = List.filled(count, 0)
+  for _ in 0..500 {
+    for listing in listings {
+      if rng.float() >= chances[listing.address] { continue }
+      rig.master.request_probe(listing.address) catch :not_offline(_) {}
+    }
+
+    rig.run(100ms)
+    for request in rig.requests { last_sent_in[request.address] = rig.master.cycle }
+    for cycle in last_sent_in { expect rig.master.cycle - cycle <= count * count }
+  }
+}
