@@ -23,6 +23,8 @@ None.
 13. A requested probe never interrupts an open request, its retries or the check after a read.
 14. A device that's waiting for a reset takes only its own turn from others' commands and events.
 15. However often devices restart, every cycle ends, and so does every accepted command.
+16. Whatever the user asks for, every offline device is probed in the end, within `probes_per_cycle`
+    and at most once in a cycle.
 
 Rules 2, 3 and 6 hold however late a reply comes. They need a link that doesn't reorder frames, and a
 new master has to wait until the old one's frames have gone.
@@ -97,4 +99,5 @@ new master has to wait until the old one's frames have gone.
 - It may go in the cycle in which its device went offline, though a usual probe may not.
 - It doesn't change whose turn is next at the usual probes. But any that go later in that cycle pass
   over its device, which has had its one probe.
+- A device that has to wait for a usual probe still does if it comes back and goes offline again.
 - A request that has lapsed stays so, even if its device goes offline again.

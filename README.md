@@ -109,12 +109,16 @@ reported, and the request is over.
 
 **A requested probe counts against `probes_per_cycle`.** If this cycle has used those up, or has
 already probed that device, it waits for the start of a later cycle. With the default of 1, that's so
-once the cycle's usual probe has gone. If your requests use up every cycle's allotment, the other
-offline devices aren't probed.
+once the cycle's usual probe has gone.
 
-Requests go in the order that you made them, though one whose device has had this cycle's probe holds
-up no other. Asking for a device that's already waiting changes nothing. A request made while the
-device's probe is open waits like any other, and any request lapses if its device comes back first.
+**After a requested probe, its device gets no other until a usual probe has gone** to any device,
+unless it was the only one offline. So the usual probes keep going round: if you keep asking for three
+dead devices, at least every fourth probe is a usual one.
+
+Requests go in the order that you made them, though one that's waiting for a usual probe, or whose
+device has had this cycle's probe, holds up no other. Asking for a device that's already waiting
+changes nothing. A request made while the device's probe is open waits like any other. A request
+lapses if its device comes back first, and is over if the device's usual probe comes first.
 
 ## Timed polls
 A cycle's polls wait for one another, so a device with many points holds up the rest. Timed polls keep
@@ -207,9 +211,11 @@ cycles, and a cycle with many reads can take far longer than `cycle_time`.
 - `request_probe` succeeds exactly when its device is listed and offline. It changes nothing if it
   fails, or if that device is already waiting.
 - Otherwise the device is probed, unless it comes back first. That's by the next cycle, plus one cycle
-  for each request that was ahead of it (proofs/requests.stet).
+  for each request that was ahead of it. Waiting for a usual probe adds at most one cycle for each
+  listed device (proofs/requests.stet).
 - While the cycle's allotment has room, requested probes go ahead of its other polls, oldest first,
-  and the link isn't left idle. One whose device has had this cycle's probe is passed over.
+  and the link isn't left idle. One that's waiting for a usual probe, or whose device has had this
+  cycle's probe, is passed over.
 - A requested probe never interrupts an open request, its retries or the check after a read.
 - Nor does it move the master's place in the round of usual probes. That they follow that round is
   only tested.

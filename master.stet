@@ -29,6 +29,9 @@ pub type Master {
   internal readonly probes_this_cycle: Size = 0,
   // The indexes of the peers that are waiting for a requested probe, in the order of asking.
   internal readonly requested: List<Size> = [],
+  // Those that have had a requested probe since the last usual one, while another was offline. They
+  // get no other until a usual one has gone, so that requests can't shut those out.
+  internal readonly gone_ahead: Set<Size> = Set(),
   urgent_in_a_row: Size = 0,
   timed_in_a_row: Size = 0,
   // The searches for a peer start at these indexes, so that each gets its turn.
@@ -58,6 +61,8 @@ pub type Master {
     every earlier in 0..later { @requested[earlier] != @requested[later] }
   }
 
+  claim every index in @gone_ahead { index < @peers.size }
+
   // The open request is the one for its job, and isn't retried if it's a follow-up or a probe.
   claim if @exchange is some(open) {
     open.turn.index < @peers.size
@@ -75,6 +80,7 @@ pub type Master {
       and @next_cycle_at == old @next_cycle_at
       and @probes_this_cycle == old @probes_this_cycle
       and @next_to_probe == old @next_to_probe
+      and identical(@gone_ahead, old @gone_ahead)
       and @urgent_in_a_row == old @urgent_in_a_row
       and @next_urgent == old @next_urgent
       and @timed_in_a_row == old @timed_in_a_row
@@ -199,6 +205,7 @@ pub fn Master.next(edit self, now: MonotonicTime) -> Action {
 
   // Requested probes go ahead of the cycle's other polls, in order, and none is forgotten.
   claim keeps_request_line(old self, self, result)
+  claim keeps_probe_round(old self, self, result)
   claim probes_in_every_cycle(old self, self, result)
 
   // What the master knows of a device changes only if a request to it goes unanswered.
@@ -256,6 +263,7 @@ fn Master.start_turn(edit self, now: MonotonicTime) -> Action {
   claim leaves_nobody_out(old self, self, result)
   claim keeps_to_timed_burst(old self, self, result, now)
   claim keeps_request_line(old self, self, result)
+  claim keeps_probe_round(old self, self, result)
   claim probes_in_every_cycle(old self, self, result)
   claim learns_nothing(old self, self) and loses_nothing(old self, self, result)
 
@@ -329,7 +337,8 @@ pub fn Master.submit(edit self, address: Address, take command: List<u8>) -> Com
 
 // Asks for an offline device to be probed ahead of the cycle's other polls, so call `next` again
 // even if you were told to wait. The probe waits for the next cycle if this one has used up
-// `probes_per_cycle`, or has already probed the device.
+// `probes_per_cycle`, or has already probed the device. If the device's last requested probe went
+// while another was offline, this one also waits until a usual probe has gone since then.
 pub fn Master.request_probe(edit self, address: Address) fails ProbeError {
   claim succeeds == any peer in old @peers { peer.address == address and peer.presence is :offline }
   claim identical(self, Master { ..old self, requested: @requested })
@@ -446,7 +455,7 @@ fn Master.idle_until(self) -> MonotonicTime {
   until
 }
 
-// Returns the first requested probe that this cycle's allotment has room for.
+// Returns the first requested probe that may go now.
 fn Master.requested_turn(self) -> Turn? {
   claim match @first_request() {
     some(place) => result is some(turn) and turn.index == @requested[place] and @may_start(turn)
@@ -455,7 +464,9 @@ fn Master.requested_turn(self) -> Turn? {
 
   if @probes_this_cycle >= @options.probes_per_cycle { return none }
   for index in @requested {
-    if @peers[index].requested_job() is some(job) { return Turn { index, job } }
+    if not @gone_ahead.has(index) and @peers[index].requested_job() is some(job) {
+      return Turn { index, job }
+    }
   }
 
   none
@@ -514,13 +525,10 @@ fn Master.open(edit self, turn: Turn, now: MonotonicTime) -> Request {
 
   is_probe = @peers[turn.index].presence is :offline
   if is_probe {
+    @move_probe_lines(turn.index)
     @probes_this_cycle += 1
     @peers[turn.index].probed_at = now
     @peers[turn.index].was_probed_this_cycle = true
-    match @requested.find(turn.index) {
-      some(place) => _ = @requested.remove(place)
-      none => @next_to_probe = turn.index + 1
-    }
   }
 
   if turn.job is :reset {
@@ -537,6 +545,20 @@ fn Master.open(edit self, turn: Turn, now: MonotonicTime) -> Request {
   }
 
   request
+}
+
+// Notes a probe, which is a usual one unless its device's request was free to go. Either kind
+// ends that request.
+fn Master.move_probe_lines(edit self, probed: Size) {
+  address = @peers[probed].address
+  if not @requested.has(probed) or @gone_ahead.has(probed) {
+    @next_to_probe = probed + 1
+    @gone_ahead.clear()
+  } else if @peers.any(peer => peer.presence is :offline and peer.address != address) {
+    @gone_ahead.add(probed)
+  }
+
+  if @requested.find(probed) is some(place) { _ = @requested.remove(place) }
 }
 
 spec fn Master.is_probing(self) -> Bool {

@@ -38,6 +38,7 @@ type ModelDevice {
   reset_pause_ends: Duration = at_once,
   has_restarted_after_reset: Bool = false,
   was_probed: Bool = false,
+  awaits_usual_probe: Bool = false,
 }
 
 fn ModelDevice.is_ready(self) -> Bool { @is_reset and not @is_offline }
@@ -139,7 +140,9 @@ fn Model.owed(self) -> Poll? {
 
 fn Model.requested(self) -> Poll? {
   if @probes == @options.probes_per_cycle { return none }
-  address = try @asked_for.first_where(each => not @devices[each].was_probed)
+  address = try @asked_for.first_where(
+    each => not (@devices[each].was_probed or @devices[each].awaits_usual_probe)
+  )
   Poll { address, body: @devices[address].probe(), is_requested: true }
 }
 
@@ -182,18 +185,20 @@ fn Model.choose(edit self, now: Duration) -> Poll? {
 
 // Notes a request's first try.
 fn Model.send(edit self, poll: Poll, now: Duration) {
-  edit device = @devices[poll.address]
-  device.was_asked = true
-  if device.is_offline {
+  if @devices[poll.address].is_offline {
     @probes += 1
-    device.was_probed = true
+    @devices[poll.address].was_probed = true
+    @asked_for.retain(address => address != poll.address)
     if poll.is_requested {
-      @asked_for.retain(address => address != poll.address)
+      @devices[poll.address].awaits_usual_probe = @devices.count(each => each.is_offline) > 1
     } else {
       @last_probed = poll.address
+      for edit each in @devices { each.awaits_usual_probe = false }
     }
   }
 
+  edit device = @devices[poll.address]
+  device.was_asked = true
   match poll.body {
     :reset => {
       device.was_sent_reset = true

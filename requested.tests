@@ -134,13 +134,34 @@ test "a request waits for the next cycle if a usual probe has used up the allotm
 
 test "a device that has had this cycle's probe keeps its place, and holds up no other" {
   var rig = with_unplugged([2, 3, 4], probes_per_cycle: 2)
+  rig.run(1s)
+  rig.run(550ms)
+  rig.ask_for([2, 4, 3])
+  rig.run_until(3s)
+  expect rig.timeline.filter(line => line.ends_with("reset"))
+    == ["1500: 2 reset", "1600: 4 reset", "2000: 2 reset", "2100: 3 reset"]
+}
+
+test "a device's second request waits for one usual probe, and not for its own" {
+  var rig = with_unplugged([2, 3, 4])
+  rig.run(1105ms)
+  rig.ask_for([4])
+  rig.run(45ms)
+  rig.ask_for([4])
+  rig.run_until(5s)
+  expect rig.timeline.filter(line => line.ends_with("reset"))
+    == ["1110: 4 reset", "2500: 2 reset", "3000: 4 reset", "4500: 3 reset"]
+}
+
+test "a request that waits for a usual probe holds up no other, and is over if that's its own" {
+  var rig = with_unplugged([2, 3, 4], probes_per_cycle: 2)
   rig.run(1105ms)
   rig.ask_for([3])
   rig.run(200ms)
   rig.ask_for([3, 4, 2])
-  rig.run_until(3s)
+  rig.run_until(3550ms)
   expect rig.timeline.filter(line => line.ends_with("reset"))
-    == ["1110: 3 reset", "1310: 4 reset", "2000: 3 reset", "2100: 2 reset"]
+    == ["1110: 3 reset", "1310: 4 reset", "2000: 2 reset", "2600: 3 reset", "3500: 4 reset"]
 }
 
 test "a request made while a usual probe is open waits like any other" {

@@ -9,20 +9,29 @@ pub type Requester { master: Master, index: Size, address: Address, waiting: Wai
   // The master holds the request until it sends the device a frame or accepts a reply from it.
   claim @master.requested.has(@index) == (@waiting is not none)
 
-  // Each later cycle gives its first probe to the head of the line, and can't end until it has.
+  // Each later cycle has a probe, and its first brings this request nearer.
   claim if @waiting is some(waiting) {
     every place, index in @master.requested { index != @index or @has_moved_up(waiting, place) }
   }
 
-// The cycle in which the user asked, and how many earlier requests were waiting then.
+// The cycle in which the user asked, and how many cycles' first probes could then go to others.
 type Waiting { cycle: Size, ahead: Size }
 
+// The most probes that can go before the device's request is free. The last is a usual one.
+fn Requester.probes_until_free(self) -> Int {
+  claim 0 <= result <= @master.peers.size
+
+  proof master.few_have_gone_ahead(@master)
+  if @master.gone_ahead.has(@index) { @master.peers.size - @master.gone_ahead.size + 1 } else { 0 }
+}
+
 spec fn Requester.has_moved_up(self, waiting: Waiting, place: Int) -> Bool {
+  ahead = place + @probes_until_free()
   later_cycles = @master.cycle - waiting.cycle
-  if later_cycles == 0 { return place <= waiting.ahead }
+  if later_cycles == 0 { return ahead <= waiting.ahead }
   first_probes = if @master.probes_this_cycle == 0 { later_cycles - 1 } else { later_cycles }
   later_cycles > 0
-    and place <= waiting.ahead - first_probes
+    and ahead <= waiting.ahead - first_probes
     and @master.peers.get(@index)?.was_asked_this_cycle == false
 }
 
@@ -33,13 +42,14 @@ pub fn Requester.new(listings: [Listing], options: Options, index: Size) -> Requ
 }
 
 pub fn Requester.request_probe(edit self, address: Address) {
-  ahead = @master.requested.size
+  ahead = @master.requested.size + @probes_until_free()
   @master.request_probe(address)
   if address == @address and @waiting is none { @waiting = Waiting { cycle: @master.cycle, ahead } }
 }
 
 pub fn Requester.next(edit self, now: MonotonicTime) {
   // The probe goes in the next cycle at the latest, or one later for each request that was ahead.
+  // Waiting for a usual probe adds at most one for each device.
   claim if old @waiting is some(waiting) { @master.cycle <= waiting.cycle + 1 + waiting.ahead }
 
   :send(sent) = @master.next(now) else return

@@ -14,10 +14,21 @@ spec fn Master.owes_poll(self) -> Bool {
   }
 }
 
-// Returns the place in line of the first request that this cycle's allotment has room for.
+// A request is free unless it's waiting for a usual probe to go.
+spec fn Master.has_free_request(self, index: Size) -> Bool {
+  @requested.has(index) and not @gone_ahead.has(index)
+}
+
+spec fn Master.first_free_request(self) -> Int? {
+  @requested.find_where(index => not @gone_ahead.has(index))
+}
+
+// Returns the place in line of the first free request that this cycle's allotment has room for.
 spec fn Master.first_request(self) -> Int? {
   if @probes_this_cycle >= @options.probes_per_cycle { return none }
-  @requested.find_where(index => @peers.get(index)?.was_probed_this_cycle == false)
+  @requested.find_where(
+    index => not @gone_ahead.has(index) and @peers.get(index)?.was_probed_this_cycle == false
+  )
 }
 
 spec fn Master.has_poll_to_send(self) -> Bool { @owes_poll() or @first_request() is not none }
@@ -157,25 +168,69 @@ spec fn moves_up_timed_line(before: Master, start: Int, polled: Int, now: Monoto
   }
 }
 
-// Each poll of the cycle is the first requested probe that the allotment has room for, if there is
-// one. Only that request leaves the line, and the usual probes keep their turns.
+// Each poll of the cycle is the first requested probe that may go, if there is one. A request
+// leaves the line exactly when its device is probed.
 spec fn keeps_request_line(before: Master, after: Master, action: Action) -> Bool {
-  has_new_allotment = after.cycle != before.cycle and not before.requested.is_empty()
-  first: Int? = if has_new_allotment { 0 } else { before.first_request() }
-  if started_turn(before, after, action) is some(turn)
-      and not after.was_urgent(turn)
-      and after.timed_in_a_row == 0
-      and first is some(place) {
-    before.requested.get(place) == turn.index
-      and after.requested == before.requested[..place] + before.requested[place + 1..]
-      and after.next_to_probe == before.next_to_probe
+  turn = started_turn(before, after, action) else return after.requested == before.requested
+  first = if after.cycle != before.cycle {
+    before.first_free_request()
   } else {
-    after.requested == before.requested
+    before.first_request()
+  }
+
+  leaves_request_line(before, after, turn.index)
+    and if not after.was_urgent(turn) and after.timed_in_a_row == 0 and first is some(place) {
+      before.requested.get(place) == turn.index
+    }
+}
+
+spec fn leaves_request_line(before: Master, after: Master, asked: Size) -> Bool {
+  (before.requested.has(asked) or after.requested == before.requested)
+    and every place, index in before.requested {
+      index != asked or after.requested == before.requested[..place] + before.requested[place + 1..]
+    }
+}
+
+// Only a probe moves the round of usual probes. A usual one passes over no offline device, unless
+// this cycle has sent it a request.
+spec fn keeps_probe_round(before: Master, after: Master, action: Action) -> Bool {
+  if started_turn(before, after, action) is some(turn) and after.is_probing() {
+    moves_probe_round(before, after, turn.index)
+      and (before.has_free_request(turn.index)
+        or after.is_first_in_round(turn.index, before.next_to_probe))
+  } else {
+    after.next_to_probe == before.next_to_probe and identical(after.gone_ahead, before.gone_ahead)
   }
 }
 
+spec fn Master.is_first_in_round(self, probed: Int, start: Int) -> Bool {
+  every index, peer in @peers {
+    if peer.presence is :offline and not peer.was_asked_this_cycle {
+      @place_in_line(probed, start) <= @place_in_line(index, start)
+    }
+  }
+}
+
+// A usual probe moves the round on, and frees every request. A requested one does neither, and has
+// gone ahead if another device is offline.
+spec fn moves_probe_round(before: Master, after: Master, probed: Size) -> Bool {
+  if not before.has_free_request(probed) {
+    return after.next_to_probe == probed + 1 and after.gone_ahead.is_empty()
+  }
+
+  is_alone = every index, was in before.peers { index == probed or was.presence is not :offline }
+  after.next_to_probe == before.next_to_probe
+    and if is_alone {
+      identical(after.gone_ahead, before.gone_ahead)
+    } else {
+      after.gone_ahead.size == before.gone_ahead.size + 1 and every index: Size {
+        after.gone_ahead.has(index) == (index == probed or before.gone_ahead.has(index))
+      }
+    }
+}
+
 // A cycle that began with a device offline doesn't end without a probe while that device stays so,
-// and its first probe is for the oldest request.
+// and its first probe is for the oldest request that isn't waiting for a usual one.
 spec fn probes_in_every_cycle(before: Master, after: Master, action: Action) -> Bool {
   is_new_cycle = after.cycle != before.cycle
   owes_first_probe = before.probes_this_cycle == 0
@@ -183,9 +238,8 @@ spec fn probes_in_every_cycle(before: Master, after: Master, action: Action) -> 
   is_first_probe = after.probes_this_cycle > 0 and (is_new_cycle or before.probes_this_cycle == 0)
 
   not (is_new_cycle and owes_first_probe)
-    and if is_first_probe and before.requested.first() is some(oldest) {
-      started_turn(before, after, action)?.index == oldest
-        and after.requested == before.requested[1..]
+    and if is_first_probe and before.first_free_request() is some(place) {
+      started_turn(before, after, action)?.index == before.requested.get(place)
     }
 }
 
@@ -243,11 +297,16 @@ spec fn opens(before: Master, after: Master, turn: Turn) -> Bool {
         identical(peer, was)
       }
     })
-    and (before.requested.has(turn.index) or after.requested == before.requested)
-    and every place, index in before.requested {
-      if index == turn.index {
-        after.requested == before.requested[..place] + before.requested[place + 1..]
-          and after.next_to_probe == before.next_to_probe
-      }
+    and leaves_request_line(before, after, turn.index)
+    and if before.peers.get(turn.index)?.presence == :offline {
+      moves_probe_round(before, after, turn.index)
+    } else {
+      after.next_to_probe == before.next_to_probe and identical(after.gone_ahead, before.gone_ahead)
     }
+}
+
+internal proof fn few_have_gone_ahead(polled: Master) {
+  claim polled.gone_ahead.size <= polled.peers.size
+
+  pigeonhole_in_range(polled.gone_ahead.keys(), index => index, 0, polled.peers.size)
 }

@@ -68,8 +68,10 @@ type Station {
   is_reported_offline: Bool = false,
   // The latest probe since it went offline, until a reply is accepted.
   probe: List<u8>? = none,
-  // The cycle in which the user asked for a probe, until that's sent or the device comes back.
-  asked_for_in: Int? = none,
+  // The last cycle in which its requested probe may go, until that's sent or the device comes back.
+  probe_due_in: Int? = none,
+  // Whether it has been probed on request since the last probe that nobody asked for.
+  has_had_request: Bool = false,
   // Whether the master has had a reply to a reset since it last reported a restart.
   is_reset: Bool = false,
   // The reads that have ended since it restarted or went offline.
@@ -174,7 +176,7 @@ fn World.check_new_cycle(edit self) {
 
   @cycle_started_at = @elapsed
   for _, edit station in @stations {
-    if station.asked_for_in is some(cycle) { expect @master.cycle <= cycle + @stations.size }
+    if station.probe_due_in is some(cycle) { expect @master.cycle <= cycle }
     station.polls_this_cycle = 0
     station.routine_polls_this_cycle = 0
     station.probes_this_cycle = 0
@@ -208,11 +210,18 @@ fn World.check_send(edit self, frame: [u8]) {
 }
 
 fn World.check_new_request(edit self, frame: [u8]) {
+  if @stations[frame[0]].is_reported_offline and @stations[frame[0]].probe_due_in is none {
+    for _, edit station in @stations { station.has_had_request = false }
+  }
+
   edit target = @stations[frame[0]]
   target.polls_this_cycle += 1
 
   // A requested probe can bring a device back for a full read in the cycle that took it offline.
-  if target.asked_for_in.take() is not none { target.routine_polls_this_cycle = 0 }
+  if target.probe_due_in.take() is not none {
+    target.routine_polls_this_cycle = 0
+    target.has_had_request = true
+  }
 
   kind = kind_of(frame)
   is_extra_reset =
@@ -374,7 +383,7 @@ fn World.deliver_reply(edit self) {
   if not @master.receive(frame) { return }
 
   edit station = @stations[frame[0]]
-  station.asked_for_in = none
+  station.probe_due_in = none
   probe = station.probe.take()
   request = if @open?.frame[0] == frame[0] and @open.take() is some(open) {
     if kind_of(frame) != restarted_kind { station.unanswered = open.unanswered }
@@ -403,6 +412,7 @@ fn World.request_probe(edit self, address: Address) {
   // After this, any device that has come back has been reported.
   @run_master()
 
+  device_count = @stations.size
   edit station = @stations[address]
   if not station.is_reported_offline {
     expect @master.request_probe(address) fails :not_offline(_)
@@ -410,7 +420,8 @@ fn World.request_probe(edit self, address: Address) {
   }
 
   @master.request_probe(address)
-  if station.asked_for_in is none { station.asked_for_in = @master.cycle }
+  rounds = if station.has_had_request { 2 } else { 1 }
+  if station.probe_due_in is none { station.probe_due_in = @master.cycle + rounds * device_count }
 }
 
 fn World.restart(edit self, address: Address) {
