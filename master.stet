@@ -207,6 +207,7 @@ pub fn Master.next(edit self, now: MonotonicTime) -> Action {
   claim keeps_request_line(old self, self, result)
   claim keeps_probe_round(old self, self, result)
   claim probes_in_every_cycle(old self, self, result)
+  claim brings_requests_nearer(old self, self)
 
   // What the master knows of a device changes only if a request to it goes unanswered.
   claim match (old self).failed_turn(now) {
@@ -265,6 +266,7 @@ fn Master.start_turn(edit self, now: MonotonicTime) -> Action {
   claim keeps_request_line(old self, self, result)
   claim keeps_probe_round(old self, self, result)
   claim probes_in_every_cycle(old self, self, result)
+  claim brings_requests_nearer(old self, self)
   claim learns_nothing(old self, self) and loses_nothing(old self, self, result)
 
   if now >= @next_cycle_at and @routine_turn() is none { @start_cycle(now) }
@@ -303,17 +305,16 @@ pub fn Master.receive(edit self, frame: [u8]) -> ignorable Bool {
   claim every place, index in @requested { (old @requested)[place..].has(index) }
 
   reply = Reply.decode(frame) else return false
-  if @exchange is some(open) and @peers[open.turn.index].is_awaiting(open.turn.job, reply) {
-    @peers[open.turn.index].finish(open.turn.job, open.asked_at, reply, edit @notices)
-    @requested.retain(waiting => waiting != open.turn.index)
+  index = @index_of(reply.address) else return false
+  if @exchange is some(open) and open.turn.index == index {
+    if not @peers[index].is_awaiting(open.turn.job, reply) { return false }
+    @peers[index].finish(open.turn.job, open.asked_at, reply, edit @notices)
     @exchange = none
-    return true
+  } else if not @peers[index].receive_late(reply, edit @notices) {
+    return false
   }
 
-  index = @index_of(reply.address) else return false
-  if not @peers[index].receive_late(reply, edit @notices) { return false }
-
-  // The device has come back, so any request for a probe lapses.
+  // The device is online, so any request for a probe lapses.
   @requested.retain(waiting => waiting != index)
   true
 }
@@ -379,6 +380,12 @@ fn Master.start_cycle(edit self, now: MonotonicTime) {
   claim learns_nothing(old self, self)
   claim every peer in @peers { not peer.was_asked_this_cycle }
   claim every index, was in old @peers { @peers[index].has_same_timers(was) }
+  claim every index, was in old @peers {
+    peer = @peers[index]
+    (peer.was_reset_this_cycle, peer.next_reset_at) == (false, MonotonicTime.distant_past())
+      and (peer.newest_at_reset, peer.has_events) == (was.newest_at_reset, was.has_events)
+      and identical(peer.commands, was.commands)
+  }
 
   @cycle += 1
   @next_cycle_at = now + @options.cycle_time
@@ -414,6 +421,22 @@ fn Master.choose_turn(edit self, now: MonotonicTime) -> Turn? {
     else => @timed_in_a_row == 0
       and @next_timed == old @next_timed
       and if result is some(turn) { @is_turn_of_cycle(turn) }
+  }
+
+  claim match result {
+    some(turn) if @was_urgent(turn) => @peers[turn.index].urgent_job(now) == turn.job
+      and @urgent_in_a_row == old @urgent_in_a_row + 1
+      and (@urgent_in_a_row <= @options.urgent_burst
+        or not (@has_poll_to_send() or @owes_timed_poll(now)))
+      and @has_moved_up_urgent_line(old @next_urgent, turn.index, now)
+    else => @urgent_in_a_row == 0
+      and @next_urgent == old @next_urgent
+      and (old @urgent_in_a_row >= @options.urgent_burst
+        or every peer in @peers { peer.urgent_job(now) is none })
+  }
+
+  claim if result is some(turn) and @peers[turn.index].presence is :offline {
+    @has_free_request(turn.index) or @is_first_in_round(turn.index, @next_to_probe)
   }
 
   routine = @requested_turn() else @routine_turn()
@@ -518,7 +541,7 @@ fn Master.open(edit self, turn: Turn, now: MonotonicTime) -> Request {
 
   claim turn.job is :follow_up(_) or learns_nothing(old self, self)
   claim @notices.is_empty()
-  claim opens(old self, self, turn)
+  claim opens(old self, self, turn, now)
   claim if old @exchange is none and (old self).may_start(turn) {
     every index in 0..@peers.size { @unfinished(index) == (old self).unfinished(index) }
   }

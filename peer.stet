@@ -293,6 +293,11 @@ internal fn Peer.finish(
   reply: Reply,
   edit notices: Deque<Notice>,
 ) {
+  spec drops_queue = reply.body is :restarted
+    and (old @was_reset_this_cycle or (old self).has_command_from_before_reset())
+
+  claim if drops_queue { @commands.is_empty() } else { identical(@commands, old @commands) }
+
   @bit = not @bit
   @has_events = reply.has_events
   if @presence is not :offline and job is not :follow_up(_) { @heard_at = asked_at }
@@ -367,6 +372,7 @@ internal fn Peer.give_up(edit self, job: Job, edit notices: Deque<Notice>) {
 fn Peer.drop_commands(edit self, edit notices: Deque<Notice>) {
   claim notices.into_list() == (old notices).into_list() + (old self).queued_outcomes()
   claim if (old @commands).is_empty() { identical(self, old self) }
+  claim @commands.is_empty()
 
   if @commands.is_empty() { return }
   for at, command in @commands {

@@ -88,19 +88,20 @@ internal fn Schedule.start_cycle(edit self, now: MonotonicTime) {
 internal fn Schedule.start_full_read(edit self) {
   claim @has_forgotten(old self)
 
-  @first_to_read = @after_latest_read
-  @due.clear()
   @timers.clear()
-  for offset in 0..@entries.size {
-    index = (@first_to_read + offset) % @entries.size
-    edit entry = @entries[index]
+  for index, edit entry in @entries {
     entry.last = :unread
-    if entry.timing is :ordinary {
-      @due.push_back(index)
-    } else {
+    if entry.timing is not :ordinary {
       entry.timing = :timed(MonotonicTime.distant_past())
       _ = @timers.put((MonotonicTime.distant_past(), index), ())
     }
+  }
+
+  @first_to_read = @after_latest_read
+  @due.clear()
+  for offset in 0..@entries.size {
+    index = (@first_to_read + offset) % @entries.size
+    if @entries[index].timing is :ordinary { @due.push_back(index) }
   }
 }
 

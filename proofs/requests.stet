@@ -17,16 +17,8 @@ pub type Requester { master: Master, index: Size, address: Address, waiting: Wai
 // The cycle in which the user asked, and how many cycles' first probes could then go to others.
 type Waiting { cycle: Size, ahead: Size }
 
-// The most probes that can go before the device's request is free. The last is a usual one.
-fn Requester.probes_until_free(self) -> Int {
-  claim 0 <= result <= @master.peers.size
-
-  proof master.few_have_gone_ahead(@master)
-  if @master.gone_ahead.has(@index) { @master.peers.size - @master.gone_ahead.size + 1 } else { 0 }
-}
-
 spec fn Requester.has_moved_up(self, waiting: Waiting, place: Int) -> Bool {
-  ahead = place + @probes_until_free()
+  ahead = place + @master.probes_until_free(@index)
   later_cycles = @master.cycle - waiting.cycle
   if later_cycles == 0 { return ahead <= waiting.ahead }
   first_probes = if @master.probes_this_cycle == 0 { later_cycles - 1 } else { later_cycles }
@@ -42,7 +34,8 @@ pub fn Requester.new(listings: [Listing], options: Options, index: Size) -> Requ
 }
 
 pub fn Requester.request_probe(edit self, address: Address) {
-  ahead = @master.requested.size + @probes_until_free()
+  ahead = @master.requested.size
+    + if @master.gone_ahead.has(@index) { @master.peers.size } else { 0 }
   @master.request_probe(address)
   if address == @address and @waiting is none { @waiting = Waiting { cycle: @master.cycle, ahead } }
 }

@@ -106,14 +106,22 @@ spec fn keeps_urgent_line(
   now: MonotonicTime,
 ) -> Bool {
   if started_turn(before, after, action) is some(turn) and after.was_urgent(turn) {
-    every index, peer in after.peers {
-      index == turn.index
-        or peer.urgent_job(now) is none
-        or after.place_in_line(index, after.next_urgent)
-          < after.place_in_line(index, before.next_urgent)
-    }
+    after.has_moved_up_urgent_line(before.next_urgent, turn.index, now)
   } else {
     after.next_urgent == before.next_urgent
+  }
+}
+
+spec fn Master.has_moved_up_urgent_line(
+  self,
+  old_start: Int,
+  asked: Int,
+  now: MonotonicTime,
+) -> Bool {
+  every index, peer in @peers {
+    index == asked
+      or peer.urgent_job(now) is none
+      or @place_in_line(index, @next_urgent) < @place_in_line(index, old_start)
   }
 }
 
@@ -235,12 +243,42 @@ spec fn probes_in_every_cycle(before: Master, after: Master, action: Action) -> 
   is_new_cycle = after.cycle != before.cycle
   owes_first_probe = before.probes_this_cycle == 0
     and any was in before.peers { was.presence is :offline and not was.was_asked_this_cycle }
-  is_first_probe = after.probes_this_cycle > 0 and (is_new_cycle or before.probes_this_cycle == 0)
 
   not (is_new_cycle and owes_first_probe)
-    and if is_first_probe and before.first_free_request() is some(place) {
+    and if is_first_probe(before, after) and before.first_free_request() is some(place) {
       started_turn(before, after, action)?.index == before.requested.get(place)
     }
+}
+
+// The most probes that can go, up to and including the next usual one, while several devices are
+// offline.
+internal spec fn Master.probes_until_usual(self) -> Int {
+  claim result >= 1 by {
+    pigeonhole_in_range(@gone_ahead.keys(), index => index, 0, @peers.size)
+  }
+
+  @peers.size - @gone_ahead.size + 1
+}
+
+internal spec fn Master.probes_until_free(self, index: Size) -> Int {
+  if @gone_ahead.has(index) { @probes_until_usual() } else { 0 }
+}
+
+// No request that's still waiting has more probes ahead of it, and after a cycle's first probe each
+// has fewer.
+spec fn brings_requests_nearer(before: Master, after: Master) -> Bool {
+  gain = if is_first_probe(before, after) { 1 } else { 0 }
+  every place, index in after.requested {
+    every old_place, old_index in before.requested {
+      old_index != index
+        or place + after.probes_until_free(index)
+          <= old_place + before.probes_until_free(index) - gain
+    }
+  }
+}
+
+spec fn is_first_probe(before: Master, after: Master) -> Bool {
+  after.probes_this_cycle > 0 and (after.cycle != before.cycle or before.probes_this_cycle == 0)
 }
 
 // No cycle starts until every device that isn't offline has been sent a request in the last one,
@@ -286,13 +324,19 @@ spec fn Master.place_in_line(self, index: Int, start: Int) -> Int {
 }
 
 // What the first try of a turn changes, of all that decides later turns.
-spec fn opens(before: Master, after: Master, turn: Turn) -> Bool {
+spec fn opens(before: Master, after: Master, turn: Turn, now: MonotonicTime) -> Bool {
   after.peers.size == before.peers.size
     and (every index, was in before.peers {
       peer = after.peers[index]
       if index == turn.index {
         peer.was_asked_this_cycle
           and peer.was_probed_this_cycle == (was.was_probed_this_cycle or was.presence is :offline)
+          and (peer.was_reset_this_cycle, peer.next_reset_at, peer.newest_at_reset)
+            == if turn.job is :reset {
+              (true, now + before.options.timeout * 10, was.commands.last()?.id)
+            } else {
+              (was.was_reset_this_cycle, was.next_reset_at, was.newest_at_reset)
+            }
       } else {
         identical(peer, was)
       }
@@ -303,10 +347,4 @@ spec fn opens(before: Master, after: Master, turn: Turn) -> Bool {
     } else {
       after.next_to_probe == before.next_to_probe and identical(after.gone_ahead, before.gone_ahead)
     }
-}
-
-internal proof fn few_have_gone_ahead(polled: Master) {
-  claim polled.gone_ahead.size <= polled.peers.size
-
-  pigeonhole_in_range(polled.gone_ahead.keys(), index => index, 0, polled.peers.size)
 }
