@@ -217,8 +217,10 @@ cycles, and a cycle with many reads can take far longer than `cycle_time`.
   and the link isn't left idle. One that's waiting for a usual probe, or whose device has had this
   cycle's probe, is passed over.
 - A requested probe never interrupts an open request, its retries or the check after a read.
-- Nor does it move the master's place in the round of usual probes. That they follow that round is
-  only tested.
+- Nor does it move the master's place in the round of usual probes. Those go round the list, and pass
+  over an offline device only if this cycle has sent it a request.
+- Whatever you ask for, an offline device is probed within n × (n + 1) cycles of the last frame that
+  it was sent, where n is the number of listed devices (proofs/probes.stet).
 
 *Cycles and timed polls*
 - A cycle starts as soon as `cycle_time` has passed since the last one started, the link is free, and
@@ -269,7 +271,7 @@ decoders.
   fill the link (timed.tests). model.tests checks the order of all requests against a plain model.
 - That cycles and commands end however often you ask for probes (requested.tests).
 - How many retries a request gets, and the flag of a device that isn't yet reset.
-- That offline devices take turns at the probes, and that a device's commands and events alternate.
+- That a device's commands and events alternate.
 - That commands with the same bytes each run once, unless they end as `:unknown` or `:not_sent`.
 - That a new master can take over devices that are already running.
 - The frames' exact bytes, that damaged ones are refused, and the text of notices and errors.

@@ -264,6 +264,13 @@ internal spec fn Master.probes_until_free(self, index: Size) -> Int {
   if @gone_ahead.has(index) { @probes_until_usual() } else { 0 }
 }
 
+// The most probes that can go, up to and including the next one to the offline peer at `index`.
+internal spec fn Master.probes_until_probed(self, index: Size) -> Int {
+  claim if index < @peers.size { 1 <= result <= @peers.size * (@peers.size + 1) }
+
+  @place_in_line(index, @next_to_probe) * (@peers.size + 1) + @probes_until_usual()
+}
+
 // No request that's still waiting has more probes ahead of it, and after a cycle's first probe each
 // has fewer.
 spec fn brings_requests_nearer(before: Master, after: Master) -> Bool {
