@@ -350,3 +350,18 @@ test "whatever the user asks for, every offline device is probed in the end" (se
     for cycle in last_sent_in { expect rig.master.cycle - cycle <= count * count }
   }
 }
+
+test "a device that keeps coming back and going offline doesn't shut out the others either" {
+  var rig = Rig.paced([listing_of(1, 1), Listing { address: 2 }], Options { retries: 0 })
+  rig.delays[1] = 250ms
+  rig.unplugged.add(2)
+  rig.run(900ms)
+  rig.unplugged.clear()
+  for _ in 0..4 {
+    rig.ask_for([1])
+    rig.carry_on(1s)
+  }
+
+  expect rig.times_of("device 1 is online") == [1150, 2250, 4250]
+  expect rig.times_of("device 2 is online") == [3010]
+}

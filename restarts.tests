@@ -206,3 +206,33 @@ test "however often devices restart, cycles and commands end, and another is pol
   expect rig.notices.count(notice => notice is :outcome(_, _, _)) == 20
   expect rig.times_of("0 read 30").size >= 2
 }
+
+test "reads that a restart left to the next cycle wait even if their device goes and comes back" {
+  var rig = Rig.paced([listing_of(1, 1, 1m)], Options { cycle_time: 1m })
+  rig.run(2s)
+  rig.restart(1)
+  _ = rig.master.submit(1, [1])
+  rig.run_until(3s)
+  rig.unplugged.add(1)
+  _ = rig.master.submit(1, [2])
+  rig.run_until(4s)
+  rig.unplugged.clear()
+  rig.master.request_probe(1)
+  rig.run_until(61s)
+  expect rig.times_of("1 reset") == [0, 2010]
+  expect rig.times_of("is online") == [10, 4010]
+  expect rig.times_of("1 read 1") == [10, 60_000]
+}
+
+test "a restart that a probe finds gets an urgent reset, and then its full read" {
+  var rig = Rig.paced([listing_of(1, 50), listing_of(2, 1)])
+  rig.run(1s)
+  rig.unplugged.add(2)
+  rig.run_until(2100ms)
+  rig.restart(2)
+  rig.unplugged.clear()
+  rig.master.request_probe(2)
+  rig.run(900ms)
+  expect rig.timeline.filter(line => line.contains(": 2 "))
+    == ["2100: 2 check", "2110: 2 reset", "2520: 2 read 1"]
+}
