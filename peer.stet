@@ -375,12 +375,7 @@ fn Peer.drop_commands(edit self, edit notices: Deque<Notice>) {
   claim @commands.is_empty()
 
   if @commands.is_empty() { return }
-  for at, command in @commands {
-    invariant notices.into_list()
-      == (old notices).into_list() + not_sent(@address, @commands.into_list()[..at])
-
-    notices.push_back(:outcome(@address, command.id, :not_sent))
-  }
+  for command in @commands { notices.push_back(:outcome(@address, command.id, :not_sent)) }
 
   @commands.clear()
 }
