@@ -95,8 +95,8 @@ collections, and takes that device's turn among them. Its commands, events and t
 for the reset.
 
 If this cycle has already sent the device a reset, the new one waits until ten `timeout`s after the
-latest one's first try, or for the next cycle if that's sooner. Its ordinary reads then wait for the
-next cycle, so if it has any, it's `:initializing` until then.
+latest one's first try, or for the next cycle if that's sooner. The device's ordinary reads wait for
+the next cycle, so if it has any, it's `:initializing` until then.
 
 Such a restart ends the device's queued commands as `:not_sent`. So does any restart, if one of them
 was already queued at the first try of the device's latest reset.
@@ -200,7 +200,8 @@ cycles, and a cycle with many reads can take far longer than `cycle_time`.
   it's urgent from ten `timeout`s after that one's first try, or from the next cycle, and isn't sent
   sooner.
 - A restart ends a device's queued commands as `:not_sent` exactly when it's found in a cycle that has
-  already sent that device a reset, or one of them was already queued at its latest reset.
+  already sent that device a reset, or one of them was already queued at its latest reset. Telling
+  which were queued then is only tested.
 - Urgent work goes ahead of every poll until it has had `urgent_burst` turns in a row, and gets no
   more while there's a poll to send. Devices take turns at those, so one that's ready waits for
   fewer of the others' turns than there are devices (proofs/turns.stet).
@@ -210,9 +211,9 @@ cycles, and a cycle with many reads can take far longer than `cycle_time`.
   devices gets two. That includes requested probes.
 - `request_probe` succeeds exactly when its device is listed and offline. It changes nothing if it
   fails, or if that device is already waiting.
-- Otherwise the device is probed, unless it comes back first. That's by the next cycle, plus one cycle
-  for each request that was ahead of it. Waiting for a usual probe adds at most one cycle for each
-  listed device (proofs/requests.stet).
+- Otherwise the device is sent a new probe, unless it comes back first. That's by the next cycle, plus
+  one cycle for each request that was ahead of it. Waiting for a usual probe adds at most one cycle
+  for each listed device (proofs/requests.stet).
 - While the cycle's allotment has room, requested probes go ahead of its other polls, oldest first,
   and the link isn't left idle. One that's waiting for a usual probe, or whose device has had this
   cycle's probe, is passed over.
@@ -265,7 +266,9 @@ decoders.
   arrives and every device is fresh again (tests/bad_link.tests). A device also comes back after
   either end has heard stray frames. Slow devices come back without holding up the others, and a
   command ends even while its device keeps restarting and the others are busy.
-- Which reads a cycle owes a device, their order, and that each of them is sent or put off.
+- That cycles and commands end however often devices restart (restarts.tests).
+- Which reads a cycle owes a device, their order, and that each of them is sent or put off. That
+  includes where they start after a restart or going offline, and when they wait for the next cycle.
 - When a timed read falls due, when its point becomes an ordinary read and a timed one again, and that
   resets of devices with timed polls go first. Also that cycles and commands end even if timed polls
   fill the link (timed.tests). model.tests checks the order of all requests against a plain model.

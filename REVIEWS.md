@@ -1,4 +1,7 @@
 # Reviews
+Each review describes the program as it was then. The bug and gaps 2, 3, 4, 6, 9 and 10 have since
+been dealt with, within the limits that README.md gives. The owner has settled the other gaps as the
+program behaves.
 
 ## 2027-01-08, after requested probes
 One bug was found, and none in requested probes themselves.

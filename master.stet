@@ -29,8 +29,8 @@ pub type Master {
   internal readonly probes_this_cycle: Size = 0,
   // The indexes of the peers that are waiting for a requested probe, in the order of asking.
   internal readonly requested: List<Size> = [],
-  // Those that have had a requested probe since the last usual one, while another was offline. They
-  // get no other until a usual one has gone, so that requests can't shut those out.
+  // The peers that have had a requested probe since the last usual one, while another was offline.
+  // They get no other until a usual one has gone, so that requests can't shut those out.
   internal readonly gone_ahead: Set<Size> = Set(),
   urgent_in_a_row: Size = 0,
   timed_in_a_row: Size = 0,
