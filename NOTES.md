@@ -4,27 +4,24 @@
 None.
 
 ## Rules that must always hold
-1. Only one exchange is open on the link at a time.
+1. Only one exchange is open on the link at a time. Nothing interrupts a request, its retries or the
+   check after a read.
 2. A command never runs twice. A retry carries the same bit and gets the saved reply.
 3. No event is lost, repeated or reordered while both ends keep running. A device drops an event
    only after the next request confirms it.
-4. Offline devices never take more than their allotted polls in a cycle.
-5. A device is never called fresh on old values, or on values from before it was found to have
-   restarted or gone offline, or while a point's latest read went unanswered.
-6. Every command that's accepted ends with exactly one outcome, and that outcome is true.
-7. No device, however busy or broken, keeps the others from being polled.
-8. A device that answers its checks within `timeout` is never reported offline because of a read.
-9. While a timed poll is due, the link is never left idle, and no poll of the cycle starts unless
+4. A cycle sends offline devices at most `probes_per_cycle` polls in all, and at most one each.
+   Within that, every offline device is probed in the end, whatever the user asks for, and one that
+   the user asks for gets its probe unless it comes back first.
+5. A device is never called fresh on old values, on values from before it was found to have restarted
+   or gone offline, or while a point's latest read went unanswered. Nor is a watched device that was
+   last heard more than three `watch` periods ago.
+6. However busy or broken the devices are, however often they restart, and however many timed polls
+   are asked for, every cycle ends, and every accepted command ends with exactly one outcome, which is
+   true. No device shuts out another's polls, timed or not, and one that's waiting for a reset takes
+   only its own turn from others' commands and events.
+7. A device that answers its checks within `timeout` is never reported offline because of a read.
+8. While a timed poll is due, the link is never left idle, and no poll of the cycle starts unless
    `timed_burst` timed polls have gone since the last one.
-10. However many timed polls are asked for, every cycle ends, every command ends, and no device shuts
-    out another's timed polls.
-11. A watched device is never fresh if it was last heard more than three `watch` periods ago.
-12. A device that the user asks for gets its probe, unless it comes back first.
-13. A requested probe never interrupts an open request, its retries or the check after a read.
-14. A device that's waiting for a reset takes only its own turn from others' commands and events.
-15. However often devices restart, every cycle ends, and so does every accepted command.
-16. Whatever the user asks for, every offline device is probed in the end, within `probes_per_cycle`
-    and at most once in a cycle.
 
 Rules 2, 3 and 6 hold however late a reply comes. They need a link that doesn't reorder frames, and a
 new master has to wait until the old one's frames have gone.
@@ -94,7 +91,7 @@ new master has to wait until the old one's frames have gone.
   is used up is a poll of the cycle, for both bursts.
 
 ## Requested probes
-- A requested probe is a poll of the cycle, for both bursts and for rule 9, and goes ahead of the
+- A requested probe is a poll of the cycle, for both bursts and for rule 8, and goes ahead of the
   cycle's other polls. It doesn't hold back the start of a cycle, and then counts against the new one.
 - It may go in the cycle in which its device went offline, though a usual probe may not.
 - It doesn't change whose turn is next at the usual probes. But any that go later in that cycle pass

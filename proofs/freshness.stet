@@ -1,6 +1,6 @@
 // Rule 5: a device is never called fresh on old values, or on values from before it was found to
-// have restarted or gone offline, or while a point's latest read went unanswered. Rule 11:
-// nor is it if it's watched, and was last heard more than three `watch` periods ago.
+// have restarted or gone offline, or while a point's latest read went unanswered. Nor is it if
+// it's watched, and was last heard more than three `watch` periods ago.
 part of proved
 
 // A master with any devices, and a diary that an onlooker keeps about one of them. The onlooker

@@ -1,4 +1,4 @@
-// An offline device comes back exactly when it answers a probe, however long that takes. Rule 16:
+// An offline device comes back exactly when it answers a probe, however long that takes. Rule 4:
 // whatever the user asks for, every offline device is probed.
 part of proved
 

@@ -1,4 +1,4 @@
-// Rule 12: a device that the user asks for gets its probe, unless it comes back first.
+// Rule 4: a device that the user asks for gets its probe, unless it comes back first.
 part of proved
 
 // A master with any devices, and its user's record of asking for one of them. The calls may come in
