@@ -231,7 +231,7 @@ test "an event that takes longer than all its tries arrives once, and its device
   var rig = Rig.new([listing_of(1, 1)])
   rig.event_delay = 450ms
   rig.run(500ms)
-  rig.devices[0].raise([7])
+  rig.devices[1].raise([7])
   rig.run(2s)
   expect rig.timeline == [
     "1000: 1 read 1",
@@ -246,7 +246,7 @@ test "an event that takes longer than all its tries arrives once, and its device
     "2450: 1 read 1",
     "2450: device 1, point 1: [01]",
   ]
-  expect rig.master.status(1, rig.now) == :fresh
+  expect rig.status(1) == :fresh
 
   rig.run(60s)
   expect rig.notices.all(notice => notice is :reading(_, _, _))
@@ -298,7 +298,7 @@ test "slow devices come back with each event once, and don't hold up another" (s
   rig.event_delay = rng.below(2500) * 1ms
 
   for event in 0..3 {
-    for slow in 0..2 { rig.devices[slow].raise([u8(event)]) }
+    for slow in 0..2 { rig.devices[u8(slow)].raise([u8(event)]) }
     rig.unplugged.add(u8(rng.below(2)))
     rig.carry_on(rng.below(2000) * 1ms)
     rig.unplugged.clear()
@@ -307,11 +307,11 @@ test "slow devices come back with each event once, and don't hold up another" (s
 
   for _ in 0..60 {
     rig.carry_on(2s)
-    expect rig.master.status(2, rig.now) == :fresh
+    expect rig.status(2) == :fresh
   }
 
   for slow in 0..2 {
-    expect rig.master.status(u8(slow), rig.now) == :fresh
+    expect rig.status(u8(slow)) == :fresh
     expect rig.notices.filter(notice => notice is :event(from, _) and from == slow)
       == List.filled_by(3, event => Notice.event(u8(slow), [u8(event)]))
   }
@@ -325,7 +325,7 @@ test "a device comes back after a reset that its master wasn't waiting for" {
   late_reset = rig.requests[0].encode()
   _ = rig.devices[0].receive(late_reset, _ => panic("a reset isn't a task"))
   rig.run(3s)
-  expect rig.master.status(0, rig.now) == :fresh
+  expect rig.status(0) == :fresh
 }
 
 // What can put the two ends out of step, on a link that keeps none of its promises.
@@ -364,7 +364,7 @@ test "a device comes back on a sound link, whatever either end has heard" (
 
   rig.muted.clear()
   rig.run(5s)
-  expect rig.master.status(0, rig.now) == :fresh
+  expect rig.status(0) == :fresh
   expect rig.devices[0].events.is_empty()
 
   id = rig.master.submit(0, [2])
@@ -372,12 +372,8 @@ test "a device comes back on a sound link, whatever either end has heard" (
   expect rig.notices.has(:outcome(0, id, :done([2])))
 }
 
-test "every address and every point can be used at once" {
-  set_time_limit(120s)
-  var listings = List.filled_by(256, index => Listing { address: u8(index) })
-  listings[255].reads = List.filled_by(65536, index => Read { point: u16(index), period: 1s })
-  listings.reverse()
-
+// Runs a master until it first waits. It doesn't use the rig, where every device hears every frame.
+fn expect_full_read(listings: [Listing], point_count: Size) {
   var master = Master.new(listings), readings = 0
   var devices = List.filled_by(256, index => Device.new(u8(index), 0))
   now = Clock.monotonic()
@@ -389,8 +385,24 @@ test "every address and every point can be used at once" {
     }
   }
 
-  expect readings == 65536
+  expect readings == point_count
   expect listings.all(listing => master.status(listing.address, now) == :fresh)
+}
+
+test "every address and every point can be used at once" {
+  set_time_limit(120s)
+  var listings = List.filled_by(256, index => Listing { address: u8(index) })
+  listings[255].reads = List.filled_by(65536, index => Read { point: u16(index), period: 1s })
+  listings.reverse()
+  expect_full_read(listings, point_count: 65536)
+}
+
+test "every address and every point can be timed at once" {
+  set_time_limit(120s)
+  var listings = List.filled_by(256, index => Listing { address: u8(index), watch: 1s })
+  listings[255].reads =
+    List.filled_by(65536, index => Read { point: u16(index), period: 1s, is_timed: true })
+  expect_full_read(listings, point_count: 65536)
 }
 
 test "errors name the device and the point" {

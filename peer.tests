@@ -27,7 +27,7 @@ test "busy devices take turns, and a routine poll follows each burst" {
   var rig = Rig.new(plain_listings(4), Options { urgent_burst: 2 })
   rig.run(1s)
   for address in 0..2 {
-    for n in 0..4 { rig.devices[address].raise([u8(n)]) }
+    for n in 0..4 { rig.devices[u8(address)].raise([u8(n)]) }
   }
 
   rig.run(1s)
@@ -205,8 +205,7 @@ test "a restart after its cycle's reset ends the queued commands, and new ones a
 
 test "a command ends even if its device restarts at every read while others are busy" {
   listings = List.filled_by(5, index => listing_of(u8(index + 1), if index == 0 { 1 } else { 0 }))
-  var rig = Rig.new(listings, Options { urgent_burst: 1 })
-  for listing in listings { rig.delays[listing.address] = 10ms }
+  var rig = Rig.paced(listings, Options { urgent_burst: 1 })
   rig.restarts[1] = [true]
   rig.busy.extend([2, 3, 4, 5])
   rig.run(500ms)
@@ -221,8 +220,7 @@ test "a command ends even if its device restarts at every read while others are 
 test "a command is done even if its turn always falls between a restart and the reset" {
   var listings = plain_listings(4)
   listings[0] = listing_of(0, 1, 20ms)
-  var rig = Rig.new(listings, Options { cycle_time: 20ms, urgent_burst: 1 })
-  for listing in listings { rig.delays[listing.address] = 10ms }
+  var rig = Rig.paced(listings, Options { cycle_time: 20ms, urgent_burst: 1 })
   rig.busy.extend([1, 2, 3])
   rig.run(300ms)
   rig.restarts[0] = [true, false]
@@ -238,8 +236,7 @@ test "every command ends, whenever its device restarts and however many others a
   cycle_time = each<Duration>(10ms, 300ms)
   var listings = plain_listings(u8(each(1..8)))
   listings[0] = listing_of(0, each(1, 2), cycle_time)
-  var rig = Rig.new(listings, Options { cycle_time, urgent_burst: each(1, 2) })
-  for listing in listings { rig.delays[listing.address] = 10ms }
+  var rig = Rig.paced(listings, Options { cycle_time, urgent_burst: each(1, 2) })
   for listing in listings[1..] { rig.busy.add(listing.address) }
   rig.run(each(0..4) * 100ms)
   rig.restarts[0] = [true]
@@ -248,8 +245,7 @@ test "every command ends, whenever its device restarts and however many others a
 
   for command in 0..3 { _ = rig.master.submit(0, [u8(command)]) }
   rig.run(3s)
-  outcomes =
-    rig.notices.filter_map(notice => if notice is :outcome(_, _, how) { how } else { none })
+  outcomes = rig.outcomes()
   expect outcomes.size == 3
   for command, outcome in outcomes {
     runs = rig.tasks.count(task => task == :command([u8(command)]))
@@ -317,8 +313,7 @@ test "commands with the same bytes each run once, unless their outcome says othe
   }
 
   rig.carry_on(2s)
-  outcomes =
-    rig.notices.filter_map(notice => if notice is :outcome(_, _, how) { how } else { none })
+  outcomes = rig.outcomes()
   done = outcomes.count(how => how is :done(_))
   expect outcomes.size == accepted
   expect done <= rig.tasks.size <= done + outcomes.count(how => how is :unknown)

@@ -36,7 +36,7 @@ test "asking again changes nothing until the probe is sent, and silence brings n
   if asks_during_probe { rig.ask_for([2, 2]) }
   rig.run_until(1225ms)
   expect rig.story() == ["1110: 2 reset", "1210: 1 read 12", "1220: 1 read 13"]
-  expect rig.master.status(2, rig.now) == :offline
+  expect rig.status(2) == :offline
 
   rig.run_until(4s)
   expect rig.times_of("2 reset") == [1110, if asks_during_probe { 2000 } else { 2500 }, 3500]
@@ -277,7 +277,7 @@ test "on a full link, however often the user asks, probes go and cycles and comm
     rig.carry_on(10ms)
   }
 
-  expect rig.notices.count(notice => notice is :outcome(_, _, _)) == 2
+  expect rig.outcomes().size == 2
   expect rig.master.cycle > cycle + 2
   for address in 3..=5 { expect rig.times_of("{address} reset").size >= 2 }
 }
@@ -322,7 +322,7 @@ test "asking for dead devices every second doesn't shut out one that's plugged i
     rig.carry_on(1s)
   }
 
-  expect rig.master.status(count, rig.now) == :fresh
+  expect rig.status(count) == :fresh
 }
 
 test "whatever the user asks for, every offline device is probed in the end" (seed: u32) {

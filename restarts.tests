@@ -27,7 +27,7 @@ test "one device's second restart holds up no other's command or alarm" {
   rig.run_until(49s)
 
   _ = rig.master.submit(1, [1])
-  rig.devices[1].raise([3])
+  rig.devices[3].raise([3])
   rig.run(220ms)
   expect rig.times_of("1 command") == [49_000]
   expect rig.times_of("device 3, event: [03]") == [49_060]
@@ -37,7 +37,7 @@ test "a restart ends a command that has already waited through a reset" {
   var rig = Rig.paced([Listing { address: 1 }])
   rig.run(1985ms)
   rig.restart(1)
-  rig.devices[0].raise([7])
+  rig.devices[1].raise([7])
   for command in 0..2 { _ = rig.master.submit(1, [u8(command)]) }
   rig.run(15ms)
   rig.restart(1)
@@ -80,7 +80,7 @@ test "a restarted device's alarm waits ten timeouts from its last reset, and not
   var rig = Rig.paced([listing_of(1, 2300), Listing { address: 2, watch: 200ms }])
   rig.run(500ms)
   rig.restart(2)
-  rig.devices[1].raise([7])
+  rig.devices[2].raise([7])
   rig.run_until(1500ms)
   expect rig.times_of("device 2 has restarted") == [610]
   expect rig.times_of("2 reset") == [0, 1000]
@@ -92,7 +92,7 @@ test "after a second reset in a cycle, only the device's ordinary reads wait for
     Rig.paced([Listing { ..listing_of(1, 1, 1h), watch: 200ms }], Options { cycle_time: 1h })
   rig.run(5s)
   rig.restart(1)
-  rig.devices[0].raise([7])
+  rig.devices[1].raise([7])
   rig.run_until(6s)
   _ = rig.master.submit(1, [1])
   rig.run_until(7s)
@@ -100,11 +100,11 @@ test "after a second reset in a cycle, only the device's ordinary reads wait for
   expect rig.times_of("event: [07]") == [5040]
   expect rig.times_of("1 command") == [6000]
   expect rig.times_of("1 check").has(5230)
-  expect rig.master.status(1, rig.now) == :initializing
+  expect rig.status(1) == :initializing
 
   rig.run_until(1h + 100ms)
   expect rig.times_of("1 read 1") == [10, 3_600_010]
-  expect rig.master.status(1, rig.now) == :fresh
+  expect rig.status(1) == :fresh
 }
 
 test "however long a cycle is, a restarted device's alarm and command don't wait for it" (
@@ -203,7 +203,7 @@ test "however often devices restart, cycles and commands end, and another is pol
     rig.carry_on(10ms)
   }
 
-  expect rig.notices.count(notice => notice is :outcome(_, _, _)) == 20
+  expect rig.outcomes().size == 20
   expect rig.times_of("0 read 30").size >= 2
 }
 

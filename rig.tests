@@ -1,10 +1,11 @@
 // A master and its devices on a link that delays and loses only what a test asks it to.
 import ./frame { Reply, Request, RequestBody }
-import ./polling { Address, Answer, Device, Listing, Master, Notice, Options, Point, Read, Task }
+import ./polling { Address, Answer, Device, Listing, Master, Notice, Options, Point, Read }
+import ./polling { Outcome, Status, Task }
 
 pub data Rig {
   master: Master,
-  devices: List<Device>,
+  devices: Map<Address, Device>,
   start: MonotonicTime,
   now: MonotonicTime,
   // These devices hear nothing.
@@ -40,7 +41,7 @@ pub fn Rig.new(listings: [Listing], options: Options = Options {}) -> Rig {
   start = Clock.monotonic()
   Rig {
     master: Master.new(listings, options) catch e { panic("{e}") },
-    devices: listings.map(listing => Device.new(listing.address, 1000)),
+    devices: Map.of(listings, listing => (listing.address, new_device(listing.address))),
     start,
     now: start,
   }
@@ -53,7 +54,7 @@ pub fn Rig.paced(listings: [Listing], options: Options = Options {}) -> Rig {
   rig
 }
 
-// Lists devices 0, 1 and so on, so that each address is also an index of `devices`.
+// Lists devices 0, 1 and so on, which have no points.
 pub fn plain_listings(count: u8) -> List<Listing> {
   List.filled_by(count, index => Listing { address: u8(index) })
 }
@@ -63,11 +64,11 @@ pub fn listing_of(address: Address, count: Size, period: Duration = 1s) -> Listi
   Listing { address, reads: List.filled_by(count, index => Read { point: u16(index + 1), period }) }
 }
 
-pub fn Rig.restart(edit self, address: Address) {
-  for edit device in @devices {
-    if device.address == address { device = Device.new(address, 1000) }
-  }
-}
+fn new_device(address: Address) -> Device { Device.new(address, event_capacity: 1000) }
+
+pub fn Rig.restart(edit self, address: Address) { @devices[address] = new_device(address) }
+
+pub fn Rig.status(self, address: Address) -> Status? { @master.status(address, @now) }
 
 pub fn Rig.clear_records(edit self) {
   @requests.clear()
@@ -113,8 +114,7 @@ fn Rig.carry(edit self, frame: [u8]) {
   request = Request.decode(frame) else panic("the master sent a bad frame")
   @note("{request.address} {describe(request.body)}")
   @requests.push(request)
-  for edit device in @devices {
-    address = device.address
+  for address, edit device in @devices {
     if @unplugged.has(address) { continue }
     if request.address == address {
       if @busy.has(address) {
@@ -122,12 +122,12 @@ fn Rig.carry(edit self, frame: [u8]) {
       }
 
       if request.body is :task(:read(_)) and edit @restarts.get(address) is some(pattern) {
-        if pattern[0] { device = Device.new(address, 1000) }
+        if pattern[0] { device = new_device(address) }
         pattern.push(pattern.remove(0))
       }
 
       if request.body is :task(:read(point)) and @crashing.has((address, point)) {
-        device = Device.new(address, 1000)
+        device = new_device(address)
       }
     }
 
@@ -165,6 +165,11 @@ fn answer(task: Task) -> Answer {
 // Describes the requests, as in "0 reset, 1 read 5".
 pub fn Rig.asked(self) -> Text {
   @requests.map(request => "{request.address} {describe(request.body)}").join(", ")
+}
+
+// Returns how the commands ended, in the order that they were reported.
+pub fn Rig.outcomes(self) -> List<Outcome> {
+  @notices.filter_map(notice => if notice is :outcome(_, _, outcome) { outcome } else { none })
 }
 
 // Returns the times, in milliseconds, of the timeline's lines that end with `ending`.

@@ -10,18 +10,16 @@ fn two_reads() -> Rig {
   Rig.new([Listing { address: 0, reads }])
 }
 
-fn Rig.status(self) -> Status? { @master.status(0, @now) }
-
 test "a device is fresh once its last point has been read" {
   var rig = two_reads()
   while rig.requests.size < 3 {
-    expect rig.status() == :initializing
+    expect rig.status(0) == :initializing
     rig.step(rig.now)
   }
 
   expect rig.asked() == "0 reset, 0 read 1, 0 read 2"
-  expect rig.status() == :fresh
-  expect rig.master.status(9, rig.now) is none
+  expect rig.status(0) == :fresh
+  expect rig.status(9) is none
 }
 
 test "each point is read at its own period" {
@@ -105,44 +103,44 @@ test "a refused read makes a device stale, and waits for its next period" {
   rig.run(3s)
   expect rig.asked() == "0 reset, 0 read 13, 0 check, 0 read 13"
   expect rig.notices.last() == :reading(0, 13, :refused([13]))
-  expect rig.status() == :stale
+  expect rig.status(0) == :stale
 }
 
 test "a device is stale while a read is refused, even if its last value is still young" {
   var rig = two_reads()
   rig.run(1s)
-  expect rig.status() == :fresh
+  expect rig.status(0) == :fresh
 
   rig.refusing.add(0)
   rig.run(1s)
   expect rig.notices == [:reading(0, 1, :refused([]))]
-  expect rig.status() == :stale
+  expect rig.status(0) == :stale
 
   rig.refusing.clear()
   rig.run(1s)
-  expect rig.status() == :fresh
+  expect rig.status(0) == :fresh
 }
 
 test "a device with no reads is fresh only from its reset until it's found to have restarted" {
   var rig = Rig.new([Listing { address: 0 }])
-  expect rig.status() == :initializing
+  expect rig.status(0) == :initializing
   rig.muted.add(0)
   rig.run(150ms)
-  expect rig.status() == :initializing
+  expect rig.status(0) == :initializing
 
   rig.muted.clear()
   rig.run(850ms)
-  expect rig.status() == :fresh
+  expect rig.status(0) == :fresh
 
   rig.restart(0)
   while not rig.notices.has(:restarted(0)) { rig.step(rig.now) }
-  expect rig.status() == :initializing
+  expect rig.status(0) == :initializing
   rig.run(1s)
-  expect rig.status() == :fresh
+  expect rig.status(0) == :fresh
 
   rig.unplugged.add(0)
   rig.run(1s)
-  expect rig.status() == :offline
+  expect rig.status(0) == :offline
 }
 
 test "a device that has restarted is read in full before it's fresh again" {
@@ -152,7 +150,7 @@ test "a device that has restarted is read in full before it's fresh again" {
   rig.clear_records()
   while rig.requests.size < 4 {
     rig.step(rig.now)
-    expect rig.status() == if rig.requests.size < 4 { Status.initializing } else { :fresh }
+    expect rig.status(0) == if rig.requests.size < 4 { Status.initializing } else { :fresh }
   }
 
   expect rig.asked() == "0 read 1, 0 reset, 0 read 2, 0 read 1"
@@ -163,13 +161,13 @@ test "a device that comes back is read in full before it's fresh again" {
   rig.run(1s)
   rig.muted.add(0)
   rig.run(1s)
-  expect rig.status() == :offline
+  expect rig.status(0) == :offline
 
   rig.muted.clear()
   rig.clear_records()
   while rig.requests.size < 3 {
     rig.step(rig.now)
-    expect rig.status() == if rig.requests.size < 3 { Status.initializing } else { :fresh }
+    expect rig.status(0) == if rig.requests.size < 3 { Status.initializing } else { :fresh }
   }
 
   expect rig.asked() == "0 check, 0 read 2, 0 read 1"
@@ -207,21 +205,21 @@ test "a device loses only the point that it doesn't answer" {
     "300: device 1, point 2: no answer",
   ]
   expect rig.requests.map(request => request.bit) == [false, true, false, false, false, false]
-  expect rig.master.status(1, rig.now) == :initializing
+  expect rig.status(1) == :initializing
 
   for _ in 1..60 {
     rig.run(1s)
     expect rig.asked()
       == "1 read 3, 1 read 4, 1 read 5, 1 read 1, 1 read 2, 1 read 2, 1 read 2, 1 check"
     expect not rig.notices.has(:offline(1))
-    expect rig.master.status(1, rig.now) == :stale
+    expect rig.status(1) == :stale
   }
 
   rig.silent.clear()
   for _ in 0..2 {
     rig.run(1s)
     expect rig.asked() == "1 read 3, 1 read 4, 1 read 5, 1 read 1, 1 read 2"
-    expect rig.master.status(1, rig.now) == :fresh
+    expect rig.status(1) == :fresh
   }
 }
 
@@ -266,10 +264,10 @@ test "a device stops being fresh as soon as a read's last try times out" {
   rig.run(1s)
   rig.muted.add(0)
   rig.run(300ms)
-  expect rig.status() == :fresh
+  expect rig.status(0) == :fresh
   rig.run(1ms)
   expect rig.asked() == "0 check"
-  expect rig.status() == :stale
+  expect rig.status(0) == :stale
 }
 
 test "a restart that's found by the check after a read is an ordinary restart" {
@@ -326,7 +324,7 @@ test "whichever points are silent, the others are read and every command is done
       told = if is_silent { "no answer" } else { "[0{listed.point}]" }
       line = "device {listing.address}, point {listed.point}: {told}"
       expect rig.notices.any(notice => "{notice}" == line)
-      if is_silent { expect rig.master.status(listing.address, rig.now) == :stale }
+      if is_silent { expect rig.status(listing.address) == :stale }
     }
   }
 }
@@ -373,7 +371,7 @@ test "a device that restarts at one read gives its later points" {
   }
 
   expect rig.times_of("point 3: [03]").size == 59
-  expect rig.master.status(1, rig.now) == :initializing
+  expect rig.status(1) == :initializing
 }
 
 test "a slow device that goes offline at a silent point gives its later points" {

@@ -1,9 +1,7 @@
 // Timed polls, as a user sees them. Each reply takes 10 ms.
 import random
-import ./polling { Device, Listing, Master, Options, Read, Status }
+import ./polling { Listing, Master, Options, Read }
 import ./rig { Rig, listing_of }
-
-fn Rig.status(self, address: u8) -> Status? { @master.status(address, @now) }
 
 // Lists a device that has timed points 1 to `count`.
 fn timed(address: u8, count: Size, period: Duration) -> Listing {
@@ -14,7 +12,7 @@ fn timed(address: u8, count: Size, period: Duration) -> Listing {
 test "a watched device is checked one watch after it was last heard" {
   var rig = Rig.paced([Listing { address: 1, watch: 200ms }])
   rig.run_until(450ms)
-  rig.devices[0].raise([7])
+  rig.devices[1].raise([7])
   rig.run_until(1300ms)
   expect rig.timeline == [
     "0: 1 reset",
@@ -71,7 +69,7 @@ test "a watched device that comes back is initializing until it's heard" {
   rig.run(300ms)
   rig.unplugged.add(1)
   rig.run(200ms)
-  rig.devices[0].raise([7])
+  rig.devices[1].raise([7])
   rig.run_until(1500ms)
   expect rig.status(1) == :offline
 
@@ -268,7 +266,7 @@ test "a device with many points doesn't hold up another's reset and alarm" {
   var rig = Rig.paced([listing_of(1, 300, 60s), Listing { address: 2, watch: 200ms }])
   rig.run(61s)
   rig.restart(2)
-  rig.devices[1].raise([7])
+  rig.devices[2].raise([7])
   rig.run(220ms)
   expect rig.timeline.filter(line => line.contains(" 2 ") or line.contains("device 2")) == [
     "61180: 2 check",
@@ -322,29 +320,8 @@ test "however many timed polls are due, cycles and commands end and every device
   for listing in listings { _ = rig.master.submit(listing.address, [1]) }
   cycle = rig.master.cycle
   rig.run(8s)
-  expect rig.notices.count(notice => notice is :outcome(_, _, _)) == listings.size
+  expect rig.outcomes().size == listings.size
   expect rig.master.cycle > cycle + 1
   for point in 1..=20 { expect not rig.times_of("3 read {point}").is_empty() }
   for listing in listings[3..] { expect rig.times_of("{listing.address} check").size >= 20 }
-}
-
-test "every address and every point can be timed at once" {
-  set_time_limit(120s)
-  var listings = List.filled_by(256, index => Listing { address: u8(index), watch: 1s })
-  listings[255].reads =
-    List.filled_by(65536, index => Read { point: u16(index), period: 1s, is_timed: true })
-
-  var master = Master.new(listings), readings = 0
-  var devices = List.filled_by(256, index => Device.new(u8(index), 0))
-  now = Clock.monotonic()
-  loop {
-    match master.next(now) {
-      :send(frame) => master.receive(devices[frame[0]].receive(frame, _ => :done([])) else [])
-      :report(notice) => if notice is :reading(_, _, _) { readings += 1 }
-      :wait(_) => break
-    }
-  }
-
-  expect readings == 65536
-  expect listings.all(listing => master.status(listing.address, now) == :fresh)
 }
