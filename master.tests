@@ -6,7 +6,7 @@ import ./setup { Read }
 
 test "each device is reset, and then checked once in each cycle with a new bit" {
   var rig = Rig.new(plain_listings(2))
-  rig.run(3s)
+  rig.run_for(3s)
   expect rig.asked() == "0 reset, 1 reset, 0 check, 1 check, 0 check, 1 check"
   expect rig.requests.map(request => request.bit) == [false, false, true, true, false, false]
   expect rig.notices == [:online(0), :online(1)]
@@ -42,16 +42,16 @@ test "a device is offline once its retries have run out" {
   retries = each(0, 1, 4)
   var rig = Rig.new(plain_listings(2), Options { retries })
   rig.unplugged.add(0)
-  rig.run(1s)
+  rig.run_for(1s)
   expect rig.asked() == "0 reset, ".repeat(retries + 1) + "1 reset"
   expect rig.notices == [:offline(0), :online(1)]
 }
 
 test "a device that has restarted is reset at once" {
   var rig = Rig.new(plain_listings(2))
-  rig.run(1s)
+  rig.run_for(1s)
   rig.restart(0)
-  rig.run(1s)
+  rig.clear_and_run(1s)
   expect rig.asked() == "0 check, 0 reset, 1 check"
   expect rig.notices == [:restarted(0)]
 }
@@ -121,9 +121,9 @@ test "each kind of request is ended only by the replies that README.md lists for
 
 test "a late clock reading starts one cycle, and not all that were missed" {
   var rig = Rig.new(plain_listings(1))
-  rig.run(1s)
+  rig.run_for(1s)
   rig.now += 24h
-  rig.run(1s)
+  rig.clear_and_run(1s)
   expect rig.asked() == "0 check"
 }
 
@@ -139,13 +139,13 @@ test "an address can't be listed twice" {
 
 test "offline devices take turns at the allotted probes, which aren't retried" {
   var rig = Rig.new(plain_listings(4), Options { probes_per_cycle: 2 })
-  rig.run(1s)
+  rig.run_for(1s)
   rig.unplugged.extend([0, 1, 2])
-  rig.run(1s)
+  rig.clear_and_run(1s)
   expect rig.notices == [:offline(0), :offline(1), :offline(2)]
 
   for probes in ["0 check, 1 check", "2 check, 0 check", "1 check, 2 check"] {
-    rig.run(1s)
+    rig.clear_and_run(1s)
     expect rig.asked() == "3 check, {probes}"
     expect rig.notices.is_empty()
   }
@@ -154,12 +154,12 @@ test "offline devices take turns at the allotted probes, which aren't retried" {
 test "an offline device gets one probe in a cycle, however many are allotted" {
   var rig = Rig.new(plain_listings(1), Options { probes_per_cycle: 5 })
   rig.unplugged.add(0)
-  rig.run(1s)
-  rig.run(2s)
+  rig.run_for(1s)
+  rig.clear_and_run(2s)
   expect rig.asked() == "0 reset, 0 reset"
 
   rig.unplugged.clear()
-  rig.run(2s)
+  rig.clear_and_run(2s)
   expect rig.asked() == "0 reset, 0 check"
   expect rig.notices == [:online(0)]
 }
@@ -167,7 +167,7 @@ test "an offline device gets one probe in a cycle, however many are allotted" {
 test "an offline device is still probed when every cycle overruns" {
   var rig = Rig.new(plain_listings(2))
   rig.unplugged.add(1)
-  rig.run(1s)
+  rig.run_for(1s)
   rig.clear_records()
   for _ in 0..4 {
     rig.step(rig.now)
@@ -179,44 +179,44 @@ test "an offline device is still probed when every cycle overruns" {
 
 test "a probe keeps the bit of the request that went unanswered" {
   var rig = Rig.new(plain_listings(1))
-  rig.run(1s)
+  rig.run_for(1s)
   rig.muted.add(0)
-  rig.run(3s)
+  rig.clear_and_run(3s)
   expect rig.requests.map(request => request.bit) == [true, true, true, true, true]
 
   rig.muted.clear()
-  rig.run(2s)
+  rig.clear_and_run(2s)
   expect rig.requests.map(request => request.bit) == [true, false]
   expect rig.notices == [:online(0)]
 }
 
 test "a probe finds that a device restarted while it was offline" {
   var rig = Rig.new(plain_listings(1))
-  rig.run(1s)
+  rig.run_for(1s)
   rig.unplugged.add(0)
-  rig.run(1s)
+  rig.clear_and_run(1s)
   rig.restart(0)
   rig.unplugged.clear()
-  rig.run(1s)
+  rig.clear_and_run(1s)
   expect rig.asked() == "0 check, 0 reset"
   expect rig.notices == [:online(0), :restarted(0)]
 }
 
 test "a probe's late reply brings its device back, while another's probe stays open" {
   var rig = Rig.new([listing_of(1, 1), listing_of(2, 1)], Options { probes_per_cycle: 2 })
-  rig.run(500ms)
+  rig.run_for(500ms)
   rig.unplugged.extend([1, 2])
-  rig.run(1400ms)
+  rig.clear_and_run(1400ms)
   expect rig.timeline.filter(line => line.contains("device"))
     == ["1400: device 1 is offline", "1800: device 2 is offline"]
 
   rig.unplugged = Set.of([2])
   rig.delays[1] = 120ms
-  rig.run(200ms)
+  rig.clear_and_run(200ms)
   reply = rig.arrivals[0].frame
-  rig.carry_on(30ms)
+  rig.run_for(30ms)
   expect not rig.master.receive(reply)
-  rig.carry_on(500ms)
+  rig.run_for(500ms)
   expect rig.timeline == [
     "2000: 1 check",
     "2100: 2 check",
@@ -230,9 +230,9 @@ test "a probe's late reply brings its device back, while another's probe stays o
 test "an event that takes longer than all its tries arrives once, and its device comes back" {
   var rig = Rig.new([listing_of(1, 1)])
   rig.event_delay = 450ms
-  rig.run(500ms)
+  rig.run_for(500ms)
   rig.devices[1].raise([7])
-  rig.run(2s)
+  rig.clear_and_run(2s)
   expect rig.timeline == [
     "1000: 1 read 1",
     "1000: device 1, point 1: [01]",
@@ -248,7 +248,7 @@ test "an event that takes longer than all its tries arrives once, and its device
   ]
   expect rig.status(1) == :fresh
 
-  rig.run(60s)
+  rig.clear_and_run(60s)
   expect rig.notices.all(notice => notice is :reading(_, _, _))
 }
 
@@ -256,7 +256,7 @@ test "an event that takes longer than all its tries arrives once, and its device
 fn probed() -> Rig {
   var rig = Rig.new(plain_listings(2))
   rig.unplugged.add(1)
-  rig.run(2s)
+  rig.run_for(2s)
   rig
 }
 
@@ -267,11 +267,11 @@ test "a late reply counts only if it fits a probe since its device last went off
   expect not rig.master.receive(reply_frame(2, false, :ready))
   expect rig.master.receive(reply_frame(1, false, :ready))
 
-  rig.run(1s)
+  rig.clear_and_run(1s)
   expect rig.notices == [:online(1), :offline(1)]
   expect not rig.master.receive(reply_frame(1, true, :idle))
 
-  rig.run(1s)
+  rig.clear_and_run(1s)
   expect not rig.master.receive(reply_frame(1, true, :answer(:done([1]))))
   expect rig.master.receive(reply_frame(1, true, :idle))
 }
@@ -279,9 +279,9 @@ test "a late reply counts only if it fits a probe since its device last went off
 test "a late reply leaves another device's request its deadline and retries" {
   var rig = probed()
   rig.unplugged.add(0)
-  rig.run(each<Duration>(50ms, 100ms, 300ms))
+  rig.clear_and_run(each<Duration>(50ms, 100ms, 300ms))
   expect rig.master.receive(reply_frame(1, false, :ready))
-  rig.carry_on(500ms)
+  rig.run_for(500ms)
   expect rig.notices[..2] == [:online(1), :offline(0)]
   expect rig.timeline.filter(line => line.contains(" 0 "))
     == ["2000: 0 check", "2100: 0 check", "2200: 0 check", "2300: device 0 is offline"]
@@ -300,13 +300,13 @@ test "slow devices come back with each event once, and don't hold up another" (s
   for event in 0..3 {
     for slow in 0..2 { rig.devices[u8(slow)].raise([u8(event)]) }
     rig.unplugged.add(u8(rng.below(2)))
-    rig.carry_on(rng.below(2000) * 1ms)
+    rig.run_for(rng.below(2000) * 1ms)
     rig.unplugged.clear()
-    rig.carry_on(rng.below(2000) * 1ms)
+    rig.run_for(rng.below(2000) * 1ms)
   }
 
   for _ in 0..60 {
-    rig.carry_on(2s)
+    rig.run_for(2s)
     expect rig.status(2) == :fresh
   }
 
@@ -319,12 +319,12 @@ test "slow devices come back with each event once, and don't hold up another" (s
 
 test "a device comes back after a reset that its master wasn't waiting for" {
   var rig = Rig.new(plain_listings(1))
-  rig.run(2s)
+  rig.run_for(2s)
 
   // The master's next request has the same bit as its first.
   late_reset = rig.requests[0].encode()
   _ = rig.devices[0].receive(late_reset, _ => panic("a reset isn't a task"))
-  rig.run(3s)
+  rig.clear_and_run(3s)
   expect rig.status(0) == :fresh
 }
 
@@ -363,12 +363,12 @@ test "a device comes back on a sound link, whatever either end has heard" (
   }
 
   rig.muted.clear()
-  rig.run(5s)
+  rig.clear_and_run(5s)
   expect rig.status(0) == :fresh
   expect rig.devices[0].events.is_empty()
 
   id = rig.master.submit(0, [2])
-  rig.run(1s)
+  rig.clear_and_run(1s)
   expect rig.notices.has(:outcome(0, id, :done([2])))
 }
 

@@ -3,15 +3,15 @@ import ./setup { Options, Read }
 
 test "flagged events are collected ahead of routine polls, and confirmed by the next request" {
   var rig = Rig.new(plain_listings(2))
-  rig.run(1s)
+  rig.run_for(1s)
   rig.devices[0].raise([1])
   rig.devices[0].raise([2])
-  rig.run(1s)
+  rig.clear_and_run(1s)
   expect rig.asked() == "0 check, 0 collect, 0 collect, 1 check"
   expect rig.notices == [:event(0, [1]), :event(0, [2])]
   expect rig.devices[0].events.size == 1
 
-  rig.run(1s)
+  rig.clear_and_run(1s)
   expect rig.notices.is_empty() and rig.devices[0].events.is_empty()
 }
 
@@ -25,12 +25,12 @@ test "an event is reported before the request that confirms it is sent" {
 
 test "busy devices take turns, and a routine poll follows each burst" {
   var rig = Rig.new(plain_listings(4), Options { urgent_burst: 2 })
-  rig.run(1s)
+  rig.run_for(1s)
   for address in 0..2 {
     for n in 0..4 { rig.devices[u8(address)].raise([u8(n)]) }
   }
 
-  rig.run(1s)
+  rig.clear_and_run(1s)
   expect rig.asked()
     == "0 check, 0 collect, 0 collect, 1 check, 1 collect, 0 collect, 2 check, "
       + "1 collect, 0 collect, 3 check, 1 collect, 1 collect"
@@ -39,7 +39,7 @@ test "busy devices take turns, and a routine poll follows each burst" {
 test "a flood of commands doesn't put off a probe, or the cycles that wait for it" {
   var rig = Rig.new(plain_listings(3), Options { urgent_burst: 2 })
   rig.unplugged.add(2)
-  rig.run(1s)
+  rig.run_for(1s)
   for _ in 0..100 { _ = rig.master.submit(0, [1]) }
 
   rig.clear_records()
@@ -56,7 +56,7 @@ test "a flood of commands doesn't put off a probe, or the cycles that wait for i
 
 test "bursts and turns carry on from one cycle into the next" {
   var rig = Rig.new(plain_listings(3), Options { urgent_burst: 2 })
-  rig.run(999ms)
+  rig.run_for(999ms)
   for address in 0..3 {
     for _ in 0..2 { _ = rig.master.submit(u8(address), [1]) }
   }
@@ -66,17 +66,17 @@ test "bursts and turns carry on from one cycle into the next" {
   expect rig.asked() == "0 command, 1 command"
 
   rig.now += 1ms
-  rig.run(1s)
+  rig.clear_and_run(1s)
   expect rig.asked() == "0 check, 2 command, 0 command, 1 check, 1 command, 2 command"
 }
 
 test "a burst ends when the link goes idle" {
   var rig = Rig.new(plain_listings(2), Options { urgent_burst: 1 })
-  rig.run(500ms)
+  rig.run_for(500ms)
   _ = rig.master.submit(1, [1])
-  rig.run(500ms)
+  rig.clear_and_run(500ms)
   _ = rig.master.submit(1, [2])
-  rig.run(1s)
+  rig.clear_and_run(1s)
   expect rig.asked() == "1 command, 0 check"
 }
 
@@ -91,34 +91,34 @@ fn flagged(events: [u8]) -> Rig {
 test "an event whose every reply was lost arrives once when its device comes back" {
   var rig = flagged([1])
   rig.muted.add(0)
-  rig.run(2s)
+  rig.clear_and_run(2s)
   expect rig.notices == [:offline(0)]
 
   rig.muted.clear()
-  rig.run(3s)
+  rig.clear_and_run(3s)
   expect rig.notices == [:online(0), :event(0, [1])]
   expect rig.devices[0].events.is_empty()
 }
 
 test "an event whose confirmation was lost isn't repeated when its device comes back" {
   var rig = flagged([1])
-  rig.run(1s)
+  rig.clear_and_run(1s)
   expect rig.notices == [:event(0, [1])]
   rig.unplugged.add(0)
-  rig.run(2s)
+  rig.clear_and_run(2s)
   expect rig.devices[0].events.size == 1
 
   rig.unplugged.clear()
-  rig.run(3s)
+  rig.clear_and_run(3s)
   expect rig.notices == [:online(0)]
   expect rig.devices[0].events.is_empty()
 }
 
 test "a new master gets the event that the old one didn't confirm" {
   var rig = flagged([1])
-  rig.run(1s)
+  rig.clear_and_run(1s)
   rig.master = Rig.new(plain_listings(1)).master
-  rig.run(1s)
+  rig.clear_and_run(1s)
   expect rig.notices == [:online(0), :event(0, [1])]
 }
 
@@ -137,7 +137,7 @@ test "a device that keeps restarting doesn't hold up the cycle" {
 // One device that has been reset, in the pause between two cycles.
 fn between_cycles() -> Rig {
   var rig = Rig.new(plain_listings(1))
-  rig.run(100ms)
+  rig.run_for(100ms)
   rig
 }
 
@@ -145,7 +145,7 @@ test "commands go out in order, without waiting for the next cycle" {
   var rig = between_cycles()
   first = rig.master.submit(0, [1])
   second = rig.master.submit(0, [13])
-  rig.run(1ms)
+  rig.clear_and_run(1ms)
   expect first != second
   expect rig.notices == [:outcome(0, first, :done([1])), :outcome(0, second, :refused([13]))]
 }
@@ -154,28 +154,28 @@ test "a command whose reply was lost is retried, and runs once" {
   var rig = between_cycles()
   id = rig.master.submit(0, [1])
   rig.muted.add(0)
-  rig.run(150ms)
+  rig.clear_and_run(150ms)
   expect rig.asked() == "0 command, 0 command"
   expect rig.tasks == [:command([1])]
 
   rig.muted.clear()
-  rig.run(100ms)
+  rig.clear_and_run(100ms)
   expect rig.tasks.is_empty()
   expect rig.notices == [:outcome(0, id, :done([1]))]
 }
 
 test "a command isn't run again by a device that restarts before the retry" {
   var rig = between_cycles()
-  rig.run(1s)
+  rig.clear_and_run(1s)
   sent = rig.master.submit(0, [1])
   queued = rig.master.submit(0, [2])
   rig.muted.add(0)
-  rig.run(50ms)
+  rig.clear_and_run(50ms)
   expect rig.tasks == [:command([1])]
 
   rig.restart(0)
   rig.muted.clear()
-  rig.run(2s)
+  rig.clear_and_run(2s)
   expect rig.tasks == [:command([2])]
   expect rig.notices
     == [:restarted(0), :outcome(0, sent, :unknown), :outcome(0, queued, :done([2]))]
@@ -185,14 +185,14 @@ test "a restart after its cycle's reset ends the queued commands, and new ones a
   var rig = between_cycles()
   ids = List.filled_by(3, command => rig.master.submit(0, [u8(command)]))
   rig.muted.add(0)
-  rig.run(50ms)
+  rig.clear_and_run(50ms)
   expect rig.tasks == [:command([0])]
 
   rig.restart(0)
   rig.muted.clear()
-  rig.run(500ms)
+  rig.clear_and_run(500ms)
   later = rig.master.submit(0, [3])
-  rig.carry_on(2s)
+  rig.run_for(2s)
   expect rig.tasks == [:command([3])]
   expect rig.notices == [
     :restarted(0),
@@ -208,10 +208,10 @@ test "a command ends even if its device restarts at every read while others are 
   var rig = Rig.paced(listings, Options { urgent_burst: 1 })
   rig.restarts[1] = [true]
   rig.busy.extend([2, 3, 4, 5])
-  rig.run(500ms)
+  rig.run_for(500ms)
 
   _ = rig.master.submit(1, [1])
-  rig.run(60s)
+  rig.clear_and_run(60s)
   expect rig.timeline.filter(line => line.contains("command"))
     == ["1030: device 1, command 0: not sent"]
   expect rig.tasks.is_empty()
@@ -222,12 +222,12 @@ test "a command is done even if its turn always falls between a restart and the 
   listings[0] = listing_of(0, 1, 20ms)
   var rig = Rig.paced(listings, Options { cycle_time: 20ms, urgent_burst: 1 })
   rig.busy.extend([1, 2, 3])
-  rig.run(300ms)
+  rig.run_for(300ms)
   rig.restarts[0] = [true, false]
-  rig.run(200ms)
+  rig.clear_and_run(200ms)
 
   id = rig.master.submit(0, [1])
-  rig.run(60s)
+  rig.clear_and_run(60s)
   expect rig.notices.filter(notice => notice is :outcome(_, _, _)) == [:outcome(0, id, :done([1]))]
 }
 
@@ -238,13 +238,13 @@ test "every command ends, whenever its device restarts and however many others a
   listings[0] = listing_of(0, each(1, 2), cycle_time)
   var rig = Rig.paced(listings, Options { cycle_time, urgent_burst: each(1, 2) })
   for listing in listings[1..] { rig.busy.add(listing.address) }
-  rig.run(each(0..4) * 100ms)
+  rig.run_for(each(0..4) * 100ms)
   rig.restarts[0] = [true]
   for _ in 0..each(0..3) { rig.restarts[0].push(each(false, true)) }
-  rig.run(500ms)
+  rig.clear_and_run(500ms)
 
   for command in 0..3 { _ = rig.master.submit(0, [u8(command)]) }
-  rig.run(3s)
+  rig.clear_and_run(3s)
   outcomes = rig.outcomes()
   expect outcomes.size == 3
   for command, outcome in outcomes {
@@ -255,11 +255,11 @@ test "every command ends, whenever its device restarts and however many others a
 
 test "a restart keeps the queue if its cycle hasn't yet reset the device" {
   var rig = Rig.new([listing_of(1, 1)])
-  rig.run(1500ms)
+  rig.run_for(1500ms)
   rig.restart(1)
   sent = rig.master.submit(1, [1])
   queued = rig.master.submit(1, [2])
-  rig.run(1ms)
+  rig.clear_and_run(1ms)
   expect rig.asked() == "1 command, 1 reset, 1 command, 1 read 1"
   expect rig.notices == [
     :restarted(1),
@@ -274,17 +274,17 @@ test "commands end when their device goes offline, and don't run when it comes b
   sent = rig.master.submit(0, [1])
   queued = rig.master.submit(0, [2])
   if each(false, true) { rig.muted.add(0) } else { rig.unplugged.add(0) }
-  rig.run(500ms)
+  rig.clear_and_run(500ms)
   expect rig.notices == [:offline(0), :outcome(0, sent, :unknown), :outcome(0, queued, :not_sent)]
   expect rig.master.submit(0, [3]) fails :offline(0)
 
   rig.muted.clear()
   rig.unplugged.clear()
-  rig.run(1s)
+  rig.clear_and_run(1s)
   expect rig.tasks.is_empty() and rig.notices == [:online(0)]
 
   later = rig.master.submit(0, [4])
-  rig.run(1s)
+  rig.clear_and_run(1s)
   expect rig.notices == [:outcome(0, later, :done([4]))]
 }
 
@@ -307,12 +307,12 @@ test "commands with the same bytes each run once, unless their outcome says othe
       :restart => rig.restart(0)
     }
 
-    rig.carry_on(150ms)
+    rig.run_for(150ms)
     rig.muted.clear()
     rig.unplugged.clear()
   }
 
-  rig.carry_on(2s)
+  rig.run_for(2s)
   outcomes = rig.outcomes()
   done = outcomes.count(how => how is :done(_))
   expect outcomes.size == accepted
@@ -324,14 +324,14 @@ test "a command waits for the first reset, and is refused for a device that isn'
   var rig = Rig.new(plain_listings(1))
   expect rig.master.submit(1, [1]) fails :unlisted(1)
   _ = rig.master.submit(0, [1])
-  rig.run(1s)
+  rig.run_for(1s)
   expect rig.asked() == "0 reset, 0 command"
 }
 
 test "a device's commands and events alternate" {
   var rig = flagged([1, 2, 3])
   for n in 0..2 { _ = rig.master.submit(0, [u8(n)]) }
-  rig.run(1s)
+  rig.clear_and_run(1s)
   expect rig.asked() == "0 command, 0 collect, 0 command, 0 collect, 0 collect"
 }
 

@@ -20,18 +20,18 @@ fn Rig.story(self) -> List<Text> { @timeline.filter(line => not line.contains("p
 
 test "a requested probe waits for neither its turn nor the cycle's reads" {
   var rig = with_unplugged([2, 3, 4])
-  rig.run(1105ms)
+  rig.run_for(1105ms)
   rig.unplugged.clear()
   rig.ask_for([4])
-  rig.run(20ms)
+  rig.clear_and_run(20ms)
   expect rig.story() == ["1110: 4 reset", "1120: device 4 is online", "1120: 1 read 12"]
 }
 
 test "asking again changes nothing until the probe is sent, and silence brings no notice" {
   var rig = with_unplugged([2])
-  rig.run(1105ms)
+  rig.run_for(1105ms)
   rig.ask_for([2, 2])
-  rig.run(45ms)
+  rig.clear_and_run(45ms)
   asks_during_probe = each(false, true)
   if asks_during_probe { rig.ask_for([2, 2]) }
   rig.run_until(1225ms)
@@ -44,10 +44,10 @@ test "asking again changes nothing until the probe is sent, and silence brings n
 
 test "requested probes go in the order that they were asked for" {
   var rig = with_unplugged([2, 3], probes_per_cycle: 2)
-  rig.run(1105ms)
+  rig.run_for(1105ms)
   rig.unplugged.clear()
   rig.ask_for([3, 2, 3])
-  rig.run(30ms)
+  rig.clear_and_run(30ms)
   expect rig.story() == [
     "1110: 3 reset",
     "1120: device 3 is online",
@@ -59,10 +59,10 @@ test "requested probes go in the order that they were asked for" {
 
 test "a requested probe doesn't change whose turn is next at the usual ones" {
   var rig = with_unplugged([2, 3, 4], probes_per_cycle: 3)
-  rig.run(1105ms)
+  rig.run_for(1105ms)
   rig.unplugged = Set.of([2, 4])
   rig.ask_for([3])
-  rig.run(800ms)
+  rig.clear_and_run(800ms)
   expect rig.story()[..2] == ["1110: 3 reset", "1120: device 3 is online"]
   expect rig.story().last_items(3) == ["1500: 1 read 50", "1510: 2 reset", "1610: 4 reset"]
 }
@@ -74,18 +74,18 @@ test "a command and a timed poll go ahead of a requested probe" {
   )
 
   rig.unplugged.add(2)
-  rig.run(1105ms)
+  rig.run_for(1105ms)
   rig.unplugged.clear()
   rig.ask_for([2])
   _ = rig.master.submit(1, [1])
-  rig.run(40ms)
+  rig.clear_and_run(40ms)
   expect rig.timeline.filter(line => not line.contains("device"))
     == ["1110: 1 command", "1120: 3 check", "1130: 2 reset", "1140: 1 read 12"]
 }
 
 test "a request lapses if its device comes back first" {
   var rig = with_unplugged([2])
-  rig.run(1400ms)
+  rig.run_for(1400ms)
   rig.unplugged.clear()
   rig.delays[2] = 605ms
   rig.run_until(2103ms)
@@ -102,10 +102,10 @@ test "a request lapses if its device comes back first" {
 test "asking fails, and changes nothing, unless the device is listed and offline" {
   var rig = with_unplugged([2])
   expect rig.master.request_probe(2) fails :not_offline(2)
-  rig.run(1s)
+  rig.run_for(1s)
   expect rig.times_of("2 reset") == [510]
 
-  rig.run(105ms)
+  rig.clear_and_run(105ms)
   expect rig.master.request_probe(1) fails :not_offline(1)
   expect rig.master.request_probe(9) fails :unlisted(9)
   rig.run_until(2s)
@@ -117,25 +117,25 @@ test "asking fails, and changes nothing, unless the device is listed and offline
 
 test "requests beyond the allotment go first in the cycles that follow" {
   var rig = with_unplugged([2, 3, 4])
-  rig.run(1105ms)
+  rig.run_for(1105ms)
   rig.ask_for([4, 3])
-  rig.run(2800ms)
+  rig.clear_and_run(2800ms)
   expect rig.timeline.filter(line => line.ends_with("reset"))
     == ["1110: 4 reset", "2000: 3 reset", "3500: 2 reset"]
 }
 
 test "a request waits for the next cycle if a usual probe has used up the allotment" {
   var rig = with_unplugged([2, 3, 4])
-  rig.run(1700ms)
+  rig.run_for(1700ms)
   rig.ask_for([4])
-  rig.run(405ms)
+  rig.clear_and_run(405ms)
   expect rig.story() == ["2000: 4 reset", "2100: 1 read 1"]
 }
 
 test "a device that has had this cycle's probe keeps its place, and holds up no other" {
   var rig = with_unplugged([2, 3, 4], probes_per_cycle: 2)
-  rig.run(1s)
-  rig.run(550ms)
+  rig.run_for(1s)
+  rig.clear_and_run(550ms)
   rig.ask_for([2, 4, 3])
   rig.run_until(3s)
   expect rig.timeline.filter(line => line.ends_with("reset"))
@@ -144,9 +144,9 @@ test "a device that has had this cycle's probe keeps its place, and holds up no 
 
 test "a device's second request waits for one usual probe, and not for its own" {
   var rig = with_unplugged([2, 3, 4])
-  rig.run(1105ms)
+  rig.run_for(1105ms)
   rig.ask_for([4])
-  rig.run(45ms)
+  rig.clear_and_run(45ms)
   rig.ask_for([4])
   rig.run_until(5s)
   expect rig.timeline.filter(line => line.ends_with("reset"))
@@ -155,9 +155,9 @@ test "a device's second request waits for one usual probe, and not for its own" 
 
 test "a request that waits for a usual probe holds up no other, and is over if that's its own" {
   var rig = with_unplugged([2, 3, 4], probes_per_cycle: 2)
-  rig.run(1105ms)
+  rig.run_for(1105ms)
   rig.ask_for([3])
-  rig.run(200ms)
+  rig.clear_and_run(200ms)
   rig.ask_for([3, 4, 2])
   rig.run_until(3550ms)
   expect rig.timeline.filter(line => line.ends_with("reset"))
@@ -166,8 +166,8 @@ test "a request that waits for a usual probe holds up no other, and is over if t
 
 test "a request made while a usual probe is open waits like any other" {
   var rig = with_unplugged([2])
-  rig.run(1400ms)
-  rig.run(150ms)
+  rig.run_for(1400ms)
+  rig.clear_and_run(150ms)
   rig.ask_for([2])
   rig.run_until(3s)
   expect rig.times_of("2 reset") == [1500, 2000]
@@ -175,9 +175,9 @@ test "a request made while a usual probe is open waits like any other" {
 
 test "a request made while a probe is open lapses if that probe is answered" {
   var rig = with_unplugged([2])
-  rig.run(1400ms)
+  rig.run_for(1400ms)
   rig.unplugged.clear()
-  rig.run(105ms)
+  rig.clear_and_run(105ms)
   rig.ask_for([2])
   rig.run_until(3s)
   expect rig.times_of("2 reset") == [1500]
@@ -186,18 +186,18 @@ test "a request made while a probe is open lapses if that probe is answered" {
 
 test "a device can be probed in the cycle in which it went offline" {
   var rig = with_unplugged([2])
-  rig.run(700ms)
+  rig.run_for(700ms)
   rig.unplugged.clear()
   rig.ask_for([2])
-  rig.run(305ms)
+  rig.clear_and_run(305ms)
   expect rig.story() == ["700: 2 reset", "710: device 2 is online", "1000: 1 read 1"]
 }
 
 test "a requested probe doesn't hold back the start of a cycle" {
   var rig = with_unplugged([2])
-  rig.run(1s)
+  rig.run_for(1s)
   rig.ask_for([2])
-  rig.run(2s)
+  rig.clear_and_run(2s)
   expect rig.times_of("2 reset") == [1000, 2500]
   expect rig.times_of("1 read 1") == [1100, 2000]
 }
@@ -205,9 +205,9 @@ test "a requested probe doesn't hold back the start of a cycle" {
 test "a requested probe waits for a read's retries and its check, and has one try" {
   var rig = Rig.paced([listing_of(1, 1), Listing { address: 2 }, Listing { address: 3 }])
   rig.unplugged.add(2)
-  rig.run(1s)
+  rig.run_for(1s)
   rig.silent.add((1, 1))
-  rig.run(each<Duration>(5ms, 100ms, 300ms, 305ms))
+  rig.clear_and_run(each<Duration>(5ms, 100ms, 300ms, 305ms))
   rig.ask_for([2])
   rig.run_until(2s)
   expect rig.asked() == "1 read 1, 1 read 1, 1 read 1, 1 check, 2 reset, 3 check"
@@ -216,34 +216,34 @@ test "a requested probe waits for a read's retries and its check, and has one tr
 
 test "a requested probe ends a burst of commands" {
   var rig = with_unplugged([2])
-  rig.run(1105ms)
+  rig.run_for(1105ms)
   rig.ask_for([2])
   for _ in 0..17 { _ = rig.master.submit(1, [1]) }
-  rig.run(280ms)
+  rig.clear_and_run(280ms)
   burst = "1 command, ".repeat(8)
   expect rig.asked() == "{burst}2 reset, {burst}1 read 12, 1 command"
 }
 
 test "a late reply to a requested probe brings its device back" {
   var rig = with_unplugged([2, 3])
-  rig.run(1105ms)
+  rig.run_for(1105ms)
   rig.unplugged = Set.of([2])
   rig.delays[3] = 1700ms
   rig.ask_for([3])
-  rig.run(1710ms)
+  rig.clear_and_run(1710ms)
   expect rig.times_of("3 reset") == [1110]
   expect rig.times_of("device 3 is online") == [2810]
 }
 
 test "a request that has lapsed stays so when its device goes offline again" {
   var rig = with_unplugged([2])
-  rig.run(1400ms)
+  rig.run_for(1400ms)
   rig.unplugged.clear()
   rig.delays[2] = 300ms
-  rig.run(300ms)
+  rig.clear_and_run(300ms)
   rig.unplugged.add(2)
   rig.ask_for([2])
-  rig.run(100ms)
+  rig.clear_and_run(100ms)
   _ = rig.master.submit(2, [1])
   rig.run_until(3s)
   expect rig.times_of("device 2 is offline") == [1900]
@@ -267,14 +267,14 @@ test "on a full link, however often the user asks, probes go and cycles and comm
   rig.busy.add(2)
   rig.unplugged.extend([3, 4, 5])
   rig.restarts[1] = List.filled_by(1 + rng.below(5), _ => rng.below(2) == 0)
-  rig.run(2s + 10ms * rng.below(50))
+  rig.run_for(2s + 10ms * rng.below(50))
 
   rig.clear_records()
   for address in 1..=2 { _ = rig.master.submit(u8(address), [1]) }
   cycle = rig.master.cycle
   for _ in 0..500 {
     rig.ask_for([5, 4, 3])
-    rig.carry_on(10ms)
+    rig.run_for(10ms)
   }
 
   expect rig.outcomes().size == 2
@@ -287,11 +287,11 @@ test "every address can be asked for at once" {
   listings = addresses.map(address => Listing { address })
   var rig = Rig.paced(listings, Options { retries: 0, cycle_time: 1h, probes_per_cycle: 256 })
   rig.unplugged.extend(addresses)
-  rig.run(1m)
+  rig.run_for(1m)
 
   addresses.reverse()
   rig.ask_for(addresses + addresses)
-  rig.run(1m)
+  rig.clear_and_run(1m)
   expect rig.requests.map(request => request.address) == addresses
 }
 
@@ -299,8 +299,8 @@ test "asking just after a device's probe was sent gets it another in the next cy
   addresses = List.filled_by(32, index => u8(index + 1))
   var rig = Rig.paced(addresses.map(address => Listing { address }))
   rig.unplugged.extend(addresses)
-  rig.run(9600ms)
-  rig.run(50ms)
+  rig.run_for(9600ms)
+  rig.clear_and_run(50ms)
   rig.unplugged = Set.of(addresses[1..])
   rig.ask_for([1])
   rig.run_until(11s)
@@ -313,13 +313,13 @@ test "asking for dead devices every second doesn't shut out one that's plugged i
   addresses = List.filled_by(count, index => u8(index + 1))
   var rig = Rig.paced(addresses.map(address => Listing { address }))
   rig.unplugged.extend(addresses)
-  rig.run(1700ms)
+  rig.run_for(1700ms)
 
   dead = addresses[..count - 1]
   rig.unplugged = Set.of(dead)
   while rig.now + 1s <= rig.start + limit {
     rig.ask_for(dead)
-    rig.carry_on(1s)
+    rig.run_for(1s)
   }
 
   expect rig.status(count) == :fresh
@@ -345,7 +345,7 @@ test "whatever the user asks for, every offline device is probed in the end" (se
       rig.master.request_probe(listing.address) catch :not_offline(_) {}
     }
 
-    rig.run(100ms)
+    rig.clear_and_run(100ms)
     for request in rig.requests { last_sent_in[request.address] = rig.master.cycle }
     for cycle in last_sent_in { expect rig.master.cycle - cycle <= count * count }
   }
@@ -355,11 +355,11 @@ test "a device that keeps coming back and going offline doesn't shut out the oth
   var rig = Rig.paced([listing_of(1, 1), Listing { address: 2 }], Options { retries: 0 })
   rig.delays[1] = 250ms
   rig.unplugged.add(2)
-  rig.run(900ms)
+  rig.run_for(900ms)
   rig.unplugged.clear()
   for _ in 0..4 {
     rig.ask_for([1])
-    rig.carry_on(1s)
+    rig.run_for(1s)
   }
 
   expect rig.times_of("device 1 is online") == [1150, 2250, 4250]

@@ -7,11 +7,11 @@ test "one device's second restart holds up no other's command or alarm" {
   var rig =
     Rig.paced([listing_of(1, 2300), Listing { address: 3, watch: 200ms }, Listing { address: 2 }])
 
-  rig.run(30s)
+  rig.run_for(30s)
   rig.restart(2)
   rig.devices[2].raise([2])
   for command in 0..2 { _ = rig.master.submit(2, [u8(command)]) }
-  rig.run(18465ms)
+  rig.clear_and_run(18465ms)
   expect rig.timeline.filter(line => line.contains(": 2 ") or line.contains("device 2")) == [
     "30000: 2 command",
     "30010: device 2 has restarted",
@@ -28,18 +28,18 @@ test "one device's second restart holds up no other's command or alarm" {
 
   _ = rig.master.submit(1, [1])
   rig.devices[3].raise([3])
-  rig.run(220ms)
+  rig.clear_and_run(220ms)
   expect rig.times_of("1 command") == [49_000]
   expect rig.times_of("device 3, event: [03]") == [49_060]
 }
 
 test "a restart ends a command that has already waited through a reset" {
   var rig = Rig.paced([Listing { address: 1 }])
-  rig.run(1985ms)
+  rig.run_for(1985ms)
   rig.restart(1)
   rig.devices[1].raise([7])
   for command in 0..2 { _ = rig.master.submit(1, [u8(command)]) }
-  rig.run(15ms)
+  rig.clear_and_run(15ms)
   rig.restart(1)
   rig.run_until(3s)
   expect rig.timeline == [
@@ -57,17 +57,17 @@ test "a restart ends a command that has already waited through a reset" {
 
 test "a restart ends the whole queue if any of it waited through the reset, and otherwise none" {
   var rig = Rig.paced([Listing { address: 1 }])
-  rig.run(1975ms)
+  rig.run_for(1975ms)
   rig.restart(1)
   early = each(3, 4)
   for command in 0..early { _ = rig.master.submit(1, [u8(command)]) }
 
   // Command 0 finds the restart, and command 1 is done as the cycle ends.
-  rig.run(25ms)
+  rig.clear_and_run(25ms)
   expect rig.asked() == "1 command, 1 reset, 1 command"
   for command in early..5 { _ = rig.master.submit(1, [u8(command)]) }
   rig.restart(1)
-  rig.run(1s)
+  rig.clear_and_run(1s)
   expect rig.times_of("command 2: may have run") == [2015]
   if early == 4 {
     expect rig.times_of("not sent") == [2015, 2015] and rig.tasks.is_empty()
@@ -78,7 +78,7 @@ test "a restart ends the whole queue if any of it waited through the reset, and 
 
 test "a restarted device's alarm waits ten timeouts from its last reset, and not for a long cycle" {
   var rig = Rig.paced([listing_of(1, 2300), Listing { address: 2, watch: 200ms }])
-  rig.run(500ms)
+  rig.run_for(500ms)
   rig.restart(2)
   rig.devices[2].raise([7])
   rig.run_until(1500ms)
@@ -90,7 +90,7 @@ test "a restarted device's alarm waits ten timeouts from its last reset, and not
 test "after a second reset in a cycle, only the device's ordinary reads wait for the next" {
   var rig =
     Rig.paced([Listing { ..listing_of(1, 1, 1h), watch: 200ms }], Options { cycle_time: 1h })
-  rig.run(5s)
+  rig.run_for(5s)
   rig.restart(1)
   rig.devices[1].raise([7])
   rig.run_until(6s)
@@ -125,10 +125,10 @@ test "however long a cycle is, a restarted device's alarm and command don't wait
   address = u8(rng.below(2))
   if rng.below(2) == 0 { listings[address].watch = 200ms }
   var rig = Rig.paced(listings, options)
-  while not rig.notices.has(:online(address)) { rig.carry_on(100ms) }
+  while not rig.notices.has(:online(address)) { rig.run_for(100ms) }
 
   for round in 0..4 {
-    rig.carry_on(10ms * rng.below(150))
+    rig.run_for(10ms * rng.below(150))
     rig.restart(address)
     rig.devices[address].raise([u8(round)])
 
@@ -140,7 +140,7 @@ test "however long a cycle is, a restarted device's alarm and command don't wait
 
     // The reset, the collection and the command may each wait for one poll.
     reset_at = rig.start + 1ms * (rig.times_of("{address} reset").last() else panic("it's online"))
-    rig.carry_on(max(reset_at + options.timeout * 10 - rig.now, 0s) + 61ms)
+    rig.run_for(max(reset_at + options.timeout * 10 - rig.now, 0s) + 61ms)
     expect rig.notices.has(:event(address, [u8(round)]))
     expect rig.notices.has(:outcome(address, id, :done([1])))
   }
@@ -151,13 +151,13 @@ test "an urgent reset takes its device's turn among the commands, within the bur
     urgent_burst: 3,
   })
 
-  rig.run(1100ms)
+  rig.run_for(1100ms)
   rig.restart(3)
   for _ in 0..3 {
     for address in 2..=3 { _ = rig.master.submit(u8(address), [1]) }
   }
 
-  rig.run(90ms)
+  rig.clear_and_run(90ms)
   expect rig.asked()
     == "2 command, 3 command, 2 command, 1 read 11, 3 reset, 2 command, 3 command, 1 read 12, "
       + "3 command"
@@ -167,7 +167,7 @@ test "an idle master wakes for a second reset, or for the next cycle if that's s
   (cycle_time, due_at) = each<(Duration, Duration)>((1h, 1s), (700ms, 700ms))
   var rig = Rig.paced([Listing { address: 1 }], Options { cycle_time })
   rig.muted.add(1)
-  rig.run(150ms)
+  rig.run_for(150ms)
   rig.muted.clear()
   rig.run_until(300ms)
   rig.restart(1)
@@ -200,7 +200,7 @@ test "however often devices restart, cycles and commands end, and another is pol
     }
 
     if step < 200 and step % 10 == 0 { _ = rig.master.submit(u8(rng.below(listings.size)), [1]) }
-    rig.carry_on(10ms)
+    rig.run_for(10ms)
   }
 
   expect rig.outcomes().size == 20
@@ -209,7 +209,7 @@ test "however often devices restart, cycles and commands end, and another is pol
 
 test "reads that a restart left to the next cycle wait even if their device goes and comes back" {
   var rig = Rig.paced([listing_of(1, 1, 1m)], Options { cycle_time: 1m })
-  rig.run(2s)
+  rig.run_for(2s)
   rig.restart(1)
   _ = rig.master.submit(1, [1])
   rig.run_until(3s)
@@ -226,13 +226,13 @@ test "reads that a restart left to the next cycle wait even if their device goes
 
 test "a restart that a probe finds gets an urgent reset, and then its full read" {
   var rig = Rig.paced([listing_of(1, 50), listing_of(2, 1)])
-  rig.run(1s)
+  rig.run_for(1s)
   rig.unplugged.add(2)
   rig.run_until(2100ms)
   rig.restart(2)
   rig.unplugged.clear()
   rig.master.request_probe(2)
-  rig.run(900ms)
+  rig.clear_and_run(900ms)
   expect rig.timeline.filter(line => line.contains(": 2 "))
     == ["2100: 2 check", "2110: 2 reset", "2520: 2 read 1"]
 }

@@ -27,7 +27,7 @@ pub data Rig {
   event_delay: Duration = 0s,
   // The replies that are on their way, soonest first.
   arrivals: List<Arrival> = [],
-  // What has happened since the start of the last `run`.
+  // The records, which hold what has happened since they were last cleared.
   requests: List<Request> = [],
   notices: List<Notice> = [],
   tasks: List<Task> = [],
@@ -78,19 +78,19 @@ pub fn Rig.clear_records(edit self) {
 }
 
 // Does what's due from now until just before `duration` has passed.
-pub fn Rig.run(edit self, duration: Duration) {
-  @clear_records()
-  @carry_on(duration)
-}
-
-// Does the same, and keeps the earlier records.
-pub fn Rig.carry_on(edit self, duration: Duration) {
+pub fn Rig.run_for(edit self, duration: Duration) {
   end = @now + duration
   while @now < end { @step(end) }
 }
 
-// Carries on until just before `elapsed` has passed since the start.
-pub fn Rig.run_until(edit self, elapsed: Duration) { @carry_on(@start + elapsed - @now) }
+// Runs until just before `elapsed` has passed since the start.
+pub fn Rig.run_until(edit self, elapsed: Duration) { @run_for(@start + elapsed - @now) }
+
+// Runs for `duration`, after which the records hold only what happened in that time.
+pub fn Rig.clear_and_run(edit self, duration: Duration) {
+  @clear_records()
+  @run_for(duration)
+}
 
 // Takes one action, without letting the clock pass `end`.
 pub fn Rig.step(edit self, end: MonotonicTime) {

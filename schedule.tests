@@ -24,9 +24,9 @@ test "a device is fresh once its last point has been read" {
 
 test "each point is read at its own period" {
   var rig = two_reads()
-  rig.run(1s)
+  rig.run_for(1s)
   expect rig.notices == [:online(0), :reading(0, 1, :done([1])), :reading(0, 2, :done([2]))]
-  rig.run(3s)
+  rig.clear_and_run(3s)
   expect rig.asked() == "0 read 1, 0 read 1, 0 read 1, 0 read 2"
 }
 
@@ -47,7 +47,7 @@ test "a point is read in the first cycle that starts once its period has passed"
     )
     for listed in due { read_at[listed.point] = rig.now }
 
-    rig.run(cycle_time)
+    rig.clear_and_run(cycle_time)
     expect rig.tasks == due.map(listed => Task.read(listed.point))
 
     // The next cycle may start late.
@@ -62,16 +62,16 @@ test "a read that's late in its cycle isn't skipped in the next" {
   ])
 
   rig.unplugged.add(0)
-  rig.run(1s)
-  rig.run(1s)
+  rig.run_for(1s)
+  rig.clear_and_run(1s)
   expect rig.asked() == "1 read 1, 0 reset"
 }
 
 test "reads that were missed aren't made up" {
   var rig = two_reads()
-  rig.run(1s)
+  rig.run_for(1s)
   rig.now += 24h
-  rig.run(3s)
+  rig.clear_and_run(3s)
   expect rig.asked() == "0 read 1, 0 read 2, 0 read 1, 0 read 1"
 }
 
@@ -79,7 +79,7 @@ test "a value is stale after three periods, unless it has its own max_age" {
   (max_age, limit) = each<(Period?, Duration)>((none, 3s), (1500ms, 1500ms))
   var rig = Rig.new([Listing { address: 0, reads: [Read { point: 1, period: 1s, max_age }] }])
   start = rig.now
-  rig.run(1s)
+  rig.run_for(1s)
   expect rig.master.status(0, start + limit) == :fresh
   expect rig.master.status(0, start + limit + 1us) == :stale
   expect rig.master.status(0, MonotonicTime.distant_future()) == :stale
@@ -87,12 +87,12 @@ test "a value is stale after three periods, unless it has its own max_age" {
 
 test "a value that came by a retry is as old as the first try" {
   var rig = two_reads()
-  rig.run(1s)
+  rig.run_for(1s)
   first_try = rig.now
   rig.muted.add(0)
-  rig.run(150ms)
+  rig.clear_and_run(150ms)
   rig.muted.clear()
-  rig.run(100ms)
+  rig.clear_and_run(100ms)
   expect rig.notices == [:reading(0, 1, :done([1]))]
   expect rig.master.status(0, first_try + 3s) == :fresh
   expect rig.master.status(0, first_try + 3s + 1us) == :stale
@@ -100,7 +100,7 @@ test "a value that came by a retry is as old as the first try" {
 
 test "a refused read makes a device stale, and waits for its next period" {
   var rig = Rig.new([Listing { address: 0, reads: [Read { point: 13, period: 2s }] }])
-  rig.run(3s)
+  rig.run_for(3s)
   expect rig.asked() == "0 reset, 0 read 13, 0 check, 0 read 13"
   expect rig.notices.last() == :reading(0, 13, :refused([13]))
   expect rig.status(0) == :stale
@@ -108,16 +108,16 @@ test "a refused read makes a device stale, and waits for its next period" {
 
 test "a device is stale while a read is refused, even if its last value is still young" {
   var rig = two_reads()
-  rig.run(1s)
+  rig.run_for(1s)
   expect rig.status(0) == :fresh
 
   rig.refusing.add(0)
-  rig.run(1s)
+  rig.clear_and_run(1s)
   expect rig.notices == [:reading(0, 1, :refused([]))]
   expect rig.status(0) == :stale
 
   rig.refusing.clear()
-  rig.run(1s)
+  rig.clear_and_run(1s)
   expect rig.status(0) == :fresh
 }
 
@@ -125,27 +125,27 @@ test "a device with no reads is fresh only from its reset until it's found to ha
   var rig = Rig.new([Listing { address: 0 }])
   expect rig.status(0) == :initializing
   rig.muted.add(0)
-  rig.run(150ms)
+  rig.run_for(150ms)
   expect rig.status(0) == :initializing
 
   rig.muted.clear()
-  rig.run(850ms)
+  rig.clear_and_run(850ms)
   expect rig.status(0) == :fresh
 
   rig.restart(0)
   while not rig.notices.has(:restarted(0)) { rig.step(rig.now) }
   expect rig.status(0) == :initializing
-  rig.run(1s)
+  rig.clear_and_run(1s)
   expect rig.status(0) == :fresh
 
   rig.unplugged.add(0)
-  rig.run(1s)
+  rig.clear_and_run(1s)
   expect rig.status(0) == :offline
 }
 
 test "a device that has restarted is read in full before it's fresh again" {
   var rig = two_reads()
-  rig.run(1s)
+  rig.run_for(1s)
   rig.restart(0)
   rig.clear_records()
   while rig.requests.size < 4 {
@@ -158,9 +158,9 @@ test "a device that has restarted is read in full before it's fresh again" {
 
 test "a device that comes back is read in full before it's fresh again" {
   var rig = two_reads()
-  rig.run(1s)
+  rig.run_for(1s)
   rig.muted.add(0)
-  rig.run(1s)
+  rig.clear_and_run(1s)
   expect rig.status(0) == :offline
 
   rig.muted.clear()
@@ -192,7 +192,7 @@ fn silent_point(period: Duration = 1s) -> Rig {
 
 test "a device loses only the point that it doesn't answer" {
   var rig = silent_point()
-  rig.run(1s)
+  rig.run_for(1s)
   expect rig.timeline == [
     "0: 1 reset",
     "0: device 1 is online",
@@ -208,7 +208,7 @@ test "a device loses only the point that it doesn't answer" {
   expect rig.status(1) == :initializing
 
   for _ in 1..60 {
-    rig.run(1s)
+    rig.clear_and_run(1s)
     expect rig.asked()
       == "1 read 3, 1 read 4, 1 read 5, 1 read 1, 1 read 2, 1 read 2, 1 read 2, 1 check"
     expect not rig.notices.has(:offline(1))
@@ -217,7 +217,7 @@ test "a device loses only the point that it doesn't answer" {
 
   rig.silent.clear()
   for _ in 0..2 {
-    rig.run(1s)
+    rig.clear_and_run(1s)
     expect rig.asked() == "1 read 3, 1 read 4, 1 read 5, 1 read 1, 1 read 2"
     expect rig.status(1) == :fresh
   }
@@ -225,12 +225,12 @@ test "a device loses only the point that it doesn't answer" {
 
 test "reads that were put off are due in the next cycle, and the unanswered one waits its period" {
   var rig = silent_point(60s)
-  rig.run(1s)
-  rig.run(1ms)
+  rig.run_for(1s)
+  rig.clear_and_run(1ms)
   expect rig.asked() == "1 read 3, 1 read 4, 1 read 5"
-  rig.run(59s - 1ms)
+  rig.clear_and_run(59s - 1ms)
   expect rig.tasks.is_empty()
-  rig.run(1ms)
+  rig.clear_and_run(1ms)
   expect rig.asked() == "1 read 1, 1 read 2"
 }
 
@@ -238,7 +238,7 @@ test "a device that answers no reads takes the time of only one in each cycle" {
   var rig = Rig.new([listing_of(1, 50), listing_of(2, 1)])
   for point in 1..=50 { rig.silent.add((1, u16(point))) }
 
-  rig.run(60s)
+  rig.run_for(60s)
   expect rig.timeline.filter(line => line.ends_with("no answer"))
     == List.filled_by(60, n => "{1000 * n + 300}: device 1, point {n % 50 + 1}: no answer")
   expect rig.notices.count(notice => notice is :reading(2, _, _)) == 60
@@ -246,9 +246,9 @@ test "a device that answers no reads takes the time of only one in each cycle" {
 
 test "a device that answers neither a read nor the check after it goes offline" {
   var rig = Rig.new([listing_of(1, 1)])
-  rig.run(500ms)
+  rig.run_for(500ms)
   rig.unplugged.add(1)
-  rig.run(2s)
+  rig.clear_and_run(2s)
   expect rig.timeline == [
     "1000: 1 read 1",
     "1100: 1 read 1",
@@ -261,23 +261,23 @@ test "a device that answers neither a read nor the check after it goes offline" 
 
 test "a device stops being fresh as soon as a read's last try times out" {
   var rig = two_reads()
-  rig.run(1s)
+  rig.run_for(1s)
   rig.muted.add(0)
-  rig.run(300ms)
+  rig.clear_and_run(300ms)
   expect rig.status(0) == :fresh
-  rig.run(1ms)
+  rig.clear_and_run(1ms)
   expect rig.asked() == "0 check"
   expect rig.status(0) == :stale
 }
 
 test "a restart that's found by the check after a read is an ordinary restart" {
   var rig = Rig.new([listing_of(0, 2, 3s)])
-  rig.run(3s)
+  rig.run_for(3s)
   rig.muted.add(0)
-  rig.run(250ms)
+  rig.clear_and_run(250ms)
   rig.muted.clear()
   rig.restart(0)
-  rig.run(1s)
+  rig.clear_and_run(1s)
   expect rig.asked() == "0 check, 0 reset, 0 read 2, 0 read 1, 0 check"
   expect rig.notices == [:restarted(0), :reading(0, 2, :done([2])), :reading(0, 1, :done([1]))]
 }
@@ -285,18 +285,18 @@ test "a restart that's found by the check after a read is an ordinary restart" {
 test "after a restart or going offline, each cycle starts after the read that found it" {
   var rig = Rig.new([listing_of(0, 3)])
   rig.silent.add((0, 1))
-  rig.run(1s)
+  rig.run_for(1s)
   rig.silent.clear()
   if each(false, true) {
     rig.restart(0)
   } else {
     rig.unplugged.add(0)
-    rig.run(1s)
+    rig.clear_and_run(1s)
     rig.unplugged.clear()
   }
 
   for _ in 0..2 {
-    rig.run(1s)
+    rig.clear_and_run(1s)
     expect rig.tasks == [:read(3), :read(1), :read(2)]
   }
 }
@@ -309,15 +309,15 @@ test "whichever points are silent, the others are read and every command is done
 
   for _ in 0..20 {
     _ = rig.master.submit(u8(rng.below(2)), [1])
-    rig.carry_on(rng.below(300) * 1ms)
+    rig.run_for(rng.below(300) * 1ms)
     expect not rig.notices.any(notice => notice is :offline(_))
   }
 
-  rig.carry_on(1s)
+  rig.run_for(1s)
   expect rig.notices.count(notice => notice is :outcome(_, _, :done(_))) == 20
 
   // Each cycle gets at least one point further round a device's list.
-  rig.run(5s)
+  rig.clear_and_run(5s)
   for listing in listings {
     for listed in listing.reads {
       is_silent = rig.silent.has((listing.address, listed.point))
@@ -349,7 +349,7 @@ test "a cycle's reads go round from the latest unanswered point, and stop at the
       }
     }
 
-    rig.run(1s)
+    rig.clear_and_run(1s)
     expect rig.tasks == expected
   }
 }
@@ -362,7 +362,7 @@ fn Rig.points_read(self) -> Set<Point> {
 test "a device that restarts at one read gives its later points" {
   var rig = Rig.paced([listing_of(1, 5)])
   rig.crashing.add((1, 2))
-  rig.run(60s)
+  rig.run_for(60s)
   expect rig.times_of("has restarted").first() == 30
   expect rig.times_of("1 reset") == List.filled_by(60, cycle => 1000 * cycle)
   for place, point in [3, 4, 5, 1, 2] {
@@ -377,7 +377,7 @@ test "a device that restarts at one read gives its later points" {
 test "a slow device that goes offline at a silent point gives its later points" {
   var rig = silent_point()
   rig.delays[1] = 120ms
-  rig.run(1650ms)
+  rig.run_for(1650ms)
   expect rig.times_of("is offline") == [640]
   expect rig.times_of("is online") == [120, 1120]
   for place, point in [3, 4, 5, 1, 2] {
@@ -388,9 +388,9 @@ test "a slow device that goes offline at a silent point gives its later points" 
 test "a long list on a flaky cable is finished" {
   var rig = Rig.paced([listing_of(1, 2300)])
   for _ in 0..3 {
-    rig.carry_on(19500ms)
+    rig.run_for(19500ms)
     rig.unplugged.add(1)
-    rig.carry_on(500ms)
+    rig.run_for(500ms)
     rig.unplugged.clear()
   }
 
@@ -417,7 +417,7 @@ test "whichever reads crash a device or take it offline, it keeps giving the oth
 
   // Each cycle gets at least one point further round the list.
   for _ in 0..3 {
-    rig.run(1s * listing.reads.size)
+    rig.clear_and_run(1s * listing.reads.size)
     expect rig.points_read() == sound
   }
 }
@@ -430,11 +430,11 @@ test "a full read starts after the latest read even if that was answered, or els
   )
 
   var rig = Rig.paced([listing_of(1, 3)])
-  rig.run(10ms + 10ms * answered)
+  rig.run_for(10ms + 10ms * answered)
   if each(false, true) { rig.restart(1) } else { rig.unplugged.add(1) }
   _ = rig.master.submit(1, [1])
   rig.run_until(1s)
   rig.unplugged.clear()
-  rig.run(1s)
+  rig.clear_and_run(1s)
   expect rig.tasks == expected
 }

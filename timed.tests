@@ -34,7 +34,7 @@ test "watched devices take turns, and a poll of the cycle follows each burst" {
     Options { timed_burst: 3 },
   )
 
-  rig.run(170ms)
+  rig.run_for(170ms)
   expect rig.asked()
     == "1 reset, 1 check, 1 check, 1 check, 2 reset, 2 check, 1 check, 2 check, 3 reset, "
       + "1 check, 2 check, 1 check, 3 read 1, 2 check, 1 check, 2 check, 3 read 2"
@@ -42,16 +42,16 @@ test "watched devices take turns, and a poll of the cycle follows each burst" {
 
 test "a timed check stands in for the cycle's" {
   var rig = Rig.paced([Listing { address: 1, watch: 500ms }])
-  rig.run(2100ms)
+  rig.run_for(2100ms)
   expect rig.times_of("1 check") == [500, 1000, 1500, 2000]
 }
 
 test "a probe doesn't count as hearing from a device, even if it's a reset" {
   var rig = Rig.paced([Listing { address: 1, watch: 200ms }])
   rig.unplugged.add(1)
-  rig.run(500ms)
+  rig.run_for(500ms)
   rig.unplugged.clear()
-  rig.run(800ms)
+  rig.clear_and_run(800ms)
   expect rig.timeline
     == ["1000: 1 reset", "1010: device 1 is online", "1010: 1 check", "1210: 1 check"]
 }
@@ -59,16 +59,16 @@ test "a probe doesn't count as hearing from a device, even if it's a reset" {
 test "the check after a read doesn't count as hearing from a device" {
   var rig = Rig.paced([Listing { ..listing_of(1, 1), watch: 200ms }])
   rig.silent.add((1, 1))
-  rig.run(600ms)
+  rig.run_for(600ms)
   expect rig.times_of("1 read 1") == [10, 110, 210]
   expect rig.times_of("1 check") == [310, 320, 520]
 }
 
 test "a watched device that comes back is initializing until it's heard" {
   var rig = Rig.paced([Listing { address: 1, watch: 200ms }])
-  rig.run(300ms)
+  rig.run_for(300ms)
   rig.unplugged.add(1)
-  rig.run(200ms)
+  rig.clear_and_run(200ms)
   rig.devices[1].raise([7])
   rig.run_until(1500ms)
   expect rig.status(1) == :offline
@@ -113,11 +113,11 @@ test "a watched device is stale while another's retries hold the link for three 
 
 test "a device that answers a retry was heard at the first try" {
   var rig = Rig.paced([Listing { address: 1, watch: 200ms }])
-  rig.run(100ms)
+  rig.run_for(100ms)
   rig.muted.add(1)
-  rig.run(150ms)
+  rig.clear_and_run(150ms)
   rig.muted.clear()
-  rig.carry_on(100ms)
+  rig.run_for(100ms)
   expect rig.times_of("1 check") == [200, 300]
   expect rig.master.status(1, rig.start + 800ms) == :fresh
   expect rig.master.status(1, rig.start + 800ms + 1us) == :stale
@@ -125,7 +125,7 @@ test "a device that answers a retry was heard at the first try" {
 
 test "a watched device with a point still to read is initializing, however long ago it was heard" {
   var rig = Rig.paced([Listing { ..listing_of(1, 2), watch: 200ms }])
-  rig.run(20ms)
+  rig.run_for(20ms)
   expect rig.master.status(1, rig.now + 1h) == :initializing
 }
 
@@ -133,7 +133,7 @@ test "devices take turns at timed reads, and each sends the one that fell due ea
   var rig =
     Rig.paced([timed(1, 2, 10ms), timed(2, 1, 10ms), listing_of(3, 2)], Options { timed_burst: 2 })
 
-  rig.run(170ms)
+  rig.run_for(170ms)
   expect rig.asked()
     == "1 reset, 1 read 1, 1 read 2, 2 reset, 2 read 1, 1 read 1, 3 reset, 2 read 1, 1 read 2, "
       + "3 read 1, 2 read 1, 1 read 1, 3 read 2, 2 read 1, 1 read 2, 2 read 1, 1 read 1"
@@ -141,8 +141,8 @@ test "devices take turns at timed reads, and each sends the one that fell due ea
 
 test "a timed read follows each burst of commands" {
   var rig = Rig.paced([Listing { address: 1 }, timed(2, 1, 10ms)], Options { urgent_burst: 2 })
-  rig.run(490ms)
-  rig.run(5ms)
+  rig.run_for(490ms)
+  rig.clear_and_run(5ms)
   for _ in 0..5 { _ = rig.master.submit(1, [1]) }
   rig.run_until(580ms)
   expect rig.times_of("1 command") == [500, 510, 530, 540, 560]
@@ -151,32 +151,32 @@ test "a timed read follows each burst of commands" {
 
 test "a timed read keeps its own time, and those that were missed aren't made up" {
   var rig = Rig.paced([timed(1, 1, 1500ms)])
-  rig.run(3100ms)
+  rig.run_for(3100ms)
   expect rig.times_of("1 read 1") == [10, 1510, 3010]
   expect rig.times_of("1 check") == [1000, 2000, 3000]
 
   rig.now = rig.start + 60s
-  rig.run(2s)
+  rig.clear_and_run(2s)
   expect rig.times_of("1 read 1") == [60_000, 61_500]
 }
 
 test "a watched device is checked only if no timed read is due" {
   var rig = Rig.paced([Listing { ..timed(1, 1, 100ms), watch: 50ms }])
-  rig.run(220ms)
+  rig.run_for(220ms)
   expect rig.times_of("1 read 1") == [10, 110, 210]
   expect rig.times_of("1 check") == [60, 160]
 }
 
 test "timed reads are due at once after a restart or going offline, and count for status" {
   var rig = Rig.paced([timed(1, 2, 1h)])
-  rig.run(500ms)
+  rig.run_for(500ms)
   expect rig.master.status(1, rig.start + 3h + 10ms) == :fresh
   expect rig.master.status(1, rig.start + 3h + 11ms) == :stale
 
   if each(false, true) { rig.restart(1) } else { rig.unplugged.add(1) }
-  rig.run(900ms)
+  rig.clear_and_run(900ms)
   rig.unplugged.clear()
-  rig.carry_on(1s)
+  rig.run_for(1s)
   expect rig.times_of("1 read 1") == if rig.notices.has(:restarted(1)) { [1020] } else { [2010] }
   expect rig.times_of("1 read 2").size == 1
   expect rig.status(1) == :fresh
@@ -200,7 +200,7 @@ test "an unanswered timed read is an ordinary one until it gives a value" {
 test "a refusal, a restart or going offline also makes it a timed read again" {
   var rig = Rig.paced([timed(1, 1, 200ms)])
   rig.silent.add((1, 1))
-  rig.run(1500ms)
+  rig.run_for(1500ms)
   rig.silent.clear()
   match each("refusal", "restart", "offline") {
     "refusal" => rig.refusing.add(1)
@@ -209,7 +209,7 @@ test "a refusal, a restart or going offline also makes it a timed read again" {
   }
 
   _ = rig.master.submit(1, [1])
-  rig.run(400ms)
+  rig.clear_and_run(400ms)
   rig.unplugged.clear()
   rig.run_until(2450ms)
   expected = if rig.notices.has(:restarted(1)) {
@@ -228,7 +228,7 @@ test "an unanswered timed read puts off no other, and then waits for its period"
   listing.reads[1] = Read { point: 2, period: 2s, is_timed: true }
   var rig = Rig.paced([listing])
   rig.silent.add((1, 2))
-  rig.run(4500ms)
+  rig.run_for(4500ms)
   expect rig.times_of("1 read 2") == [10, 110, 210, 3010, 3110, 3210]
   expect rig.times_of("1 read 1") == [320, 1000, 2000, 3000, 4010]
   expect rig.times_of("1 read 3") == [330, 1010, 2010, 4000]
@@ -239,14 +239,14 @@ test "an unanswered ordinary read doesn't put off a timed one" {
   listing.reads[1] = Read { point: 2, period: 200ms, is_timed: true }
   var rig = Rig.paced([listing])
   rig.silent.add((1, 1))
-  rig.run(1s)
+  rig.run_for(1s)
   expect rig.times_of("point 1: no answer") == [330]
   expect rig.times_of("1 read 2") == [10, 330, 530, 730, 930]
 }
 
 test "a device with many points doesn't hold up another's timed read" {
   var rig = Rig.paced([listing_of(1, 300, 60s), timed(2, 1, 250ms)])
-  rig.run(20ms)
+  rig.run_for(20ms)
   while rig.now < rig.start + 4s {
     expect rig.status(2) == :fresh
     rig.step(rig.start + 4s)
@@ -264,10 +264,10 @@ test "a device with many points doesn't hold up another's timed read" {
 
 test "a device with many points doesn't hold up another's reset and alarm" {
   var rig = Rig.paced([listing_of(1, 300, 60s), Listing { address: 2, watch: 200ms }])
-  rig.run(61s)
+  rig.run_for(61s)
   rig.restart(2)
   rig.devices[2].raise([7])
-  rig.run(220ms)
+  rig.clear_and_run(220ms)
   expect rig.timeline.filter(line => line.contains(" 2 ") or line.contains("device 2")) == [
     "61180: 2 check",
     "61190: device 2 has restarted",
@@ -281,17 +281,17 @@ test "a device with many points doesn't hold up another's reset and alarm" {
 test "devices with timed polls are reset first, in list order, but probes stay last" {
   var rig = Rig.paced([listing_of(1, 1), timed(3, 1, 1h), Listing { address: 2, watch: 1h }])
   rig.unplugged.add(2)
-  rig.run(1s)
+  rig.run_for(1s)
   expect rig.asked() == "3 reset, 3 read 1, 2 reset, 2 reset, 2 reset, 1 reset, 1 read 1"
-  rig.run(1s)
+  rig.clear_and_run(1s)
   expect rig.asked() == "1 read 1, 3 check, 2 reset"
 }
 
 test "a device that restarts after its cycle's reset gets no timed polls until it has another" {
   var rig = Rig.paced([Listing { address: 1, watch: 200ms }])
-  rig.run(100ms)
+  rig.run_for(100ms)
   rig.restart(1)
-  rig.run(1200ms)
+  rig.clear_and_run(1200ms)
   expect rig.timeline
     == ["200: 1 check", "210: device 1 has restarted", "1000: 1 reset", "1200: 1 check"]
 }
@@ -309,17 +309,17 @@ test "however many timed polls are due, cycles and commands end and every device
   options = Options { cycle_time, urgent_burst: 1 + rng.below(2), timed_burst: 1 + rng.below(3) }
   var rig = Rig.paced(listings, options)
   for listing in listings[2..] { rig.busy.add(listing.address) }
-  rig.run(1s + 10ms * rng.below(50))
+  rig.run_for(1s + 10ms * rng.below(50))
 
   // Devices 1 and 2 restart at some of their reads, of which one is ordinary and one timed.
   for address in 1..=2 {
     rig.restarts[u8(address)] = List.filled_by(1 + rng.below(5), _ => rng.below(2) == 0)
   }
 
-  rig.run(10ms * rng.below(50))
+  rig.clear_and_run(10ms * rng.below(50))
   for listing in listings { _ = rig.master.submit(listing.address, [1]) }
   cycle = rig.master.cycle
-  rig.run(8s)
+  rig.clear_and_run(8s)
   expect rig.outcomes().size == listings.size
   expect rig.master.cycle > cycle + 1
   for point in 1..=20 { expect not rig.times_of("3 read {point}").is_empty() }
