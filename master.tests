@@ -207,7 +207,7 @@ test "a probe's late reply brings its device back, while another's probe stays o
   rig.run_for(500ms)
   rig.unplugged.extend([1, 2])
   rig.clear_and_run(1400ms)
-  expect rig.timeline.filter(line => line.contains("device"))
+  expect rig.timeline_where(what => what is :reported(_))
     == ["1400: device 1 is offline", "1800: device 2 is offline"]
 
   rig.unplugged = Set.of([2])
@@ -217,7 +217,7 @@ test "a probe's late reply brings its device back, while another's probe stays o
   rig.run_for(30ms)
   expect not rig.master.receive(reply)
   rig.run_for(500ms)
-  expect rig.timeline == [
+  expect rig.timeline() == [
     "2000: 1 check",
     "2100: 2 check",
     "2120: device 1 is online",
@@ -233,7 +233,7 @@ test "an event that takes longer than all its tries arrives once, and its device
   rig.run_for(500ms)
   rig.devices[1].raise([7])
   rig.clear_and_run(2s)
-  expect rig.timeline == [
+  expect rig.timeline() == [
     "1000: 1 read 1",
     "1000: device 1, point 1: [01]",
     "1000: 1 collect",
@@ -283,7 +283,7 @@ test "a late reply leaves another device's request its deadline and retries" {
   expect rig.master.receive(reply_frame(1, false, :ready))
   rig.run_for(500ms)
   expect rig.notices[..2] == [:online(1), :offline(0)]
-  expect rig.timeline.filter(line => line.contains(" 0 "))
+  expect rig.timeline_of(0)
     == ["2000: 0 check", "2100: 0 check", "2200: 0 check", "2300: device 0 is offline"]
 }
 

@@ -212,7 +212,8 @@ test "a command ends even if its device restarts at every read while others are 
 
   _ = rig.master.submit(1, [1])
   rig.clear_and_run(60s)
-  expect rig.timeline.filter(line => line.contains("command"))
+  expect not rig.requests.any(request => request.body is :task(:command(_)))
+  expect rig.timeline_where(what => what is :reported(:outcome(_, _, _)))
     == ["1030: device 1, command 0: not sent"]
   expect rig.tasks.is_empty()
 }

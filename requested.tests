@@ -15,8 +15,14 @@ fn Rig.ask_for(edit self, addresses: [Address]) {
   for address in addresses { @master.request_probe(address) }
 }
 
-// Returns the timeline without its readings.
-fn Rig.story(self) -> List<Text> { @timeline.filter(line => not line.contains("point")) }
+fn Rig.timeline_without_readings(self) -> List<Text> {
+  @timeline_where(what => what is not :reported(:reading(_, _, _)))
+}
+
+// A device that has never answered is probed with resets.
+fn Rig.timeline_of_resets(self) -> List<Text> {
+  @timeline_where(what => what is :sent(request) and request.body is :reset)
+}
 
 test "a requested probe waits for neither its turn nor the cycle's reads" {
   var rig = with_unplugged([2, 3, 4])
@@ -24,7 +30,8 @@ test "a requested probe waits for neither its turn nor the cycle's reads" {
   rig.unplugged.clear()
   rig.ask_for([4])
   rig.clear_and_run(20ms)
-  expect rig.story() == ["1110: 4 reset", "1120: device 4 is online", "1120: 1 read 12"]
+  expect rig.timeline_without_readings()
+    == ["1110: 4 reset", "1120: device 4 is online", "1120: 1 read 12"]
 }
 
 test "asking again changes nothing until the probe is sent, and silence brings no notice" {
@@ -35,7 +42,7 @@ test "asking again changes nothing until the probe is sent, and silence brings n
   asks_during_probe = each(false, true)
   if asks_during_probe { rig.ask_for([2, 2]) }
   rig.run_until(1225ms)
-  expect rig.story() == ["1110: 2 reset", "1210: 1 read 12", "1220: 1 read 13"]
+  expect rig.timeline_without_readings() == ["1110: 2 reset", "1210: 1 read 12", "1220: 1 read 13"]
   expect rig.status(2) == :offline
 
   rig.run_until(4s)
@@ -48,7 +55,7 @@ test "requested probes go in the order that they were asked for" {
   rig.unplugged.clear()
   rig.ask_for([3, 2, 3])
   rig.clear_and_run(30ms)
-  expect rig.story() == [
+  expect rig.timeline_without_readings() == [
     "1110: 3 reset",
     "1120: device 3 is online",
     "1120: 2 reset",
@@ -63,8 +70,9 @@ test "a requested probe doesn't change whose turn is next at the usual ones" {
   rig.unplugged = Set.of([2, 4])
   rig.ask_for([3])
   rig.clear_and_run(800ms)
-  expect rig.story()[..2] == ["1110: 3 reset", "1120: device 3 is online"]
-  expect rig.story().last_items(3) == ["1500: 1 read 50", "1510: 2 reset", "1610: 4 reset"]
+  expect rig.timeline_without_readings()[..2] == ["1110: 3 reset", "1120: device 3 is online"]
+  expect rig.timeline_without_readings().last_items(3)
+    == ["1500: 1 read 50", "1510: 2 reset", "1610: 4 reset"]
 }
 
 test "a command and a timed poll go ahead of a requested probe" {
@@ -79,7 +87,7 @@ test "a command and a timed poll go ahead of a requested probe" {
   rig.ask_for([2])
   _ = rig.master.submit(1, [1])
   rig.clear_and_run(40ms)
-  expect rig.timeline.filter(line => not line.contains("device"))
+  expect rig.timeline_where(what => what is :sent(_))
     == ["1110: 1 command", "1120: 3 check", "1130: 2 reset", "1140: 1 read 12"]
 }
 
@@ -120,8 +128,7 @@ test "requests beyond the allotment go first in the cycles that follow" {
   rig.run_for(1105ms)
   rig.ask_for([4, 3])
   rig.clear_and_run(2800ms)
-  expect rig.timeline.filter(line => line.ends_with("reset"))
-    == ["1110: 4 reset", "2000: 3 reset", "3500: 2 reset"]
+  expect rig.timeline_of_resets() == ["1110: 4 reset", "2000: 3 reset", "3500: 2 reset"]
 }
 
 test "a request waits for the next cycle if a usual probe has used up the allotment" {
@@ -129,7 +136,7 @@ test "a request waits for the next cycle if a usual probe has used up the allotm
   rig.run_for(1700ms)
   rig.ask_for([4])
   rig.clear_and_run(405ms)
-  expect rig.story() == ["2000: 4 reset", "2100: 1 read 1"]
+  expect rig.timeline_without_readings() == ["2000: 4 reset", "2100: 1 read 1"]
 }
 
 test "a device that has had this cycle's probe keeps its place, and holds up no other" {
@@ -138,7 +145,7 @@ test "a device that has had this cycle's probe keeps its place, and holds up no 
   rig.clear_and_run(550ms)
   rig.ask_for([2, 4, 3])
   rig.run_until(3s)
-  expect rig.timeline.filter(line => line.ends_with("reset"))
+  expect rig.timeline_of_resets()
     == ["1500: 2 reset", "1600: 4 reset", "2000: 2 reset", "2100: 3 reset"]
 }
 
@@ -149,7 +156,7 @@ test "a device's second request waits for one usual probe, and not for its own" 
   rig.clear_and_run(45ms)
   rig.ask_for([4])
   rig.run_until(5s)
-  expect rig.timeline.filter(line => line.ends_with("reset"))
+  expect rig.timeline_of_resets()
     == ["1110: 4 reset", "2500: 2 reset", "3000: 4 reset", "4500: 3 reset"]
 }
 
@@ -160,7 +167,7 @@ test "a request that waits for a usual probe holds up no other, and is over if t
   rig.clear_and_run(200ms)
   rig.ask_for([3, 4, 2])
   rig.run_until(3550ms)
-  expect rig.timeline.filter(line => line.ends_with("reset"))
+  expect rig.timeline_of_resets()
     == ["1110: 3 reset", "1310: 4 reset", "2000: 2 reset", "2600: 3 reset", "3500: 4 reset"]
 }
 
@@ -190,7 +197,8 @@ test "a device can be probed in the cycle in which it went offline" {
   rig.unplugged.clear()
   rig.ask_for([2])
   rig.clear_and_run(305ms)
-  expect rig.story() == ["700: 2 reset", "710: device 2 is online", "1000: 1 read 1"]
+  expect rig.timeline_without_readings()
+    == ["700: 2 reset", "710: device 2 is online", "1000: 1 read 1"]
 }
 
 test "a requested probe doesn't hold back the start of a cycle" {
@@ -304,7 +312,7 @@ test "asking just after a device's probe was sent gets it another in the next cy
   rig.unplugged = Set.of(addresses[1..])
   rig.ask_for([1])
   rig.run_until(11s)
-  expect rig.times_of(" 1 reset") == [9600, 10_600]
+  expect rig.times_of("1 reset") == [9600, 10_600]
   expect rig.times_of("device 1 is online") == [10_610]
 }
 

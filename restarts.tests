@@ -12,7 +12,7 @@ test "one device's second restart holds up no other's command or alarm" {
   rig.devices[2].raise([2])
   for command in 0..2 { _ = rig.master.submit(2, [u8(command)]) }
   rig.clear_and_run(18465ms)
-  expect rig.timeline.filter(line => line.contains(": 2 ") or line.contains("device 2")) == [
+  expect rig.timeline_of(2) == [
     "30000: 2 command",
     "30010: device 2 has restarted",
     "30010: device 2, command 0: may have run",
@@ -42,7 +42,7 @@ test "a restart ends a command that has already waited through a reset" {
   rig.clear_and_run(15ms)
   rig.restart(1)
   rig.run_until(3s)
-  expect rig.timeline == [
+  expect rig.timeline() == [
     "1985: 1 command",
     "1995: device 1 has restarted",
     "1995: device 1, command 0: may have run",
@@ -68,9 +68,11 @@ test "a restart ends the whole queue if any of it waited through the reset, and 
   for command in early..5 { _ = rig.master.submit(1, [u8(command)]) }
   rig.restart(1)
   rig.clear_and_run(1s)
-  expect rig.times_of("command 2: may have run") == [2015]
+  expect rig.times_of("device 1, command 2: may have run") == [2015]
   if early == 4 {
-    expect rig.times_of("not sent") == [2015, 2015] and rig.tasks.is_empty()
+    expect rig.timeline_where(what => what is :reported(:outcome(_, _, :not_sent)))
+      == ["2015: device 1, command 3: not sent", "2015: device 1, command 4: not sent"]
+    expect rig.tasks.is_empty()
   } else {
     expect rig.tasks == [:command([3]), :command([4])]
   }
@@ -84,7 +86,7 @@ test "a restarted device's alarm waits ten timeouts from its last reset, and not
   rig.run_until(1500ms)
   expect rig.times_of("device 2 has restarted") == [610]
   expect rig.times_of("2 reset") == [0, 1000]
-  expect rig.times_of("event: [07]") == [1020]
+  expect rig.times_of("device 2, event: [07]") == [1020]
 }
 
 test "after a second reset in a cycle, only the device's ordinary reads wait for the next" {
@@ -97,7 +99,7 @@ test "after a second reset in a cycle, only the device's ordinary reads wait for
   _ = rig.master.submit(1, [1])
   rig.run_until(7s)
   expect rig.times_of("1 reset") == [0, 5020]
-  expect rig.times_of("event: [07]") == [5040]
+  expect rig.times_of("device 1, event: [07]") == [5040]
   expect rig.times_of("1 command") == [6000]
   expect rig.times_of("1 check").has(5230)
   expect rig.status(1) == :initializing
@@ -220,7 +222,7 @@ test "reads that a restart left to the next cycle wait even if their device goes
   rig.master.request_probe(1)
   rig.run_until(61s)
   expect rig.times_of("1 reset") == [0, 2010]
-  expect rig.times_of("is online") == [10, 4010]
+  expect rig.times_of("device 1 is online") == [10, 4010]
   expect rig.times_of("1 read 1") == [10, 60_000]
 }
 
@@ -233,6 +235,6 @@ test "a restart that a probe finds gets an urgent reset, and then its full read"
   rig.unplugged.clear()
   rig.master.request_probe(2)
   rig.clear_and_run(900ms)
-  expect rig.timeline.filter(line => line.contains(": 2 "))
+  expect rig.timeline_where(what => what is :sent(request) and request.address == 2)
     == ["2100: 2 check", "2110: 2 reset", "2520: 2 read 1"]
 }

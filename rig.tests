@@ -31,11 +31,14 @@ pub data Rig {
   requests: List<Request> = [],
   notices: List<Notice> = [],
   tasks: List<Task> = [],
-  // The requests and notices together, each with its time in milliseconds.
-  timeline: List<Text> = [],
+  // The requests and notices together, with their times.
+  history: List<Entry> = [],
 }
 
 pub data Arrival { at: MonotonicTime, frame: List<u8> }
+
+pub type Happening = sent(Request) | reported(Notice)
+pub data Entry { ms: Int, what: Happening }
 
 pub fn Rig.new(listings: [Listing], options: Options = Options {}) -> Rig {
   start = Clock.monotonic()
@@ -74,7 +77,7 @@ pub fn Rig.clear_records(edit self) {
   @requests.clear()
   @notices.clear()
   @tasks.clear()
-  @timeline.clear()
+  @history.clear()
 }
 
 // Does what's due from now until just before `duration` has passed.
@@ -97,7 +100,7 @@ pub fn Rig.step(edit self, end: MonotonicTime) {
   match @master.next(@now) {
     :send(frame) => @carry(frame)
     :report(notice) => {
-      @note("{notice}")
+      @note(:reported(notice))
       @notices.push(notice)
     }
     :wait(until) => @now = min(min(until, end), @arrivals.first()?.at else end)
@@ -108,11 +111,13 @@ pub fn Rig.step(edit self, end: MonotonicTime) {
   }
 }
 
-fn Rig.note(edit self, line: Str) { @timeline.push("{(@now - @start).ms()}: {line}") }
+fn Rig.note(edit self, take what: Happening) {
+  @history.push(Entry { ms: (@now - @start).ms(), what })
+}
 
 fn Rig.carry(edit self, frame: [u8]) {
   request = Request.decode(frame) else panic("the master sent a bad frame")
-  @note("{request.address} {describe(request.body)}")
+  @note(:sent(request))
   @requests.push(request)
   for address, edit device in @devices {
     if @unplugged.has(address) { continue }
@@ -164,7 +169,7 @@ fn answer(task: Task) -> Answer {
 
 // Describes the requests, as in "0 reset, 1 read 5".
 pub fn Rig.asked(self) -> Text {
-  @requests.map(request => "{request.address} {describe(request.body)}").join(", ")
+  @requests.map(request => describe(:sent(request))).join(", ")
 }
 
 // Returns how the commands ended, in the order that they were reported.
@@ -172,12 +177,40 @@ pub fn Rig.outcomes(self) -> List<Outcome> {
   @notices.filter_map(notice => if notice is :outcome(_, _, outcome) { outcome } else { none })
 }
 
-// Returns the times, in milliseconds, of the timeline's lines that end with `ending`.
-pub fn Rig.times_of(self, ending: Str) -> List<Int> {
-  @timeline.filter_map(line => if line.ends_with(ending) { line.cut(':').0.to_int() } else { none })
+// Describes the requests and notices with their times in milliseconds, as in "10: 1 read 5" and
+// "20: device 1, point 5: [05]".
+pub fn Rig.timeline(self) -> List<Text> { @timeline_where(_ => true) }
+
+pub fn Rig.timeline_of(self, address: Address) -> List<Text> {
+  @timeline_where(what => address_of(what) == address)
 }
 
-fn describe(body: RequestBody) -> Text {
+pub fn Rig.timeline_where(self, is_wanted: fn(Happening) -> Bool) -> List<Text> {
+  @history.filter(entry => is_wanted(entry.what)).map(entry => "{entry.ms}: {describe(entry.what)}")
+}
+
+// Returns the times at which the timeline says exactly this.
+pub fn Rig.times_of(self, description: Str) -> List<Int> {
+  @history.filter_map(entry => if describe(entry.what) == description { entry.ms } else { none })
+}
+
+fn address_of(what: Happening) -> Address {
+  match what {
+    :sent(request) => request.address
+    :reported(:online(address) | :offline(address) | :restarted(address)) => address
+    :reported(:event(address, _) | :no_answer(address, _)) => address
+    :reported(:outcome(address, _, _) | :reading(address, _, _)) => address
+  }
+}
+
+fn describe(what: Happening) -> Text {
+  match what {
+    :sent(request) => "{request.address} {describe_body(request.body)}"
+    :reported(notice) => "{notice}"
+  }
+}
+
+fn describe_body(body: RequestBody) -> Text {
   match body {
     :reset => "reset"
     :check => "check"

@@ -193,7 +193,7 @@ fn silent_point(period: Duration = 1s) -> Rig {
 test "a device loses only the point that it doesn't answer" {
   var rig = silent_point()
   rig.run_for(1s)
-  expect rig.timeline == [
+  expect rig.timeline() == [
     "0: 1 reset",
     "0: device 1 is online",
     "0: 1 read 1",
@@ -239,7 +239,7 @@ test "a device that answers no reads takes the time of only one in each cycle" {
   for point in 1..=50 { rig.silent.add((1, u16(point))) }
 
   rig.run_for(60s)
-  expect rig.timeline.filter(line => line.ends_with("no answer"))
+  expect rig.timeline_where(what => what is :reported(:no_answer(_, _)))
     == List.filled_by(60, n => "{1000 * n + 300}: device 1, point {n % 50 + 1}: no answer")
   expect rig.notices.count(notice => notice is :reading(2, _, _)) == 60
 }
@@ -249,7 +249,7 @@ test "a device that answers neither a read nor the check after it goes offline" 
   rig.run_for(500ms)
   rig.unplugged.add(1)
   rig.clear_and_run(2s)
-  expect rig.timeline == [
+  expect rig.timeline() == [
     "1000: 1 read 1",
     "1100: 1 read 1",
     "1200: 1 read 1",
@@ -363,14 +363,14 @@ test "a device that restarts at one read gives its later points" {
   var rig = Rig.paced([listing_of(1, 5)])
   rig.crashing.add((1, 2))
   rig.run_for(60s)
-  expect rig.times_of("has restarted").first() == 30
+  expect rig.times_of("device 1 has restarted").first() == 30
   expect rig.times_of("1 reset") == List.filled_by(60, cycle => 1000 * cycle)
   for place, point in [3, 4, 5, 1, 2] {
     expect rig.times_of("1 read {point}").last_items(59)
       == List.filled_by(59, cycle => 1010 + 1000 * cycle + 10 * place)
   }
 
-  expect rig.times_of("point 3: [03]").size == 59
+  expect rig.times_of("device 1, point 3: [03]").size == 59
   expect rig.status(1) == :initializing
 }
 
@@ -378,8 +378,8 @@ test "a slow device that goes offline at a silent point gives its later points" 
   var rig = silent_point()
   rig.delays[1] = 120ms
   rig.run_for(1650ms)
-  expect rig.times_of("is offline") == [640]
-  expect rig.times_of("is online") == [120, 1120]
+  expect rig.times_of("device 1 is offline") == [640]
+  expect rig.times_of("device 1 is online") == [120, 1120]
   for place, point in [3, 4, 5, 1, 2] {
     expect rig.times_of("1 read {point}").first_where(time => time > 640) == 1120 + 120 * place
   }

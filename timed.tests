@@ -14,7 +14,7 @@ test "a watched device is checked one watch after it was last heard" {
   rig.run_until(450ms)
   rig.devices[1].raise([7])
   rig.run_until(1300ms)
-  expect rig.timeline == [
+  expect rig.timeline() == [
     "0: 1 reset",
     "10: device 1 is online",
     "200: 1 check",
@@ -52,7 +52,7 @@ test "a probe doesn't count as hearing from a device, even if it's a reset" {
   rig.run_for(500ms)
   rig.unplugged.clear()
   rig.clear_and_run(800ms)
-  expect rig.timeline
+  expect rig.timeline()
     == ["1000: 1 reset", "1010: device 1 is online", "1010: 1 check", "1210: 1 check"]
 }
 
@@ -80,7 +80,7 @@ test "a watched device that comes back is initializing until it's heard" {
   expect rig.status(1) == :fresh
 
   rig.run_until(2300ms)
-  expect rig.timeline == [
+  expect rig.timeline() == [
     "400: 1 check",
     "500: 1 check",
     "600: 1 check",
@@ -193,7 +193,7 @@ test "an unanswered timed read is an ordinary one until it gives a value" {
   expect rig.status(1) == :fresh
   expect rig.times_of("1 read 1") == [10, 110, 210, 1000, 1100, 1200, 2000, 2200, 2400]
   expect rig.times_of("1 check") == [310, 1300]
-  expect rig.times_of("point 1: no answer") == [320, 1310]
+  expect rig.times_of("device 1, point 1: no answer") == [320, 1310]
   expect rig.times_of("1 read 2") == [320, 520, 720, 920, 1310, 1510, 1710, 1910, 2110, 2310]
 }
 
@@ -240,7 +240,7 @@ test "an unanswered ordinary read doesn't put off a timed one" {
   var rig = Rig.paced([listing])
   rig.silent.add((1, 1))
   rig.run_for(1s)
-  expect rig.times_of("point 1: no answer") == [330]
+  expect rig.times_of("device 1, point 1: no answer") == [330]
   expect rig.times_of("1 read 2") == [10, 330, 530, 730, 930]
 }
 
@@ -268,7 +268,7 @@ test "a device with many points doesn't hold up another's reset and alarm" {
   rig.restart(2)
   rig.devices[2].raise([7])
   rig.clear_and_run(220ms)
-  expect rig.timeline.filter(line => line.contains(" 2 ") or line.contains("device 2")) == [
+  expect rig.timeline_of(2) == [
     "61180: 2 check",
     "61190: device 2 has restarted",
     "61190: 2 reset",
@@ -292,7 +292,7 @@ test "a device that restarts after its cycle's reset gets no timed polls until i
   rig.run_for(100ms)
   rig.restart(1)
   rig.clear_and_run(1200ms)
-  expect rig.timeline
+  expect rig.timeline()
     == ["200: 1 check", "210: device 1 has restarted", "1000: 1 reset", "1200: 1 check"]
 }
 
