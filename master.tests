@@ -1,7 +1,6 @@
-import random
 import ./device { Device }
 import ./frame { ReplyBody, RequestBody }
-import ./rig { Rig, listing_of, plain_listings }
+import ./rig { Rig, listing_of, plain_listings, reply_frame }
 import ./setup { Read }
 
 test "each device is reset, and then checked once in each cycle with a new bit" {
@@ -54,10 +53,6 @@ test "a device that has restarted is reset at once" {
   rig.clear_and_run(1s)
   expect rig.asked() == "0 check, 0 reset, 1 check"
   expect rig.notices == [:restarted(0)]
-}
-
-fn reply_frame(address: u8, bit: Bool, take body: ReplyBody) -> List<u8> {
-  Reply { address, bit, has_events: false, body }.encode()
 }
 
 test "only the awaited reply closes an exchange" {
@@ -137,59 +132,6 @@ test "an address can't be listed twice" {
   expect Master.new([Listing { address: 4 }, Listing { address: 4 }]) fails :duplicate_address(4)
 }
 
-test "offline devices take turns at the allotted probes, which aren't retried" {
-  var rig = Rig.new(plain_listings(4), Options { probes_per_cycle: 2 })
-  rig.run_for(1s)
-  rig.unplugged.extend([0, 1, 2])
-  rig.clear_and_run(1s)
-  expect rig.notices == [:offline(0), :offline(1), :offline(2)]
-
-  for probes in ["0 check, 1 check", "2 check, 0 check", "1 check, 2 check"] {
-    rig.clear_and_run(1s)
-    expect rig.asked() == "3 check, {probes}"
-    expect rig.notices.is_empty()
-  }
-}
-
-test "an offline device gets one probe in a cycle, however many are allotted" {
-  var rig = Rig.new(plain_listings(1), Options { probes_per_cycle: 5 })
-  rig.unplugged.add(0)
-  rig.run_for(1s)
-  rig.clear_and_run(2s)
-  expect rig.asked() == "0 reset, 0 reset"
-
-  rig.unplugged.clear()
-  rig.clear_and_run(2s)
-  expect rig.asked() == "0 reset, 0 check"
-  expect rig.notices == [:online(0)]
-}
-
-test "an offline device is still probed when every cycle overruns" {
-  var rig = Rig.new(plain_listings(2))
-  rig.unplugged.add(1)
-  rig.run_for(1s)
-  rig.clear_records()
-  for _ in 0..4 {
-    rig.step(rig.now)
-    rig.now += 1s
-  }
-
-  expect rig.asked() == "0 check, 1 reset, 0 check, 1 reset"
-}
-
-test "a probe keeps the bit of the request that went unanswered" {
-  var rig = Rig.new(plain_listings(1))
-  rig.run_for(1s)
-  rig.muted.add(0)
-  rig.clear_and_run(3s)
-  expect rig.requests.map(request => request.bit) == [true, true, true, true, true]
-
-  rig.muted.clear()
-  rig.clear_and_run(2s)
-  expect rig.requests.map(request => request.bit) == [true, false]
-  expect rig.notices == [:online(0)]
-}
-
 test "a probe finds that a device restarted while it was offline" {
   var rig = Rig.new(plain_listings(1))
   rig.run_for(1s)
@@ -200,121 +142,6 @@ test "a probe finds that a device restarted while it was offline" {
   rig.clear_and_run(1s)
   expect rig.asked() == "0 check, 0 reset"
   expect rig.notices == [:online(0), :restarted(0)]
-}
-
-test "a probe's late reply brings its device back, while another's probe stays open" {
-  var rig = Rig.new([listing_of(1, 1), listing_of(2, 1)], Options { probes_per_cycle: 2 })
-  rig.run_for(500ms)
-  rig.unplugged.extend([1, 2])
-  rig.clear_and_run(1400ms)
-  expect rig.timeline_where(what => what is :reported(_))
-    == ["1400: device 1 is offline", "1800: device 2 is offline"]
-
-  rig.unplugged = Set.of([2])
-  rig.delays[1] = 120ms
-  rig.clear_and_run(200ms)
-  reply = rig.arrivals[0].frame
-  rig.run_for(30ms)
-  expect not rig.master.receive(reply)
-  rig.run_for(500ms)
-  expect rig.timeline() == [
-    "2000: 1 check",
-    "2100: 2 check",
-    "2120: device 1 is online",
-    "2200: 1 read 1",
-    "2300: 1 read 1",
-    "2320: device 1, point 1: [01]",
-  ]
-}
-
-test "an event that takes longer than all its tries arrives once, and its device comes back" {
-  var rig = Rig.new([listing_of(1, 1)])
-  rig.event_delay = 450ms
-  rig.run_for(500ms)
-  rig.devices[1].raise([7])
-  rig.clear_and_run(2s)
-  expect rig.timeline() == [
-    "1000: 1 read 1",
-    "1000: device 1, point 1: [01]",
-    "1000: 1 collect",
-    "1100: 1 collect",
-    "1200: 1 collect",
-    "1300: device 1 is offline",
-    "2000: 1 check",
-    "2450: device 1 is online",
-    "2450: device 1, event: [07]",
-    "2450: 1 read 1",
-    "2450: device 1, point 1: [01]",
-  ]
-  expect rig.status(1) == :fresh
-
-  rig.clear_and_run(60s)
-  expect rig.notices.all(notice => notice is :reading(_, _, _))
-}
-
-// Device 1 went offline before its first reset, and has since missed one probe.
-fn probed() -> Rig {
-  var rig = Rig.new(plain_listings(2))
-  rig.unplugged.add(1)
-  rig.run_for(2s)
-  rig
-}
-
-test "a late reply counts only if it fits a probe since its device last went offline" {
-  var rig = probed()
-  expect not rig.master.receive(reply_frame(1, true, :ready))
-  expect not rig.master.receive(reply_frame(1, false, :idle))
-  expect not rig.master.receive(reply_frame(2, false, :ready))
-  expect rig.master.receive(reply_frame(1, false, :ready))
-
-  rig.clear_and_run(1s)
-  expect rig.notices == [:online(1), :offline(1)]
-  expect not rig.master.receive(reply_frame(1, true, :idle))
-
-  rig.clear_and_run(1s)
-  expect not rig.master.receive(reply_frame(1, true, :answer(:done([1]))))
-  expect rig.master.receive(reply_frame(1, true, :idle))
-}
-
-test "a late reply leaves another device's request its deadline and retries" {
-  var rig = probed()
-  rig.unplugged.add(0)
-  rig.clear_and_run(each<Duration>(50ms, 100ms, 300ms))
-  expect rig.master.receive(reply_frame(1, false, :ready))
-  rig.run_for(500ms)
-  expect rig.notices[..2] == [:online(1), :offline(0)]
-  expect rig.timeline_of(0)
-    == ["2000: 0 check", "2100: 0 check", "2200: 0 check", "2300: device 0 is offline"]
-}
-
-test "slow devices come back with each event once, and don't hold up another" (seed: u32) {
-  var rng = random.new(seed)
-  options = Options { retries: rng.below(3), probes_per_cycle: 1 + rng.below(2) }
-  var rig = Rig.new(List.filled_by(3, index => listing_of(u8(index), 1)), options)
-  for slow in 0..2 {
-    rig.delays[u8(slow)] = rng.below(100 * (options.retries + 1)) * 1ms
-  }
-
-  rig.event_delay = rng.below(2500) * 1ms
-
-  for event in 0..3 {
-    for slow in 0..2 { rig.devices[u8(slow)].raise([u8(event)]) }
-    rig.unplugged.add(u8(rng.below(2)))
-    rig.run_for(rng.below(2000) * 1ms)
-    rig.unplugged.clear()
-    rig.run_for(rng.below(2000) * 1ms)
-  }
-
-  for _ in 0..60 {
-    rig.run_for(2s)
-    expect rig.status(2) == :fresh
-  }
-
-  for slow in 0..2 {
-    expect rig.status(u8(slow)) == :fresh
-    expect rig.notices.filter(notice => notice is :event(from, _) and from == slow)
-      == List.filled_by(3, event => Notice.event(u8(slow), [u8(event)]))
-  }
 }
 
 test "a device comes back after a reset that its master wasn't waiting for" {

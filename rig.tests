@@ -1,5 +1,5 @@
 // A master and its devices on a link that delays and loses only what a test asks it to.
-import ./frame { Reply, Request, RequestBody }
+import ./frame { Reply, ReplyBody, Request, RequestBody }
 import ./polling { Address, Answer, Device, Listing, Master, Notice, Options, Point, Read }
 import ./polling { Outcome, Status, Task }
 
@@ -65,6 +65,10 @@ pub fn plain_listings(count: u8) -> List<Listing> {
 // Lists a device that has points 1 to `count`.
 pub fn listing_of(address: Address, count: Size, period: Duration = 1s) -> Listing {
   Listing { address, reads: List.filled_by(count, index => Read { point: u16(index + 1), period }) }
+}
+
+pub fn reply_frame(address: u8, bit: Bool, take body: ReplyBody) -> List<u8> {
+  Reply { address, bit, has_events: false, body }.encode()
 }
 
 fn new_device(address: Address) -> Device { Device.new(address, event_capacity: 1000) }
