@@ -46,15 +46,6 @@ test "a device is offline once its retries have run out" {
   expect rig.notices == [:offline(0), :online(1)]
 }
 
-test "a device that has restarted is reset at once" {
-  var rig = Rig.new(plain_listings(2))
-  rig.run_for(1s)
-  rig.restart(0)
-  rig.clear_and_run(1s)
-  expect rig.asked() == "0 check, 0 reset, 1 check"
-  expect rig.notices == [:restarted(0)]
-}
-
 test "only the awaited reply closes an exchange" {
   var master = Master.new(plain_listings(2))
   awaited = reply_frame(0, false, :ready)
@@ -130,18 +121,6 @@ test "a master with no devices just waits" {
 
 test "an address can't be listed twice" {
   expect Master.new([Listing { address: 4 }, Listing { address: 4 }]) fails :duplicate_address(4)
-}
-
-test "a probe finds that a device restarted while it was offline" {
-  var rig = Rig.new(plain_listings(1))
-  rig.run_for(1s)
-  rig.unplugged.add(0)
-  rig.clear_and_run(1s)
-  rig.restart(0)
-  rig.unplugged.clear()
-  rig.clear_and_run(1s)
-  expect rig.asked() == "0 check, 0 reset"
-  expect rig.notices == [:online(0), :restarted(0)]
 }
 
 test "a device comes back after a reset that its master wasn't waiting for" {

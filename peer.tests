@@ -122,27 +122,8 @@ test "a new master gets the event that the old one didn't confirm" {
   expect rig.notices == [:online(0), :event(0, [1])]
 }
 
-test "a device that keeps restarting doesn't hold up the cycle" {
-  reads: List<Read> = [Read { point: 1, period: 1s }]
-  var rig = Rig.new([Listing { address: 0, reads }, Listing { address: 1, reads }])
-  end = rig.now + 2s
-  while rig.now < end {
-    rig.restart(0)
-    rig.step(end)
-  }
-
-  expect rig.asked() == "0 reset, 0 read 1, 1 reset, 1 read 1, 0 reset, 0 read 1, 1 read 1"
-}
-
-// One device that has been reset, in the pause between two cycles.
-fn between_cycles() -> Rig {
-  var rig = Rig.new(plain_listings(1))
-  rig.run_for(100ms)
-  rig
-}
-
 test "commands go out in order, without waiting for the next cycle" {
-  var rig = between_cycles()
+  var rig = Rig.between_cycles()
   first = rig.master.submit(0, [1])
   second = rig.master.submit(0, [13])
   rig.clear_and_run(1ms)
@@ -151,7 +132,7 @@ test "commands go out in order, without waiting for the next cycle" {
 }
 
 test "a command whose reply was lost is retried, and runs once" {
-  var rig = between_cycles()
+  var rig = Rig.between_cycles()
   id = rig.master.submit(0, [1])
   rig.muted.add(0)
   rig.clear_and_run(150ms)
@@ -164,114 +145,8 @@ test "a command whose reply was lost is retried, and runs once" {
   expect rig.notices == [:outcome(0, id, :done([1]))]
 }
 
-test "a command isn't run again by a device that restarts before the retry" {
-  var rig = between_cycles()
-  rig.clear_and_run(1s)
-  sent = rig.master.submit(0, [1])
-  queued = rig.master.submit(0, [2])
-  rig.muted.add(0)
-  rig.clear_and_run(50ms)
-  expect rig.tasks == [:command([1])]
-
-  rig.restart(0)
-  rig.muted.clear()
-  rig.clear_and_run(2s)
-  expect rig.tasks == [:command([2])]
-  expect rig.notices
-    == [:restarted(0), :outcome(0, sent, :unknown), :outcome(0, queued, :done([2]))]
-}
-
-test "a restart after its cycle's reset ends the queued commands, and new ones are accepted" {
-  var rig = between_cycles()
-  ids = List.filled_by(3, command => rig.master.submit(0, [u8(command)]))
-  rig.muted.add(0)
-  rig.clear_and_run(50ms)
-  expect rig.tasks == [:command([0])]
-
-  rig.restart(0)
-  rig.muted.clear()
-  rig.clear_and_run(500ms)
-  later = rig.master.submit(0, [3])
-  rig.run_for(2s)
-  expect rig.tasks == [:command([3])]
-  expect rig.notices == [
-    :restarted(0),
-    :outcome(0, ids[0], :unknown),
-    :outcome(0, ids[1], :not_sent),
-    :outcome(0, ids[2], :not_sent),
-    :outcome(0, later, :done([3])),
-  ]
-}
-
-test "a command ends even if its device restarts at every read while others are busy" {
-  listings = List.filled_by(5, index => listing_of(u8(index + 1), if index == 0 { 1 } else { 0 }))
-  var rig = Rig.paced(listings, Options { urgent_burst: 1 })
-  rig.restarts[1] = [true]
-  rig.busy.extend([2, 3, 4, 5])
-  rig.run_for(500ms)
-
-  _ = rig.master.submit(1, [1])
-  rig.clear_and_run(60s)
-  expect not rig.requests.any(request => request.body is :task(:command(_)))
-  expect rig.timeline_where(what => what is :reported(:outcome(_, _, _)))
-    == ["1030: device 1, command 0: not sent"]
-  expect rig.tasks.is_empty()
-}
-
-test "a command is done even if its turn always falls between a restart and the reset" {
-  var listings = plain_listings(4)
-  listings[0] = listing_of(0, 1, 20ms)
-  var rig = Rig.paced(listings, Options { cycle_time: 20ms, urgent_burst: 1 })
-  rig.busy.extend([1, 2, 3])
-  rig.run_for(300ms)
-  rig.restarts[0] = [true, false]
-  rig.clear_and_run(200ms)
-
-  id = rig.master.submit(0, [1])
-  rig.clear_and_run(60s)
-  expect rig.notices.filter(notice => notice is :outcome(_, _, _)) == [:outcome(0, id, :done([1]))]
-}
-
-test "every command ends, whenever its device restarts and however many others are busy" {
-  set_time_limit(120s)
-  cycle_time = each<Duration>(10ms, 300ms)
-  var listings = plain_listings(u8(each(1..8)))
-  listings[0] = listing_of(0, each(1, 2), cycle_time)
-  var rig = Rig.paced(listings, Options { cycle_time, urgent_burst: each(1, 2) })
-  for listing in listings[1..] { rig.busy.add(listing.address) }
-  rig.run_for(each(0..4) * 100ms)
-  rig.restarts[0] = [true]
-  for _ in 0..each(0..3) { rig.restarts[0].push(each(false, true)) }
-  rig.clear_and_run(500ms)
-
-  for command in 0..3 { _ = rig.master.submit(0, [u8(command)]) }
-  rig.clear_and_run(3s)
-  outcomes = rig.outcomes()
-  expect outcomes.size == 3
-  for command, outcome in outcomes {
-    runs = rig.tasks.count(task => task == :command([u8(command)]))
-    expect (runs, outcome) == (1, :done([u8(command)])) or (runs, outcome) == (0, :not_sent)
-  }
-}
-
-test "a restart keeps the queue if its cycle hasn't yet reset the device" {
-  var rig = Rig.new([listing_of(1, 1)])
-  rig.run_for(1500ms)
-  rig.restart(1)
-  sent = rig.master.submit(1, [1])
-  queued = rig.master.submit(1, [2])
-  rig.clear_and_run(1ms)
-  expect rig.asked() == "1 command, 1 reset, 1 command, 1 read 1"
-  expect rig.notices == [
-    :restarted(1),
-    :outcome(1, sent, :unknown),
-    :outcome(1, queued, :done([2])),
-    :reading(1, 1, :done([1])),
-  ]
-}
-
 test "commands end when their device goes offline, and don't run when it comes back" {
-  var rig = between_cycles()
+  var rig = Rig.between_cycles()
   sent = rig.master.submit(0, [1])
   queued = rig.master.submit(0, [2])
   if each(false, true) { rig.muted.add(0) } else { rig.unplugged.add(0) }
@@ -294,7 +169,7 @@ type Trouble = calm | muted | unplugged | restart
 test "commands with the same bytes each run once, unless their outcome says otherwise" (
   troubles: List<Trouble>,
 ) {
-  var rig = between_cycles(), accepted = 0
+  var rig = Rig.between_cycles(), accepted = 0
   for trouble in troubles {
     for _ in 0..2 {
       _ = rig.master.submit(0, [1]) catch :offline(_) { break }

@@ -57,6 +57,19 @@ pub fn Rig.paced(listings: [Listing], options: Options = Options {}) -> Rig {
   rig
 }
 
+// Returns a rig with only device 0, which has been reset, in the pause between two cycles.
+pub fn Rig.between_cycles() -> Rig {
+  var rig = Rig.new(plain_listings(1))
+  rig.run_for(100ms)
+  rig
+}
+
+// Device 0 has point 1, which is read every second, and point 2, which is read every third.
+pub fn Rig.with_two_reads() -> Rig {
+  reads: List<Read> = [Read { point: 1, period: 1s }, Read { point: 2, period: 3s }]
+  Rig.new([Listing { address: 0, reads }])
+}
+
 // Lists devices 0, 1 and so on, which have no points.
 pub fn plain_listings(count: u8) -> List<Listing> {
   List.filled_by(count, index => Listing { address: u8(index) })
@@ -65,6 +78,12 @@ pub fn plain_listings(count: u8) -> List<Listing> {
 // Lists a device that has points 1 to `count`.
 pub fn listing_of(address: Address, count: Size, period: Duration = 1s) -> Listing {
   Listing { address, reads: List.filled_by(count, index => Read { point: u16(index + 1), period }) }
+}
+
+// Lists a device that has timed points 1 to `count`.
+pub fn timed_listing_of(address: Address, count: Size, period: Duration) -> Listing {
+  reads = listing_of(address, count, period).reads.map(listed => Read { ..listed, is_timed: true })
+  Listing { address, reads }
 }
 
 pub fn reply_frame(address: u8, bit: Bool, take body: ReplyBody) -> List<u8> {

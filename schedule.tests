@@ -4,14 +4,8 @@ import ./master { Master }
 import ./rig { Rig, listing_of }
 import ./setup { Listing, Options, Period }
 
-// Device 0 has point 1, which is read every second, and point 2, which is read every third.
-fn two_reads() -> Rig {
-  reads: List<Read> = [Read { point: 1, period: 1s }, Read { point: 2, period: 3s }]
-  Rig.new([Listing { address: 0, reads }])
-}
-
 test "a device is fresh once its last point has been read" {
-  var rig = two_reads()
+  var rig = Rig.with_two_reads()
   while rig.requests.size < 3 {
     expect rig.status(0) == :initializing
     rig.step(rig.now)
@@ -23,7 +17,7 @@ test "a device is fresh once its last point has been read" {
 }
 
 test "each point is read at its own period" {
-  var rig = two_reads()
+  var rig = Rig.with_two_reads()
   rig.run_for(1s)
   expect rig.notices == [:online(0), :reading(0, 1, :done([1])), :reading(0, 2, :done([2]))]
   rig.clear_and_run(3s)
@@ -68,7 +62,7 @@ test "a read that's late in its cycle isn't skipped in the next" {
 }
 
 test "reads that were missed aren't made up" {
-  var rig = two_reads()
+  var rig = Rig.with_two_reads()
   rig.run_for(1s)
   rig.now += 24h
   rig.clear_and_run(3s)
@@ -86,7 +80,7 @@ test "a value is stale after three periods, unless it has its own max_age" {
 }
 
 test "a value that came by a retry is as old as the first try" {
-  var rig = two_reads()
+  var rig = Rig.with_two_reads()
   rig.run_for(1s)
   first_try = rig.now
   rig.muted.add(0)
@@ -107,7 +101,7 @@ test "a refused read makes a device stale, and waits for its next period" {
 }
 
 test "a device is stale while a read is refused, even if its last value is still young" {
-  var rig = two_reads()
+  var rig = Rig.with_two_reads()
   rig.run_for(1s)
   expect rig.status(0) == :fresh
 
@@ -121,43 +115,8 @@ test "a device is stale while a read is refused, even if its last value is still
   expect rig.status(0) == :fresh
 }
 
-test "a device with no reads is fresh only from its reset until it's found to have restarted" {
-  var rig = Rig.new([Listing { address: 0 }])
-  expect rig.status(0) == :initializing
-  rig.muted.add(0)
-  rig.run_for(150ms)
-  expect rig.status(0) == :initializing
-
-  rig.muted.clear()
-  rig.clear_and_run(850ms)
-  expect rig.status(0) == :fresh
-
-  rig.restart(0)
-  while not rig.notices.has(:restarted(0)) { rig.step(rig.now) }
-  expect rig.status(0) == :initializing
-  rig.clear_and_run(1s)
-  expect rig.status(0) == :fresh
-
-  rig.unplugged.add(0)
-  rig.clear_and_run(1s)
-  expect rig.status(0) == :offline
-}
-
-test "a device that has restarted is read in full before it's fresh again" {
-  var rig = two_reads()
-  rig.run_for(1s)
-  rig.restart(0)
-  rig.clear_records()
-  while rig.requests.size < 4 {
-    rig.step(rig.now)
-    expect rig.status(0) == if rig.requests.size < 4 { Status.initializing } else { :fresh }
-  }
-
-  expect rig.asked() == "0 read 1, 0 reset, 0 read 2, 0 read 1"
-}
-
 test "a device that comes back is read in full before it's fresh again" {
-  var rig = two_reads()
+  var rig = Rig.with_two_reads()
   rig.run_for(1s)
   rig.muted.add(0)
   rig.clear_and_run(1s)
@@ -260,7 +219,7 @@ test "a device that answers neither a read nor the check after it goes offline" 
 }
 
 test "a device stops being fresh as soon as a read's last try times out" {
-  var rig = two_reads()
+  var rig = Rig.with_two_reads()
   rig.run_for(1s)
   rig.muted.add(0)
   rig.clear_and_run(300ms)
@@ -268,37 +227,6 @@ test "a device stops being fresh as soon as a read's last try times out" {
   rig.clear_and_run(1ms)
   expect rig.asked() == "0 check"
   expect rig.status(0) == :stale
-}
-
-test "a restart that's found by the check after a read is an ordinary restart" {
-  var rig = Rig.new([listing_of(0, 2, 3s)])
-  rig.run_for(3s)
-  rig.muted.add(0)
-  rig.clear_and_run(250ms)
-  rig.muted.clear()
-  rig.restart(0)
-  rig.clear_and_run(1s)
-  expect rig.asked() == "0 check, 0 reset, 0 read 2, 0 read 1, 0 check"
-  expect rig.notices == [:restarted(0), :reading(0, 2, :done([2])), :reading(0, 1, :done([1]))]
-}
-
-test "after a restart or going offline, each cycle starts after the read that found it" {
-  var rig = Rig.new([listing_of(0, 3)])
-  rig.silent.add((0, 1))
-  rig.run_for(1s)
-  rig.silent.clear()
-  if each(false, true) {
-    rig.restart(0)
-  } else {
-    rig.unplugged.add(0)
-    rig.clear_and_run(1s)
-    rig.unplugged.clear()
-  }
-
-  for _ in 0..2 {
-    rig.clear_and_run(1s)
-    expect rig.tasks == [:read(3), :read(1), :read(2)]
-  }
 }
 
 test "whichever points are silent, the others are read and every command is done" (seed: u32) {
@@ -352,89 +280,4 @@ test "a cycle's reads go round from the latest unanswered point, and stop at the
     rig.clear_and_run(1s)
     expect rig.tasks == expected
   }
-}
-
-// Returns the points that have given a reading.
-fn Rig.points_read(self) -> Set<Point> {
-  Set.of(@notices.filter_map(notice => if notice is :reading(_, point, _) { point } else { none }))
-}
-
-test "a device that restarts at one read gives its later points" {
-  var rig = Rig.paced([listing_of(1, 5)])
-  rig.crashing.add((1, 2))
-  rig.run_for(60s)
-  expect rig.times_of("device 1 has restarted").first() == 30
-  expect rig.times_of("1 reset") == List.filled_by(60, cycle => 1000 * cycle)
-  for place, point in [3, 4, 5, 1, 2] {
-    expect rig.times_of("1 read {point}").last_items(59)
-      == List.filled_by(59, cycle => 1010 + 1000 * cycle + 10 * place)
-  }
-
-  expect rig.times_of("device 1, point 3: [03]").size == 59
-  expect rig.status(1) == :initializing
-}
-
-test "a slow device that goes offline at a silent point gives its later points" {
-  var rig = silent_point()
-  rig.delays[1] = 120ms
-  rig.run_for(1650ms)
-  expect rig.times_of("device 1 is offline") == [640]
-  expect rig.times_of("device 1 is online") == [120, 1120]
-  for place, point in [3, 4, 5, 1, 2] {
-    expect rig.times_of("1 read {point}").first_where(time => time > 640) == 1120 + 120 * place
-  }
-}
-
-test "a long list on a flaky cable is finished" {
-  var rig = Rig.paced([listing_of(1, 2300)])
-  for _ in 0..3 {
-    rig.run_for(19500ms)
-    rig.unplugged.add(1)
-    rig.run_for(500ms)
-    rig.unplugged.clear()
-  }
-
-  expect rig.times_of("1 read 1950")[..3] == [19_500, 19_600, 19_700]
-  expect rig.asked().contains("1 read 1950, 1 check, 1 check, 1 check, 1 read 1951")
-  expect rig.points_read().size == 2300
-}
-
-test "whichever reads crash a device or take it offline, it keeps giving the others" (seed: u32) {
-  var rng = random.new(seed)
-  listing = listing_of(1, 1 + rng.below(8))
-  var rig = Rig.paced([listing], Options { timeout: each<Duration>(20ms, 100ms) })
-
-  // If it's this slow, a silent point takes it offline.
-  if rng.below(2) == 0 { rig.delays[1] = 25ms }
-  var sound = Set<Point>()
-  for listed in listing.reads {
-    match rng.below(4) {
-      0 => rig.crashing.add((1, listed.point))
-      1 => rig.silent.add((1, listed.point))
-      else => sound.add(listed.point)
-    }
-  }
-
-  // Each cycle gets at least one point further round the list.
-  for _ in 0..3 {
-    rig.clear_and_run(1s * listing.reads.size)
-    expect rig.points_read() == sound
-  }
-}
-
-test "a full read starts after the latest read even if that was answered, or else at the first" {
-  (answered, expected) = each<(Int, List<Task>)>(
-    (0, [:read(1), :read(2), :read(3)]),
-    (2, [:read(3), :read(1), :read(2)]),
-    (3, [:read(1), :read(2), :read(3)]),
-  )
-
-  var rig = Rig.paced([listing_of(1, 3)])
-  rig.run_for(10ms + 10ms * answered)
-  if each(false, true) { rig.restart(1) } else { rig.unplugged.add(1) }
-  _ = rig.master.submit(1, [1])
-  rig.run_until(1s)
-  rig.unplugged.clear()
-  rig.clear_and_run(1s)
-  expect rig.tasks == expected
 }

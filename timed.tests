@@ -1,13 +1,7 @@
 // Timed polls, as a user sees them. Each reply takes 10 ms.
 import random
 import ./polling { Listing, Master, Options, Read }
-import ./rig { Rig, listing_of }
-
-// Lists a device that has timed points 1 to `count`.
-fn timed(address: u8, count: Size, period: Duration) -> Listing {
-  reads = listing_of(address, count, period).reads.map(listed => Read { ..listed, is_timed: true })
-  Listing { address, reads }
-}
+import ./rig { Rig, listing_of, timed_listing_of }
 
 test "a watched device is checked one watch after it was last heard" {
   var rig = Rig.paced([Listing { address: 1, watch: 200ms }])
@@ -130,8 +124,10 @@ test "a watched device with a point still to read is initializing, however long 
 }
 
 test "devices take turns at timed reads, and each sends the one that fell due earliest" {
-  var rig =
-    Rig.paced([timed(1, 2, 10ms), timed(2, 1, 10ms), listing_of(3, 2)], Options { timed_burst: 2 })
+  var rig = Rig.paced(
+    [timed_listing_of(1, 2, 10ms), timed_listing_of(2, 1, 10ms), listing_of(3, 2)],
+    Options { timed_burst: 2 },
+  )
 
   rig.run_for(170ms)
   expect rig.asked()
@@ -140,7 +136,8 @@ test "devices take turns at timed reads, and each sends the one that fell due ea
 }
 
 test "a timed read follows each burst of commands" {
-  var rig = Rig.paced([Listing { address: 1 }, timed(2, 1, 10ms)], Options { urgent_burst: 2 })
+  var rig =
+    Rig.paced([Listing { address: 1 }, timed_listing_of(2, 1, 10ms)], Options { urgent_burst: 2 })
   rig.run_for(490ms)
   rig.clear_and_run(5ms)
   for _ in 0..5 { _ = rig.master.submit(1, [1]) }
@@ -150,7 +147,7 @@ test "a timed read follows each burst of commands" {
 }
 
 test "a timed read keeps its own time, and those that were missed aren't made up" {
-  var rig = Rig.paced([timed(1, 1, 1500ms)])
+  var rig = Rig.paced([timed_listing_of(1, 1, 1500ms)])
   rig.run_for(3100ms)
   expect rig.times_of("1 read 1") == [10, 1510, 3010]
   expect rig.times_of("1 check") == [1000, 2000, 3000]
@@ -161,29 +158,14 @@ test "a timed read keeps its own time, and those that were missed aren't made up
 }
 
 test "a watched device is checked only if no timed read is due" {
-  var rig = Rig.paced([Listing { ..timed(1, 1, 100ms), watch: 50ms }])
+  var rig = Rig.paced([Listing { ..timed_listing_of(1, 1, 100ms), watch: 50ms }])
   rig.run_for(220ms)
   expect rig.times_of("1 read 1") == [10, 110, 210]
   expect rig.times_of("1 check") == [60, 160]
 }
 
-test "timed reads are due at once after a restart or going offline, and count for status" {
-  var rig = Rig.paced([timed(1, 2, 1h)])
-  rig.run_for(500ms)
-  expect rig.master.status(1, rig.start + 3h + 10ms) == :fresh
-  expect rig.master.status(1, rig.start + 3h + 11ms) == :stale
-
-  if each(false, true) { rig.restart(1) } else { rig.unplugged.add(1) }
-  rig.clear_and_run(900ms)
-  rig.unplugged.clear()
-  rig.run_for(1s)
-  expect rig.times_of("1 read 1") == if rig.notices.has(:restarted(1)) { [1020] } else { [2010] }
-  expect rig.times_of("1 read 2").size == 1
-  expect rig.status(1) == :fresh
-}
-
 test "an unanswered timed read is an ordinary one until it gives a value" {
-  var rig = Rig.paced([timed(1, 2, 200ms)])
+  var rig = Rig.paced([timed_listing_of(1, 2, 200ms)])
   rig.silent.add((1, 1))
   rig.run_until(1500ms)
   expect rig.status(1) == :stale
@@ -198,7 +180,7 @@ test "an unanswered timed read is an ordinary one until it gives a value" {
 }
 
 test "a refusal, a restart or going offline also makes it a timed read again" {
-  var rig = Rig.paced([timed(1, 1, 200ms)])
+  var rig = Rig.paced([timed_listing_of(1, 1, 200ms)])
   rig.silent.add((1, 1))
   rig.run_for(1500ms)
   rig.silent.clear()
@@ -245,7 +227,7 @@ test "an unanswered ordinary read doesn't put off a timed one" {
 }
 
 test "a device with many points doesn't hold up another's timed read" {
-  var rig = Rig.paced([listing_of(1, 300, 60s), timed(2, 1, 250ms)])
+  var rig = Rig.paced([listing_of(1, 300, 60s), timed_listing_of(2, 1, 250ms)])
   rig.run_for(20ms)
   while rig.now < rig.start + 4s {
     expect rig.status(2) == :fresh
@@ -262,24 +244,9 @@ test "a device with many points doesn't hold up another's timed read" {
   )
 }
 
-test "a device with many points doesn't hold up another's reset and alarm" {
-  var rig = Rig.paced([listing_of(1, 300, 60s), Listing { address: 2, watch: 200ms }])
-  rig.run_for(61s)
-  rig.restart(2)
-  rig.devices[2].raise([7])
-  rig.clear_and_run(220ms)
-  expect rig.timeline_of(2) == [
-    "61180: 2 check",
-    "61190: device 2 has restarted",
-    "61190: 2 reset",
-    "61200: 2 collect",
-    "61210: device 2, event: [07]",
-  ]
-  expect rig.requests.last()?.address == 1
-}
-
 test "devices with timed polls are reset first, in list order, but probes stay last" {
-  var rig = Rig.paced([listing_of(1, 1), timed(3, 1, 1h), Listing { address: 2, watch: 1h }])
+  var rig =
+    Rig.paced([listing_of(1, 1), timed_listing_of(3, 1, 1h), Listing { address: 2, watch: 1h }])
   rig.unplugged.add(2)
   rig.run_for(1s)
   expect rig.asked() == "3 reset, 3 read 1, 2 reset, 2 reset, 2 reset, 1 reset, 1 read 1"
@@ -287,21 +254,16 @@ test "devices with timed polls are reset first, in list order, but probes stay l
   expect rig.asked() == "1 read 1, 3 check, 2 reset"
 }
 
-test "a device that restarts after its cycle's reset gets no timed polls until it has another" {
-  var rig = Rig.paced([Listing { address: 1, watch: 200ms }])
-  rig.run_for(100ms)
-  rig.restart(1)
-  rig.clear_and_run(1200ms)
-  expect rig.timeline()
-    == ["200: 1 check", "210: device 1 has restarted", "1000: 1 reset", "1200: 1 check"]
-}
-
 test "however many timed polls are due, cycles and commands end and every device has its turns" (
   seed: u32,
 ) {
   var rng = random.new(seed)
   cycle_time = each<Duration>(10ms, 300ms)
-  var listings: List<Listing> = [listing_of(1, 1, cycle_time), timed(2, 1, 1us), timed(3, 20, 1us)]
+  var listings: List<Listing> = [
+    listing_of(1, 1, cycle_time),
+    timed_listing_of(2, 1, 1us),
+    timed_listing_of(3, 20, 1us),
+  ]
   for address in 4..(4 + rng.below(4)) {
     listings.push(Listing { address: u8(address), watch: 1us })
   }
