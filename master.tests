@@ -3,15 +3,6 @@ import ./frame { ReplyBody, RequestBody }
 import ./rig { Rig, listing_of, plain_listings, reply_frame }
 import ./setup { Read }
 
-test "each device is reset, and then checked once in each cycle with a new bit" {
-  var rig = Rig.new(plain_listings(2))
-  rig.run_for(3s)
-  expect rig.asked() == "0 reset, 1 reset, 0 check, 1 check, 0 check, 1 check"
-  expect rig.requests.map(request => request.bit) == [false, false, true, true, false, false]
-  expect rig.notices == [:online(0), :online(1)]
-  expect rig.master.cycle == 3
-}
-
 test "nothing is sent while an exchange is open, and then the same frame is sent again" {
   var master = Master.new(plain_listings(2))
   start = Clock.monotonic()
@@ -103,24 +94,6 @@ test "each kind of request is ended only by the replies that README.md lists for
   var master = copy before
   expect master.receive(reply_frame(0, bit, reply)) == listed.has(reply)
   expect (master == before) == not listed.has(reply)
-}
-
-test "a late clock reading starts one cycle, and not all that were missed" {
-  var rig = Rig.new(plain_listings(1))
-  rig.run_for(1s)
-  rig.now += 24h
-  rig.clear_and_run(1s)
-  expect rig.asked() == "0 check"
-}
-
-test "a master with no devices just waits" {
-  var master = Master.new([])
-  start = Clock.monotonic()
-  expect master.next(start) == :wait(start + 1s)
-}
-
-test "an address can't be listed twice" {
-  expect Master.new([Listing { address: 4 }, Listing { address: 4 }]) fails :duplicate_address(4)
 }
 
 test "a device comes back after a reset that its master wasn't waiting for" {

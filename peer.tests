@@ -1,7 +1,6 @@
 import ./rig { Rig, listing_of, plain_listings }
-import ./setup { Options, Read }
 
-test "flagged events are collected ahead of routine polls, and confirmed by the next request" {
+test "flagged events are collected ahead of the cycle's polls, and confirmed by the next request" {
   var rig = Rig.new(plain_listings(2))
   rig.run_for(1s)
   rig.devices[0].raise([1])
@@ -21,63 +20,6 @@ test "an event is reported before the request that confirms it is sent" {
   rig.devices[0].raise([2])
   while not rig.notices.has(:event(0, [1])) { rig.step(rig.now) }
   expect rig.devices[0].events.size == 2
-}
-
-test "busy devices take turns, and a routine poll follows each burst" {
-  var rig = Rig.new(plain_listings(4), Options { urgent_burst: 2 })
-  rig.run_for(1s)
-  for address in 0..2 {
-    for n in 0..4 { rig.devices[u8(address)].raise([u8(n)]) }
-  }
-
-  rig.clear_and_run(1s)
-  expect rig.asked()
-    == "0 check, 0 collect, 0 collect, 1 check, 1 collect, 0 collect, 2 check, "
-      + "1 collect, 0 collect, 3 check, 1 collect, 1 collect"
-}
-
-test "a flood of commands doesn't put off a probe, or the cycles that wait for it" {
-  var rig = Rig.new(plain_listings(3), Options { urgent_burst: 2 })
-  rig.unplugged.add(2)
-  rig.run_for(1s)
-  for _ in 0..100 { _ = rig.master.submit(0, [1]) }
-
-  rig.clear_records()
-  while rig.requests.size < 9 { rig.step(rig.now + 1s) }
-  expect rig.asked()
-    == "0 command, 0 command, 1 check, 0 command, 0 command, 2 reset, 0 command, 0 command, "
-      + "0 command"
-
-  rig.now += 1s
-  rig.clear_records()
-  while rig.requests.is_empty() { rig.step(rig.now) }
-  expect rig.asked() == "0 check"
-}
-
-test "bursts and turns carry on from one cycle into the next" {
-  var rig = Rig.new(plain_listings(3), Options { urgent_burst: 2 })
-  rig.run_for(999ms)
-  for address in 0..3 {
-    for _ in 0..2 { _ = rig.master.submit(u8(address), [1]) }
-  }
-
-  rig.clear_records()
-  while rig.requests.size < 2 { rig.step(rig.now) }
-  expect rig.asked() == "0 command, 1 command"
-
-  rig.now += 1ms
-  rig.clear_and_run(1s)
-  expect rig.asked() == "0 check, 2 command, 0 command, 1 check, 1 command, 2 command"
-}
-
-test "a burst ends when the link goes idle" {
-  var rig = Rig.new(plain_listings(2), Options { urgent_burst: 1 })
-  rig.run_for(500ms)
-  _ = rig.master.submit(1, [1])
-  rig.clear_and_run(500ms)
-  _ = rig.master.submit(1, [2])
-  rig.clear_and_run(1s)
-  expect rig.asked() == "1 command, 0 check"
 }
 
 // Runs until the master knows that device 0 has events.

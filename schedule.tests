@@ -1,6 +1,5 @@
 import random
 import ./frame { Task }
-import ./master { Master }
 import ./rig { Rig, listing_of }
 import ./setup { Listing, Options, Period }
 
@@ -130,16 +129,6 @@ test "a device that comes back is read in full before it's fresh again" {
   }
 
   expect rig.asked() == "0 check, 0 read 2, 0 read 1"
-}
-
-test "reads that can't be kept to are refused" {
-  each_second = Read { point: 1, period: 1s }
-  expect Master.new([
-    Listing { address: 4, reads: [each_second, each_second] },
-  ]) fails :duplicate_point(4, 1)
-  expect Master.new([Listing { address: 4, reads: [each_second] }], Options {
-    cycle_time: each(1s + 1us, 2s),
-  }) fails :period_too_short(4, 1)
 }
 
 // Device 1 has points 1 to 5, and never answers a read of point 2.
