@@ -1,6 +1,6 @@
 import ./device { Device }
 import ./frame { ReplyBody, RequestBody }
-import ./rig { Rig, listing_of, plain_listings, reply_frame }
+import ./rig { Rig, plain_listings, reply_frame }
 import ./setup { Read }
 
 test "nothing is sent while an exchange is open, and then the same frame is sent again" {

@@ -1,4 +1,4 @@
-import ./rig { Rig, listing_of, plain_listings }
+import ./rig { Rig, plain_listings }
 
 test "flagged events are collected ahead of the cycle's polls, and confirmed by the next request" {
   var rig = Rig.new(plain_listings(2))
@@ -104,6 +104,25 @@ test "commands end when their device goes offline, and don't run when it comes b
   later = rig.master.submit(0, [4])
   rig.clear_and_run(1s)
   expect rig.notices == [:outcome(0, later, :done([4]))]
+}
+
+test "a command that's slower than all its tries runs once, and takes its device offline" {
+  var rig = Rig.paced([Listing { address: 1 }])
+  rig.command_delay = 340ms
+  rig.run_for(500ms)
+  for command in 0..2 { _ = rig.master.submit(1, [u8(command)]) }
+  rig.clear_and_run(1s)
+  expect rig.timeline() == [
+    "500: 1 command",
+    "600: 1 command",
+    "700: 1 command",
+    "800: device 1 is offline",
+    "800: device 1, command 0: may have run",
+    "800: device 1, command 1: not sent",
+    "1000: 1 check",
+    "1050: device 1 is online",
+  ]
+  expect rig.tasks == [:command([0])]
 }
 
 type Trouble = calm | muted | unplugged | restart

@@ -345,6 +345,30 @@ test "a request that waits for a usual probe holds up no other, and is over if t
     == ["1110: 3 reset", "1310: 4 reset", "2000: 2 reset", "2600: 3 reset", "3500: 4 reset"]
 }
 
+test "a second request waits for a usual probe only if another device was offline at the first" {
+  var rig = Rig.paced([Listing { address: 1 }, Listing { address: 2 }, listing_of(3, 50)], Options {
+    retries: 0,
+    probes_per_cycle: 2,
+  })
+
+  rig.unplugged.extend([1, 2])
+  rig.run_for(1105ms)
+  rig.unplugged = Set.of([1])
+  rig.ask_for([1, 2])
+  rig.clear_and_run(195ms)
+  expect rig.timeline_of_resets() == ["1110: 1 reset", "1210: 2 reset"]
+  expect rig.times_of("device 2 is online") == [1220]
+
+  rig.clear_records()
+  for time in [1300ms, 2700ms, 3300ms] {
+    rig.run_until(time)
+    rig.ask_for([1])
+  }
+
+  rig.run_until(6s)
+  expect rig.times_of("1 reset") == [2510, 3000, 4000, 5510]
+}
+
 test "a request made while a usual probe is open waits like any other" {
   var rig = with_unplugged([2])
   rig.run_for(1400ms)

@@ -150,7 +150,7 @@ test "a device with many points doesn't hold up another's reset and alarm" {
   expect rig.requests.last()?.address == 1
 }
 
-// The device's commands
+// The device's commands and events
 
 test "a command isn't run again by a device that restarts before the retry" {
   var rig = Rig.between_cycles()
@@ -252,6 +252,31 @@ test "a restart ends the whole queue if any of it waited through the reset, and 
   }
 }
 
+test "a restarted device that misses its reset loses its queue, and is probed with a reset" {
+  var rig = Rig.paced([Listing { address: 1 }])
+  rig.run_for(1500ms)
+  rig.restart(1)
+  for command in 0..2 { _ = rig.master.submit(1, [u8(command)]) }
+  rig.clear_and_run(5ms)
+  rig.unplugged.add(1)
+  rig.run_until(1900ms)
+  rig.unplugged.clear()
+  rig.run_until(3s)
+  expect rig.timeline() == [
+    "1500: 1 command",
+    "1510: device 1 has restarted",
+    "1510: device 1, command 0: may have run",
+    "1510: 1 reset",
+    "1610: 1 reset",
+    "1710: 1 reset",
+    "1810: device 1 is offline",
+    "1810: device 1, command 1: not sent",
+    "2000: 1 reset",
+    "2010: device 1 is online",
+  ]
+  expect rig.tasks.is_empty()
+}
+
 test "a command ends even if its device restarts at every read while others are busy" {
   listings = List.filled_by(5, index => listing_of(u8(index + 1), if index == 0 { 1 } else { 0 }))
   var rig = Rig.paced(listings, Options { urgent_burst: 1 })
@@ -301,6 +326,22 @@ test "every command ends, whenever its device restarts and however many others a
     runs = rig.tasks.count(task => task == :command([u8(command)]))
     expect (runs, outcome) == (1, :done([u8(command)])) or (runs, outcome) == (0, :not_sent)
   }
+}
+
+test "an unconfirmed event that's saved and raised again after a restart arrives twice" {
+  var rig = Rig.paced([Listing { address: 1 }])
+  rig.run_for(500ms)
+  rig.devices[1].raise([7])
+  rig.clear_and_run(1s)
+  saved = rig.devices[1].events
+  rig.restart(1)
+  for event in saved { rig.devices[1].raise(event) }
+  rig.run_until(10s)
+  expect rig.timeline_where(what => what is :reported(_)) == [
+    "1020: device 1, event: [07]",
+    "2010: device 1 has restarted",
+    "2030: device 1, event: [07]",
+  ]
 }
 
 // Its status and its polls
@@ -506,6 +547,55 @@ test "whichever reads crash a device or take it offline, it keeps giving the oth
     rig.clear_and_run(1s * listing.reads.size)
     expect rig.points_read() == sound
   }
+}
+
+test "a device that restarts just after one answer loses the following point" {
+  var rig = Rig.paced([listing_of(1, 5)])
+  rig.crashing_after.add((1, 2))
+  rig.run_for(60s)
+  expect rig.times_of("device 1 has restarted").first() == 40
+  expect rig.times_of("1 reset")[..2] == [0, 1000]
+  for place, point in [4, 5, 1, 2, 3] {
+    expect rig.times_of("1 read {point}").first_where(time => time > 40) == 1010 + 10 * place
+  }
+
+  readings = [1, 2, 3, 4, 5].map(
+    point => rig.notices.count(notice => notice is :reading(_, given, _) and given == point)
+  )
+  expect readings == [60, 60, 0, 59, 59]
+}
+
+// Device 1 has points 1 to 3, of which point 2 is timed.
+fn with_timed_point() -> Rig {
+  var listing = listing_of(1, 3)
+  listing.reads[1] = Read { point: 2, period: 200ms, is_timed: true }
+  Rig.paced([listing])
+}
+
+test "a timed read that crashes its device shuts out its other reads" {
+  var rig = with_timed_point()
+  rig.crashing.add((1, 2))
+  rig.run_for(60s)
+  expect rig.requests.size == 120
+  expect rig.times_of("1 reset") == List.filled_by(60, cycle => 1000 * cycle)
+  expect rig.times_of("1 read 2") == List.filled_by(60, cycle => 1000 * cycle + 10)
+  expect rig.status(1) == :initializing
+}
+
+test "an unanswered timed point counts as an ordinary read for where the full read starts" {
+  var rig = with_timed_point()
+  rig.silent.add((1, 2))
+  rig.run_for(1005ms)
+  expect rig.times_of("device 1, point 2: no answer") == [320]
+
+  rig.restart(1)
+  rig.silent.clear()
+  rig.clear_and_run(1010ms)
+  expect rig.times_of("device 1 has restarted") == [1020]
+  expect rig.times_of("1 reset") == [1020]
+  expect rig.times_of("1 read 2")[..3] == [1010, 1030, 1230]
+  expect rig.times_of("1 read 3") == [1040, 2000]
+  expect rig.times_of("1 read 1") == [1050, 2010]
 }
 
 // The other devices

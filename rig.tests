@@ -20,11 +20,15 @@ pub data Rig {
   restarts: Map<Address, List<Bool>> = Map(),
   // A device restarts just before it hears a read of one of these points.
   crashing: Set<(Address, Point)> = Set(),
+  // A device restarts just after it answers a read of one of these points.
+  crashing_after: Set<(Address, Point)> = Set(),
   // The answer to a read of one of these points is lost.
   silent: Set<(Address, Point)> = Set(),
-  // How long these devices' replies take, and how much longer any reply takes if it has an event.
+  // How long these devices' replies take.
   delays: Map<Address, Duration> = Map(),
+  // How much longer any reply takes if it has an event, or is to a command.
   event_delay: Duration = 0s,
+  command_delay: Duration = 0s,
   // The replies that are on their way, soonest first.
   arrivals: List<Arrival> = [],
   // The records, which hold what has happened since they were last cleared.
@@ -164,11 +168,16 @@ fn Rig.carry(edit self, frame: [u8]) {
       if @refusing.has(address) { :refused([]) } else { answer(task) }
     }) else continue
 
-    if request.body is :task(:read(point)) and @silent.has((address, point)) { continue }
+    if request.body is :task(:read(point)) {
+      if @crashing_after.has((address, point)) { device = new_device(address) }
+      if @silent.has((address, point)) { continue }
+    }
+
     if @muted.has(address) { continue }
 
     var at = @now + (@delays.get(address) else 0s)
     if Reply.decode(reply)?.body is some(:event(_)) { at += @event_delay }
+    if request.body is :task(:command(_)) { at += @command_delay }
 
     // A device's replies stay in order.
     if @arrivals.last_where(other => other.frame[0] == address) is some(ahead) {

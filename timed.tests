@@ -146,6 +146,24 @@ test "a timed read follows each burst of commands" {
   expect rig.times_of("2 read 1") == [490, 520, 550, 570]
 }
 
+test "the two bursts multiply" {
+  var rig = Rig.paced(
+    [Listing { address: 1 }, Listing { address: 2, watch: 10ms }, listing_of(3, 2)],
+    Options { urgent_burst: 2, timed_burst: 2 },
+  )
+
+  for _ in 0..20 { _ = rig.master.submit(1, [1]) }
+  rig.run_for(120ms)
+  expect rig.timeline_of(3).is_empty()
+
+  rig.clear_and_run(190ms)
+  commands = "1 command, 1 command"
+  gap = "{commands}, 2 check, {commands}, 2 check, {commands}"
+  expect rig.asked() == "3 reset, {gap}, 3 read 1, {gap}, 3 read 2"
+  expect rig.timeline_where(what => what is :sent(request) and request.address == 3)
+    == ["120: 3 reset", "210: 3 read 1", "300: 3 read 2"]
+}
+
 test "a timed read keeps its own time, and those that were missed aren't made up" {
   var rig = Rig.paced([timed_listing_of(1, 1, 1500ms)])
   rig.run_for(3100ms)
