@@ -160,7 +160,8 @@ internal spec fn Peer.has_same_timers(self, other: Peer) -> Bool {
       == (other.presence, other.needs_reset, other.watch, other.heard_at)
     and @schedule.entries.size == other.schedule.entries.size
     and every index, entry in @schedule.entries {
-      entry.timing == other.schedule.entries[index].timing
+      was = other.schedule.entries[index]
+      entry.timing == was.timing and entry.timer() == was.timer()
     }
 }
 

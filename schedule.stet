@@ -19,52 +19,55 @@ pub type Status =
 internal type LastRead = unread | no_value | asked_at(MonotonicTime)
 
 internal type Timing =
-  | ordinary
-  | timed(MonotonicTime)  // It falls due at this time.
-  | demoted  // It's listed as timed, but counts as ordinary since its latest read went unanswered.
+  | ordinary  // It's read in the first cycle that starts once it's due.
+  | timed     // It's read as soon as it's due.
+  | demoted   // It's listed as timed, but counts as ordinary since its latest read went unanswered.
 
 internal data Entry {
   point: Point,
   period: Duration,
   max_age: Duration,
   timing: Timing,
-  // When the cycles next owe it, unless it's timed.
   due_at: MonotonicTime = MonotonicTime.distant_past(),
   last: LastRead = :unread,
 }
 
+// The `due_at` and the index of each timed entry, in order. A device may have too many to search.
+type Timers = sorted.SortedMap<(MonotonicTime, Size), ()>
+
 internal type Schedule {
   internal readonly entries: List<Entry>,
-  // The indexes of the entries that this cycle has yet to read.
+  timers: Timers,
+  // The indexes of the entries that this cycle has yet to read. None of them is timed.
   internal readonly due: Deque<Size> = Deque(),
   // Each cycle goes round the entries from this index.
   first_to_read: Size = 0,
   // The index after that of the latest ordinary read to be sent.
   after_latest_read: Size = 0,
-  // When each timed entry falls due, and its index. A device may have too many to search.
-  timers: sorted.SortedMap<(MonotonicTime, Size), ()> = sorted.SortedMap.new(),
 }
-  claim @timers.is_valid()
-  claim every index, entry in @entries {
-    if entry.timing is :timed(due_at) { @timers.has((due_at, index)) }
-  }
-  claim every timer in @timers.entries() {
-    @entries.get(timer.key.1)?.timing == :timed(timer.key.0)
-  }
+  claim are_timers_of(@timers, @entries)
 
 internal fn Schedule.new(reads: [Read]) -> Schedule {
-  // The full read sets the timers.
-  var schedule = Schedule {
-    entries: reads.map(listed => Entry {
-      point: listed.point,
-      period: listed.period,
-      max_age: listed.max_age else (listed.period * 3),
-      timing: if listed.is_timed { :demoted } else { :ordinary },
-    }),
+  entries = reads.map(listed => Entry {
+    point: listed.point,
+    period: listed.period,
+    max_age: listed.max_age else (listed.period * 3),
+    timing: if listed.is_timed { :timed } else { :ordinary },
+  })
+
+  timers = timers_of(entries)
+  Schedule { entries, timers }
+}
+
+fn timers_of(entries: [Entry]) -> Timers {
+  claim are_timers_of(result, entries)
+
+  var timers = Timers.new()
+  for index, entry in entries {
+    if entry.timing is :timed { _ = timers.put((entry.due_at, index), ()) }
   }
 
-  schedule.start_full_read()
-  schedule
+  timers
 }
 
 // Periods are counted from the starts of cycles. If they were counted from the reads, one that was
@@ -72,15 +75,8 @@ internal fn Schedule.new(reads: [Read]) -> Schedule {
 internal fn Schedule.start_cycle(edit self, now: MonotonicTime) {
   claim @has_same_values(old self)
 
-  @due.clear()
-  for offset in 0..@entries.size {
-    index = (@first_to_read + offset) % @entries.size
-    edit entry = @entries[index]
-    if entry.timing is not :timed(_) and (entry.last is :unread or now >= entry.due_at) {
-      entry.due_at = now + entry.period
-      @due.push_back(index)
-    }
-  }
+  @line_up(entry => entry.last is :unread or now >= entry.due_at)
+  for index in @due { @entries[index].due_at = now + @entries[index].period }
 }
 
 // Stops trusting every value, and makes every read due. The latest one goes last, since it may be
@@ -88,28 +84,36 @@ internal fn Schedule.start_cycle(edit self, now: MonotonicTime) {
 internal fn Schedule.start_full_read(edit self) {
   claim @has_forgotten(old self)
 
-  @timers.clear()
-  for index, edit entry in @entries {
+  for edit entry in @entries {
     entry.last = :unread
     if entry.timing is not :ordinary {
-      entry.timing = :timed(MonotonicTime.distant_past())
-      _ = @timers.put((MonotonicTime.distant_past(), index), ())
+      entry.timing = :timed
+      entry.due_at = MonotonicTime.distant_past()
     }
   }
 
+  @timers = timers_of(@entries)
   @first_to_read = @after_latest_read
+  @line_up(_ => true)
+}
+
+// Chooses this cycle's reads from those that aren't timed, going once round the list.
+fn Schedule.line_up(edit self, is_due: fn(Entry) -> Bool) {
+  claim every index in @due { @entries.get(index)?.timing != :timed }
+
   @due.clear()
   for offset in 0..@entries.size {
     index = (@first_to_read + offset) % @entries.size
-    if @entries[index].timing is :ordinary { @due.push_back(index) }
+    entry = @entries[index]
+    if entry.timing is not :timed and is_due(entry) { @due.push_back(index) }
   }
 }
 
 // Returns when the next timed read falls due, and its index. Ties go in list order.
 internal fn Schedule.next_timed(self) -> (MonotonicTime, Size)? {
-  claim if result is some((due_at, index)) { @entries.get(index)?.timing == :timed(due_at) }
+  claim if result is some((due_at, index)) { @entries.get(index)?.timer() == due_at }
   claim every index, entry in @entries {
-    if entry.timing is :timed(due_at) { result is some(first) and first <= (due_at, index) }
+    if entry.timer() is some(due_at) { result is some(first) and first <= (due_at, index) }
   }
 
   (try @timers.first()).key
@@ -117,7 +121,7 @@ internal fn Schedule.next_timed(self) -> (MonotonicTime, Size)? {
 
 // Notes the first try of a read, which is a timed one or else the cycle's next.
 internal fn Schedule.begin_read(edit self, index: Size, now: MonotonicTime) {
-  if @entries[index].timing is :timed(_) { return @set_timer(index, now) }
+  if @entries[index].timing is :timed { return @set_timer(index, now) }
   @due.pop_front()
   @after_latest_read = index + 1
 }
@@ -125,10 +129,10 @@ internal fn Schedule.begin_read(edit self, index: Size, now: MonotonicTime) {
 // Makes an entry a timed one that falls due a period after `asked_at`.
 fn Schedule.set_timer(edit self, index: Size, asked_at: MonotonicTime) {
   edit entry = @entries[index]
-  if entry.timing is :timed(was_due_at) { _ = @timers.remove((was_due_at, index)) }
-  due_at = asked_at + entry.period
-  entry.timing = :timed(due_at)
-  _ = @timers.put((due_at, index), ())
+  if entry.timing is :timed { _ = @timers.remove((entry.due_at, index)) }
+  entry.timing = :timed
+  entry.due_at = asked_at + entry.period
+  _ = @timers.put((entry.due_at, index), ())
 }
 
 internal fn Schedule.record(edit self, index: Size, answer: Answer, asked_at: MonotonicTime) {
@@ -146,10 +150,9 @@ internal fn Schedule.lose_value(edit self, index: Size) { @entries[index].last =
 // its timeouts could otherwise fill the link.
 internal fn Schedule.record_silence(edit self, index: Size) {
   edit entry = @entries[index]
-  if entry.timing is :timed(due_at) {
+  if entry.timing is :timed {
     entry.timing = :demoted
-    entry.due_at = due_at
-    _ = @timers.remove((due_at, index))
+    _ = @timers.remove((entry.due_at, index))
   } else {
     @put_off_after(index)
   }
@@ -158,6 +161,7 @@ internal fn Schedule.record_silence(edit self, index: Size) {
 // Ends this cycle's reads at an unanswered one, so that silent points cost a cycle only one read's
 // timeouts. That one goes last from now on, so that it can't shut the others out.
 fn Schedule.put_off_after(edit self, unanswered: Size) {
+  require @due.all(index => @entries[index].timing is not :timed)
   claim @has_same_values(old self)
 
   for index in @due { @entries[index].due_at = MonotonicTime.distant_past() }
@@ -174,25 +178,36 @@ fn Entry.is_fresh(self, now: MonotonicTime) -> Bool {
   @last is :asked_at(time) and now - time <= @max_age
 }
 
+// Returns when the entry falls due, if it's timed.
+internal spec fn Entry.timer(self) -> MonotonicTime? {
+  if @timing is :timed { @due_at } else { none }
+}
+
+spec fn are_timers_of(timers: Timers, entries: [Entry]) -> Bool {
+  timers.is_valid()
+    and (every index, entry in entries {
+      if entry.timer() is some(due_at) { timers.has((due_at, index)) }
+    })
+    and every timer in timers.entries() { entries.get(timer.key.1)?.timer() == timer.key.0 }
+}
+
 internal spec fn Schedule.is_timed_due(self, now: MonotonicTime) -> Bool {
-  any entry in @entries { entry.timing is :timed(due_at) and now >= due_at }
+  any entry in @entries { entry.timer() is some(due_at) and now >= due_at }
 }
 
 // Whether a timed read is due, and none fell due before it. Ties go in list order.
 internal spec fn Schedule.is_first_due(self, first: Size, now: MonotonicTime) -> Bool {
-  @entries.get(first)?.timing is some(:timed(first_at))
+  @entries.get(first)?.timer() is some(first_at)
     and now >= first_at
     and every index, entry in @entries {
-      if entry.timing is :timed(due_at) { (first_at, first) <= (due_at, index) }
+      if entry.timer() is some(due_at) { (first_at, first) <= (due_at, index) }
     }
 }
 
 // Whether the two differ at most in when their reads are due.
 internal spec fn Schedule.has_same_values(self, other: Schedule) -> Bool {
   @entries.size == other.entries.size and every index, entry in @entries {
-    was = other.entries[index]
-    entry == Entry { ..was, due_at: entry.due_at, timing: entry.timing }
-      and (entry.timing == was.timing or (entry.timing is :timed(_) and was.timing is :timed(_)))
+    entry == Entry { ..other.entries[index], due_at: entry.due_at }
   }
 }
 
@@ -211,5 +226,5 @@ internal spec fn Schedule.has_forgotten(self, other: Schedule) -> Bool {
 
 spec fn Entry.forgotten(self) -> Entry {
   if @timing is :ordinary { return Entry { ..self, last: :unread } }
-  Entry { ..self, last: :unread, timing: :timed(MonotonicTime.distant_past()) }
+  Entry { ..self, last: :unread, timing: :timed, due_at: MonotonicTime.distant_past() }
 }
