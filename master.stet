@@ -7,9 +7,6 @@ import ./peer { Command, Job, Peer }
 import ./schedule { Status }
 import ./setup { Listing, Options, SetupError }
 
-// Within a cycle, a device's resets are this far apart, so that they can't fill the link.
-const timeouts_between_resets = 10
-
 // What the user should do next.
 pub type Action =
   | send(List<u8>)  // Put this frame on the link.
@@ -48,8 +45,10 @@ pub type Master {
   }
 
   claim every peer in @peers { peer.presence is not :offline or peer.commands.is_empty() }
-  claim every peer in @peers { peer.presence is not :unknown or peer.needs_reset }
-  claim every peer in @peers { peer.was_asked_this_cycle or not peer.was_reset_this_cycle }
+  claim every peer in @peers { peer.presence is not :unknown or peer.recovery.needs_reset }
+  claim every peer in @peers {
+    peer.was_asked_this_cycle or not peer.recovery.was_reset_this_cycle
+  }
   claim every peer in @peers { peer.was_asked_this_cycle or not peer.was_probed_this_cycle }
   claim every peer in @peers { @probes_this_cycle > 0 or not peer.was_probed_this_cycle }
   claim every peer in @peers { peer.presence is :offline or peer.probed_at is none }
@@ -87,9 +86,9 @@ pub type Master {
       and @next_timed == old @next_timed
       and every index, was in old @peers {
         @peers.get(index)?.was_asked_this_cycle == was.was_asked_this_cycle
-          and @peers.get(index)?.was_reset_this_cycle == was.was_reset_this_cycle
-          and @peers[index].next_reset_at == was.next_reset_at
-          and @peers[index].newest_at_reset == was.newest_at_reset
+          and @peers.get(index)?.recovery.was_reset_this_cycle == was.recovery.was_reset_this_cycle
+          and @peers[index].recovery.next_reset_at == was.recovery.next_reset_at
+          and @peers[index].recovery.newest_at_reset == was.recovery.newest_at_reset
           and @peers.get(index)?.was_probed_this_cycle == was.was_probed_this_cycle
       }
   }
@@ -382,8 +381,10 @@ fn Master.start_cycle(edit self, now: MonotonicTime) {
   claim every index, was in old @peers { @peers[index].has_same_timers(was) }
   claim every index, was in old @peers {
     peer = @peers[index]
-    (peer.was_reset_this_cycle, peer.next_reset_at) == (false, MonotonicTime.distant_past())
-      and (peer.newest_at_reset, peer.has_events) == (was.newest_at_reset, was.has_events)
+    (peer.recovery.was_reset_this_cycle, peer.recovery.next_reset_at)
+        == (false, MonotonicTime.distant_past())
+      and (peer.recovery.newest_at_reset, peer.has_events)
+        == (was.recovery.newest_at_reset, was.has_events)
       and identical(peer.commands, was.commands)
   }
 
@@ -471,7 +472,7 @@ fn Master.idle_until(self) -> MonotonicTime {
 
   var until = @next_cycle_at
   for peer in @peers {
-    if peer.has_restarted() { until = min(until, peer.next_reset_at) }
+    if peer.has_restarted() { until = min(until, peer.recovery.next_reset_at) }
     if @has_timed_polls and peer.next_timed_at() is some(due_at) { until = min(until, due_at) }
   }
 
@@ -487,7 +488,7 @@ fn Master.requested_turn(self) -> Turn? {
 
   if @probes_this_cycle >= @options.probes_per_cycle { return none }
   for index in @requested {
-    if not @gone_ahead.has(index) and @peers[index].requested_job() is some(job) {
+    if not @gone_ahead.has(index) and @peers[index].requested_probe_job() is some(job) {
       return Turn { index, job }
     }
   }
@@ -502,9 +503,9 @@ fn Master.routine_turn(self) -> Turn? {
     return turn
   }
 
-  if @find_turn(0, peer => peer.routine_job()) is some(turn) { return turn }
+  if @find_turn(0, peer => peer.owed_job()) is some(turn) { return turn }
   if @probes_this_cycle >= @options.probes_per_cycle { return none }
-  @find_turn(@next_to_probe, peer => peer.probe_job())
+  @find_turn(@next_to_probe, peer => peer.usual_probe_job())
 }
 
 // Finds the first peer that has a job, going round the list from `start`.
@@ -550,15 +551,9 @@ fn Master.open(edit self, turn: Turn, now: MonotonicTime) -> Request {
   if is_probe {
     @move_probe_lines(turn.index)
     @probes_this_cycle += 1
-    @peers[turn.index].probed_at = now
-    @peers[turn.index].was_probed_this_cycle = true
   }
 
-  if turn.job is :reset {
-    @peers[turn.index].next_reset_at = now + @options.timeout * timeouts_between_resets
-  }
-
-  request = @peers[turn.index].begin(turn.job, now)
+  request = @peers[turn.index].begin(turn.job, now, @options.timeout)
   @exchange = Exchange {
     turn,
     request,

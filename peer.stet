@@ -1,6 +1,7 @@
 // What the master knows about one device, and what it has yet to ask it.
 import ./frame { Address, Answer, Reply, ReplyBody, Request, RequestBody }
 import ./notice { CommandId, Notice, Outcome }
+import ./restarts { Recovery }
 import ./schedule { Schedule, Status }
 import ./setup { Listing }
 
@@ -15,6 +16,7 @@ internal data Command { id: CommandId, bytes: List<u8> }
 internal data Peer {
   address: Address,
   schedule: Schedule,
+  recovery: Recovery = Recovery.new(),
   watch: Duration?,
   // Whether it's listed with a watch or a timed read.
   has_timed_polls: Bool,
@@ -28,21 +30,13 @@ internal data Peer {
   // The bit of the open request, or else of the next. It flips only when a reply is accepted, since
   // the device takes a flipped bit to mean that its reply arrived.
   bit: Bool = false,
-  needs_reset: Bool = true,
   has_events: Bool = false,
   // The commands that haven't been sent, oldest first.
   commands: Deque<Command> = Deque(),
-  // The newest command that was queued at the first try of the device's latest reset.
-  newest_at_reset: CommandId? = none,
   // When both wait, commands and events alternate, so that neither can shut the other out.
   is_turn_of_events: Bool = false,
-  // These start as true so that nothing is owed before the first cycle.
+  // This starts as true so that nothing is owed before the first cycle.
   was_asked_this_cycle: Bool = true,
-  was_reset_this_cycle: Bool = true,
-  // The earliest that this cycle may send the device another reset.
-  next_reset_at: MonotonicTime = MonotonicTime.distant_past(),
-  // After a restart that follows this cycle's reset, ordinary reads wait, so that the cycle ends.
-  are_reads_held: Bool = false,
 }
 
 internal fn Peer.new(listing: Listing) -> Peer {
@@ -56,7 +50,7 @@ internal fn Peer.new(listing: Listing) -> Peer {
 
 internal fn Peer.status(self, now: MonotonicTime) -> Status {
   if @presence is :offline { return :offline }
-  if @needs_reset { return :initializing }
+  if @recovery.needs_reset { return :initializing }
 
   of_reads = @schedule.status(now)
   watch = @watch else return of_reads
@@ -66,29 +60,27 @@ internal fn Peer.status(self, now: MonotonicTime) -> Status {
 
 internal fn Peer.start_cycle(edit self, now: MonotonicTime) {
   @schedule.start_cycle(now)
+  @recovery.start_cycle()
   @was_asked_this_cycle = false
-  @was_reset_this_cycle = false
-  @next_reset_at = MonotonicTime.distant_past()
-  @are_reads_held = false
   @was_probed_this_cycle = false
 }
 
-fn Peer.is_ready(self) -> Bool { @presence is :online and not @needs_reset }
+fn Peer.is_ready(self) -> Bool { @presence is :online and not @recovery.needs_reset }
 
 // Whether the device is online, and hasn't been reset since it was found to have restarted.
-internal fn Peer.has_restarted(self) -> Bool { @presence is :online and @needs_reset }
+internal fn Peer.has_restarted(self) -> Bool { @presence is :online and @recovery.needs_reset }
 
 // Returns a job that shouldn't wait for the device's turn in the cycle.
 internal fn Peer.urgent_job(self, now: MonotonicTime) -> Job? {
-  spec has_work = if @needs_reset {
-    now >= @next_reset_at
+  spec has_work = if @recovery.needs_reset {
+    now >= @recovery.next_reset_at
   } else {
     @has_events or not @commands.is_empty()
   }
 
   claim (result is not none) == (@presence is :online and has_work)
 
-  if @has_restarted() and now >= @next_reset_at { return :reset }
+  if @has_restarted() and now >= @recovery.next_reset_at { return :reset }
   if not @is_ready() { return none }
   if @has_events and (@is_turn_of_events or @commands.is_empty()) { return :collect }
   :command((try @commands.first()).id)
@@ -132,7 +124,9 @@ internal spec fn Peer.is_timed_due(self, now: MonotonicTime) -> Bool {
     none => now >= MonotonicTime.distant_past()
   }
 
-  @presence is :online and not @needs_reset and (is_check_due or @schedule.is_timed_due(now))
+  @presence is :online
+    and not @recovery.needs_reset
+    and (is_check_due or @schedule.is_timed_due(now))
 }
 
 // Whether `job` is the timed read that fell due first, or else a check that's due.
@@ -147,8 +141,8 @@ internal spec fn Peer.is_next_timed(self, job: Job, now: MonotonicTime) -> Bool 
 // Whether `job` is one of the polls that this cycle has yet to send the device.
 internal spec fn Peer.is_owed(self, job: Job) -> Bool {
   match job {
-    :reset => not @was_reset_this_cycle
-    :read(index) => not @are_reads_held and @schedule.due.first() == index
+    :reset => not @recovery.was_reset_this_cycle
+    :read(index) => not @recovery.are_reads_held and @schedule.due.first() == index
     :check => not @was_asked_this_cycle
     else => false
   }
@@ -156,8 +150,8 @@ internal spec fn Peer.is_owed(self, job: Job) -> Bool {
 
 // Whether the two are due the same timed polls at the same times.
 internal spec fn Peer.has_same_timers(self, other: Peer) -> Bool {
-  (@presence, @needs_reset, @watch, @heard_at)
-      == (other.presence, other.needs_reset, other.watch, other.heard_at)
+  (@presence, @recovery.needs_reset, @watch, @heard_at)
+      == (other.presence, other.recovery.needs_reset, other.watch, other.heard_at)
     and @schedule.entries.size == other.schedule.entries.size
     and every index, entry in @schedule.entries {
       was = other.schedule.entries[index]
@@ -169,48 +163,48 @@ internal spec fn Peer.has_only_ordinary_polls(self) -> Bool {
   @watch is none and every entry in @schedule.entries { entry.timing is :ordinary }
 }
 
-// Returns the next job that this cycle owes the device.
-internal fn Peer.routine_job(self) -> Job? {
+// Returns the next reset, read or check that this cycle owes the device.
+internal fn Peer.owed_job(self) -> Job? {
   if @presence is :offline { return none }
-
-  // A cycle owes each device only one reset, so that it ends even if one keeps restarting.
-  if @needs_reset {
-    return if @was_reset_this_cycle { none } else { :reset }
+  if @recovery.needs_reset {
+    return if @recovery.is_reset_owed() { :reset } else { none }
   }
 
-  if not @are_reads_held and @schedule.due.first() is some(index) { return :read(index) }
+  if not @recovery.are_reads_held and @schedule.due.first() is some(index) { return :read(index) }
   if @was_asked_this_cycle { none } else { :check }
 }
 
 // Returns the reset that this cycle owes the device, if its timed polls are waiting for that.
 internal fn Peer.early_reset_job(self) -> Job? {
-  if @has_timed_polls and @routine_job() == :reset { :reset } else { none }
+  if @has_timed_polls and @owed_job() == :reset { :reset } else { none }
 }
 
-// Returns the job that probes an offline device, unless it has been asked in this cycle.
-internal fn Peer.probe_job(self) -> Job? {
-  if @presence is not :offline or @was_asked_this_cycle { return none }
-  @kind_of_probe()
+// A usual probe goes only to a device that this cycle has sent nothing.
+internal fn Peer.usual_probe_job(self) -> Job? {
+  if @presence is :offline and not @was_asked_this_cycle { @kind_of_probe() } else { none }
 }
 
-// Returns the same job for a device that the user has asked for, unless it has had this cycle's
-// probe.
-internal fn Peer.requested_job(self) -> Job? {
-  if @was_probed_this_cycle { none } else { @kind_of_probe() }
+// A requested probe may also go in the cycle that took its device offline.
+internal fn Peer.requested_probe_job(self) -> Job? {
+  if @presence is :offline and not @was_probed_this_cycle { @kind_of_probe() } else { none }
 }
 
 // A device that may still hold an event isn't reset, since it would then send it a second time.
 fn Peer.kind_of_probe(self) -> Job {
-  if @needs_reset { :reset } else { :check }
+  if @recovery.needs_reset { :reset } else { :check }
 }
 
-// Returns the request that starts a job.
-internal fn Peer.begin(edit self, job: Job, now: MonotonicTime) -> Request {
+// Records the first try of a job, and returns its request.
+internal fn Peer.begin(edit self, job: Job, now: MonotonicTime, timeout: Duration) -> Request {
   @was_asked_this_cycle = true
+  if @presence is :offline {
+    @probed_at = now
+    @was_probed_this_cycle = true
+  }
+
   body: RequestBody = match job {
     :reset => {
-      @was_reset_this_cycle = true
-      @newest_at_reset = @commands.last()?.id
+      @recovery.begin_reset(@commands.last()?.id, now, timeout)
       :reset
     }
     :check => :check
@@ -254,12 +248,16 @@ internal spec fn Peer.is_asking(self, job: Job, request: Request) -> Bool {
 // Returns the probe that the device has been sent since it went offline, if any.
 internal spec fn Peer.unanswered_probe(self) -> Request? {
   if @probed_at is none { return none }
-  Request { address: @address, bit: @bit, body: if @needs_reset { :reset } else { :check } }
+  Request {
+    address: @address,
+    bit: @bit,
+    body: if @recovery.needs_reset { :reset } else { :check },
+  }
 }
 
 // A device is reset exactly when it needs to be, and an offline one is only probed.
 internal spec fn Peer.allows(self, job: Job) -> Bool {
-  (job is :reset) == @needs_reset and (@presence is not :offline or job is :reset | :check)
+  (job is :reset) == @recovery.needs_reset and (@presence is not :offline or job is :reset | :check)
 }
 
 // Whether this is the reply to `job`, and not a repeat of the one to an earlier request.
@@ -295,7 +293,7 @@ internal fn Peer.finish(
   edit notices: Deque<Notice>,
 ) {
   spec drops_queue = reply.body is :restarted
-    and (old @was_reset_this_cycle or (old self).has_command_from_before_reset())
+    and (old @recovery.was_reset_this_cycle or (old self).has_command_from_before_reset())
 
   claim if drops_queue { @commands.is_empty() } else { identical(@commands, old @commands) }
 
@@ -314,19 +312,8 @@ internal fn Peer.finish(
   }
 
   match reply.body {
-    :ready => @needs_reset = false
-    :restarted => {
-      @needs_reset = true
-      @are_reads_held = @was_reset_this_cycle
-      @schedule.start_full_read()
-      notices.push_back(:restarted(@address))
-
-      // An earlier try may have run before the restart, so the command isn't sent again.
-      if job is :command(id) { notices.push_back(:outcome(@address, id, :unknown)) }
-
-      // A device that kept restarting could otherwise keep its queue waiting for ever.
-      if @was_reset_this_cycle or @has_command_from_before_reset() { @drop_commands(edit notices) }
-    }
+    :ready => @recovery.finish_reset()
+    :restarted => @handle_restart(job, edit notices)
     :idle => {}
     :event(event) => notices.push_back(:event(@address, event))
     :answer(answer) => if job is :read(index) {
@@ -338,8 +325,23 @@ internal fn Peer.finish(
   }
 }
 
-internal fn Peer.has_command_from_before_reset(self) -> Bool {
-  @commands.first() is some(oldest) and @newest_at_reset is some(id) and Int(oldest.id) <= Int(id)
+// Ends a job that found the device restarted.
+fn Peer.handle_restart(edit self, job: Job, edit notices: Deque<Notice>) {
+  @recovery.note_restart()
+  @schedule.start_full_read()
+  notices.push_back(:restarted(@address))
+
+  // An earlier try may have run before the restart, so the command isn't sent again.
+  if job is :command(id) { notices.push_back(:outcome(@address, id, :unknown)) }
+  if @commands.first()?.id is some(oldest) and @recovery.should_end_queue(oldest) {
+    @drop_commands(edit notices)
+  }
+}
+
+internal spec fn Peer.has_command_from_before_reset(self) -> Bool {
+  @commands.first() is some(oldest)
+    and @recovery.newest_at_reset is some(id)
+    and Int(oldest.id) <= Int(id)
 }
 
 fn outcome_of(answer: Answer) -> Outcome {

@@ -135,7 +135,7 @@ spec fn Diary.agrees_with(self, peer: Peer, listing: Listing) -> Bool {
   entries = peer.schedule.entries
   peer.address == listing.address
     and (peer.presence is :offline) == @is_offline
-    and peer.needs_reset != @is_reset
+    and peer.recovery.needs_reset != @is_reset
     and peer.watch == listing.watch
     and peer.heard_at == @heard_at
     and (not @is_offline or (@samples.is_empty() and @heard_at is none))

@@ -42,7 +42,7 @@ pub type Link {
       and (saved.body is :ready or not @needs_reset())
   }
 
-spec fn Link.needs_reset(self) -> Bool { @master.peers.get(@index)?.needs_reset == true }
+spec fn Link.needs_reset(self) -> Bool { @master.peers.get(@index)?.recovery.needs_reset == true }
 
 spec fn Link.open_body(self) -> RequestBody? {
   if @master.exchange is some(open) and open.turn.index == @index {

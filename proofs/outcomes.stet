@@ -40,7 +40,7 @@ pub fn Ledger.next(edit self, now: MonotonicTime) -> Action {
   // The link is never left idle while a command has yet to end, unless its device awaits a reset.
   claim if result is :wait(_)
       and @master.exchange is none
-      and not @master.peers[@index].needs_reset {
+      and not @master.peers[@index].recovery.needs_reset {
     @ended == @accepted
   }
 

@@ -69,7 +69,9 @@ spec fn learns_nothing(before: Master, after: Master) -> Bool {
 }
 
 spec fn has_same_sequence(peer: Peer, was: Peer) -> Bool {
-  peer.address == was.address and peer.bit == was.bit and peer.needs_reset == was.needs_reset
+  peer.address == was.address
+    and peer.bit == was.bit
+    and peer.recovery.needs_reset == was.recovery.needs_reset
 }
 
 spec fn has_same_watch(peer: Peer, was: Peer) -> Bool {
@@ -115,13 +117,17 @@ spec fn remembers_resets(
     expected = if started_turn(before, after, action) == Turn { index, job: :reset } {
       (true, now + before.options.timeout * 10, was.commands.last()?.id)
     } else if after.cycle != before.cycle {
-      (false, MonotonicTime.distant_past(), was.newest_at_reset)
+      (false, MonotonicTime.distant_past(), was.recovery.newest_at_reset)
     } else {
-      (was.was_reset_this_cycle, was.next_reset_at, was.newest_at_reset)
+      (was.recovery.was_reset_this_cycle, was.recovery.next_reset_at, was.recovery.newest_at_reset)
     }
 
     after.peers.get(index) is some(peer)
-      and (peer.was_reset_this_cycle, peer.next_reset_at, peer.newest_at_reset) == expected
+      and (
+        peer.recovery.was_reset_this_cycle,
+        peer.recovery.next_reset_at,
+        peer.recovery.newest_at_reset,
+      ) == expected
   }
 }
 
@@ -159,14 +165,14 @@ spec fn accepts(before: Master, after: Master, asked: Int, job: Job, reply: Repl
       if index == asked {
         greeting = if was.presence is :online { [] } else { [Notice.online(was.address)] }
         drops_queue = reply.body is :restarted
-          and (was.was_reset_this_cycle or was.has_command_from_before_reset())
+          and (was.recovery.was_reset_this_cycle or was.has_command_from_before_reset())
         dropped = if drops_queue { was.queued_outcomes() } else { [] }
         after.notices.into_list()
             == before.notices.into_list() + greeting + notices_of(was, job, reply) + dropped
           and peer.address == was.address
           and peer.presence is :online
           and peer.bit != was.bit
-          and peer.needs_reset == (reply.body is :restarted)
+          and peer.recovery.needs_reset == (reply.body is :restarted)
           and peer.has_events == reply.has_events
           and if drops_queue {
             peer.commands.is_empty()

@@ -6,10 +6,11 @@ spec fn Master.owes_poll(self) -> Bool {
   any peer in @peers {
     if peer.presence is :offline {
       not peer.was_asked_this_cycle and @probes_this_cycle < @options.probes_per_cycle
-    } else if peer.needs_reset {
-      not peer.was_reset_this_cycle
+    } else if peer.recovery.needs_reset {
+      not peer.recovery.was_reset_this_cycle
     } else {
-      not peer.was_asked_this_cycle or not (peer.are_reads_held or peer.schedule.due.is_empty())
+      not peer.was_asked_this_cycle
+        or not (peer.recovery.are_reads_held or peer.schedule.due.is_empty())
     }
   }
 }
@@ -45,7 +46,7 @@ spec fn Master.owes_timed_poll(self, now: MonotonicTime) -> Bool {
 
 spec fn Master.owes_timed_poll_or_reset(self, now: MonotonicTime) -> Bool {
   any peer in @peers {
-    peer.is_timed_due(now) or (peer.has_restarted() and now >= peer.next_reset_at)
+    peer.is_timed_due(now) or (peer.has_restarted() and now >= peer.recovery.next_reset_at)
   }
 }
 
@@ -130,8 +131,8 @@ spec fn spaces_resets(before: Master, after: Master, action: Action, now: Monoto
   if started_turn(before, after, action) is some(Turn { index, job: :reset })
       and before.peers.get(index) is some(was)
       and was.presence is :online
-      and was.was_reset_this_cycle {
-    after.cycle != before.cycle or now >= was.next_reset_at
+      and was.recovery.was_reset_this_cycle {
+    after.cycle != before.cycle or now >= was.recovery.next_reset_at
   }
 }
 
@@ -338,11 +339,19 @@ spec fn opens(before: Master, after: Master, turn: Turn, now: MonotonicTime) -> 
       if index == turn.index {
         peer.was_asked_this_cycle
           and peer.was_probed_this_cycle == (was.was_probed_this_cycle or was.presence is :offline)
-          and (peer.was_reset_this_cycle, peer.next_reset_at, peer.newest_at_reset)
+          and (
+            peer.recovery.was_reset_this_cycle,
+            peer.recovery.next_reset_at,
+            peer.recovery.newest_at_reset,
+          )
             == if turn.job is :reset {
               (true, now + before.options.timeout * 10, was.commands.last()?.id)
             } else {
-              (was.was_reset_this_cycle, was.next_reset_at, was.newest_at_reset)
+              (
+                was.recovery.was_reset_this_cycle,
+                was.recovery.next_reset_at,
+                was.recovery.newest_at_reset,
+              )
             }
       } else {
         identical(peer, was)
