@@ -30,16 +30,15 @@ pub type Master {
   // The peers that have had a requested probe since the last usual one, while another was offline.
   // They get no other until a usual one has gone, so that requests can't shut those out.
   internal readonly gone_ahead: Set<Size> = Set(),
-  urgent_in_a_row: Size = 0,
-  timed_in_a_row: Size = 0,
-  // The searches for a peer start at these indexes, so that each gets its turn.
   next_to_probe: Size = 0,
-  next_urgent: Size = 0,
-  next_timed: Size = 0,
+  urgent: Line = Line {},
+  timed: Line = Line {},
   internal readonly commands_accepted: Size = 0,
 }
   claim @probes_this_cycle <= @options.probes_per_cycle
-  claim @next_to_probe <= @peers.size and @next_urgent <= @peers.size and @next_timed <= @peers.size
+  claim @next_to_probe <= @peers.size
+    and @urgent.start <= @peers.size
+    and @timed.start <= @peers.size
 
   claim every later in 0..@peers.size {
     every earlier in 0..later { @peers[earlier].address != @peers[later].address }
@@ -81,10 +80,8 @@ pub type Master {
       and @probes_this_cycle == old @probes_this_cycle
       and @next_to_probe == old @next_to_probe
       and identical(@gone_ahead, old @gone_ahead)
-      and @urgent_in_a_row == old @urgent_in_a_row
-      and @next_urgent == old @next_urgent
-      and @timed_in_a_row == old @timed_in_a_row
-      and @next_timed == old @next_timed
+      and @urgent == old @urgent
+      and @timed == old @timed
       and every index, was in old @peers {
         @peers.get(index)?.was_asked_this_cycle == was.was_asked_this_cycle
           and @peers.get(index)?.recovery.was_reset_this_cycle == was.recovery.was_reset_this_cycle
@@ -185,7 +182,7 @@ pub fn Master.next(edit self, now: MonotonicTime) -> Action {
   claim if result is :wait(until) {
     match @exchange {
       some(open) => until == open.deadline
-      none => not @has_poll_to_send() and not @owes_timed_poll(now) and @is_next_due_at(until)
+      none => not @has_cycle_poll() and not @owes_timed_poll(now) and @is_next_due_at(until)
     }
   }
 
@@ -208,7 +205,7 @@ pub fn Master.next(edit self, now: MonotonicTime) -> Action {
 
   // What the master knows of a device changes only if a request to it goes unanswered.
   claim match (old self).failed_turn(now) {
-    some(Turn { index, job: :read(entry) }) =>
+    some(Turn { index, job: :read(entry), .. }) =>
       follows_up(old self, self, result, index, entry) and loses_nothing(old self, self, result)
     some(turn) => gives_up(old self, self, result, turn)
     none => learns_nothing(old self, self) and loses_nothing(old self, self, result)
@@ -237,7 +234,7 @@ pub fn Master.next(edit self, now: MonotonicTime) -> Action {
   if edit @exchange is some(open) {
     if now < open.deadline { return :wait(open.deadline) }
     if open.retries_left == 0 and open.turn.job is :read(entry) {
-      return :send(@open(Turn { index: open.turn.index, job: :follow_up(entry) }, now).encode())
+      return :send(@open(Turn { ..open.turn, job: :follow_up(entry) }, now).encode())
     }
 
     open.retries_left -= 1
@@ -338,12 +335,11 @@ fn Master.close_if_unanswered(edit self, now: MonotonicTime) {
   @exchange = none
 }
 
+// Opens an exchange, and returns the request for its first try.
 fn Master.open(edit self, turn: Turn, now: MonotonicTime) -> Request {
   proved require turn.index < @peers.size and @peers[turn.index].allows(turn.job)
   proved require @notices.is_empty()
-  proved require if @peers[turn.index].presence is :offline {
-    @probes_this_cycle < @options.probes_per_cycle
-  }
+  proved require if @peers[turn.index].presence is :offline { @probes_this_cycle > 0 }
 
   claim turn.job is :follow_up(_) or learns_nothing(old self, self)
   claim @notices.is_empty()
@@ -353,11 +349,6 @@ fn Master.open(edit self, turn: Turn, now: MonotonicTime) -> Request {
   }
 
   is_probe = @peers[turn.index].presence is :offline
-  if is_probe {
-    @move_probe_lines(turn.index)
-    @probes_this_cycle += 1
-  }
-
   request = @peers[turn.index].begin(turn.job, now, @options.timeout)
   @exchange = Exchange {
     turn,

@@ -2,27 +2,34 @@
 part of master
 
 // A job for the peer at an index.
-internal data Turn { index: Size, job: Job }
+internal data Turn { index: Size, job: Job, reason: Reason }
+
+// Why a turn was chosen. The last three are the polls of the cycle.
+internal type Reason =
+  | urgent  // A command, an event collection, or the reset after a restart.
+  | timed   // A timed read, or a watched device's check.
+  | requested_probe
+  | owed  // A reset, read or check that the cycle owes a device that isn't offline.
+  | usual_probe
+
+// How the peers take turns at urgent work, or at timed polls.
+type Line {
+  // The search for a peer starts at this index, so that each gets its turn.
+  start: Size = 0,
+  // The length of the current burst.
+  in_a_row: Size = 0,
+}
+
+fn Line.serve(edit self, index: Size) {
+  @start = index + 1
+  @in_a_row += 1
+}
 
 // Uses the free link for the next turn, starting a cycle first if it's time.
 fn Master.start_turn(edit self, now: MonotonicTime) -> Action {
   proved require @exchange is none and @notices.is_empty()
-  claim counts_probes(old self, self, result)
-  claim probes_each_once(old self, self, result)
-  claim remembers_resets(old self, self, result, now)
-  claim spaces_resets(old self, self, result, now)
-  claim puts_urgent_work_first(old self, self, result, now)
-  claim keeps_to_burst(old self, self, result, now)
-  claim keeps_urgent_line(old self, self, result, now)
-  claim leaves_nobody_out(old self, self, result)
-  claim keeps_to_timed_burst(old self, self, result, now)
-  claim keeps_request_line(old self, self, result)
-  claim keeps_probe_round(old self, self, result)
-  claim probes_in_every_cycle(old self, self, result)
-  claim brings_requests_nearer(old self, self)
-  claim learns_nothing(old self, self) and loses_nothing(old self, self, result)
 
-  if now >= @next_cycle_at and @routine_turn() is none { @start_cycle(now) }
+  if now >= @next_cycle_at and @owed_turn() is none { @start_cycle(now) }
 
   // A new cycle doesn't change which timed polls are due.
   prove every index, was in old @peers {
@@ -34,7 +41,12 @@ fn Master.start_turn(edit self, now: MonotonicTime) -> Action {
     @owes_poll() == ((old self).owes_poll() or @cycle != old @cycle)
   }
 
-  turn = @choose_turn(now) else return :wait(@idle_until())
+  turn = @choose_turn(now) else {
+    @end_bursts()
+    return :wait(@idle_until())
+  }
+
+  @count_turn(turn)
   :send(@open(turn, now).encode())
 }
 
@@ -58,77 +70,42 @@ fn Master.start_cycle(edit self, now: MonotonicTime) {
   for edit peer in @peers { peer.start_cycle(now) }
 }
 
-// Urgent jobs go first, then timed ones, and then the cycle's, starting with requested probes. Each
-// burst is followed by a job of lower rank, so that every cycle ends.
-fn Master.choose_turn(edit self, now: MonotonicTime) -> Turn? {
-  claim identical(self, Master {
-    ..old self,
-    urgent_in_a_row: @urgent_in_a_row,
-    timed_in_a_row: @timed_in_a_row,
-    next_urgent: @next_urgent,
-    next_timed: @next_timed,
-  })
-
+// Urgent work goes ahead of polls. But a poll follows each burst, so that every cycle ends.
+fn Master.choose_turn(self, now: MonotonicTime) -> Turn? {
   claim match result {
-    some(turn) => @may_start(turn)
-    none => not @has_poll_to_send()
-      and not @owes_timed_poll(now)
-      and every peer in @peers { peer.urgent_job(now) is none }
+    some(turn) => @may_start(turn) and @has_true_reason(turn, now)
+    none => not (@has_cycle_poll() or @owes_timed_poll(now) or @has_urgent_work(now))
   }
 
-  claim match result {
-    some(turn) if @was_urgent(turn) =>
-      @timed_in_a_row == old @timed_in_a_row and @next_timed == old @next_timed
-    some(turn) if (old self).is_turn_of_timed(@has_poll_to_send(), now) =>
-      @peers[turn.index].is_next_timed(turn.job, now)
-        and @timed_in_a_row == old @timed_in_a_row + 1
-        and moves_up_timed_line(old self, @next_timed, turn.index, now)
-    else => @timed_in_a_row == 0
-      and @next_timed == old @next_timed
-      and if result is some(turn) { @is_turn_of_cycle(turn) }
+  if @urgent.in_a_row < @options.urgent_burst {
+    @urgent_turn(now) else @choose_poll(now)
+  } else {
+    @choose_poll(now) else @urgent_turn(now)
   }
+}
 
-  claim match result {
-    some(turn) if @was_urgent(turn) => @peers[turn.index].urgent_job(now) == turn.job
-      and @urgent_in_a_row == old @urgent_in_a_row + 1
-      and (@urgent_in_a_row <= @options.urgent_burst
-        or not (@has_poll_to_send() or @owes_timed_poll(now)))
-      and @has_moved_up_urgent_line(old @next_urgent, turn.index, now)
-    else => @urgent_in_a_row == 0
-      and @next_urgent == old @next_urgent
-      and (old @urgent_in_a_row >= @options.urgent_burst
-        or every peer in @peers { peer.urgent_job(now) is none })
+// Timed polls go ahead of the cycle's in the same way.
+fn Master.choose_poll(self, now: MonotonicTime) -> Turn? {
+  if @timed.in_a_row < @options.timed_burst {
+    @timed_turn(now) else @cycle_turn()
+  } else {
+    @cycle_turn() else @timed_turn(now)
   }
+}
 
-  claim if result is some(turn) and @peers[turn.index].presence is :offline {
-    @has_free_request(turn.index) or @is_first_in_round(turn.index, @next_to_probe)
-  }
-
-  routine = @requested_turn() else @routine_turn()
-  timed = @timed_turn(now)
-  may_be_urgent = (routine is none and timed is none) or @urgent_in_a_row < @options.urgent_burst
-  if may_be_urgent and @find_turn(@next_urgent, peer => peer.urgent_job(now)) is some(urgent) {
-    @urgent_in_a_row += 1
-    @next_urgent = urgent.index + 1
-    return urgent
-  }
-
-  @urgent_in_a_row = 0
-  if timed is some(turn) and (routine is none or @timed_in_a_row < @options.timed_burst) {
-    @timed_in_a_row += 1
-    @next_timed = turn.index + 1
-    return turn
-  }
-
-  @timed_in_a_row = 0
-  routine
+fn Master.urgent_turn(self, now: MonotonicTime) -> Turn? {
+  @find_turn(:urgent, @urgent.start, peer => peer.urgent_job(now))
 }
 
 fn Master.timed_turn(self, now: MonotonicTime) -> Turn? {
   claim (result is not none) == @owes_timed_poll(now)
 
-  if @has_timed_polls { @find_turn(@next_timed, peer => peer.timed_job(now)) } else { none }
+  if not @has_timed_polls { return none }
+  @find_turn(:timed, @timed.start, peer => peer.timed_job(now))
 }
+
+// Returns the next poll of the cycle.
+fn Master.cycle_turn(self) -> Turn? { @requested_turn() else @owed_turn() }
 
 // Returns the first requested probe that may go now.
 fn Master.requested_turn(self) -> Turn? {
@@ -140,27 +117,27 @@ fn Master.requested_turn(self) -> Turn? {
   if @probes_this_cycle >= @options.probes_per_cycle { return none }
   for index in @requested {
     if not @gone_ahead.has(index) and @peers[index].requested_probe_job() is some(job) {
-      return Turn { index, job }
+      return Turn { index, job, reason: :requested_probe }
     }
   }
 
   none
 }
 
-// Returns the next turn of this cycle, or none if the cycle is over. Probes come last, since each
-// is likely to hold the link for a whole timeout.
-fn Master.routine_turn(self) -> Turn? {
-  if @has_timed_polls and @find_turn(0, peer => peer.early_reset_job()) is some(turn) {
+// Returns the next poll that this cycle has to send before it's over, which a requested probe
+// isn't. Usual probes come last, since each is likely to hold the link for a whole timeout.
+fn Master.owed_turn(self) -> Turn? {
+  if @has_timed_polls and @find_turn(:owed, 0, peer => peer.early_reset_job()) is some(turn) {
     return turn
   }
 
-  if @find_turn(0, peer => peer.owed_job()) is some(turn) { return turn }
+  if @find_turn(:owed, 0, peer => peer.owed_job()) is some(turn) { return turn }
   if @probes_this_cycle >= @options.probes_per_cycle { return none }
-  @find_turn(@next_to_probe, peer => peer.usual_probe_job())
+  @find_turn(:usual_probe, @next_to_probe, peer => peer.usual_probe_job())
 }
 
 // Finds the first peer that has a job, going round the list from `start`.
-fn Master.find_turn(self, start: Size, job_of: fn(Peer) -> Job?) -> Turn? {
+fn Master.find_turn(self, reason: Reason, start: Size, job_of: fn(Peer) -> Job?) -> Turn? {
   proved require start <= @peers.size
   claim if result is some(turn) {
     turn.index < @peers.size and job_of(@peers[turn.index]) == turn.job
@@ -178,24 +155,51 @@ fn Master.find_turn(self, start: Size, job_of: fn(Peer) -> Job?) -> Turn? {
     }
 
     index = (start + offset) % @peers.size
-    if job_of(@peers[index]) is some(job) { return Turn { index, job } }
+    if job_of(@peers[index]) is some(job) { return Turn { index, job, reason } }
   }
 
   none
 }
 
-// Notes a probe, which is a usual one unless its device's request was free to go. Either kind
-// ends that request.
-fn Master.move_probe_lines(edit self, probed: Size) {
-  address = @peers[probed].address
-  if not @requested.has(probed) or @gone_ahead.has(probed) {
-    @next_to_probe = probed + 1
-    @gone_ahead.clear()
-  } else if @peers.any(peer => peer.presence is :offline and peer.address != address) {
-    @gone_ahead.add(probed)
+// Counts a turn in the bursts, and moves on the line that it was chosen from.
+fn Master.count_turn(edit self, turn: Turn) {
+  proved require turn.index < @peers.size
+  proved require if turn.reason is :usual_probe | :requested_probe {
+    @probes_this_cycle < @options.probes_per_cycle
   }
 
-  if @requested.find(probed) is some(place) { _ = @requested.remove(place) }
+  match turn.reason {
+    :urgent => @urgent.serve(turn.index)
+    :timed => {
+      @urgent.in_a_row = 0
+      @timed.serve(turn.index)
+    }
+    :requested_probe => {
+      @end_bursts()
+      if @is_another_offline(turn.index) { @gone_ahead.add(turn.index) }
+    }
+    :owed => @end_bursts()
+    :usual_probe => {
+      @end_bursts()
+      @next_to_probe = turn.index + 1
+      @gone_ahead.clear()
+    }
+  }
+
+  if turn.reason is :usual_probe | :requested_probe {
+    @probes_this_cycle += 1
+    if @requested.find(turn.index) is some(place) { _ = @requested.remove(place) }
+  }
+}
+
+fn Master.end_bursts(edit self) {
+  @urgent.in_a_row = 0
+  @timed.in_a_row = 0
+}
+
+fn Master.is_another_offline(self, index: Size) -> Bool {
+  address = @peers[index].address
+  @peers.any(peer => peer.presence is :offline and peer.address != address)
 }
 
 // Returns when the next cycle, timed poll or urgent reset falls due, whichever is soonest.

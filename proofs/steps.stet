@@ -22,7 +22,7 @@ spec fn follows_up(
 ) -> Bool {
   action is :send(_)
     and after.exchange is some(open)
-    and open.turn == Turn { index: asked, job: :follow_up(entry) }
+    and (open.turn.index, open.turn.job) == (asked, :follow_up(entry))
     and open.retries_left == 0
     and after.peers.size == before.peers.size
     and every index, was in before.peers {
@@ -114,7 +114,10 @@ spec fn remembers_resets(
   now: MonotonicTime,
 ) -> Bool {
   every index, was in before.peers {
-    expected = if started_turn(before, after, action) == Turn { index, job: :reset } {
+    is_reset_now = started_turn(before, after, action) is some(turn)
+      and turn.index == index
+      and turn.job is :reset
+    expected = if is_reset_now {
       (true, now + before.options.timeout * 10, was.commands.last()?.id)
     } else if after.cycle != before.cycle {
       (false, MonotonicTime.distant_past(), was.recovery.newest_at_reset)

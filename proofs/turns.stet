@@ -32,7 +32,7 @@ spec fn Master.first_request(self) -> Int? {
   )
 }
 
-spec fn Master.has_poll_to_send(self) -> Bool { @owes_poll() or @first_request() is not none }
+spec fn Master.has_cycle_poll(self) -> Bool { @owes_poll() or @first_request() is not none }
 
 // Whether `turn` is the first requested probe, or if there's none, a poll that the cycle owes.
 spec fn Master.is_turn_of_cycle(self, turn: Turn) -> Bool {
@@ -69,6 +69,35 @@ spec fn Master.may_start(self, turn: Turn) -> Bool {
     }
 }
 
+spec fn Master.has_urgent_work(self, now: MonotonicTime) -> Bool {
+  any peer in @peers { peer.urgent_job(now) is not none }
+}
+
+// Whether the turn is what its reason says, is first in its line, and has nothing of higher rank
+// that should go ahead of it.
+spec fn Master.has_true_reason(self, turn: Turn, now: MonotonicTime) -> Bool {
+  peer = @peers.get(turn.index) else return false
+  is_burst_over = @urgent.in_a_row >= @options.urgent_burst
+  may_poll = is_burst_over or not @has_urgent_work(now)
+  is_timed_next = @is_turn_of_timed(@has_cycle_poll(), now)
+  is_cycle_poll = may_poll and not is_timed_next and @is_turn_of_cycle(turn)
+  match turn.reason {
+    :urgent => peer.urgent_job(now) == turn.job
+      and not (is_burst_over and (@has_cycle_poll() or @owes_timed_poll(now)))
+      and @is_first_in_line(turn.index, @urgent.start, other => other.urgent_job(now) is not none)
+    :timed => may_poll
+      and is_timed_next
+      and peer.is_next_timed(turn.job, now)
+      and @is_first_in_line(turn.index, @timed.start, other => other.is_timed_due(now))
+    :requested_probe => is_cycle_poll and @has_free_request(turn.index)
+    :owed => is_cycle_poll and peer.presence is not :offline
+    :usual_probe => is_cycle_poll
+      and peer.presence is :offline
+      and not @has_free_request(turn.index)
+      and @is_first_in_round(turn.index, @next_to_probe)
+  }
+}
+
 // Until the burst is used up, no device's urgent work waits for a poll, whatever state the others
 // are in.
 spec fn puts_urgent_work_first(
@@ -78,7 +107,7 @@ spec fn puts_urgent_work_first(
   now: MonotonicTime,
 ) -> Bool {
   is_poll = started_turn(before, after, action) is some(turn) and not after.was_urgent(turn)
-  if is_poll and before.urgent_in_a_row < before.options.urgent_burst {
+  if is_poll and before.urgent.in_a_row < before.options.urgent_burst {
     every was in before.peers {
       was.urgent_job(now) is none and not (was.has_restarted() and after.cycle != before.cycle)
     }
@@ -89,11 +118,11 @@ spec fn puts_urgent_work_first(
 // burst ends only with a poll, or when no urgent work is left.
 spec fn keeps_to_burst(before: Master, after: Master, action: Action, now: MonotonicTime) -> Bool {
   match started_turn(before, after, action) {
-    some(turn) if after.was_urgent(turn) => after.urgent_in_a_row == before.urgent_in_a_row + 1
-      and (after.urgent_in_a_row <= after.options.urgent_burst
-        or not (after.has_poll_to_send() or before.owes_timed_poll(now)))
-    some(_) => after.urgent_in_a_row == 0
-    none => after.urgent_in_a_row == before.urgent_in_a_row
+    some(turn) if after.was_urgent(turn) => after.urgent.in_a_row == before.urgent.in_a_row + 1
+      and (after.urgent.in_a_row <= after.options.urgent_burst
+        or not (after.has_cycle_poll() or before.owes_timed_poll(now)))
+    some(_) => after.urgent.in_a_row == 0
+    none => after.urgent.in_a_row == before.urgent.in_a_row
       or every peer in after.peers { peer.urgent_job(now) is none }
   }
 }
@@ -107,28 +136,35 @@ spec fn keeps_urgent_line(
   now: MonotonicTime,
 ) -> Bool {
   if started_turn(before, after, action) is some(turn) and after.was_urgent(turn) {
-    after.has_moved_up_urgent_line(before.next_urgent, turn.index, now)
+    after.moves_up(
+      before.urgent,
+      after.urgent,
+      turn.index,
+      peer => peer.urgent_job(now) is not none,
+    )
   } else {
-    after.next_urgent == before.next_urgent
+    after.urgent.start == before.urgent.start
   }
 }
 
-spec fn Master.has_moved_up_urgent_line(
+// Whether every waiting peer, other than the one that was served, is nearer the front of its line.
+spec fn Master.moves_up(
   self,
-  old_start: Int,
-  asked: Int,
-  now: MonotonicTime,
+  from: Line,
+  to: Line,
+  served: Int,
+  is_waiting: fn(Peer) -> Bool,
 ) -> Bool {
   every index, peer in @peers {
-    index == asked
-      or peer.urgent_job(now) is none
-      or @place_in_line(index, @next_urgent) < @place_in_line(index, old_start)
+    index == served
+      or not is_waiting(peer)
+      or @place_in_line(index, to.start) < @place_in_line(index, from.start)
   }
 }
 
 // A cycle that has sent an online device a reset sends it no other until `next_reset_at`.
 spec fn spaces_resets(before: Master, after: Master, action: Action, now: MonotonicTime) -> Bool {
-  if started_turn(before, after, action) is some(Turn { index, job: :reset })
+  if started_turn(before, after, action) is some(Turn { index, job: :reset, .. })
       and before.peers.get(index) is some(was)
       and was.presence is :online
       and was.recovery.was_reset_this_cycle {
@@ -147,34 +183,29 @@ spec fn keeps_to_timed_burst(
   is_new_cycle = after.cycle != before.cycle
   match started_turn(before, after, action) {
     some(turn) if not after.was_urgent(turn) => before.peers.get(turn.index) is some(was)
-      and if before.is_turn_of_timed(before.has_poll_to_send() or is_new_cycle, now) {
-        was.is_next_timed(turn.job, now) and after.timed_in_a_row == before.timed_in_a_row + 1
+      and if before.is_turn_of_timed(before.has_cycle_poll() or is_new_cycle, now) {
+        was.is_next_timed(turn.job, now) and after.timed.in_a_row == before.timed.in_a_row + 1
       } else {
-        (is_new_cycle or before.is_turn_of_cycle(turn)) and after.timed_in_a_row == 0
+        (is_new_cycle or before.is_turn_of_cycle(turn)) and after.timed.in_a_row == 0
       }
-    else => after.timed_in_a_row
-      == if action is :wait(_) and after.exchange is none { 0 } else { before.timed_in_a_row }
+    else => after.timed.in_a_row
+      == if action is :wait(_) and after.exchange is none { 0 } else { before.timed.in_a_row }
   }
 }
 
 spec fn Master.is_turn_of_timed(self, is_poll_owed: Bool, now: MonotonicTime) -> Bool {
-  @owes_timed_poll(now) and (@timed_in_a_row < @options.timed_burst or not is_poll_owed)
+  @owes_timed_poll(now) and (@timed.in_a_row < @options.timed_burst or not is_poll_owed)
 }
 
 // A device that's due a timed poll never loses its place in the line, and moves up whenever another
 // gets one. So it waits for fewer timed polls than there are devices.
 spec fn keeps_timed_line(before: Master, after: Master, now: MonotonicTime) -> Bool {
-  if after.timed_in_a_row <= before.timed_in_a_row { return after.next_timed == before.next_timed }
-  after.exchange is some(open)
-    and moves_up_timed_line(before, after.next_timed, open.turn.index, now)
-}
-
-spec fn moves_up_timed_line(before: Master, start: Int, polled: Int, now: MonotonicTime) -> Bool {
-  every index, was in before.peers {
-    index == polled
-      or not was.is_timed_due(now)
-      or before.place_in_line(index, start) < before.place_in_line(index, before.next_timed)
+  if after.timed.in_a_row <= before.timed.in_a_row {
+    return after.timed.start == before.timed.start
   }
+
+  after.exchange is some(open)
+    and before.moves_up(before.timed, after.timed, open.turn.index, peer => peer.is_timed_due(now))
 }
 
 // Each poll of the cycle is the first requested probe that may go, if there is one. A request
@@ -188,7 +219,7 @@ spec fn keeps_request_line(before: Master, after: Master, action: Action) -> Boo
   }
 
   leaves_request_line(before, after, turn.index)
-    and if not after.was_urgent(turn) and after.timed_in_a_row == 0 and first is some(place) {
+    and if not after.was_urgent(turn) and after.timed.in_a_row == 0 and first is some(place) {
       before.requested.get(place) == turn.index
     }
 }
@@ -212,12 +243,24 @@ spec fn keeps_probe_round(before: Master, after: Master, action: Action) -> Bool
   }
 }
 
-spec fn Master.is_first_in_round(self, probed: Int, start: Int) -> Bool {
+// Whether no waiting peer comes before `first`, going round the list from `start`.
+spec fn Master.is_first_in_line(
+  self,
+  first: Int,
+  start: Int,
+  is_waiting: fn(Peer) -> Bool,
+) -> Bool {
   every index, peer in @peers {
-    if peer.presence is :offline and not peer.was_asked_this_cycle {
-      @place_in_line(probed, start) <= @place_in_line(index, start)
-    }
+    if is_waiting(peer) { @place_in_line(first, start) <= @place_in_line(index, start) }
   }
+}
+
+spec fn Master.is_first_in_round(self, probed: Int, start: Int) -> Bool {
+  @is_first_in_line(
+    probed,
+    start,
+    peer => peer.presence is :offline and not peer.was_asked_this_cycle,
+  )
 }
 
 // A usual probe moves the round on, and frees every request. A requested one does neither, and has
@@ -323,7 +366,7 @@ spec fn started_turn(before: Master, after: Master, action: Action) -> Turn? {
 
 // Whether the turn that has just started was urgent. A reset is, unless it ended the burst.
 spec fn Master.was_urgent(self, turn: Turn) -> Bool {
-  turn.job is :collect | :command(_) or (turn.job is :reset and @urgent_in_a_row > 0)
+  turn.job is :collect | :command(_) or (turn.job is :reset and @urgent.in_a_row > 0)
 }
 
 // How many peers come before the one at `index`, going round the list from `start`.
@@ -331,36 +374,29 @@ spec fn Master.place_in_line(self, index: Int, start: Int) -> Int {
   if index >= start { index - start } else { index - start + @peers.size }
 }
 
-// What the first try of a turn changes, of all that decides later turns.
+// What the first try of a turn changes in the peers, of all that decides later turns.
 spec fn opens(before: Master, after: Master, turn: Turn, now: MonotonicTime) -> Bool {
-  after.peers.size == before.peers.size
-    and (every index, was in before.peers {
-      peer = after.peers[index]
-      if index == turn.index {
-        peer.was_asked_this_cycle
-          and peer.was_probed_this_cycle == (was.was_probed_this_cycle or was.presence is :offline)
-          and (
-            peer.recovery.was_reset_this_cycle,
-            peer.recovery.next_reset_at,
-            peer.recovery.newest_at_reset,
-          )
-            == if turn.job is :reset {
-              (true, now + before.options.timeout * 10, was.commands.last()?.id)
-            } else {
-              (
-                was.recovery.was_reset_this_cycle,
-                was.recovery.next_reset_at,
-                was.recovery.newest_at_reset,
-              )
-            }
-      } else {
-        identical(peer, was)
-      }
-    })
-    and leaves_request_line(before, after, turn.index)
-    and if before.peers.get(turn.index)?.presence == :offline {
-      moves_probe_round(before, after, turn.index)
+  after.peers.size == before.peers.size and every index, was in before.peers {
+    peer = after.peers[index]
+    if index == turn.index {
+      peer.was_asked_this_cycle
+        and peer.was_probed_this_cycle == (was.was_probed_this_cycle or was.presence is :offline)
+        and (
+          peer.recovery.was_reset_this_cycle,
+          peer.recovery.next_reset_at,
+          peer.recovery.newest_at_reset,
+        )
+          == if turn.job is :reset {
+            (true, now + before.options.timeout * 10, was.commands.last()?.id)
+          } else {
+            (
+              was.recovery.was_reset_this_cycle,
+              was.recovery.next_reset_at,
+              was.recovery.newest_at_reset,
+            )
+          }
     } else {
-      after.next_to_probe == before.next_to_probe and identical(after.gone_ahead, before.gone_ahead)
+      identical(peer, was)
     }
+  }
 }
