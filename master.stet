@@ -5,6 +5,7 @@ part proofs/steps, proofs/turns
 import ./frame { Address, Point, Reply, Request }
 import ./notice { CommandId, Notice }
 import ./peer { Command, Job, Peer }
+import ./probes { ProbeLines }
 import ./schedule { Status }
 import ./setup { Listing, Options, SetupError }
 
@@ -24,19 +25,13 @@ pub type Master {
   // The number of cycles that have started.
   pub readonly cycle: Size = 0,
   next_cycle_at: MonotonicTime = MonotonicTime.distant_past(),
-  internal readonly probes_this_cycle: Size = 0,
-  // The indexes of the peers that are waiting for a requested probe, in the order of asking.
-  internal readonly requested: List<Size> = [],
-  // The peers that have had a requested probe since the last usual one, while another was offline.
-  // They get no other until a usual one has gone, so that requests can't shut those out.
-  internal readonly gone_ahead: Set<Size> = Set(),
-  next_to_probe: Size = 0,
+  internal readonly probes: ProbeLines = ProbeLines.new(),
   urgent: Line = Line {},
   timed: Line = Line {},
   internal readonly commands_accepted: Size = 0,
 }
-  claim @probes_this_cycle <= @options.probes_per_cycle
-  claim @next_to_probe <= @peers.size
+  claim @probes.sent_this_cycle <= @options.probes_per_cycle
+  claim @probes.next_usual <= @peers.size
     and @urgent.start <= @peers.size
     and @timed.start <= @peers.size
 
@@ -50,17 +45,15 @@ pub type Master {
     peer.was_asked_this_cycle or not peer.recovery.was_reset_this_cycle
   }
   claim every peer in @peers { peer.was_asked_this_cycle or not peer.was_probed_this_cycle }
-  claim every peer in @peers { @probes_this_cycle > 0 or not peer.was_probed_this_cycle }
+  claim every peer in @peers {
+    @probes.sent_this_cycle > 0 or not peer.was_probed_this_cycle
+  }
   claim every peer in @peers { peer.presence is :offline or peer.probed_at is none }
   claim every peer in @peers { @has_timed_polls or peer.has_only_ordinary_polls() }
 
-  // A device waits for at most one requested probe, and only while it's offline.
-  claim every index in @requested { @peers.get(index)?.presence == :offline }
-  claim every later in 0..@requested.size {
-    every earlier in 0..later { @requested[earlier] != @requested[later] }
-  }
-
-  claim every index in @gone_ahead { index < @peers.size }
+  // A device waits for a requested probe only while it's offline.
+  claim every index in @probes.requested { @peers.get(index)?.presence == :offline }
+  claim every index in @probes.gone_ahead { index < @peers.size }
 
   // The open request is the one for its job, and isn't retried if it's a follow-up or a probe.
   claim if @exchange is some(open) {
@@ -77,9 +70,9 @@ pub type Master {
   claim every pub method except [next] {
     @cycle == old @cycle
       and @next_cycle_at == old @next_cycle_at
-      and @probes_this_cycle == old @probes_this_cycle
-      and @next_to_probe == old @next_to_probe
-      and identical(@gone_ahead, old @gone_ahead)
+      and @probes.sent_this_cycle == old @probes.sent_this_cycle
+      and @probes.next_usual == old @probes.next_usual
+      and identical(@probes.gone_ahead, old @probes.gone_ahead)
       and @urgent == old @urgent
       and @timed == old @timed
       and every index, was in old @peers {
@@ -261,8 +254,9 @@ pub fn Master.receive(edit self, frame: [u8]) -> ignorable Bool {
   }
 
   // A request for a probe lapses exactly when its device comes back, and no other loses its place.
-  claim @requested == (old @requested).filter(index => @peers.get(index)?.presence == :offline)
-  claim every place, index in @requested { (old @requested)[place..].has(index) }
+  claim @probes.requested
+    == (old @probes.requested).filter(index => @peers.get(index)?.presence == :offline)
+  claim every place, index in @probes.requested { (old @probes.requested)[place..].has(index) }
 
   reply = Reply.decode(frame) else return false
   index = @index_of(reply.address) else return false
@@ -275,7 +269,7 @@ pub fn Master.receive(edit self, frame: [u8]) -> ignorable Bool {
   }
 
   // The device is online, so any request for a probe lapses.
-  @requested.retain(waiting => waiting != index)
+  @probes.end_request(index)
   true
 }
 
@@ -285,7 +279,7 @@ pub fn Master.submit(edit self, address: Address, take command: List<u8>) -> Com
     fails SubmitError {
   claim succeeds
     == any peer in old @peers { peer.address == address and peer.presence is not :offline }
-  claim @exchange == old @exchange and @requested == old @requested
+  claim @exchange == old @exchange and @probes.requested == old @probes.requested
 
   edit peer = @peers[@index_of(address) else fail :unlisted(address)]
   if peer.presence is :offline { fail :offline(address) }
@@ -302,18 +296,22 @@ pub fn Master.submit(edit self, address: Address, take command: List<u8>) -> Com
 // while another was offline, this one also waits until a usual probe has gone since then.
 pub fn Master.request_probe(edit self, address: Address) fails ProbeError {
   claim succeeds == any peer in old @peers { peer.address == address and peer.presence is :offline }
-  claim identical(self, Master { ..old self, requested: @requested })
-  claim if fails { @requested == old @requested }
+  claim identical(self, Master { ..old self, probes: @probes })
+  claim if fails { @probes.requested == old @probes.requested }
   claim every index, peer in @peers {
     if succeeds and peer.address == address {
-      @requested
-        == if (old @requested).has(index) { old @requested } else { old @requested + [index] }
+      @probes.requested
+        == if (old @probes.requested).has(index) {
+          old @probes.requested
+        } else {
+          old @probes.requested + [index]
+        }
     }
   }
 
   index = @index_of(address) else fail :unlisted(address)
   if @peers[index].presence is not :offline { fail :not_offline(address) }
-  @requested.push_unique(index)
+  @probes.add_request(index)
 }
 
 // Returns how far a device's values can be trusted, or none if it isn't listed.
@@ -339,7 +337,7 @@ fn Master.close_if_unanswered(edit self, now: MonotonicTime) {
 fn Master.open(edit self, turn: Turn, now: MonotonicTime) -> Request {
   proved require turn.index < @peers.size and @peers[turn.index].allows(turn.job)
   proved require @notices.is_empty()
-  proved require if @peers[turn.index].presence is :offline { @probes_this_cycle > 0 }
+  proved require if @peers[turn.index].presence is :offline { @probes.sent_this_cycle > 0 }
 
   claim turn.job is :follow_up(_) or learns_nothing(old self, self)
   claim @notices.is_empty()

@@ -66,7 +66,7 @@ fn Master.start_cycle(edit self, now: MonotonicTime) {
 
   @cycle += 1
   @next_cycle_at = now + @options.cycle_time
-  @probes_this_cycle = 0
+  @probes.start_cycle()
   for edit peer in @peers { peer.start_cycle(now) }
 }
 
@@ -110,13 +110,14 @@ fn Master.cycle_turn(self) -> Turn? { @requested_turn() else @owed_turn() }
 // Returns the first requested probe that may go now.
 fn Master.requested_turn(self) -> Turn? {
   claim match @first_request() {
-    some(place) => result is some(turn) and turn.index == @requested[place] and @may_start(turn)
+    some(place) =>
+      result is some(turn) and turn.index == @probes.requested[place] and @may_start(turn)
     none => result is none
   }
 
-  if @probes_this_cycle >= @options.probes_per_cycle { return none }
-  for index in @requested {
-    if not @gone_ahead.has(index) and @peers[index].requested_probe_job() is some(job) {
+  if not @has_room_for_probe() { return none }
+  for index in @probes.requested {
+    if not @probes.gone_ahead.has(index) and @peers[index].requested_probe_job() is some(job) {
       return Turn { index, job, reason: :requested_probe }
     }
   }
@@ -132,9 +133,11 @@ fn Master.owed_turn(self) -> Turn? {
   }
 
   if @find_turn(:owed, 0, peer => peer.owed_job()) is some(turn) { return turn }
-  if @probes_this_cycle >= @options.probes_per_cycle { return none }
-  @find_turn(:usual_probe, @next_to_probe, peer => peer.usual_probe_job())
+  if not @has_room_for_probe() { return none }
+  @find_turn(:usual_probe, @probes.next_usual, peer => peer.usual_probe_job())
 }
+
+fn Master.has_room_for_probe(self) -> Bool { @probes.sent_this_cycle < @options.probes_per_cycle }
 
 // Finds the first peer that has a job, going round the list from `start`.
 fn Master.find_turn(self, reason: Reason, start: Size, job_of: fn(Peer) -> Job?) -> Turn? {
@@ -164,9 +167,7 @@ fn Master.find_turn(self, reason: Reason, start: Size, job_of: fn(Peer) -> Job?)
 // Counts a turn in the bursts, and moves on the line that it was chosen from.
 fn Master.count_turn(edit self, turn: Turn) {
   proved require turn.index < @peers.size
-  proved require if turn.reason is :usual_probe | :requested_probe {
-    @probes_this_cycle < @options.probes_per_cycle
-  }
+  proved require if turn.reason is :usual_probe | :requested_probe { @has_room_for_probe() }
 
   match turn.reason {
     :urgent => @urgent.serve(turn.index)
@@ -176,19 +177,13 @@ fn Master.count_turn(edit self, turn: Turn) {
     }
     :requested_probe => {
       @end_bursts()
-      if @is_another_offline(turn.index) { @gone_ahead.add(turn.index) }
+      @probes.count_requested(turn.index, @is_another_offline(turn.index))
     }
     :owed => @end_bursts()
     :usual_probe => {
       @end_bursts()
-      @next_to_probe = turn.index + 1
-      @gone_ahead.clear()
+      @probes.count_usual(turn.index)
     }
-  }
-
-  if turn.reason is :usual_probe | :requested_probe {
-    @probes_this_cycle += 1
-    if @requested.find(turn.index) is some(place) { _ = @requested.remove(place) }
   }
 }
 

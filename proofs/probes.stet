@@ -46,7 +46,7 @@ pub type Bystander { master: Master, index: Size, address: Address, since: Size 
   claim @since == @master.cycle or (@since < @master.cycle and @has_moved_up())
 
 spec fn Bystander.has_moved_up(self) -> Bool {
-  first_probes = @master.cycle - @since - if @master.probes_this_cycle == 0 { 1 } else { 0 }
+  first_probes = @master.cycle - @since - if @master.probes.sent_this_cycle == 0 { 1 } else { 0 }
   @master.peers.get(@index) is some(peer)
     and peer.presence is :offline
     and not peer.was_asked_this_cycle

@@ -7,11 +7,13 @@ pub type Requester { master: Master, index: Size, address: Address, waiting: Wai
   claim @master.peers.get(@index)?.address == @address
 
   // The master holds the request until it sends the device a frame or accepts a reply from it.
-  claim @master.requested.has(@index) == (@waiting is not none)
+  claim @master.probes.requested.has(@index) == (@waiting is not none)
 
   // Each later cycle has a probe, and its first brings this request nearer.
   claim if @waiting is some(waiting) {
-    every place, index in @master.requested { index != @index or @has_moved_up(waiting, place) }
+    every place, index in @master.probes.requested {
+      index != @index or @has_moved_up(waiting, place)
+    }
   }
 
 // The cycle in which the user asked, and how many cycles' first probes could then go to others.
@@ -21,7 +23,7 @@ spec fn Requester.has_moved_up(self, waiting: Waiting, place: Int) -> Bool {
   ahead = place + @master.probes_until_free(@index)
   later_cycles = @master.cycle - waiting.cycle
   if later_cycles == 0 { return ahead <= waiting.ahead }
-  first_probes = if @master.probes_this_cycle == 0 { later_cycles - 1 } else { later_cycles }
+  first_probes = if @master.probes.sent_this_cycle == 0 { later_cycles - 1 } else { later_cycles }
   later_cycles > 0
     and ahead <= waiting.ahead - first_probes
     and @master.peers.get(@index)?.was_asked_this_cycle == false
@@ -34,8 +36,8 @@ pub fn Requester.new(listings: [Listing], options: Options, index: Size) -> Requ
 }
 
 pub fn Requester.request_probe(edit self, address: Address) {
-  ahead = @master.requested.size
-    + if @master.gone_ahead.has(@index) { @master.peers.size } else { 0 }
+  ahead = @master.probes.requested.size
+    + if @master.probes.gone_ahead.has(@index) { @master.peers.size } else { 0 }
   @master.request_probe(address)
   if address == @address and @waiting is none { @waiting = Waiting { cycle: @master.cycle, ahead } }
 }

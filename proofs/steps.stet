@@ -89,8 +89,8 @@ spec fn remembers_probes(before: Master, after: Master, action: Action) -> Bool 
 }
 
 spec fn counts_probes(before: Master, after: Master, action: Action) -> Bool {
-  after.probes_this_cycle
-    == (if after.cycle == before.cycle { before.probes_this_cycle } else { 0 })
+  after.probes.sent_this_cycle
+    == (if after.cycle == before.cycle { before.probes.sent_this_cycle } else { 0 })
       + (if action is :send(_) and after.is_probing() { 1 } else { 0 })
 }
 

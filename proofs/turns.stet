@@ -5,7 +5,7 @@ part of master
 spec fn Master.owes_poll(self) -> Bool {
   any peer in @peers {
     if peer.presence is :offline {
-      not peer.was_asked_this_cycle and @probes_this_cycle < @options.probes_per_cycle
+      not peer.was_asked_this_cycle and @probes.sent_this_cycle < @options.probes_per_cycle
     } else if peer.recovery.needs_reset {
       not peer.recovery.was_reset_this_cycle
     } else {
@@ -17,18 +17,18 @@ spec fn Master.owes_poll(self) -> Bool {
 
 // A request is free unless it's waiting for a usual probe to go.
 spec fn Master.has_free_request(self, index: Size) -> Bool {
-  @requested.has(index) and not @gone_ahead.has(index)
+  @probes.requested.has(index) and not @probes.gone_ahead.has(index)
 }
 
 spec fn Master.first_free_request(self) -> Int? {
-  @requested.find_where(index => not @gone_ahead.has(index))
+  @probes.requested.find_where(index => not @probes.gone_ahead.has(index))
 }
 
 // Returns the place in line of the first free request that this cycle's allotment has room for.
 spec fn Master.first_request(self) -> Int? {
-  if @probes_this_cycle >= @options.probes_per_cycle { return none }
-  @requested.find_where(
-    index => not @gone_ahead.has(index) and @peers.get(index)?.was_probed_this_cycle == false
+  if @probes.sent_this_cycle >= @options.probes_per_cycle { return none }
+  @probes.requested.find_where(
+    index => not @probes.gone_ahead.has(index) and @peers.get(index)?.was_probed_this_cycle == false
   )
 }
 
@@ -36,7 +36,7 @@ spec fn Master.has_cycle_poll(self) -> Bool { @owes_poll() or @first_request() i
 
 // Whether `turn` is the first requested probe, or if there's none, a poll that the cycle owes.
 spec fn Master.is_turn_of_cycle(self, turn: Turn) -> Bool {
-  if @first_request() is some(place) { return @requested.get(place) == turn.index }
+  if @first_request() is some(place) { return @probes.requested.get(place) == turn.index }
   @peers.get(turn.index) is some(peer) and peer.is_owed(turn.job)
 }
 
@@ -64,8 +64,8 @@ spec fn Master.may_start(self, turn: Turn) -> Bool {
     and (if turn.job is :command(id) { peer.commands.first()?.id == id })
     and if peer.presence is :offline {
       not peer.was_probed_this_cycle
-        and @probes_this_cycle < @options.probes_per_cycle
-        and (not peer.was_asked_this_cycle or @requested.has(turn.index))
+        and @probes.sent_this_cycle < @options.probes_per_cycle
+        and (not peer.was_asked_this_cycle or @probes.requested.has(turn.index))
     }
 }
 
@@ -94,7 +94,7 @@ spec fn Master.has_true_reason(self, turn: Turn, now: MonotonicTime) -> Bool {
     :usual_probe => is_cycle_poll
       and peer.presence is :offline
       and not @has_free_request(turn.index)
-      and @is_first_in_round(turn.index, @next_to_probe)
+      and @is_first_in_round(turn.index, @probes.next_usual)
   }
 }
 
@@ -211,7 +211,8 @@ spec fn keeps_timed_line(before: Master, after: Master, now: MonotonicTime) -> B
 // Each poll of the cycle is the first requested probe that may go, if there is one. A request
 // leaves the line exactly when its device is probed.
 spec fn keeps_request_line(before: Master, after: Master, action: Action) -> Bool {
-  turn = started_turn(before, after, action) else return after.requested == before.requested
+  turn = started_turn(before, after, action)
+    else return after.probes.requested == before.probes.requested
   first = if after.cycle != before.cycle {
     before.first_free_request()
   } else {
@@ -220,14 +221,16 @@ spec fn keeps_request_line(before: Master, after: Master, action: Action) -> Boo
 
   leaves_request_line(before, after, turn.index)
     and if not after.was_urgent(turn) and after.timed.in_a_row == 0 and first is some(place) {
-      before.requested.get(place) == turn.index
+      before.probes.requested.get(place) == turn.index
     }
 }
 
 spec fn leaves_request_line(before: Master, after: Master, asked: Size) -> Bool {
-  (before.requested.has(asked) or after.requested == before.requested)
-    and every place, index in before.requested {
-      index != asked or after.requested == before.requested[..place] + before.requested[place + 1..]
+  (before.probes.requested.has(asked) or after.probes.requested == before.probes.requested)
+    and every place, index in before.probes.requested {
+      index != asked
+        or after.probes.requested
+          == before.probes.requested[..place] + before.probes.requested[place + 1..]
     }
 }
 
@@ -237,9 +240,10 @@ spec fn keeps_probe_round(before: Master, after: Master, action: Action) -> Bool
   if started_turn(before, after, action) is some(turn) and after.is_probing() {
     moves_probe_round(before, after, turn.index)
       and (before.has_free_request(turn.index)
-        or after.is_first_in_round(turn.index, before.next_to_probe))
+        or after.is_first_in_round(turn.index, before.probes.next_usual))
   } else {
-    after.next_to_probe == before.next_to_probe and identical(after.gone_ahead, before.gone_ahead)
+    after.probes.next_usual == before.probes.next_usual
+      and identical(after.probes.gone_ahead, before.probes.gone_ahead)
   }
 }
 
@@ -267,16 +271,17 @@ spec fn Master.is_first_in_round(self, probed: Int, start: Int) -> Bool {
 // gone ahead if another device is offline.
 spec fn moves_probe_round(before: Master, after: Master, probed: Size) -> Bool {
   if not before.has_free_request(probed) {
-    return after.next_to_probe == probed + 1 and after.gone_ahead.is_empty()
+    return after.probes.next_usual == probed + 1 and after.probes.gone_ahead.is_empty()
   }
 
   is_alone = every index, was in before.peers { index == probed or was.presence is not :offline }
-  after.next_to_probe == before.next_to_probe
+  after.probes.next_usual == before.probes.next_usual
     and if is_alone {
-      identical(after.gone_ahead, before.gone_ahead)
+      identical(after.probes.gone_ahead, before.probes.gone_ahead)
     } else {
-      after.gone_ahead.size == before.gone_ahead.size + 1 and every index: Size {
-        after.gone_ahead.has(index) == (index == probed or before.gone_ahead.has(index))
+      after.probes.gone_ahead.size == before.probes.gone_ahead.size + 1 and every index: Size {
+        after.probes.gone_ahead.has(index)
+          == (index == probed or before.probes.gone_ahead.has(index))
       }
     }
 }
@@ -285,12 +290,12 @@ spec fn moves_probe_round(before: Master, after: Master, probed: Size) -> Bool {
 // and its first probe is for the oldest request that isn't waiting for a usual one.
 spec fn probes_in_every_cycle(before: Master, after: Master, action: Action) -> Bool {
   is_new_cycle = after.cycle != before.cycle
-  owes_first_probe = before.probes_this_cycle == 0
+  owes_first_probe = before.probes.sent_this_cycle == 0
     and any was in before.peers { was.presence is :offline and not was.was_asked_this_cycle }
 
   not (is_new_cycle and owes_first_probe)
     and if is_first_probe(before, after) and before.first_free_request() is some(place) {
-      started_turn(before, after, action)?.index == before.requested.get(place)
+      started_turn(before, after, action)?.index == before.probes.requested.get(place)
     }
 }
 
@@ -298,29 +303,29 @@ spec fn probes_in_every_cycle(before: Master, after: Master, action: Action) -> 
 // offline.
 internal spec fn Master.probes_until_usual(self) -> Int {
   claim result >= 1 by {
-    pigeonhole_in_range(@gone_ahead.keys(), index => index, 0, @peers.size)
+    pigeonhole_in_range(@probes.gone_ahead.keys(), index => index, 0, @peers.size)
   }
 
-  @peers.size - @gone_ahead.size + 1
+  @peers.size - @probes.gone_ahead.size + 1
 }
 
 internal spec fn Master.probes_until_free(self, index: Size) -> Int {
-  if @gone_ahead.has(index) { @probes_until_usual() } else { 0 }
+  if @probes.gone_ahead.has(index) { @probes_until_usual() } else { 0 }
 }
 
 // The most probes that can go, up to and including the next one to the offline peer at `index`.
 internal spec fn Master.probes_until_probed(self, index: Size) -> Int {
   claim if index < @peers.size { 1 <= result <= @peers.size * (@peers.size + 1) }
 
-  @place_in_line(index, @next_to_probe) * (@peers.size + 1) + @probes_until_usual()
+  @place_in_line(index, @probes.next_usual) * (@peers.size + 1) + @probes_until_usual()
 }
 
 // No request that's still waiting has more probes ahead of it, and after a cycle's first probe each
 // has fewer.
 spec fn brings_requests_nearer(before: Master, after: Master) -> Bool {
   gain = if is_first_probe(before, after) { 1 } else { 0 }
-  every place, index in after.requested {
-    every old_place, old_index in before.requested {
+  every place, index in after.probes.requested {
+    every old_place, old_index in before.probes.requested {
       old_index != index
         or place + after.probes_until_free(index)
           <= old_place + before.probes_until_free(index) - gain
@@ -329,7 +334,8 @@ spec fn brings_requests_nearer(before: Master, after: Master) -> Bool {
 }
 
 spec fn is_first_probe(before: Master, after: Master) -> Bool {
-  after.probes_this_cycle > 0 and (after.cycle != before.cycle or before.probes_this_cycle == 0)
+  after.probes.sent_this_cycle > 0
+    and (after.cycle != before.cycle or before.probes.sent_this_cycle == 0)
 }
 
 // No cycle starts until every device that isn't offline has been sent a request in the last one,
@@ -341,7 +347,7 @@ spec fn leaves_nobody_out(before: Master, after: Master, action: Action) -> Bool
     is_asked_now = started_turn(before, after, action)?.index == index
     after.peers.get(index)?.was_asked_this_cycle == (was_asked or is_asked_now)
       and if was.presence is :offline {
-        not (was_asked and is_asked_now) or before.requested.has(index)
+        not (was_asked and is_asked_now) or before.probes.requested.has(index)
       } else {
         was.was_asked_this_cycle or not is_new_cycle
       }
