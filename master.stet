@@ -1,6 +1,7 @@
 // The master's end of the link, which takes the user's calls and keeps one exchange open.
 part turns
-part proofs/steps, proofs/turns
+part proofs/terms/cycles, proofs/terms/exchanges, proofs/terms/probes, proofs/terms/resets
+part proofs/terms/turns
 
 import ./frame { Address, Point, Reply, Request }
 import ./notice { CommandId, Notice }
@@ -182,7 +183,7 @@ pub fn Master.next(edit self, now: MonotonicTime) -> Action {
   claim puts_urgent_work_first(old self, self, result, now)
 
   // Urgent work can't shut out polls or another device's urgent work, even across cycles.
-  claim keeps_to_burst(old self, self, result, now)
+  claim keeps_to_urgent_burst(old self, self, result, now)
   claim keeps_urgent_line(old self, self, result, now)
   claim leaves_nobody_out(old self, self, result)
 
@@ -357,8 +358,4 @@ fn Master.open(edit self, turn: Turn, now: MonotonicTime) -> Request {
   }
 
   request
-}
-
-spec fn Master.is_probing(self) -> Bool {
-  @exchange is some(open) and @peers.get(open.turn.index)?.presence == :offline
 }

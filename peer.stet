@@ -117,52 +117,6 @@ fn Peer.next_check_at(self) -> MonotonicTime? {
   if @heard_at is some(time) { time + watch } else { MonotonicTime.distant_past() }
 }
 
-// Whether the device is owed a timed read, or the check that its watch calls for.
-internal spec fn Peer.is_timed_due(self, now: MonotonicTime) -> Bool {
-  is_check_due = @watch is some(watch) and match @heard_at {
-    some(heard_at) => now >= heard_at + watch
-    none => now >= MonotonicTime.distant_past()
-  }
-
-  @presence is :online
-    and not @recovery.needs_reset
-    and (is_check_due or @schedule.is_timed_due(now))
-}
-
-// Whether `job` is the timed read that fell due first, or else a check that's due.
-internal spec fn Peer.is_next_timed(self, job: Job, now: MonotonicTime) -> Bool {
-  @is_timed_due(now) and match job {
-    :read(index) => @schedule.is_first_due(index, now)
-    :check => not @schedule.is_timed_due(now)
-    else => false
-  }
-}
-
-// Whether `job` is one of the polls that this cycle has yet to send the device.
-internal spec fn Peer.is_owed(self, job: Job) -> Bool {
-  match job {
-    :reset => not @recovery.was_reset_this_cycle
-    :read(index) => not @recovery.are_reads_held and @schedule.due.first() == index
-    :check => not @was_asked_this_cycle
-    else => false
-  }
-}
-
-// Whether the two are due the same timed polls at the same times.
-internal spec fn Peer.has_same_timers(self, other: Peer) -> Bool {
-  (@presence, @recovery.needs_reset, @watch, @heard_at)
-      == (other.presence, other.recovery.needs_reset, other.watch, other.heard_at)
-    and @schedule.entries.size == other.schedule.entries.size
-    and every index, entry in @schedule.entries {
-      was = other.schedule.entries[index]
-      entry.timing == was.timing and entry.timer() == was.timer()
-    }
-}
-
-internal spec fn Peer.has_only_ordinary_polls(self) -> Bool {
-  @watch is none and every entry in @schedule.entries { entry.timing is :ordinary }
-}
-
 // Returns the next reset, read or check that this cycle owes the device.
 internal fn Peer.owed_job(self) -> Job? {
   if @presence is :offline { return none }
@@ -229,35 +183,6 @@ internal fn Peer.begin(edit self, job: Job, now: MonotonicTime, timeout: Duratio
   }
 
   Request { address: @address, bit: @bit, body }
-}
-
-// Whether `request` is the one for `job`, and has this device's address and bit.
-internal spec fn Peer.is_asking(self, job: Job, request: Request) -> Bool {
-  is_right_body = match job {
-    :reset => request.body is :reset
-    :check | :follow_up(_) => request.body is :check
-    :collect => request.body is :collect
-    :read(index) =>
-      request.body is :task(:read(point)) and @schedule.entries.get(index)?.point == point
-    :command(_) => request.body is :task(:command(_))
-  }
-
-  request.address == @address and request.bit == @bit and is_right_body and @allows(job)
-}
-
-// Returns the probe that the device has been sent since it went offline, if any.
-internal spec fn Peer.unanswered_probe(self) -> Request? {
-  if @probed_at is none { return none }
-  Request {
-    address: @address,
-    bit: @bit,
-    body: if @recovery.needs_reset { :reset } else { :check },
-  }
-}
-
-// A device is reset exactly when it needs to be, and an offline one is only probed.
-internal spec fn Peer.allows(self, job: Job) -> Bool {
-  (job is :reset) == @recovery.needs_reset and (@presence is not :offline or job is :reset | :check)
 }
 
 // Whether this is the reply to `job`, and not a repeat of the one to an earlier request.
@@ -338,12 +263,6 @@ fn Peer.handle_restart(edit self, job: Job, edit notices: Deque<Notice>) {
   }
 }
 
-internal spec fn Peer.has_command_from_before_reset(self) -> Bool {
-  @commands.first() is some(oldest)
-    and @recovery.newest_at_reset is some(id)
-    and Int(oldest.id) <= Int(id)
-}
-
 fn outcome_of(answer: Answer) -> Outcome {
   match answer {
     :done(bytes) => :done(bytes)
@@ -381,6 +300,89 @@ fn Peer.drop_commands(edit self, edit notices: Deque<Notice>) {
   for command in @commands { notices.push_back(:outcome(@address, command.id, :not_sent)) }
 
   @commands.clear()
+}
+
+// Terms for claims
+
+// A device is reset exactly when it needs to be, and an offline one is only probed.
+internal spec fn Peer.allows(self, job: Job) -> Bool {
+  (job is :reset) == @recovery.needs_reset and (@presence is not :offline or job is :reset | :check)
+}
+
+// Whether `request` is the one for `job`, and has this device's address and bit.
+internal spec fn Peer.is_asking(self, job: Job, request: Request) -> Bool {
+  is_right_body = match job {
+    :reset => request.body is :reset
+    :check | :follow_up(_) => request.body is :check
+    :collect => request.body is :collect
+    :read(index) =>
+      request.body is :task(:read(point)) and @schedule.entries.get(index)?.point == point
+    :command(_) => request.body is :task(:command(_))
+  }
+
+  request.address == @address and request.bit == @bit and is_right_body and @allows(job)
+}
+
+// Returns the probe that the device has been sent since it went offline, if any.
+internal spec fn Peer.unanswered_probe(self) -> Request? {
+  if @probed_at is none { return none }
+  Request {
+    address: @address,
+    bit: @bit,
+    body: if @recovery.needs_reset { :reset } else { :check },
+  }
+}
+
+// Whether `job` is one of the polls that this cycle has yet to send the device.
+internal spec fn Peer.is_owed(self, job: Job) -> Bool {
+  match job {
+    :reset => not @recovery.was_reset_this_cycle
+    :read(index) => not @recovery.are_reads_held and @schedule.due.first() == index
+    :check => not @was_asked_this_cycle
+    else => false
+  }
+}
+
+// Whether the device is owed a timed read, or the check that its watch calls for.
+internal spec fn Peer.is_timed_due(self, now: MonotonicTime) -> Bool {
+  is_check_due = @watch is some(watch) and match @heard_at {
+    some(heard_at) => now >= heard_at + watch
+    none => now >= MonotonicTime.distant_past()
+  }
+
+  @presence is :online
+    and not @recovery.needs_reset
+    and (is_check_due or @schedule.is_timed_due(now))
+}
+
+// Whether `job` is the timed read that fell due first, or else a check that's due.
+internal spec fn Peer.is_next_timed(self, job: Job, now: MonotonicTime) -> Bool {
+  @is_timed_due(now) and match job {
+    :read(index) => @schedule.is_first_due(index, now)
+    :check => not @schedule.is_timed_due(now)
+    else => false
+  }
+}
+
+// Whether the two are due the same timed polls at the same times.
+internal spec fn Peer.has_same_timers(self, other: Peer) -> Bool {
+  (@presence, @recovery.needs_reset, @watch, @heard_at)
+      == (other.presence, other.recovery.needs_reset, other.watch, other.heard_at)
+    and @schedule.entries.size == other.schedule.entries.size
+    and every index, entry in @schedule.entries {
+      was = other.schedule.entries[index]
+      entry.timing == was.timing and entry.timer() == was.timer()
+    }
+}
+
+internal spec fn Peer.has_only_ordinary_polls(self) -> Bool {
+  @watch is none and every entry in @schedule.entries { entry.timing is :ordinary }
+}
+
+internal spec fn Peer.has_command_from_before_reset(self) -> Bool {
+  @commands.first() is some(oldest)
+    and @recovery.newest_at_reset is some(id)
+    and Int(oldest.id) <= Int(id)
 }
 
 // Returns how the device's commands end if `job` goes unanswered.

@@ -178,6 +178,8 @@ fn Entry.is_fresh(self, now: MonotonicTime) -> Bool {
   @last is :asked_at(time) and now - time <= @max_age
 }
 
+// Terms for claims
+
 // Returns when the entry falls due, if it's timed.
 internal spec fn Entry.timer(self) -> MonotonicTime? {
   if @timing is :timed { @due_at } else { none }

@@ -109,7 +109,7 @@ fn Master.cycle_turn(self) -> Turn? { @requested_turn() else @owed_turn() }
 
 // Returns the first requested probe that may go now.
 fn Master.requested_turn(self) -> Turn? {
-  claim match @first_request() {
+  claim match @first_sendable_request() {
     some(place) =>
       result is some(turn) and turn.index == @probes.requested[place] and @may_start(turn)
     none => result is none

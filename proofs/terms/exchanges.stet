@@ -1,6 +1,55 @@
-// What one call of `Master.next` or `Master.receive` does. The proofs about whole runs build on
-// this.
+// Terms for what opening, answering or giving up on a request changes.
 part of master
+
+// Opening a request
+
+// Returns the turn whose first try `action` sends. A read's follow-up is part of the read's turn.
+spec fn started_turn(before: Master, after: Master, action: Action) -> Turn? {
+  is_same_turn =
+    before.exchange is some(open) and (open.retries_left > 0 or open.turn.job is :read(_))
+  if action is :send(_) and not is_same_turn { after.exchange?.turn } else { none }
+}
+
+spec fn Master.may_start(self, turn: Turn) -> Bool {
+  peer = @peers.get(turn.index) else return false
+  peer.allows(turn.job)
+    and turn.job is not :follow_up(_)
+    and (if turn.job is :command(id) { peer.commands.first()?.id == id })
+    and if peer.presence is :offline {
+      not peer.was_probed_this_cycle
+        and @probes.sent_this_cycle < @options.probes_per_cycle
+        and (not peer.was_asked_this_cycle or @probes.requested.has(turn.index))
+    }
+}
+
+// What the first try of a turn changes in the peers, of all that decides later turns.
+spec fn opens(before: Master, after: Master, turn: Turn, now: MonotonicTime) -> Bool {
+  after.peers.size == before.peers.size and every index, was in before.peers {
+    peer = after.peers[index]
+    if index == turn.index {
+      peer.was_asked_this_cycle
+        and peer.was_probed_this_cycle == (was.was_probed_this_cycle or was.presence is :offline)
+        and (
+          peer.recovery.was_reset_this_cycle,
+          peer.recovery.next_reset_at,
+          peer.recovery.newest_at_reset,
+        )
+          == if turn.job is :reset {
+            (true, now + before.options.timeout * 10, was.commands.last()?.id)
+          } else {
+            (
+              was.recovery.was_reset_this_cycle,
+              was.recovery.next_reset_at,
+              was.recovery.newest_at_reset,
+            )
+          }
+    } else {
+      identical(peer, was)
+    }
+  }
+}
+
+// Timing out
 
 // Returns the turn whose last try has timed out, unless it's a probe or a report has to go first.
 internal spec fn Master.failed_turn(self, now: MonotonicTime) -> Turn? {
@@ -58,93 +107,7 @@ spec fn gives_up(before: Master, after: Master, action: Action, turn: Turn) -> B
     }
 }
 
-spec fn learns_nothing(before: Master, after: Master) -> Bool {
-  after.peers.size == before.peers.size and every index, was in before.peers {
-    peer = after.peers[index]
-    peer.presence == was.presence
-      and has_same_sequence(peer, was)
-      and has_same_watch(peer, was)
-      and peer.schedule.has_same_values(was.schedule)
-  }
-}
-
-spec fn has_same_sequence(peer: Peer, was: Peer) -> Bool {
-  peer.address == was.address
-    and peer.bit == was.bit
-    and peer.recovery.needs_reset == was.recovery.needs_reset
-}
-
-spec fn has_same_watch(peer: Peer, was: Peer) -> Bool {
-  peer.watch == was.watch and peer.heard_at == was.heard_at
-}
-
-// A device counts as probed from when it's sent a probe, and no timeout or new cycle undoes that.
-spec fn remembers_probes(before: Master, after: Master, action: Action) -> Bool {
-  every index, was in before.peers {
-    is_probed_now =
-      action is :send(_) and after.exchange?.turn.index == index and was.presence is :offline
-    after.peers.get(index) is some(peer)
-      and (peer.probed_at is not none) == (was.probed_at is not none or is_probed_now)
-  }
-}
-
-spec fn counts_probes(before: Master, after: Master, action: Action) -> Bool {
-  after.probes.sent_this_cycle
-    == (if after.cycle == before.cycle { before.probes.sent_this_cycle } else { 0 })
-      + (if action is :send(_) and after.is_probing() { 1 } else { 0 })
-}
-
-// No device is sent two frames in a cycle while it's offline.
-spec fn probes_each_once(before: Master, after: Master, action: Action) -> Bool {
-  every index, was in before.peers {
-    was_probed = was.was_probed_this_cycle and after.cycle == before.cycle
-    is_probed_now =
-      action is :send(_) and after.exchange?.turn.index == index and was.presence is :offline
-    after.peers.get(index)?.was_probed_this_cycle == (was_probed or is_probed_now)
-      and not (was_probed and is_probed_now)
-  }
-}
-
-// A device counts as reset in this cycle from when it's sent a reset until the next cycle starts.
-// That reset's first try marks the end of its queue, and starts the ten timeouts before another.
-spec fn remembers_resets(
-  before: Master,
-  after: Master,
-  action: Action,
-  now: MonotonicTime,
-) -> Bool {
-  every index, was in before.peers {
-    is_reset_now = started_turn(before, after, action) is some(turn)
-      and turn.index == index
-      and turn.job is :reset
-    expected = if is_reset_now {
-      (true, now + before.options.timeout * 10, was.commands.last()?.id)
-    } else if after.cycle != before.cycle {
-      (false, MonotonicTime.distant_past(), was.recovery.newest_at_reset)
-    } else {
-      (was.recovery.was_reset_this_cycle, was.recovery.next_reset_at, was.recovery.newest_at_reset)
-    }
-
-    after.peers.get(index) is some(peer)
-      and (
-        peer.recovery.was_reset_this_cycle,
-        peer.recovery.next_reset_at,
-        peer.recovery.newest_at_reset,
-      ) == expected
-  }
-}
-
-// No notice or command is lost, made up or moved, and the oldest notice is reported first.
-spec fn loses_nothing(before: Master, after: Master, action: Action) -> Bool {
-  are_notices_kept = if action is :report(oldest) {
-    before.notices.into_list() == [oldest] + after.notices.into_list()
-  } else {
-    before.notices.is_empty() and after.notices.is_empty()
-  }
-
-  are_notices_kept
-    and every index in 0..before.peers.size { after.unfinished(index) == before.unfinished(index) }
-}
+// Accepting a reply
 
 // Returns the job of a peer's that this reply answers: its open request, or else its probe.
 spec fn Master.answered_by(self, reply: Reply, index: Int) -> Job? {
@@ -206,6 +169,40 @@ spec fn notices_of(peer: Peer, job: Job, reply: Reply) -> [Notice] {
 spec fn point_of(peer: Peer, job: Job) -> Point? {
   (:read(index) | :follow_up(index)) = job else return none
   peer.schedule.entries.get(index)?.point
+}
+
+// What's left alone
+
+spec fn learns_nothing(before: Master, after: Master) -> Bool {
+  after.peers.size == before.peers.size and every index, was in before.peers {
+    peer = after.peers[index]
+    peer.presence == was.presence
+      and has_same_sequence(peer, was)
+      and has_same_watch(peer, was)
+      and peer.schedule.has_same_values(was.schedule)
+  }
+}
+
+spec fn has_same_sequence(peer: Peer, was: Peer) -> Bool {
+  peer.address == was.address
+    and peer.bit == was.bit
+    and peer.recovery.needs_reset == was.recovery.needs_reset
+}
+
+spec fn has_same_watch(peer: Peer, was: Peer) -> Bool {
+  peer.watch == was.watch and peer.heard_at == was.heard_at
+}
+
+// No notice or command is lost, made up or moved, and the oldest notice is reported first.
+spec fn loses_nothing(before: Master, after: Master, action: Action) -> Bool {
+  are_notices_kept = if action is :report(oldest) {
+    before.notices.into_list() == [oldest] + after.notices.into_list()
+  } else {
+    before.notices.is_empty() and after.notices.is_empty()
+  }
+
+  are_notices_kept
+    and every index in 0..before.peers.size { after.unfinished(index) == before.unfinished(index) }
 }
 
 // Returns a peer's commands that have no outcome yet, oldest first.
