@@ -45,7 +45,11 @@ internal type Schedule {
   // The index after that of the latest ordinary read to be sent.
   after_latest_read: Size = 0,
 }
-  claim are_timers_of(@timers, @entries)
+  claim @timers.is_valid()
+  claim every index, entry in @entries {
+    if entry.timer() is some(due_at) { @timers.has((due_at, index)) }
+  }
+  claim every timer in @timers.entries() { @entries.get(timer.key.1)?.timer() == timer.key.0 }
 
 internal fn Schedule.new(reads: [Read]) -> Schedule {
   entries = reads.map(listed => Entry {
@@ -55,19 +59,12 @@ internal fn Schedule.new(reads: [Read]) -> Schedule {
     timing: if listed.is_timed { :timed } else { :ordinary },
   })
 
-  timers = timers_of(entries)
-  Schedule { entries, timers }
-}
-
-fn timers_of(entries: [Entry]) -> Timers {
-  claim are_timers_of(result, entries)
-
   var timers = Timers.new()
   for index, entry in entries {
     if entry.timing is :timed { _ = timers.put((entry.due_at, index), ()) }
   }
 
-  timers
+  Schedule { entries, timers }
 }
 
 // Periods are counted from the starts of cycles. If they were counted from the reads, one that was
@@ -84,15 +81,16 @@ internal fn Schedule.start_cycle(edit self, now: MonotonicTime) {
 internal fn Schedule.start_full_read(edit self) {
   claim @has_forgotten(old self)
 
-  for edit entry in @entries {
+  @timers.clear()
+  for index, edit entry in @entries {
     entry.last = :unread
     if entry.timing is not :ordinary {
       entry.timing = :timed
       entry.due_at = MonotonicTime.distant_past()
+      _ = @timers.put((entry.due_at, index), ())
     }
   }
 
-  @timers = timers_of(@entries)
   @first_to_read = @after_latest_read
   @line_up(_ => true)
 }
@@ -102,8 +100,8 @@ fn Schedule.line_up(edit self, is_due: fn(Entry) -> Bool) {
   claim every index in @due { @entries.get(index)?.timing != :timed }
 
   @due.clear()
-  for offset in 0..@entries.size {
-    index = (@first_to_read + offset) % @entries.size
+  for at in @first_to_read..(@first_to_read + @entries.size) {
+    index = if at < @entries.size { at } else { at - @entries.size }
     entry = @entries[index]
     if entry.timing is not :timed and is_due(entry) { @due.push_back(index) }
   }
@@ -183,14 +181,6 @@ fn Entry.is_fresh(self, now: MonotonicTime) -> Bool {
 // Returns when the entry falls due, if it's timed.
 internal spec fn Entry.timer(self) -> MonotonicTime? {
   if @timing is :timed { @due_at } else { none }
-}
-
-spec fn are_timers_of(timers: Timers, entries: [Entry]) -> Bool {
-  timers.is_valid()
-    and (every index, entry in entries {
-      if entry.timer() is some(due_at) { timers.has((due_at, index)) }
-    })
-    and every timer in timers.entries() { entries.get(timer.key.1)?.timer() == timer.key.0 }
 }
 
 internal spec fn Schedule.is_timed_due(self, now: MonotonicTime) -> Bool {
