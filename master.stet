@@ -153,50 +153,6 @@ pub fn Master.next(edit self, now: MonotonicTime) -> Action {
   claim if started_turn(old self, self, result) is not none { @exchange?.asked_at == now }
   claim result is :send(_) or @exchange is none or @exchange == old @exchange
 
-  // Every frame to an offline device counts against its cycle's allotment.
-  claim counts_probes(old self, self, result)
-  claim probes_each_once(old self, self, result)
-
-  claim remembers_probes(old self, self, result)
-  claim remembers_resets(old self, self, result, now)
-  claim spaces_resets(old self, self, result, now)
-
-  claim if @cycle == old @cycle {
-    @next_cycle_at == old @next_cycle_at
-  } else {
-    @cycle == old @cycle + 1
-      and now >= old @next_cycle_at
-      and @next_cycle_at == now + @options.cycle_time
-  }
-
-  claim starts_on_time(old self, self, result, now)
-
-  // It waits only for a reply, the next cycle, a timed poll or a reset, and no longer than it has
-  // to.
-  claim if result is :wait(until) {
-    match @exchange {
-      some(open) => until == open.deadline
-      none => not @has_cycle_poll() and not @owes_timed_poll(now) and @is_next_due_at(until)
-    }
-  }
-
-  claim puts_urgent_work_first(old self, self, result, now)
-
-  // Urgent work can't shut out polls or another device's urgent work, even across cycles.
-  claim keeps_to_urgent_burst(old self, self, result, now)
-  claim keeps_urgent_line(old self, self, result, now)
-  claim leaves_nobody_out(old self, self, result)
-
-  // Timed polls go ahead of the cycle's, and can't shut out those or another device's timed polls.
-  claim keeps_to_timed_burst(old self, self, result, now)
-  claim keeps_timed_line(old self, self, now)
-
-  // Requested probes go ahead of the cycle's other polls, in order, and none is forgotten.
-  claim keeps_request_line(old self, self, result)
-  claim keeps_probe_round(old self, self, result)
-  claim probes_in_every_cycle(old self, self, result)
-  claim brings_requests_nearer(old self, self)
-
   // What the master knows of a device changes only if a request to it goes unanswered.
   claim match (old self).failed_turn(now) {
     some(Turn { index, job: :read(entry), .. }) =>
@@ -214,10 +170,55 @@ pub fn Master.next(edit self, now: MonotonicTime) -> Action {
     }
   }
 
+  // A cycle starts on time, once the last one has polled every device that isn't offline.
+  claim if @cycle == old @cycle {
+    @next_cycle_at == old @next_cycle_at
+  } else {
+    @cycle == old @cycle + 1
+      and now >= old @next_cycle_at
+      and @next_cycle_at == now + @options.cycle_time
+  }
+
+  claim starts_on_time(old self, self, result, now)
+  claim leaves_nobody_out(old self, self, result)
+
+  // It waits only for a reply, the next cycle, a timed poll or a reset, and no longer than it has
+  // to.
+  claim if result is :wait(until) {
+    match @exchange {
+      some(open) => until == open.deadline
+      none => not @has_cycle_poll() and not @owes_timed_poll(now) and @is_next_due_at(until)
+    }
+  }
+
   // The link isn't left idle while a device has urgent work.
   claim if result is :wait(_) and @exchange is none {
     every peer in @peers { peer.urgent_job(now) is none }
   }
+
+  // Urgent work goes first, and can't shut out polls or another device's, even across cycles.
+  claim puts_urgent_work_first(old self, self, result, now)
+  claim keeps_to_urgent_burst(old self, self, result, now)
+  claim keeps_urgent_line(old self, self, result, now)
+
+  // Timed polls go ahead of the cycle's, and can't shut out those or another device's timed polls.
+  claim keeps_to_timed_burst(old self, self, result, now)
+  claim keeps_timed_line(old self, self, now)
+
+  // Within a cycle, an online device's resets are ten timeouts apart.
+  claim remembers_resets(old self, self, result, now)
+  claim spaces_resets(old self, self, result, now)
+
+  // Every frame to an offline device is a probe, and counts against its cycle's allotment.
+  claim counts_probes(old self, self, result)
+  claim probes_each_once(old self, self, result)
+  claim remembers_probes(old self, self, result)
+
+  // Requested probes go ahead of the cycle's other polls, in order, and none is forgotten.
+  claim keeps_request_line(old self, self, result)
+  claim keeps_probe_round(old self, self, result)
+  claim probes_in_every_cycle(old self, self, result)
+  claim brings_requests_nearer(old self, self)
 
   // Earlier reports go first, so that a device is reported as offline as soon as it counts as such.
   if @notices.is_empty() { @close_if_unanswered(now) }
@@ -296,17 +297,14 @@ pub fn Master.submit(edit self, address: Address, take command: List<u8>) -> Com
 // `probes_per_cycle`, or has already probed the device. If the device's last requested probe went
 // while another was offline, this one also waits until a usual probe has gone since then.
 pub fn Master.request_probe(edit self, address: Address) fails ProbeError {
+  spec waiting = old @probes.requested
+
   claim succeeds == any peer in old @peers { peer.address == address and peer.presence is :offline }
   claim identical(self, Master { ..old self, probes: @probes })
-  claim if fails { @probes.requested == old @probes.requested }
+  claim if fails { @probes.requested == waiting }
   claim every index, peer in @peers {
     if succeeds and peer.address == address {
-      @probes.requested
-        == if (old @probes.requested).has(index) {
-          old @probes.requested
-        } else {
-          old @probes.requested + [index]
-        }
+      @probes.requested == if waiting.has(index) { waiting } else { waiting + [index] }
     }
   }
 

@@ -6,11 +6,11 @@ internal data Turn { index: Size, job: Job, reason: Reason }
 
 // Why a turn was chosen. The last three are the polls of the cycle.
 internal type Reason =
-  | urgent  // A command, an event collection, or the reset after a restart.
-  | timed   // A timed read, or a watched device's check.
-  | requested_probe
-  | owed  // A reset, read or check that the cycle owes a device that isn't offline.
-  | usual_probe
+  | urgent           // A command, an event collection, or the reset after a restart.
+  | timed            // A timed read, or a watched device's check.
+  | requested_probe  // The user asked for it.
+  | owed             // A reset, read or check that the cycle owes a device that isn't offline.
+  | usual_probe      // It's this device's turn among those that are offline.
 
 // How the peers take turns at urgent work, or at timed polls.
 type Line {
@@ -25,7 +25,8 @@ fn Line.serve(edit self, index: Size) {
   @in_a_row += 1
 }
 
-// Uses the free link for the next turn, starting a cycle first if it's time.
+// Uses the free link for the next turn, starting a cycle first if it's time. The claims of `next`,
+// its only caller, say what it has to do.
 fn Master.start_turn(edit self, now: MonotonicTime) -> Action {
   proved require @exchange is none and @notices.is_empty()
 
