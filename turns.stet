@@ -158,7 +158,9 @@ fn Master.find_turn(self, reason: Reason, start: Size, job_of: fn(Peer) -> Job?)
       @place_in_line(index, start) >= offset or job_of(@peers[index]) is none
     }
 
-    index = (start + offset) % @peers.size
+    // A `%` here makes a long list of devices much slower.
+    at = start + offset
+    index = if at < @peers.size { at } else { at - @peers.size }
     if job_of(@peers[index]) is some(job) { return Turn { index, job, reason } }
   }
 
