@@ -40,6 +40,8 @@ internal data Peer {
 }
 
 internal fn Peer.new(listing: Listing) -> Peer {
+  claim result.address == listing.address
+
   Peer {
     address: listing.address,
     schedule: Schedule.new(listing.reads),

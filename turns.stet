@@ -25,10 +25,20 @@ fn Line.serve(edit self, index: Size) {
   @in_a_row += 1
 }
 
-// Uses the free link for the next turn, starting a cycle first if it's time. The claims of `next`,
-// its only caller, say what it has to do.
+// Uses the free link for the next turn, starting a cycle first if it's time.
 fn Master.start_turn(edit self, now: MonotonicTime) -> Action {
   proved require @exchange is none and @notices.is_empty()
+
+  // The claims of `next`, its only caller, say what this has to do. The hardest are repeated
+  // here, since the prover is slow or reaches its limit if it has to work them out from there.
+  claim learns_nothing(old self, self) and loses_nothing(old self, self, result)
+  claim keeps_urgent_line(old self, self, result, now)
+  claim keeps_timed_line(old self, self, now)
+  claim counts_probes(old self, self, result)
+  claim keeps_request_line(old self, self, result)
+  claim keeps_probe_round(old self, self, result)
+  claim probes_in_every_cycle(old self, self, result)
+  claim brings_requests_nearer(old self, self)
 
   if now >= @next_cycle_at and @owed_turn() is none { @start_cycle(now) }
 
@@ -41,6 +51,14 @@ fn Master.start_turn(edit self, now: MonotonicTime) -> Action {
   prove if @owes_timed_poll(now) {
     @owes_poll() == ((old self).owes_poll() or @cycle != old @cycle)
   }
+
+  // In a new cycle, any free request may be sent.
+  prove @first_sendable_request()
+    == if @cycle == old @cycle {
+      (old self).first_sendable_request()
+    } else {
+      (old self).first_free_request()
+    }
 
   turn = @choose_turn(now) else {
     @end_bursts()
