@@ -79,7 +79,7 @@ type Station {
   // The point that's owed a `:no_answer` notice.
   unanswered: Point? = none,
   polls_this_cycle: Int = 0,
-  routine_polls_this_cycle: Int = 0,
+  cycle_polls_sent: Int = 0,
   probes_this_cycle: Int = 0,
   was_reset_this_cycle: Bool = false,
   // The first try of its latest reset, and how many commands had been submitted for any device.
@@ -178,7 +178,7 @@ fn World.check_new_cycle(edit self) {
   for _, edit station in @stations {
     if station.probe_due_in is some(cycle) { expect @master.cycle <= cycle }
     station.polls_this_cycle = 0
-    station.routine_polls_this_cycle = 0
+    station.cycle_polls_sent = 0
     station.probes_this_cycle = 0
     station.was_reset_this_cycle = false
   }
@@ -219,7 +219,7 @@ fn World.check_new_request(edit self, frame: [u8]) {
 
   // A requested probe can bring a device back for a full read in the cycle that took it offline.
   if target.probe_due_in.take() is not none {
-    target.routine_polls_this_cycle = 0
+    target.cycle_polls_sent = 0
     target.has_had_request = true
   }
 
@@ -239,8 +239,8 @@ fn World.check_new_request(edit self, frame: [u8]) {
     command.was_sent = true
   } else if kind != collect_kind and not is_extra_reset and not target.may_be_timed(frame) {
     // At worst, a cycle has a probe, a full read, a reset and another full read.
-    target.routine_polls_this_cycle += 1
-    expect target.routine_polls_this_cycle <= 2 + 2 * target.reads.size
+    target.cycle_polls_sent += 1
+    expect target.cycle_polls_sent <= 2 + 2 * target.reads.size
   }
 
   if target.is_reported_offline {
